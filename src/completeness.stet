@@ -1,0 +1,74 @@
+// Recognizes a complete file by its contents.
+import io
+import json
+
+pub type Condition =
+  | begins_with(List<u8>)
+  | ends_with(List<u8>)
+  | near_end(marker: List<u8>, window: Size)
+  | min_size(Size)
+  | json
+
+// `wording` is the condition as the user wrote it, for explanations.
+pub data Check { condition: Condition, wording: Text }
+
+// Returns the first check that the file fails, or none if the file is complete.
+pub fn first_failed(file: io.File, checks: [Check]) -> Check? {
+  claim never uses files except [files.read]
+  claim every contents: List<u8> {
+    if succeeds and result is none and io.holds(file.name, contents) {
+      every check in checks { is_met(check.condition, contents) }
+    }
+  }
+
+  for check in checks {
+    if not meets(file, check.condition) { return check }
+  }
+
+  none
+}
+
+// This leaves JSON to the library, and says nothing about it.
+pub spec fn is_met(condition: Condition, contents: [u8]) -> Bool {
+  match condition {
+    :begins_with(marker) => contents.starts_with(marker)
+    :ends_with(marker) => contents.ends_with(marker)
+    :near_end(marker, window) => contents[max(contents.size - window, 0)..].contains(marker)
+    :min_size(size) => contents.size >= size
+    :json => true
+  }
+}
+
+fn meets(file: io.File, condition: Condition) -> Bool {
+  claim never uses files except [files.read]
+  claim every contents: List<u8> {
+    if succeeds and condition is not :json and io.holds(file.name, contents) {
+      result == is_met(condition, contents)
+    }
+  }
+
+  match condition {
+    :begins_with(marker) => file.read_exact(0, marker.size) == marker
+    :ends_with(marker) => last_bytes(file, marker.size) == marker
+    :near_end(marker, window) => last_bytes(file, window).contains(marker)
+    :min_size(size) => file.size() >= size
+    :json => is_whole_json(file)
+  }
+}
+
+// Returns all of a file that's shorter than `count`.
+fn last_bytes(file: io.File, count: Size) -> List<u8> {
+  size = file.size()
+  start = max(size - count, 0)
+  file.read_exact(start, size - start) else fail file.error(:changed)
+}
+
+// A file that's too large to parse is a failure, since nobody can say that it's incomplete.
+fn is_whole_json(file: io.File) -> Bool {
+  contents = file.read_all(json.max_size)
+  options = json.Options { allow_duplicates: true, keep_deeper_raw: true }
+  document = json.parse_with(contents, options) catch _ { return false }
+
+  // A number that was cut short is still a number.
+  document.root().value() is not :number(_)
+}
