@@ -1,0 +1,109 @@
+// Groups the leftovers in one folder by the file that they were meant to become, from their names
+// alone. No file is both a leftover and a group's target, so groups can be settled one at a time.
+import ./rule_file { Naming, Role, Rules }
+
+// `origin` says who left it, as in "editor backup".
+pub data Leftover { name: Text, origin: Text }
+
+pub data Group {
+  target: Text,
+  leftovers: List<Leftover> = [],
+  lock_files: List<Text> = [],
+  markers: List<Text> = [],
+}
+
+// A leftover whose name fits several files equally well.
+pub data Ambiguous { name: Text, targets: List<Text> }
+
+pub data Grouping { groups: List<Group>, ambiguous: List<Ambiguous> }
+
+pub data Entry { name: Text, is_regular_file: Bool }
+
+pub fn group(rules: Rules, entries: [Entry]) -> Grouping {
+  present = Set.of(entries.map(entry => entry.name))
+  var groups = Map<Text, Group>(), ambiguous = List<Ambiguous>()
+  for entry in entries {
+    if not entry.is_regular_file { continue }
+    naming = leftover_readings(rules, entry.name).first()?.naming else continue
+    targets = likeliest(rules, present, final_targets(rules, entry.name))
+    if targets is [target] {
+      origin = "{naming.application} {naming.role.name}"
+      groups.get_or_insert(target, Group { target }).leftovers
+        .push(Leftover { name: entry.name, origin })
+    } else {
+      ambiguous.push(Ambiguous { name: entry.name, targets })
+    }
+  }
+
+  // A marker may be any kind of file: Emacs makes a link, and some programs make a folder.
+  for entry in entries {
+    for reading in readings(rules, entry.name, role => is_guard(role)) {
+      edit guarded = groups.get(reading.target) else continue
+      if reading.naming.role is :marker {
+        guarded.markers.push_unique(entry.name)
+      } else {
+        guarded.lock_files.push_unique(entry.name)
+      }
+    }
+  }
+
+  Grouping { groups: groups.values().sorted_by(each => each.target), ambiguous }
+}
+
+table is_guard(role: Role) -> Bool {
+  :lock or :marker                  => true
+  :temporary or :partial or :backup => false
+}
+
+// One way to read a file's name.
+type Reading { naming: read Naming, target: Text }
+
+fn readings(rules: Rules, name: Str, is_wanted: fn(Role) -> Bool) -> List<Reading> {
+  from rules
+
+  var found = List<Reading>()
+  for naming in rules.namings {
+    if not is_wanted(naming.role) { continue }
+    for target in naming.pattern.names_in(name) {
+      if target is not "." | ".." { found.push(Reading { naming, target }) }
+    }
+  }
+
+  found
+}
+
+// A lock file or a marker is never a leftover, even if a looser pattern matches it too.
+fn leftover_readings(rules: Rules, name: Str) -> List<Reading> {
+  from rules
+
+  if not readings(rules, name, role => is_guard(role)).is_empty() { return [] }
+  readings(rules, name, role => not is_guard(role))
+}
+
+// Follows leftovers of leftovers to their end, so that a.txt~.tmp belongs to a.txt.
+fn final_targets(rules: Rules, name: Str) -> List<Text> {
+  var targets = List<Text>(), seen = Set<Text>(), pending: List<Text> = [name]
+  while pending.pop() is some(current) {
+    found = leftover_readings(rules, current)
+    if found.is_empty() { targets.push(current) }
+    for reading in found {
+      if not seen.has(reading.target) {
+        seen.add(reading.target)
+        pending.push(reading.target)
+      }
+    }
+  }
+
+  targets.sorted()
+}
+
+// Prefers the files that the rules can check, and among them, those that exist.
+fn likeliest(rules: Rules, present: Set<Text>, targets: [Text]) -> List<Text> {
+  checkable = prefer(targets, target => rules.checks_for(target) is not none)
+  prefer(checkable, target => present.has(target))
+}
+
+fn prefer(targets: [Text], is_likely: fn(Text) -> Bool) -> List<Text> {
+  likely = targets.filter(target => is_likely(target))
+  if likely.is_empty() { copy targets } else { likely }
+}
