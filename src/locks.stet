@@ -1,0 +1,79 @@
+// Finds out whether another program is using a file, and keeps others out while this one is.
+import io
+import system { Disk, FsError }
+import unix { FileControl }
+
+pub data InUse { name: Text, sign: Sign }
+
+pub table Sign     | wording: Str {
+  locked           | "is locked"
+  open_for_writing | "is open for writing"
+  changed          | "has changed since it was examined"
+  marker           | "marks the file as in use"
+}
+
+// A file as it was when it was examined.
+pub data Seen { name: Text, stat: io.Stat }
+
+// An open file, which stays locked until this is dropped.
+pub type Held { pub readonly file: io.File, pub readonly seen: Seen }
+
+// The longest range that can be locked, which is far beyond the end of any file.
+const whole_file = 1 << 61
+
+// Linux has two kinds of lock that don't see each other, flock's and fcntl's, so this takes both.
+// The file is only opened to read, so that it can be read-only, and no watcher takes it for saved.
+pub fn hold(folder: io.Folder, name: Str) -> Held {
+  claim if succeeds {
+    result.seen.name == name
+      and (any io.Folder.open(_, opened) returned file {
+        opened == name and file.name == result.file.name
+      })
+      and FileControl.flock(_, :exclusive) returned :done
+      and Disk.lock(_, 0, whole_file, :shared) returned :done
+      and Disk.is_locked(_, 0, whole_file) returned :unlocked
+  }
+
+  file = folder.open(name)
+  if FileControl.flock(file.handle, :exclusive) is :failed(reason) {
+    refuse_lock(file, name, reason)
+  }
+
+  // A reader can only take a shared range, which doesn't conflict with another reader's.
+  if Disk.lock(file.handle, 0, whole_file, :shared) is :failed(reason) {
+    refuse_lock(file, name, reason)
+  }
+
+  match Disk.is_locked(file.handle, 0, whole_file) {
+    :unlocked => {}
+    :locked => fail InUse { name, sign: :locked }
+    :failed(reason) => fail file.error(reason)
+  }
+
+  refuse_writers(folder, name)
+  stat = file.stat()
+  Held { file, seen: Seen { name, stat } }
+}
+
+fn refuse_lock(file: io.File, name: Str, reason: FsError) {
+  if reason is :busy { fail InUse { name, sign: :locked } }
+  fail file.error(reason)
+}
+
+// Many writers take no lock. Linux can't tell of another user's file, and then only locks count.
+fn refuse_writers(folder: io.Folder, name: Str) {
+  if folder.is_open_for_writing(name) == true { fail InUse { name, sign: :open_for_writing } }
+}
+
+// Like `hold`, but the name has to lead to the file that was examined, just as it was then.
+pub fn hold_again(folder: io.Folder, seen: Seen) -> Held {
+  held = hold(folder, seen.name)
+  if held.seen.stat != seen.stat { fail InUse { name: seen.name, sign: :changed } }
+  held
+}
+
+// Locks don't stop a program that ignores them, so call this last thing before a change.
+pub fn confirm_unchanged(folder: io.Folder, seen: Seen) {
+  refuse_writers(folder, seen.name)
+  if folder.stat(seen.name) != seen.stat { fail InUse { name: seen.name, sign: :changed } }
+}
