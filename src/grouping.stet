@@ -35,11 +35,11 @@ pub fn group(rules: Rules, entries: [Entry]) -> Grouping {
     }
   }
 
-  // A marker may be any kind of file: Emacs makes a link, and some programs make a folder.
+  // Emacs locks by making a link, and some programs by making a folder, so those count as markers.
   for entry in entries {
     for reading in readings(rules, entry.name, role => is_guard(role)) {
       edit guarded = groups.get(reading.target) else continue
-      if reading.naming.role is :marker {
+      if reading.naming.role is :marker or not entry.is_regular_file {
         guarded.markers.push_unique(entry.name)
       } else {
         guarded.lock_files.push_unique(entry.name)

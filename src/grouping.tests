@@ -61,6 +61,10 @@ test "lock files and markers guard a group, and are never leftovers" {
     == [Group { target: "a.txt", leftovers, lock_files: ["a.txt.lock.tmp"], markers: [".#a.txt"] }]
 }
 
+test "a lock that isn't a regular file is a marker" {
+  expect grouped(["a.txt.lock.tmp/", "a.txt~"]).groups[0].markers == ["a.txt.lock.tmp"]
+}
+
 table Fragment | text: Str {
   name         | "a"
   dot          | "."

@@ -65,6 +65,10 @@ fn refuse_writers(folder: io.Folder, name: Str) {
   if folder.is_open_for_writing(name) == true { fail InUse { name, sign: :open_for_writing } }
 }
 
+pub fn hold_if_present(folder: io.Folder, name: Str) -> Held? {
+  hold(folder, name) catch io.Error { reason: :missing, .. } { return none }
+}
+
 // Like `hold`, but the name has to lead to the file that was examined, just as it was then.
 pub fn hold_again(folder: io.Folder, seen: Seen) -> Held {
   held = hold(folder, seen.name)

@@ -14,7 +14,9 @@ pub data Survey { original: Original, leftovers: List<Examined> }
 pub fn examine(folder: io.Folder, group: Group, checks: [Check]) -> Survey {
   var present = List<(Seen, Text)>()
   for leftover in group.leftovers {
-    if look(folder, leftover.name) is some(seen) { present.push((seen, leftover.origin)) }
+    // Each lock is let go at once, since a group can have more files than a process may keep open.
+    held = locks.hold_if_present(folder, leftover.name) else continue
+    present.push((held.seen, leftover.origin))
   }
 
   original = examine_original(folder, group.target, checks)
@@ -37,14 +39,8 @@ pub fn examine(folder: io.Folder, group: Group, checks: [Check]) -> Survey {
   Survey { original, leftovers }
 }
 
-// The lock is let go at once, since a group can have more files than a process may keep open.
-fn look(folder: io.Folder, name: Str) -> Seen? {
-  held = locks.hold(folder, name) catch io.Error { reason: :missing, .. } { return none }
-  held.seen
-}
-
 fn examine_original(folder: io.Folder, name: Str, checks: [Check]) -> Original {
-  held = locks.hold(folder, name) catch io.Error { reason: :missing, .. } { return :missing }
+  held = locks.hold_if_present(folder, name) else return :missing
   if first_failed(held.file, checks) is some(check) {
     :incomplete(check.wording)
   } else {

@@ -1,0 +1,78 @@
+// Tells the user what becomes of each leftover, and why.
+import io
+import printf
+import ./decisions { Doubt, Fate, Original }
+import ./survey { Examined }
+
+pub table Verdict | label: Str {
+  restore         | "restore"
+  delete          | "delete"
+  set_aside       | "set aside"
+  leave           | "leave"
+}
+
+pub data Line { verdict: Verdict, name: Text, reason: Text }
+
+pub fn left_alone(name: Str, reason: Str) -> Line { Line { verdict: :leave, name, reason } }
+
+pub fn explain(leftover: Examined, fate: Fate) -> Line {
+  name = leftover.seen.name
+  what = "{leftover.origin}, {leftover.seen.stat.size.with_noun("byte", "bytes")}"
+  match fate {
+    :restore => Line { verdict: :restore, name, reason: "{what}, the only complete version" }
+    :delete(keeper) => Line { verdict: :delete, name, reason: "{what}, equals or begins {keeper}" }
+    :set_aside(doubt) => Line { verdict: :set_aside, name, reason: "{what}, {describe(doubt)}" }
+  }
+}
+
+fn describe(doubt: Doubt) -> Text {
+  match doubt {
+    :incomplete(check) => "fails `{check}`, and isn't the beginning of any complete copy"
+    :differs_from_original => "complete, but differs from the original"
+    :original_is_incomplete => "complete, and may be a better copy than the original"
+    :rival_versions => "one of several complete versions that differ"
+    :others_are_waiting => "complete, but other leftovers of this file were set aside earlier"
+  }
+}
+
+pub fn heading(path: Str, original: Original?) -> Text {
+  match (original else return path) {
+    :missing => "{path} (missing)"
+    :complete => "{path} (complete)"
+    :incomplete(check) => "{path} (incomplete: fails `{check}`)"
+  }
+}
+
+pub type Report { counts: Map<Verdict, Int> = Map(), has_failed: Bool = false }
+
+pub fn Report.new() -> Report { Report {} }
+
+// Other people may have chosen the names, so none can add a line or control the terminal.
+pub fn Report.print_group(edit self, title: Str, lines: [Line]) {
+  Console.print(printf.replace_control_chars(title))
+  for line in lines {
+    @counts.increment(line.verdict)
+    text = "  {line.verdict.label.pad_end(9)}  {line.name}: {line.reason}"
+    Console.print(printf.replace_control_chars(text))
+  }
+}
+
+pub fn Report.print_failure(edit self, message: Str) {
+  @has_failed = true
+  io.print_error("leftovers: {printf.replace_control_chars(message)}")
+}
+
+fn Report.count(self, verdict: Verdict) -> Int { @counts.get(verdict) else 0 }
+
+pub fn Report.print_summary(self) {
+  (restored, deleted) = (@count(:restore), @count(:delete))
+  (set_aside, left) = (@count(:set_aside), @count(:leave))
+  Console.print(
+    "Nothing was changed. With --apply: restore {restored}, delete {deleted}, set aside {set_aside}, leave {left}."
+  )
+}
+
+pub fn Report.exit_code(self) -> u8 {
+  if @has_failed { return 3 }
+  if @count(:set_aside) > 0 or @count(:leave) > 0 { 1 } else { 0 }
+}
