@@ -53,3 +53,13 @@ fn require_complete(held: Held, checks: [Check]) {
     fail InUse { name: held.seen.name, sign: :changed }
   }
 }
+
+// Gives a complete leftover the name of its missing file. If that has appeared meanwhile, it stays.
+pub fn restore(folder: io.Folder, leftover: Seen, target: Str, checks: [Check]) {
+  held = locks.hold_again(folder, leftover)
+  require_complete(held, checks)
+  locks.confirm_unchanged(folder, leftover)
+  folder.rename_new(leftover.name, target) catch io.Error { reason: :exists, .. } {
+    fail InUse { name: target, sign: :changed }
+  }
+}

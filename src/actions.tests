@@ -59,3 +59,24 @@ test "a keeper that wasn't on the disk yet survives a power cut after its copy i
   Disk.restart(each(0..10))
   expect io.read_text("top/a") == "One."
 }
+
+test "a restored file is the leftover itself, so it keeps its times and permissions" {
+  leftover = put("a~", "One.")
+  restore(top(), leftover, "a", checks)
+  expect top().list_names() == ["a"] and top().stat("a") == leftover.stat
+}
+
+test "a restore doesn't replace a file that has appeared" {
+  leftover = put("a~", "One.")
+  _ = put("a", "New")
+  expect restore(top(), leftover, "a", checks) fails InUse { name: "a", sign: :changed }
+  expect top().read_text("a") == "New" and top().read_text("a~") == "One."
+}
+
+test "a leftover that's incomplete or locked isn't restored" {
+  expect restore(top(), put("a~", "On"), "a", checks) fails InUse { sign: :changed, .. }
+  leftover = put("a~", "One.")
+  _writer = io.lock("top/a~")
+  expect restore(top(), leftover, "a", checks) fails InUse { sign: :locked, .. }
+  expect top().list_names() == ["a~"]
+}
