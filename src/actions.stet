@@ -4,6 +4,7 @@ import io
 import ./comparing { compare }
 import ./completeness { Check, first_failed }
 import ./locks { Held, InUse, Seen }
+import ./shelf
 
 // Deletes leftovers whose bytes equal or begin the keeper's, and adds their names to `done`.
 pub fn delete_copies(
@@ -62,4 +63,15 @@ pub fn restore(folder: io.Folder, leftover: Seen, target: Str, checks: [Check]) 
   folder.rename_new(leftover.name, target) catch io.Error { reason: :exists, .. } {
     fail InUse { name: target, sign: :changed }
   }
+}
+
+// Moves a leftover to the shelf. Its explanation is saved first, so that it's never without one.
+pub fn set_aside(folder: io.Folder, leftover: Seen, target: Str, reason: Str) {
+  _held = locks.hold_again(folder, leftover)
+  folder.make_folders(shelf.folder_for(target))
+  name = shelf.free_name(folder, target, leftover.name)
+  line = shelf.note_line(Clock.now(), name, reason)
+  folder.append_lines(shelf.note_for(target), line, header: shelf.note_header(target))
+  locks.confirm_unchanged(folder, leftover)
+  folder.rename_new(leftover.name, "{shelf.folder_for(target)}/{name}")
 }

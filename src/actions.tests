@@ -3,6 +3,7 @@ import io
 import system { FakeDisk }
 import ./completeness { Check }
 import ./locks { InUse, Seen }
+import ./shelf
 
 with Fs, Disk, FileInfo, FileControl = FakeDisk.new()
 
@@ -79,4 +80,41 @@ test "a leftover that's incomplete or locked isn't restored" {
   _writer = io.lock("top/a~")
   expect restore(top(), leftover, "a", checks) fails InUse { sign: :locked, .. }
   expect top().list_names() == ["a~"]
+}
+
+test "a leftover is set aside with its reason, and never over an earlier one" {
+  set_aside(top(), put("a~", "First"), "a", "one reason")
+  set_aside(top(), put("a~", "Second"), "a", "another\nreason")
+  expect top().list_names() == ["leftovers-set-aside"]
+  expect top().read_text("leftovers-set-aside/a/a~") == "First"
+  expect top().read_text("leftovers-set-aside/a/a~.2") == "Second"
+  expect top().read_text("leftovers-set-aside/a/WHY.txt").lines() == [
+    "Leftovers of a. Move any that you want back, and then remove this folder.",
+    "2027-03-01 a~: one reason",
+    "2027-03-01 a~.2: another\u{FFFD}reason",
+  ]
+}
+
+test "a name that's the note's, or as long as a name can be, is set aside too" {
+  name: Text = each("WHY.txt", "é".repeat(127) + "~")
+  for text in ["First", "Second"] { set_aside(top(), put(name, text), "a", "why") }
+  expect top().list_names("leftovers-set-aside/a").size == 3
+}
+
+test "a leftover stays if it's locked, or if its explanation can't be saved" {
+  leftover = put("a~", "First")
+  writer = io.lock("top/a~")
+  expect set_aside(top(), leftover, "a", "why") fails InUse { sign: :locked, .. }
+  _ = take writer
+  Fs.free_bytes = 0
+  expect set_aside(top(), leftover, "a", "why") fails io.Error { reason: :full, .. }
+  expect top().exists("a~")
+}
+
+test "leftovers are waiting until a person has taken the last one away" {
+  expect not shelf.has_waiting(top(), "a")
+  set_aside(top(), put("a~", "First"), "a", "why")
+  expect shelf.has_waiting(top(), "a") and not shelf.has_waiting(top(), "b")
+  top().remove("leftovers-set-aside/a/a~")
+  expect not shelf.has_waiting(top(), "a")
 }

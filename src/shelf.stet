@@ -1,0 +1,40 @@
+// Where doubtful leftovers wait for a person: a folder for each file, beside that file. So a move
+// there stays on one disk, and inside the folders that keep other users out.
+import io
+import printf
+import time
+
+pub const folder_name = "leftovers-set-aside"
+const note_name = "WHY.txt"
+
+pub fn folder_for(target: Str) -> Text { "{folder_name}/{target}" }
+pub fn note_for(target: Str) -> Text { "{folder_for(target)}/{note_name}" }
+
+pub fn has_waiting(folder: io.Folder, target: Str) -> Bool {
+  names = folder.list_names(folder_for(target)) catch io.Error { reason: :missing, .. } { [] }
+  names.any(name => name != note_name)
+}
+
+// A name can have 255 bytes, and this leaves room for a dot and a number.
+const max_stem_bytes = 235
+
+// Applications use their names again, so a leftover gets a number if its own is taken.
+pub fn free_name(folder: io.Folder, target: Str, name: Str) -> Text {
+  var candidate = Text(name), number = 1
+  while candidate == note_name or folder.exists("{folder_for(target)}/{candidate}") {
+    number += 1
+    candidate = "{name.first_bytes(max_stem_bytes)}.{number}"
+  }
+
+  candidate
+}
+
+pub fn note_header(target: Str) -> Text {
+  one_line("Leftovers of {target}. Move any that you want back, and then remove this folder.")
+}
+
+pub fn note_line(now: Moment, name: Str, reason: Str) -> Text {
+  one_line("{time.date(now)} {name}: {reason}")
+}
+
+fn one_line(text: Str) -> Text { "{printf.replace_control_chars(text)}\n" }
