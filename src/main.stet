@@ -1,4 +1,4 @@
-// leftovers FOLDER --rules FILE
+// leftovers FOLDER --rules FILE [--apply]
 import cli
 import io
 import system
@@ -10,6 +10,7 @@ import ./sweep
 data Options {
   folder: cli.File,
   rules: cli.File,  // how leftovers are named, and how to recognize a complete file
+  apply: Bool,      // make the changes; without this, they're only shown
 }
 
 Options is cli.Cli { folder as "FOLDER", rules as "--rules FILE" }
@@ -25,8 +26,8 @@ fn main() -> u8 {
 
   // Even a preview opens it to edit, since it takes an exclusive lock to notice a shared one.
   top = io.Folder.open_to_edit(options.folder.path()) catch e { return refuse(e.unquoted()) }
-  outcome = sweep.sweep(top, rules)
-  outcome.print_summary()
+  outcome = sweep.sweep(top, rules, if options.apply { :apply } else { :preview })
+  outcome.print_summary(is_applied: options.apply)
   outcome.exit_code()
 }
 

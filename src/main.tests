@@ -1,7 +1,7 @@
 // These tests run the real main on a simulated machine.
 import file_details
 import io
-import server/scenarios { CommandResult, main_host, run_command, write_file }
+import server/scenarios { CommandResult, main_host, read_file, run_command, write_file }
 
 // A text file is complete if it ends with a full stop.
 const rules_text = [
@@ -16,6 +16,7 @@ const rules_text = [
 ].join("\n")
 
 const preview = "top --rules rules"
+const apply = "top --rules rules --apply"
 
 // Runs the scene on a machine that has these files in the folder top.
 fn with_files(files: [(Text, Text)], scene: fn()) {
@@ -28,11 +29,13 @@ fn with_files(files: [(Text, Text)], scene: fn()) {
 
 fn on_machine<R>(f: fn() -> R) -> R { main_host().run_function(f) }
 
-// Returns the text of each regular file below top.
+// Returns the text of each regular file below top, apart from the explanations.
 fn files_now() -> Map<Text, Text> {
   on_machine(() => {
     top = io.Folder.open_to_read("top")
-    files = top.walk(enter: _ => true).filter(entry => entry.stat.kind is :file)
+    files = top
+      .walk(enter: _ => true)
+      .filter(entry => entry.stat.kind is :file and not entry.name.ends_with("/WHY.txt"))
     Map.of(files, entry => (entry.name, top.read_text(entry.name)))
   })
 }
@@ -48,6 +51,13 @@ const debris: List<(Text, Text)> = [
   ("sub/b.txt.1.part", "Tw"),
   ("sub/b.txt.tmp", "Two."),
   ("sub/b.txt~", "X"),
+]
+
+const debris_settled: List<(Text, Text)> = [
+  ("a.txt", "One."),
+  ("leftovers-set-aside/a.txt/a.txt~", "Zero."),
+  ("sub/b.txt", "Two."),
+  ("sub/leftovers-set-aside/b.txt/b.txt~", "X"),
 ]
 
 test "a preview explains each leftover, and changes nothing" with scenarios {
@@ -126,5 +136,65 @@ test "a wrong command line or rules file exits with 2" with scenarios {
       == CommandResult { exit_code: 2, stderr: "leftovers: x: no such file or folder\n" }
     expect run_command("x --rules rules")
       == CommandResult { exit_code: 2, stderr: "leftovers: x: no such file or folder\n" }
+  })
+}
+
+test "--apply does what the preview showed, and a second run finds nothing" with scenarios {
+  with_files(debris, () => {
+    shown = run_command(preview).stdout.cut_text("Nothing was changed").0
+    ending = lines([
+      "Done: restore 1, delete 2, set aside 2, leave 0.",
+      "What was set aside is in leftovers-set-aside, beside each file.",
+    ])
+    expect run_command(apply) == CommandResult { exit_code: 1, stdout: shown + ending }
+    expect has_just(debris_settled)
+    expect (try read_file("top/leftovers-set-aside/a.txt/WHY.txt")).ends_with(
+      " a.txt~: editor backup, 5 bytes, complete, but differs from the original\n"
+    )
+
+    stdout = "Done: restore 0, delete 0, set aside 0, leave 0.\n"
+    expect run_command(apply) == CommandResult { stdout }
+    expect has_just(debris_settled)
+  })
+}
+
+test "a damaged original is kept, and so is the backup that could mend it" with scenarios {
+  with_files([("a.txt", "On"), ("a.txt.tmp", "One"), ("a.txt~", "One.")], () => {
+    expect run_command(apply).stdout.starts_with("a.txt (incomplete: fails `ends-with .`)\n")
+    expect has_just([("a.txt", "On"), ("leftovers-set-aside/a.txt/a.txt~", "One.")])
+  })
+}
+
+test "nothing is restored while different versions wait for a person" with scenarios {
+  with_files([("a.txt.tmp", "New."), ("a.txt~", "Old.")], () => {
+    expect run_command(apply).exit_code == 1
+    write_file("top/a.txt~", "Newer.")
+    expect run_command(apply).stdout.contains("other leftovers of this file were set aside earlier")
+    expect has_just([
+      ("leftovers-set-aside/a.txt/a.txt.tmp", "New."),
+      ("leftovers-set-aside/a.txt/a.txt~", "Old."),
+      ("leftovers-set-aside/a.txt/a.txt~.2", "Newer."),
+    ])
+  })
+}
+
+test "a lock on any file of a group leaves it alone, until the lock is let go" with scenarios {
+  files: List<(Text, Text)> = [
+    ("a.txt", "A."),
+    ("a.txt.lock", ""),
+    ("a.txt.tmp", "A"),
+    ("a.txt~", "A."),
+  ]
+  with_files(files, () => {
+    name: Str = each("a.txt", "a.txt.lock", "a.txt.tmp")
+    writer = on_machine(() => io.Folder.open_to_edit("top").open(name))
+    on_machine(() => writer.lock())
+    result = run_command(apply)
+    expect result.exit_code == 1 and result.stdout.contains("leave      a.txt~: {name} is locked")
+    expect has_just(files)
+
+    on_machine(() => writer.unlock())
+    expect run_command(apply).exit_code == 0
+    expect has_just([("a.txt", "A."), ("a.txt.lock", "")])
   })
 }

@@ -2,6 +2,7 @@
 import io
 import printf
 import ./decisions { Doubt, Fate, Original }
+import ./shelf
 import ./survey { Examined }
 
 pub table Verdict | label: Str {
@@ -64,12 +65,16 @@ pub fn Report.print_failure(edit self, message: Str) {
 
 fn Report.count(self, verdict: Verdict) -> Int { @counts.get(verdict) else 0 }
 
-pub fn Report.print_summary(self) {
-  (restored, deleted) = (@count(:restore), @count(:delete))
-  (set_aside, left) = (@count(:set_aside), @count(:leave))
-  Console.print(
-    "Nothing was changed. With --apply: restore {restored}, delete {deleted}, set aside {set_aside}, leave {left}."
-  )
+pub fn Report.print_summary(self, is_applied: Bool) {
+  totals = Verdict.all.map(verdict => "{verdict.label} {@count(verdict)}").join(", ")
+  if not is_applied {
+    return Console.print("Nothing was changed. With --apply: {totals}.")
+  }
+
+  Console.print("Done: {totals}.")
+  if @count(:set_aside) > 0 {
+    Console.print("What was set aside is in {shelf.folder_name}, beside each file.")
+  }
 }
 
 pub fn Report.exit_code(self) -> u8 {

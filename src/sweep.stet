@@ -1,14 +1,19 @@
 // Goes through a tree of folders, and settles each group of leftovers. Trouble with one group or
 // folder leaves it as it is, and doesn't stop the others.
 import io
-import ./decisions { Original }
+import ./actions
+import ./completeness { Check }
+import ./decisions { Fate, Original }
 import ./grouping { Entry, Group }
-import ./locks { InUse }
+import ./locks { InUse, Seen }
 import ./report { Line, Report }
 import ./rule_file { Rules }
+import ./shelf
 import ./survey
 
-pub fn sweep(top: io.Folder, rules: Rules) -> Report {
+pub type Mode = preview | apply
+
+pub fn sweep(top: io.Folder, rules: Rules, mode: Mode) -> Report {
   var progress = Report.new(), pending: List<Text> = [""]
   while pending.pop() is some(path) {
     {
@@ -16,12 +21,14 @@ pub fn sweep(top: io.Folder, rules: Rules) -> Report {
       folder = subfolder else top
       entries = folder.list()
       for entry in reverse entries {
-        if entry.stat.kind is :folder and not rules.skips(entry.name) {
+        if entry.stat.kind is :folder
+            and entry.name != shelf.folder_name
+            and not rules.skips(entry.name) {
           pending.push(join(path, entry.name))
         }
       }
 
-      sweep_folder(folder, path, entries, rules, edit progress)
+      sweep_folder(folder, path, entries, rules, mode, edit progress)
     } catch e {
       progress.print_failure(e.unquoted())
     }
@@ -39,6 +46,7 @@ fn sweep_folder(
   path: Str,
   entries: [io.Entry],
   rules: Rules,
+  mode: Mode,
   edit progress: Report,
 ) {
   found = grouping.group(rules, entries.map(entry => Entry {
@@ -60,12 +68,12 @@ fn sweep_folder(
   }
 
   for group in found.groups {
-    sweep_group(folder, join(path, group.target), group, rules, edit progress)
+    sweep_group(folder, join(path, group.target), group, rules, mode, edit progress)
   }
 }
 
-// What has been settled of a group so far, with a line for each leftover's name.
-data Outcome { original: Original? = none, lines: Map<Text, Line> = Map() }
+// What's planned for a group, and the names of the leftovers for which that's done.
+data Outcome { original: Original? = none, planned: List<Line> = [], done: Set<Text> = Set() }
 
 // A reason to leave a group alone that only a person can mend.
 table Obstacle | wording: Str {
@@ -73,9 +81,16 @@ table Obstacle | wording: Str {
   not_regular  | "the original isn't a regular file"
 }
 
-fn sweep_group(folder: io.Folder, path: Str, group: Group, rules: Rules, edit progress: Report) {
+fn sweep_group(
+  folder: io.Folder,
+  path: Str,
+  group: Group,
+  rules: Rules,
+  mode: Mode,
+  edit progress: Report,
+) {
   var outcome = Outcome {}
-  settle(folder, group, rules, edit outcome) catch trouble {
+  settle(folder, group, rules, mode, edit outcome) catch trouble {
     reason: Text = match trouble {
       Obstacle(obstacle) => obstacle.wording
       InUse(busy) => "{busy.name} {busy.sign.wording}"
@@ -85,19 +100,18 @@ fn sweep_group(folder: io.Folder, path: Str, group: Group, rules: Rules, edit pr
       }
     }
 
+    outcome.planned.retain(line => outcome.done.has(line.name))
     for leftover in group.leftovers {
-      if not outcome.lines.has(leftover.name) {
-        outcome.add(report.left_alone(leftover.name, reason))
+      if not outcome.done.has(leftover.name) {
+        outcome.planned.push(report.left_alone(leftover.name, reason))
       }
     }
   }
 
-  progress.print_group(report.heading(path, outcome.original), outcome.lines.values())
+  progress.print_group(report.heading(path, outcome.original), outcome.planned)
 }
 
-fn Outcome.add(edit self, line: Line) { @lines[line.name] = line }
-
-fn settle(folder: io.Folder, group: Group, rules: Rules, edit outcome: Outcome) {
+fn settle(folder: io.Folder, group: Group, rules: Rules, mode: Mode, edit outcome: Outcome) {
   if group.markers.first() is some(name) { fail InUse { name, sign: :marker } }
   checks = rules.checks_for(group.target) else fail Obstacle.no_checks
   if folder.stat(group.target) is some(stat) and stat.kind is not :file {
@@ -108,8 +122,46 @@ fn settle(folder: io.Folder, group: Group, rules: Rules, edit outcome: Outcome) 
   _lock_files = group.lock_files.filter_map(name => locks.hold_if_present(folder, name))
 
   found = survey.examine(folder, group, checks)
+  has_waiting = found.original is :missing and shelf.has_waiting(folder, group.target)
+  fates = decisions.fates(found.leftovers.map(each => each.finding), found.original, has_waiting)
+  steps = List.filled_by(fates.size, at => Step {
+    leftover: found.leftovers[at].seen,
+    fate: fates[at],
+    line: report.explain(found.leftovers[at], fates[at]),
+  })
+
   outcome.original = found.original
-  fates =
-    decisions.fates(found.leftovers.map(each => each.finding), found.original, has_waiting: false)
-  for at, leftover in found.leftovers { outcome.add(report.explain(leftover, fates[at])) }
+  outcome.planned = steps.map(step => step.line)
+  if mode is :apply {
+    carry_out(folder, group.target, checks, steps, edit outcome.done)
+  }
+}
+
+data Step { leftover: Seen, fate: Fate, line: Line }
+
+// The order lets a later run finish what was interrupted. Nothing is set aside until the restore
+// is done, which it would prevent, or until the copies that it covers have been deleted.
+fn carry_out(folder: io.Folder, target: Str, checks: [Check], steps: [Step], edit done: Set<Text>) {
+  restored = steps.first_where(step => step.fate is :restore)?.leftover
+  if restored is some(leftover) {
+    actions.restore(folder, leftover, target, checks)
+    done.add(leftover.name)
+  }
+
+  var copies_by_keeper = Map<Text, List<Seen>>()
+  for step in steps {
+    :delete(keeper) = step.fate else continue
+    name: Str = if restored?.name == keeper { target } else { keeper }
+    copies_by_keeper.get_or_insert(name, []).push(step.leftover)
+  }
+
+  for keeper, copies in copies_by_keeper {
+    actions.delete_copies(folder, keeper, checks, copies, edit done)
+  }
+
+  for step in steps {
+    if step.fate is not :set_aside(_) { continue }
+    actions.set_aside(folder, step.leftover, target, step.line.reason)
+    done.add(step.leftover.name)
+  }
 }
