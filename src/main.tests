@@ -1,7 +1,11 @@
 // These tests run the real main on a simulated machine.
 import file_details
 import io
-import server/scenarios { CommandResult, main_host, read_file, run_command, write_file }
+import sim
+import tasks
+import server/scenarios {
+  CommandResult, check_concurrent, main_host, power_loss, read_file, run_command, write_file,
+}
 
 // A text file is complete if it ends with a full stop.
 const rules_text = [
@@ -196,5 +200,186 @@ test "a lock on any file of a group leaves it alone, until the lock is let go" w
     on_machine(() => writer.unlock())
     expect run_command(apply).exit_code == 0
     expect has_just([("a.txt", "A."), ("a.txt.lock", "")])
+  })
+}
+
+fn is_complete(text: Str) -> Bool { text.ends_with(".") }
+
+// Returns a/b.txt for that file and for each of its leftovers, wherever they've been set aside.
+fn intended_file(path: Str) -> Text {
+  path.replace("leftovers-set-aside/", "").cut_text(".txt").0 + ".txt"
+}
+
+// The rules of NOTES.md, as they look from outside. They hold however a run ends.
+fn expect_no_harm(before: [(Text, Text)]) {
+  after = files_now()
+  for (path, text) in before {
+    target = intended_file(path)
+    if path == target { expect after.get(path) == text }
+
+    copies = after.filter_map((name, kept) => if intended_file(name) == target {
+      Text(kept)
+    } else {
+      none
+    })
+
+    expect copies.any(kept => kept == text or (is_complete(kept) and kept.starts_with(text)))
+  }
+
+  for path, text in after {
+    target = intended_file(path)
+    if path.contains("leftovers-set-aside/") {
+      (folder, name) = path.cut_last('/')
+      expect (try read_file("top/{folder}/WHY.txt")).contains(" {try name}: editor ")
+    } else if not before.has((path, text)) {
+      expect path == target and is_complete(text)
+      expect before.all(((name, old_text)) => {
+        intended_file(name) != target or not is_complete(old_text) or text.starts_with(old_text)
+      })
+    }
+  }
+}
+
+table Contents | text: Str {
+  empty        | ""
+  fragment     | "A"
+  first        | "A."
+  torn_second  | "A. B"
+  second       | "A. B."
+  other_second | "A. C."
+  unrelated    | "Z"
+}
+
+// What SPEC.md and README.md say becomes of one group, worked out by comparing every pair.
+fn model(original: Text?, leftovers: [Text]) -> (Text?, List<Text>) {
+  var complete = leftovers.filter(text => is_complete(text)).sorted()
+  complete.dedup()
+  kept = if original is some(text) and is_complete(text) { [text] } else { List<Text>() }
+  versions = complete.filter(text => {
+    not kept.any(other => other.starts_with(text))
+      and not complete.any(other => other != text and other.starts_with(text))
+  })
+
+  fragments = leftovers.filter(text => not (kept + complete).any(other => other.starts_with(text)))
+  if original is none and versions is [only] { return (only, fragments.sorted()) }
+  (original, (versions + fragments).sorted())
+}
+
+test "a run ends as a simple model says" (original: Contents?, leftovers: List<Contents>)
+    with scenarios {
+  texts = leftovers.first_items(5).map(each => Text(each.text))
+  var files = List.filled_by(texts.size, at => ("a.txt.{at}.part", Text(texts[at])))
+  if original is some(contents) { files.push(("a.txt", contents.text)) }
+  (expected, doubtful) = model(original.map(each => Text(each.text)), texts)
+
+  with_files(files, () => {
+    expect run_command(apply).exit_code == if doubtful.is_empty() { 0 } else { 1 }
+    expect_no_harm(files)
+
+    var after = files_now()
+    expect after.swap_remove("a.txt") == expected
+    expect after.values().sorted() == doubtful
+    expect after.all((path, _) => path.starts_with("leftovers-set-aside/a.txt/"))
+  })
+}
+
+// A power cut between the two syncs of a move leaves a file under both of its names, and the next
+// run sets the old one aside again. That second copy is the only difference that this allows.
+fn has_settled(files: [(Text, Text)]) -> Bool {
+  now = files_now()
+  distinct = now.filter(
+    (path, text) => not (path.strip_suffix(".2") is some(first) and now.get(first) == text)
+  )
+  distinct == Map.of_pairs(files)
+}
+
+fn expect_recovery(files: [(Text, Text)], settled: [(Text, Text)]) {
+  with_files(files, () => {
+    _ = simulate(() => run_command(apply))
+    expect_no_harm(files)
+    expect run_command(apply).exit_code <= 1
+    expect_no_harm(files)
+
+    // This may undo a move that the first run never synced, which then has to be made again.
+    power_loss()
+    expect_no_harm(files)
+    expect run_command(apply).exit_code <= 1
+    expect has_settled(settled)
+  })
+}
+
+test "whatever fails, nothing is lost, and a later run finishes the work" with scenarios {
+  expect_recovery(debris, debris_settled)
+}
+
+test "a run that's interrupted between two rivals doesn't let the second win" with scenarios {
+  expect_recovery(
+    [("a.txt.1.part", "N"), ("a.txt.tmp", "New."), ("a.txt~", "Old.")],
+    [("leftovers-set-aside/a.txt/a.txt.tmp", "New."), ("leftovers-set-aside/a.txt/a.txt~", "Old.")],
+  )
+}
+
+test "several runs at once lose nothing, even from different levels" with scenarios {
+  with_files(debris, () => {
+    commands = [apply, preview, "top/sub --rules rules --apply", apply]
+    results = simulate(only: [], () => tasks.map_index(4, at => run_command(commands[at])))
+    for result in results {
+      expect result.stderr.lines().all(line => line.ends_with("another program has locked it"))
+    }
+
+    expect_no_harm(debris)
+    expect run_command(apply).exit_code <= 1
+    expect has_just(debris_settled)
+  })
+}
+
+// This is more than a run on one small group makes, which `interrupt_run` checks.
+const many_operations = 80
+
+// Runs `meddle` just before this file operation of a run. Returns none if the run ended first.
+fn interrupt_run<R>(operation: Int, meddle: concurrent fn() -> R) -> R? {
+  (_, meddled) = sim.pause_at_file_operation(operation, 1m, () => run_command(apply), _ => meddle())
+  if operation == many_operations { expect meddled is none }
+  meddled
+}
+
+test "a file that's saved during a run isn't replaced by a restore" with scenarios {
+  with_files([("a.txt.tmp", "Old.")], () => {
+    saved = interrupt_run(each(1..=many_operations), () => write_file("top/a.txt", "New."))
+    expect read_file("top/a.txt") == if saved is none { "Old." } else { "New." }
+  })
+}
+
+fn try_to_lock(name: Str) -> io.File? {
+  on_machine(() => {
+    file = io.Folder.open_to_edit("top").open(name) catch io.Error { reason: :missing, .. } {
+      return none
+    }
+
+    file.lock(0s) catch io.Error { reason: :busy, .. } { return none }
+    file
+  })
+}
+
+test "a writer that gets a lock at any point of a run keeps its temporary" with scenarios {
+  with_files([("a.txt", "One."), ("a.txt.lock", ""), ("a.txt.tmp", "On")], () => {
+    name: Str = each("a.txt.tmp", "a.txt.lock")
+    lock = interrupt_run(each(1..=many_operations), () => try_to_lock(name))
+    expect read_file("top/a.txt.tmp") == if lock is some(some(_)) { some("On") } else { none }
+  })
+}
+
+// Linux can't check a file and remove its name in one step, so that one instant remains.
+test "a new temporary that takes no lock is noticed up to the last instant" with scenarios {
+  with_files([("a.txt", "One.")], () => {
+    var losses = 0
+    for operation in 1..=many_operations {
+      write_file("top/a.txt.tmp", "On")
+      _ = interrupt_run(operation, () => write_file("top/a.txt.tmp", "Two.")) else continue
+      if not files_now().values().has("Two.") { losses += 1 }
+      on_machine(() => io.remove_tree("top/leftovers-set-aside"))
+    }
+
+    expect losses == 1
   })
 }
