@@ -1,7 +1,9 @@
 // leftovers FOLDER --rules FILE [--apply]
 import cli
 import io
-import system
+import system { Disk }
+import unix { FileControl }
+import ./actions
 import ./rule_file { BadRules }
 import ./sweep
 
@@ -14,6 +16,36 @@ data Options {
 }
 
 Options is cli.Cli { folder as "FOLDER", rules as "--rules FILE" }
+
+// These are all of the ways in which the program touches a file. None of them overwrites one.
+claim never uses files except [
+  files.read,
+  io.Folder.open_to_edit,
+  io.Folder.lock,
+  FileControl.flock,
+  Disk.lock,
+  io.File.sync,
+  io.Folder.sync,
+  io.Folder.remove,
+  io.Folder.rename_new,
+  io.Folder.make_folders,
+  io.Folder.append_lines,
+]
+
+// Each change is made only by an action, whose claims say when it may be.
+claim never uses io.Folder.remove except [actions.delete_copies]
+claim never uses io.Folder.rename_new except [actions.restore, actions.set_aside]
+claim never uses io.Folder.make_folders except [actions.set_aside]
+claim never uses io.Folder.append_lines except [actions.set_aside]
+
+// Nothing changes without --apply.
+claim before actions.delete_copies(_, _, _, _, _) { is_asked_to_apply() }
+claim before actions.restore(_, _, _, _) { is_asked_to_apply() }
+claim before actions.set_aside(_, _, _, _) { is_asked_to_apply() }
+
+spec fn is_asked_to_apply() -> Bool {
+  any cli.read<Options>(_, _, _, _, _) returned options { options.apply }
+}
 
 fn main() -> u8 {
   options = cli.read<Options>("leftovers") catch e { return cli.report(e) }
