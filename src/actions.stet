@@ -2,8 +2,8 @@
 // again, so a survey that's wrong or out of date can't cost the user a file.
 import io
 import ./comparing { compare }
-import ./completeness { Check, first_failed }
-import ./locks { Held, InUse, Seen }
+import ./completeness { Check, first_failed, is_met }
+import ./locks { Held, InUse, Seen, is_locked_by_us, is_named }
 import ./shelf
 
 // Deletes leftovers whose bytes equal or begin the keeper's, and adds their names to `done`.
@@ -14,6 +14,31 @@ pub fn delete_copies(
   copies: [Seen],
   edit done: Set<Text>,
 ) {
+  // The keeper is never deleted. It's complete, and begins with all of the bytes that are.
+  claim before io.Folder.remove(_, name, _) {
+    name != keeper_name and every contents: List<u8> {
+      every kept: List<u8> {
+        if io.holds(folder.name_of(name), contents)
+            and io.holds(folder.name_of(keeper_name), kept) {
+          kept.starts_with(contents) and every check in checks { is_met(check.condition, kept) }
+        }
+      }
+    }
+  }
+
+  // The keeper and its name are on the disk first, and both files are locked.
+  claim before io.Folder.remove(_, name, _) {
+    io.Folder.sync(_, "") returned _ and any locks.hold(_, _) returned keeper {
+      is_named(keeper, folder, keeper_name)
+        and is_locked_by_us(keeper)
+        and (any io.File.sync(file) returned _ { file.name == keeper.file.name })
+        and any locks.hold_beside(_, _, _) returned held {
+          is_named(held, folder, name)
+            and (is_locked_by_us(held) or held.seen.stat.is_same_file(keeper.seen.stat))
+        }
+    }
+  }
+
   keeper = locks.hold(folder, keeper_name)
   require_complete(keeper, checks)
 
@@ -30,9 +55,11 @@ pub fn delete_copies(
 fn delete_copy(folder: io.Folder, keeper: Held, leftover: Seen) {
   require leftover.name != keeper.seen.name
 
-  // Another name for the keeper has its bytes, and shares its lock, which can't be taken twice.
-  is_hard_link = leftover.stat.is_same_file(keeper.seen.stat)
-  _held = if is_hard_link { none } else { hold_covered(folder, leftover, keeper) }
+  held = locks.hold_beside(folder, leftover, keeper)
+  if compare(held.file, keeper.file) is not :covered {
+    fail InUse { name: keeper.seen.name, sign: :changed }
+  }
+
   locks.confirm_unchanged(folder, keeper.seen)
   locks.confirm_unchanged(folder, leftover)
 
@@ -40,13 +67,8 @@ fn delete_copy(folder: io.Folder, keeper: Held, leftover: Seen) {
   folder.remove(leftover.name, durable: false)
 }
 
-fn hold_covered(folder: io.Folder, leftover: Seen, keeper: Held) -> Held {
-  held = locks.hold_again(folder, leftover)
-  if compare(held.file, keeper.file) is not :covered {
-    fail InUse { name: keeper.seen.name, sign: :changed }
-  }
-
-  held
+spec fn has_locked(folder: io.Folder, name: Str) -> Bool {
+  any locks.hold(_, _) returned held { is_named(held, folder, name) and is_locked_by_us(held) }
 }
 
 fn require_complete(held: Held, checks: [Check]) {
@@ -57,6 +79,14 @@ fn require_complete(held: Held, checks: [Check]) {
 
 // Gives a complete leftover the name of its missing file. If that has appeared meanwhile, it stays.
 pub fn restore(folder: io.Folder, leftover: Seen, target: Str, checks: [Check]) {
+  claim before io.Folder.rename_new(_, from, to, _, _) {
+    to == target and has_locked(folder, from) and every contents: List<u8> {
+      if io.holds(folder.name_of(from), contents) {
+        every check in checks { is_met(check.condition, contents) }
+      }
+    }
+  }
+
   held = locks.hold_again(folder, leftover)
   require_complete(held, checks)
   locks.confirm_unchanged(folder, leftover)
@@ -67,6 +97,10 @@ pub fn restore(folder: io.Folder, leftover: Seen, target: Str, checks: [Check]) 
 
 // Moves a leftover to the shelf. Its explanation is saved first, so that it's never without one.
 pub fn set_aside(folder: io.Folder, leftover: Seen, target: Str, reason: Str) {
+  claim before io.Folder.rename_new(_, from, _, _, _) {
+    has_locked(folder, from) and io.Folder.append_lines returned _
+  }
+
   _held = locks.hold_again(folder, leftover)
   folder.make_folders(shelf.folder_for(target))
   name = shelf.free_name(folder, target, leftover.name)

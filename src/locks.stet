@@ -21,18 +21,21 @@ pub type Held { pub readonly file: io.File, pub readonly seen: Seen }
 // The longest range that can be locked, which is far beyond the end of any file.
 const whole_file = 1 << 61
 
+pub spec fn is_named(held: Held, folder: io.Folder, name: Str) -> Bool {
+  held.seen.name == name and held.file.name == folder.name_of(name)
+}
+
+// We've got both kinds of lock on this very handle, and found that nobody else has either.
+pub spec fn is_locked_by_us(held: Held) -> Bool {
+  FileControl.flock(held.file.handle, :exclusive) returned :done
+    and Disk.lock(held.file.handle, 0, whole_file, :shared) returned :done
+    and Disk.is_locked(held.file.handle, 0, whole_file) returned :unlocked
+}
+
 // Linux has two kinds of lock that don't see each other, flock's and fcntl's, so this takes both.
 // The file is only opened to read, so that it can be read-only, and no watcher takes it for saved.
 pub fn hold(folder: io.Folder, name: Str) -> Held {
-  claim if succeeds {
-    result.seen.name == name
-      and (any io.Folder.open(_, opened) returned file {
-        opened == name and file.name == result.file.name
-      })
-      and FileControl.flock(_, :exclusive) returned :done
-      and Disk.lock(_, 0, whole_file, :shared) returned :done
-      and Disk.is_locked(_, 0, whole_file) returned :unlocked
-  }
+  claim if succeeds { is_named(result, folder, name) and is_locked_by_us(result) }
 
   file = folder.open(name)
   if FileControl.flock(file.handle, :exclusive) is :failed(reason) {
@@ -74,6 +77,15 @@ pub fn hold_again(folder: io.Folder, seen: Seen) -> Held {
   held = hold(folder, seen.name)
   if held.seen.stat != seen.stat { fail InUse { name: seen.name, sign: :changed } }
   held
+}
+
+// Like `hold_again`, for a file that may be a hard link to one that's held already. It's then under
+// that one's lock, which can't be taken twice.
+pub fn hold_beside(folder: io.Folder, seen: Seen, other: Held) -> Held {
+  if not seen.stat.is_same_file(other.seen.stat) { return hold_again(folder, seen) }
+  file = folder.open(seen.name)
+  if file.stat() != seen.stat { fail InUse { name: seen.name, sign: :changed } }
+  Held { file, seen }
 }
 
 // Locks don't stop a program that ignores them, so call this last thing before a change.
