@@ -1,16 +1,81 @@
 #!/bin/sh
-# Runs the built program, $PROGRAM, on a real disk. It starts in an empty folder.
+# Runs the built program, $PROGRAM, on a real disk, beside real holders of locks. It starts in an
+# empty folder.
 set -eu
 
 cat > rules <<'END'
 application editor
   temporary {name}.tmp
+  backup {name}~
+  lock {name}.lock
 files *.json
   json
 END
 
-mkdir top
-printf '[1, 2]' > top/a.json.tmp
-"$PROGRAM" top --rules rules > out
-grep -q 'restore    a.json.tmp' out
-[ "$(ls top)" = a.json.tmp ]
+# Runs the cleanup under the given command, if any, and checks its exit code and what it leaves.
+expect() {
+  expected_code=$1 expected_files=$2
+  shift 2
+  code=0
+  "$@" "$PROGRAM" top --rules rules --apply > out 2>&1 || code=$?
+  files=$(cd top && LC_ALL=C ls | paste -s -d ' ')
+  if [ "$code" != "$expected_code" ] || [ "$files" != "$expected_files" ]; then
+    echo "$*: expected $expected_code and '$expected_files', but got $code and '$files'"
+    cat out
+    exit 1
+  fi
+}
+
+start_over() {
+  rm -rf top
+  mkdir top
+  printf '[1, 2]' > top/a.json
+  printf '[1' > top/a.json.tmp
+}
+
+# Each kind of lock protects a temporary for as long as it's held.
+hold_range='
+import fcntl, subprocess, sys
+kind, mode = {"shared": (fcntl.LOCK_SH, "r"), "exclusive": (fcntl.LOCK_EX, "r+")}[sys.argv[1]]
+with open("top/a.json.tmp", mode) as file:
+    fcntl.lockf(file, kind, 1, 1 << 30)
+    sys.exit(subprocess.call(sys.argv[2:]))
+'
+start_over
+for kind in shared exclusive; do
+  expect 1 'a.json a.json.tmp' flock "--$kind" top/a.json.tmp
+  grep -q 'a.json.tmp is locked' out
+  expect 1 'a.json a.json.tmp' python3 -c "$hold_range" "$kind"
+  grep -q 'a.json.tmp is locked' out
+done
+expect 1 'a.json a.json.tmp' sh -c 'exec 7>> top/a.json.tmp; "$@" 7>&-; exit' sh
+grep -q 'a.json.tmp is open for writing' out
+expect 3 'a.json a.json.tmp' flock top
+expect 1 'a.json a.json.lock a.json.tmp' flock top/a.json.lock
+expect 0 'a.json a.json.lock'
+
+# A hard link to the original is a copy like any other, and so is a read-only one.
+start_over
+ln top/a.json top/a.json~
+chmod 444 top/a.json top/a.json.tmp
+expect 0 'a.json'
+
+# A pipe isn't opened, whether it's named like a leftover or like an original.
+start_over
+mkfifo top/a.json~ top/b.json
+printf '[]' > top/b.json~
+expect 1 'a.json a.json~ b.json b.json~' timeout 20
+
+# An original that's only a link to its leftover isn't a second copy.
+start_over
+mv top/a.json top/a.json.tmp
+ln -s a.json.tmp top/a.json
+expect 1 'a.json a.json.tmp'
+
+# A name needn't be UTF-8.
+start_over
+odd=$(printf 'b\377.json')
+printf '[3]' > "top/$odd.tmp"
+printf '[4' > "top/$odd~"
+expect 1 "a.json $odd leftovers-set-aside"
+[ "$(cat "top/$odd" "top/leftovers-set-aside/$odd/$odd~")" = '[3][4' ]
