@@ -54,6 +54,15 @@ pub fn delete_copies(
 
 fn delete_copy(folder: io.Folder, keeper: Held, leftover: Seen) {
   require leftover.name != keeper.seen.name
+  claim before io.Folder.remove(_, name, _) {
+    name == leftover.name and every contents: List<u8> {
+      every kept: List<u8> {
+        if io.holds(folder.name_of(name), contents) and io.holds(keeper.file.name, kept) {
+          kept.starts_with(contents)
+        }
+      }
+    }
+  }
 
   held = locks.hold_beside(folder, leftover, keeper)
   if compare(held.file, keeper.file) is not :covered {
@@ -72,6 +81,12 @@ spec fn has_locked(folder: io.Folder, name: Str) -> Bool {
 }
 
 fn require_complete(held: Held, checks: [Check]) {
+  claim every contents: List<u8> {
+    if succeeds and io.holds(held.file.name, contents) {
+      every check in checks { is_met(check.condition, contents) }
+    }
+  }
+
   if first_failed(held.file, checks) is not none {
     fail InUse { name: held.seen.name, sign: :changed }
   }

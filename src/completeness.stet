@@ -1,6 +1,6 @@
 // Recognizes a complete file by its contents.
 import io
-import json
+import ./json_syntax { Recognizer }
 
 pub type Condition =
   | begins_with(List<u8>)
@@ -28,7 +28,7 @@ pub fn first_failed(file: io.File, checks: [Check]) -> Check? {
   none
 }
 
-// This leaves JSON to the library, and says nothing about it.
+// This says nothing about JSON, which is only tested.
 pub spec fn is_met(condition: Condition, contents: [u8]) -> Bool {
   match condition {
     :begins_with(marker) => contents.starts_with(marker)
@@ -63,12 +63,14 @@ fn last_bytes(file: io.File, count: Size) -> List<u8> {
   file.read_exact(start, size - start) else fail file.error(:changed)
 }
 
-// A file that's too large to parse is a failure, since nobody can say that it's incomplete.
-fn is_whole_json(file: io.File) -> Bool {
-  contents = file.read_all(json.max_size)
-  options = json.Options { allow_duplicates: true, keep_deeper_raw: true }
-  document = json.parse_with(contents, options) catch _ { return false }
+const byte_order_mark = "\u{FEFF}"
 
-  // A number that was cut short is still a number.
-  document.root().value() is not :number(_)
+fn is_whole_json(file: io.File) -> Bool {
+  has_mark = file.read_exact(0, byte_order_mark.size) == byte_order_mark.bytes
+  var recognizer = Recognizer.new()
+  file.read_with(
+    at: if has_mark { byte_order_mark.size } else { 0 },
+    chunk => recognizer.add(chunk),
+  )
+  recognizer.is_whole()
 }

@@ -27,7 +27,7 @@ test "a least size" {
 
 test "no beginning of a JSON document is complete" {
   document = `{"a": [1, "}", {"b": null}], "a": 2}`
-  expect passes(document, :json)
+  expect passes(each("", "\u{FEFF}") + document, :json)
   expect not passes(document[..each(0..document.size)], :json)
   expect not passes(each("12", `{}{`, "[]\0\0"), :json)
 }

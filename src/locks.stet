@@ -82,6 +82,11 @@ pub fn hold_again(folder: io.Folder, seen: Seen) -> Held {
 // Like `hold_again`, for a file that may be a hard link to one that's held already. It's then under
 // that one's lock, which can't be taken twice.
 pub fn hold_beside(folder: io.Folder, seen: Seen, other: Held) -> Held {
+  claim if succeeds {
+    is_named(result, folder, seen.name)
+      and (is_locked_by_us(result) or result.seen.stat.is_same_file(other.seen.stat))
+  }
+
   if not seen.stat.is_same_file(other.seen.stat) { return hold_again(folder, seen) }
   file = folder.open(seen.name)
   if file.stat() != seen.stat { fail InUse { name: seen.name, sign: :changed } }
