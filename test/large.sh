@@ -1,0 +1,45 @@
+#!/bin/sh
+# Runs the built program, $PROGRAM, on files that are too large to hold in memory, and on a group
+# that has more files than it may keep open. It starts in an empty folder.
+set -eu
+
+cat > rules <<'END'
+application editor
+  temporary {name}.{random}.tmp
+files *.txt
+  ends-with .
+files *.json
+  json
+END
+
+# Runs the cleanup, and checks that it sets something aside, its totals, and that it stayed under 100 MB.
+expect_totals() {
+  python3 - "$PROGRAM" "$1" > out <<'END'
+import resource, subprocess, sys
+resource.setrlimit(resource.RLIMIT_NOFILE, (64, 64))
+code = subprocess.call([sys.argv[1], sys.argv[2], "--rules", "rules", "--apply"])
+assert code == 1, code
+assert resource.getrusage(resource.RUSAGE_CHILDREN).ru_maxrss < 100_000
+END
+  grep -qxF "Done: $2." out || { tail out; exit 1; }
+}
+
+# These are sparse, and the one that's set aside differs only beyond 2 GiB.
+mkdir huge
+for name in whole beginning different; do truncate -s 2G "huge/a.txt.$name.tmp"; done
+printf 'ab.' >> huge/a.txt.whole.tmp
+printf 'ab' >> huge/a.txt.beginning.tmp
+printf 'ax' >> huge/a.txt.different.tmp
+{ echo '['; yes '{"a": [1, 2]},' | head -n 10000000; echo '0]'; } > huge/b.json.1.tmp
+expect_totals huge 'restore 2, delete 1, set aside 1, leave 0'
+[ "$(tail -c 3 huge/a.txt)" = 'ab.' ]
+[ -f huge/leftovers-set-aside/a.txt/a.txt.different.tmp ]
+
+mkdir many
+for i in $(seq 500); do
+  printf 'version %s ends.' "$i" > "many/a.txt.whole$i.tmp"
+  printf 'version %s e' "$i" > "many/a.txt.part$i.tmp"
+done
+expect_totals many 'restore 0, delete 500, set aside 500, leave 0'
+[ "$(ls many/leftovers-set-aside/a.txt | grep -c whole)" = 500 ]
+rm -r huge many
