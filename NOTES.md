@@ -19,3 +19,26 @@
    disagrees with it.
 6. Whatever is set aside comes with an explanation.
 7. Nothing changes unless I ask for it.
+
+## Other rules
+- Only regular files are leftovers, and no link is followed below the folder. If the original is a
+  link, a folder or a pipe, its leftovers are left.
+- A leftover of a leftover, such as a.txt~.tmp, belongs to the real file.
+- If a name fits several files, those that a `files` line covers come first, and then those that
+  exist. If several still remain, the leftover is left.
+- Lock files and markers are never leftovers, and are never removed. A `lock` that isn't a regular
+  file counts as a marker. Any application's lock guards the whole group.
+- A backup whose original was deleted on purpose looks like any other, and is restored.
+- A restored or set-aside file is renamed, so it keeps its own permissions, owner and times. Of equal
+  copies, the first by name is the one that's kept.
+- If a set-aside file's name is taken, it gets a number, as in a.txt~.2. Folders named
+  leftovers-set-aside aren't entered, and nothing is ever removed from them.
+- A lone JSON number with nothing after it is incomplete, since it may have been cut short. The
+  `json` check allows a byte-order mark, and doesn't check that strings are UTF-8.
+- Trouble with one file stops the rest of its group, and the other groups go on. If a sync fails
+  just after a move, the file is reported as left, with the error, though it may have moved.
+- A power cut may bring back a deleted leftover, or leave a moved one under both names. Running
+  again is always safe.
+- Even a preview locks files for a moment, as that's how it notices other locks.
+- A folder is locked while its leftovers are handled. If another program or run has its lock, its
+  leftovers are skipped, and the exit code is 3.

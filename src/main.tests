@@ -383,3 +383,19 @@ test "a new temporary that takes no lock is noticed up to the last instant" with
     expect losses == 1
   })
 }
+
+const example_rules: [u8] = embed "../example.rules"
+
+test "the example in README.md" with scenarios {
+  with_files(
+    [(".plan.json.x7.tmp", `{"a": 1}`), ("plan.json.part", `{"a"`), ("plan.json.bak", `{"b`)],
+    () => {
+      write_file("rules", example_rules)
+      expect run_command(apply).exit_code == 1
+      expect has_just([
+        ("plan.json", `{"a": 1}`),
+        ("leftovers-set-aside/plan.json/plan.json.bak", `{"b`),
+      ])
+    },
+  )
+}
