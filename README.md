@@ -71,16 +71,16 @@ Proved, where what's said of contents supposes that nobody rewrites a file while
 - A file is deleted or moved only after this program has taken both kinds of lock on it, and found no
   other. A hard link to the kept file is under that file's locks.
 - Files are changed only by those deletions, by moves that refuse to replace anything, and by making
-  folders and adding to a note. The note is added to before a file is set aside.
+  folders and adding to a note in leftovers-set-aside. That's added to before a file is set aside.
 - None of that happens without `--apply`.
 
 Those proofs leave out the `json` check, which is tested against the library's parser. That the kept
 file isn't the one being deleted is checked on every deletion.
 
-Only tested: reading the rules, grouping by name, finding the versions, what the report and the notes
-say, noticing writers that take no lock, and that locks are held until the change is made. Whole
-runs are tested against a simple model, with a kill, a power cut or a failing disk at their file
-operations, and beside other runs. Scripts try real locks, and files of 2 GiB.
+Only tested: reading the rules, picking a file's checks, grouping by name, finding the versions, what
+the report and the notes say, noticing writers that take no lock, and that locks are held until the
+change is made. Whole runs are tested against a simple model, with a kill, a power cut or a failing
+disk at their file operations, and beside other runs. Scripts try real locks, and files of 2 GiB.
 
 A program that takes no lock can still slip in between the last check and a deletion, since Linux
 can't do both in one step. And unless you're root, Linux doesn't say whether another user's file is

@@ -116,6 +116,9 @@ pub fn set_aside(folder: io.Folder, leftover: Seen, target: Str, reason: Str) {
     has_locked(folder, from) and io.Folder.append_lines returned _
   }
 
+  // No file of the user's is added to.
+  claim before io.Folder.append_lines(_, path, _, _) { path.starts_with("leftovers-set-aside/") }
+
   _held = locks.hold_again(folder, leftover)
   folder.make_folders(shelf.folder_for(target))
   name = shelf.free_name(folder, target, leftover.name)
