@@ -399,3 +399,86 @@ test "the example in README.md" with scenarios {
     },
   )
 }
+
+const editor_rules = [
+  "application editor",
+  `temporary #{name}#`,
+  `partial {name}.part`,
+  `backup {name}.bak`,
+  `lock .{name}.lock`,
+  `marker .#{name}`,
+  "files *.json",
+  "json",
+].join("\n")
+
+// Returns the open file, which stays locked until it's dropped.
+fn lock(name: Str) -> io.File { try_to_lock(name) else panic("the file is there, and free") }
+
+test "a lock file that's named after a temporary protects it while it's held" with scenarios {
+  files: List<(Text, Text)> = [
+    (".plan.json.part.lock", ""),
+    ("plan.json", `{"a":1}`),
+    ("plan.json.part", `{"a"`),
+  ]
+  with_files(files, () => {
+    write_file("rules", editor_rules)
+    writer = lock(".plan.json.part.lock")
+    while_held = lines([
+      "plan.json",
+      "  leave      plan.json.part: .plan.json.part.lock is locked",
+      "Done: restore 0, delete 0, set aside 0, leave 1.",
+    ])
+    expect run_command(apply) == CommandResult { exit_code: 1, stdout: while_held }
+    expect has_just(files)
+
+    on_machine(() => writer.unlock())
+    once_free = lines([
+      "plan.json (complete)",
+      "  delete     plan.json.part: editor partial, 4 bytes, equals or begins plan.json",
+      "Done: restore 0, delete 1, set aside 0, leave 0.",
+    ])
+    expect run_command(apply) == CommandResult { stdout: once_free }
+    expect has_just(files[..2])
+  })
+}
+
+test "a backup that's being edited is left, and so is its autosave" with scenarios {
+  files: List<(Text, Text)> = [
+    ("plan.json.bak", `{"a":1}`),
+    ("#plan.json.bak#", `{"a":2}`),
+    (".#plan.json.bak", ""),
+  ]
+  with_files(files, () => {
+    write_file("rules", editor_rules)
+    stdout = lines([
+      "plan.json",
+      "  leave      #plan.json.bak#: .#plan.json.bak marks the file as in use",
+      "  leave      plan.json.bak: .#plan.json.bak marks the file as in use",
+      "Done: restore 0, delete 0, set aside 0, leave 2.",
+    ])
+    expect run_command(apply) == CommandResult { exit_code: 1, stdout }
+    expect has_just(files)
+  })
+}
+
+test "a marker counts even if the leftover that it's named after isn't there" with scenarios {
+  files: List<(Text, Text)> = [
+    ("a.json", "[1]"),
+    ("a.json.bak", "[1]"),
+    (".#a.json.part.bak", ""),
+    ("b.json", "[2]"),
+    ("b.json.part", "[2"),
+  ]
+  with_files(files, () => {
+    write_file("rules", editor_rules)
+    stdout = lines([
+      "a.json",
+      "  leave      a.json.bak: .#a.json.part.bak marks the file as in use",
+      "b.json (complete)",
+      "  delete     b.json.part: editor partial, 2 bytes, equals or begins b.json",
+      "Done: restore 0, delete 1, set aside 0, leave 1.",
+    ])
+    expect run_command(apply) == CommandResult { exit_code: 1, stdout }
+    expect has_just(files[..4])
+  })
+}
