@@ -65,6 +65,13 @@ test "a lock that isn't a regular file is a marker" {
   expect grouped(["a.txt.lock.tmp/", "a.txt~"]).groups[0].markers == ["a.txt.lock.tmp"]
 }
 
+test "a guard whose name has several readings guards each file, whichever of them exist" {
+  original: Str = each("a.txt", ".a.txt", "b.txt")
+  groups = grouped([".#.a.txt.tmp", ".a.txt~", "a.txt~", "b.txt~", original]).groups
+  expect groups.filter_map(each => if each.markers.is_empty() { none } else { Text(each.target) })
+    == [".a.txt", "a.txt"]
+}
+
 table Fragment | text: Str {
   name         | "a"
   dot          | "."

@@ -362,10 +362,29 @@ fn try_to_lock(name: Str) -> io.File? {
 }
 
 test "a writer that gets a lock at any point of a run keeps its temporary" with scenarios {
-  with_files([("a.txt", "One."), ("a.txt.lock", ""), ("a.txt.tmp", "On")], () => {
-    name: Str = each("a.txt.tmp", "a.txt.lock")
+  files: List<(Text, Text)> = [
+    ("a.txt", "One."),
+    ("a.txt.lock", ""),
+    ("a.txt.tmp", "On"),
+    ("a.txt.tmp.lock", ""),
+  ]
+  with_files(files, () => {
+    name: Str = each("a.txt.tmp", "a.txt.lock", "a.txt.tmp.lock")
     lock = interrupt_run(each(1..=many_operations), () => try_to_lock(name))
     expect read_file("top/a.txt.tmp") == if lock is some(some(_)) { some("On") } else { none }
+  })
+}
+
+test "a leftover isn't restored or set aside once a writer has its lock file" with scenarios {
+  text: Text = each("One.", "On")
+  files: List<(Text, Text)> = [("a.txt.tmp", text), ("a.txt.tmp.lock", "")]
+  with_files(files, () => {
+    // A lock that comes just after the move finds the leftover gone already.
+    met = interrupt_run(each(1..=many_operations), () => {
+      (try_to_lock("a.txt.tmp.lock"), read_file("top/a.txt.tmp"))
+    })
+
+    expect read_file("top/a.txt.tmp") == if met is some((some(_), found)) { found } else { none }
   })
 }
 
@@ -480,5 +499,61 @@ test "a marker counts even if the leftover that it's named after isn't there" wi
     ])
     expect run_command(apply) == CommandResult { exit_code: 1, stdout }
     expect has_just(files[..4])
+  })
+}
+
+// The ways in which `rules_text` names a leftover. The tests below spell names from these, and
+// never take one apart, so they can't share a mistake with the grouping.
+table Spelling | before: Str | after: Str {
+  temporary    | ""          | ".tmp"
+  hidden       | "."         | ".tmp"
+  numbered     | ""          | ".1.part"
+  backup       | ""          | "~"
+}
+
+fn Spelling.of(self, name: Str) -> Text { "{@before}{name}{@after}" }
+
+// With no spellings, this is the file itself, and with two, a leftover of a leftover.
+fn spell(file: Str, spellings: [Spelling]) -> Text {
+  var name = Text(file)
+  for spelling in spellings { name = spelling.of(name) }
+  name
+}
+
+type Guard = held_lock | free_lock | lock_folder | marker_file | marker_link
+
+test "a guard that's named after a file, or any leftover of it, protects just its group" (
+  guard: Guard,
+  spellings: List<Spelling>,
+  is_named_file_there: Bool,
+  has_original: Bool,
+) with scenarios {
+  named = spell("a.txt", spellings.first_items(3))
+  name = if guard is :marker_file | :marker_link { ".#{named}" } else { "{named}.lock" }
+  var group = Map.of_pairs([(Text("a.txt~"), Text("A."))])
+  if is_named_file_there { group[named] = "A." }
+
+  // A hidden name fits .a.txt too, and only goes to a.txt if that's there.
+  if has_original or named.starts_with(".") { group["a.txt"] = "A." }
+
+  with_files(group.map((path, text) => (Text(path), Text(text))) + [("b.txt~", "B.")], () => {
+    match guard {
+      :lock_folder => on_machine(() => io.make_folders("top/{name}"))
+      :marker_link => on_machine(() => file_details.make_symlink("ann@host", "top/{name}"))
+      :held_lock | :free_lock | :marker_file => write_file("top/{name}", "")
+    }
+
+    _writer = if guard is :held_lock { some(lock(name)) } else { none }
+    result = run_command(apply)
+    var after = files_now()
+    expect after.swap_remove("b.txt") == "B."
+    expect (after.swap_remove(name) == "") == (guard is not :lock_folder | :marker_link)
+    if guard is :free_lock {
+      expect result.exit_code == 0 and after == Map.of_pairs([("a.txt", "A.")])
+    } else {
+      sign: Str = if guard is :held_lock { "is locked" } else { "marks the file as in use" }
+      expect result.exit_code == 1 and after == group
+      expect result.stdout.contains("  leave      a.txt~: {name} {sign}\n")
+    }
   })
 }
