@@ -13,7 +13,8 @@
 1. The only complete copy of my file is never deleted, even if the power fails during the cleanup.
 2. A leftover is deleted only when its bytes equal a surviving complete file, or the beginning of
    one.
-3. A temporary that's locked is left alone.
+3. A temporary that's locked is left alone, whether the lock is on the file itself, or is a lock
+   file or a marker that my rules name for it.
 4. Nothing of mine is overwritten, and only leftovers are deleted or moved.
 5. A missing file is restored only from a complete copy, and only if no other complete copy
    disagrees with it.
@@ -28,6 +29,8 @@
   exist. If several still remain, the leftover is left.
 - Lock files and markers are never leftovers, and are never removed. A `lock` that isn't a regular
   file counts as a marker. Any application's lock guards the whole group.
+- A lock file or a marker that's named after a name with several readings guards the file of each
+  reading, even where a leftover of that name would be given to just one of them.
 - A backup whose original was deleted on purpose looks like any other, and is restored.
 - A restored or set-aside file is renamed, so it keeps its own permissions, owner and times. Of equal
   copies, the first by name is the one that's kept.

@@ -59,6 +59,10 @@ In a pattern, `{name}` is the intended file, in the same folder. `{random}` is A
 and underscores, `{number}` is digits, and `{random:6}` or `{number:6}` is exactly six of them. A
 wildcard can have `*` and `?`.
 
+A `lock` or a `marker` guards a file's whole group if its `{name}` is that file, or any name that
+would be a leftover of it, such as plan.json.part or #plan.json.bak#. That leftover needn't be there.
+If the name could be for several files, it guards each.
+
 "Complete" means only what your checks say. If they let a truncated file pass, it may be restored.
 
 ## What's proved, and what's tested
@@ -78,9 +82,10 @@ Those proofs leave out the `json` check, which is tested against the library's p
 file isn't the one being deleted is checked on every deletion.
 
 Only tested: reading the rules, picking a file's checks, grouping by name, finding the versions, what
-the report and the notes say, noticing writers that take no lock, and that locks are held until the
-change is made. Whole runs are tested against a simple model, with a kill, a power cut or a failing
-disk at their file operations, and beside other runs. Scripts try real locks, and files of 2 GiB.
+the report and the notes say, heeding lock files and markers, noticing writers that take no lock, and
+that locks are held until the change is made. Whole runs are tested against a simple model, with a
+kill, a power cut or a failing disk at their file operations, and beside other runs. Scripts try real
+locks, and files of 2 GiB.
 
 A program that takes no lock can still slip in between the last check and a deletion, since Linux
 can't do both in one step. And unless you're root, Linux doesn't say whether another user's file is

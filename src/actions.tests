@@ -53,6 +53,16 @@ test "nothing is deleted once either file has been locked" {
   expect top().exists("a~")
 }
 
+test "a second name for the keeper stays while its lock file is held" {
+  kept = put("a", "One.")
+  file_details.make_hard_link("top/a", "top/a~")
+  _writer = io.lock("top/a~.lock")
+  expect delete(Seen { name: "a~", stat: kept.stat, lock_files: ["a~.lock"] }) fails InUse {
+    name: "a~.lock",
+    sign: :locked,
+  }
+}
+
 test "a keeper that wasn't on the disk yet survives a power cut after its copy is deleted" {
   leftover = put("a~", "One.")
   top().save("a", "One.", durable: false)

@@ -8,7 +8,10 @@ pub data Leftover { name: Text, origin: Text }
 pub data Group {
   target: Text,
   leftovers: List<Leftover> = [],
-  lock_files: List<Text> = [],
+  lock_files: List<Text> = [],  // named after the target
+
+  // The other lock files, by the leftover that they're named after, which needn't be there.
+  leftover_lock_files: Map<Text, List<Text>> = Map(),
   markers: List<Text> = [],
 }
 
@@ -35,19 +38,29 @@ pub fn group(rules: Rules, entries: [Entry]) -> Grouping {
     }
   }
 
-  // Emacs locks by making a link, and some programs by making a folder, so those count as markers.
-  for entry in entries {
-    for reading in readings(rules, entry.name, role => is_guard(role)) {
-      edit guarded = groups.get(reading.target) else continue
+  for entry in entries { add_guard(rules, entry, edit groups) }
+
+  Grouping { groups: groups.values().sorted_by(each => each.target), ambiguous }
+}
+
+// If the entry is a lock file or a marker, adds it to the group of every file that its name fits.
+fn add_guard(rules: Rules, entry: Entry, edit groups: Map<Text, Group>) {
+  found = readings(rules, entry.name, role => is_guard(role))
+  for reading in found {
+    for target in final_targets(rules, reading.target) {
+      edit guarded = groups.get(target) else continue
+
+      // Emacs locks by making a link, and some programs by making a folder, so those are markers.
       if reading.naming.role is :marker or not entry.is_regular_file {
         guarded.markers.push_unique(entry.name)
-      } else {
+      } else if found.any(each => each.target == target) {
+        // However else its name can be read, it's only listed here, as it can't be locked twice.
         guarded.lock_files.push_unique(entry.name)
+      } else {
+        guarded.leftover_lock_files.get_or_insert(reading.target, []).push_unique(entry.name)
       }
     }
   }
-
-  Grouping { groups: groups.values().sorted_by(each => each.target), ambiguous }
 }
 
 table is_guard(role: Role) -> Bool {

@@ -12,11 +12,11 @@ pub table Sign     | wording: Str {
   marker           | "marks the file as in use"
 }
 
-// A file as it was when it was examined.
-pub data Seen { name: Text, stat: io.Stat }
+// A file as it was when it was examined, and the lock files that have to be held to change it.
+pub data Seen { name: Text, stat: io.Stat, lock_files: List<Text> = [] }
 
-// An open file, which stays locked until this is dropped.
-pub type Held { pub readonly file: io.File, pub readonly seen: Seen }
+// An open file, which stays locked until this is dropped, along with any lock files of its own.
+pub type Held { pub readonly file: io.File, pub readonly seen: Seen, lock_files: List<Held> = [] }
 
 // The longest range that can be locked, which is far beyond the end of any file.
 const whole_file = 1 << 61
@@ -72,11 +72,17 @@ pub fn hold_if_present(folder: io.Folder, name: Str) -> Held? {
   hold(folder, name) catch io.Error { reason: :missing, .. } { return none }
 }
 
-// Like `hold`, but the name has to lead to the file that was examined, just as it was then.
+pub fn hold_lock_files(folder: io.Folder, names: [Text]) -> List<Held> {
+  names.filter_map(name => hold_if_present(folder, name))
+}
+
+// Like `hold`, but the name has to lead to the file that was examined, just as it was then. This
+// holds its lock files too.
 pub fn hold_again(folder: io.Folder, seen: Seen) -> Held {
+  lock_files = hold_lock_files(folder, seen.lock_files)
   held = hold(folder, seen.name)
   if held.seen.stat != seen.stat { fail InUse { name: seen.name, sign: :changed } }
-  held
+  Held { ..held, lock_files }
 }
 
 // Like `hold_again`, for a file that may be a hard link to one that's held already. It's then under
@@ -88,9 +94,10 @@ pub fn hold_beside(folder: io.Folder, seen: Seen, other: Held) -> Held {
   }
 
   if not seen.stat.is_same_file(other.seen.stat) { return hold_again(folder, seen) }
+  lock_files = hold_lock_files(folder, seen.lock_files)
   file = folder.open(seen.name)
   if file.stat() != seen.stat { fail InUse { name: seen.name, sign: :changed } }
-  Held { file, seen }
+  Held { file, seen, lock_files }
 }
 
 // Locks don't stop a program that ignores them, so call this last thing before a change.

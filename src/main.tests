@@ -334,7 +334,7 @@ test "several runs at once lose nothing, even from different levels" with scenar
 }
 
 // This is more than a run on one small group makes, which `interrupt_run` checks.
-const many_operations = 80
+const many_operations = 120
 
 // Runs `meddle` just before this file operation of a run. Returns none if the run ended first.
 fn interrupt_run<R>(operation: Int, meddle: concurrent fn() -> R) -> R? {
@@ -499,6 +499,15 @@ test "a marker counts even if the leftover that it's named after isn't there" wi
     ])
     expect run_command(apply) == CommandResult { exit_code: 1, stdout }
     expect has_just(files[..4])
+  })
+}
+
+test "a lock file that's read as both the file's and a leftover's is taken once" with scenarios {
+  files: List<(Text, Text)> = [("a.txt", "A."), ("a.txt.tmp.lock", ""), ("a.txt.tmp", "A")]
+  with_files(files, () => {
+    write_file("rules", rules_text + "\napplication other\n" + `lock {name}.{random}.lock`)
+    expect run_command(apply).exit_code == 0
+    expect has_just(files[..2])
   })
 }
 

@@ -12,11 +12,14 @@ pub data Survey { original: Original, leftovers: List<Examined> }
 
 // Fails with `InUse` if any file of the group is, since its writer may still need the others.
 pub fn examine(folder: io.Folder, group: Group, checks: [Check]) -> Survey {
+  // Each lock is let go at once, since a group can have more files than a process may keep open.
+  for _, names in group.leftover_lock_files { _ = locks.hold_lock_files(folder, names) }
+
   var present = List<(Seen, Text)>()
   for leftover in group.leftovers {
-    // Each lock is let go at once, since a group can have more files than a process may keep open.
     held = locks.hold_if_present(folder, leftover.name) else continue
-    present.push((held.seen, leftover.origin))
+    lock_files: List<Text> = group.leftover_lock_files.get(leftover.name) else []
+    present.push((Seen { ..held.seen, lock_files }, leftover.origin))
   }
 
   original = examine_original(folder, group.target, checks)

@@ -119,7 +119,7 @@ fn settle(folder: io.Folder, group: Group, rules: Rules, mode: Mode, edit outcom
   }
 
   // These keep the application from starting a save until the group is settled.
-  _lock_files = group.lock_files.filter_map(name => locks.hold_if_present(folder, name))
+  _lock_files = locks.hold_lock_files(folder, group.lock_files)
 
   found = survey.examine(folder, group, checks)
   has_waiting = found.original is :missing and shelf.has_waiting(folder, group.target)

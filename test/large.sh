@@ -1,11 +1,13 @@
 #!/bin/sh
 # Runs the built program, $PROGRAM, on files that are too large to hold in memory, and on a group
-# that has more files than it may keep open. It starts in an empty folder.
+# that has more leftovers and lock files than it may keep open. It starts in an empty
+# folder.
 set -eu
 
 cat > rules <<'END'
 application editor
   temporary {name}.{random}.tmp
+  lock {name}.lock
 files *.txt
   ends-with .
 files *.json
@@ -39,6 +41,7 @@ mkdir many
 for i in $(seq 500); do
   printf 'version %s ends.' "$i" > "many/a.txt.whole$i.tmp"
   printf 'version %s e' "$i" > "many/a.txt.part$i.tmp"
+  touch "many/a.txt.whole$i.tmp.lock" "many/a.txt.part$i.tmp.lock"
 done
 expect_totals many 'restore 0, delete 500, set aside 500, leave 0'
 [ "$(ls many/leftovers-set-aside/a.txt | grep -c whole)" = 500 ]

@@ -54,6 +54,14 @@ expect 3 'a.json a.json.tmp' flock top
 expect 1 'a.json a.json.lock a.json.tmp' flock top/a.json.lock
 expect 0 'a.json a.json.lock'
 
+# So does a lock file that's named after it, or after another leftover that isn't there.
+for lock in a.json.tmp.lock a.json~.tmp.lock; do
+  start_over
+  expect 1 "a.json a.json.tmp $lock" flock "top/$lock"
+  grep -qF "$lock is locked" out
+  expect 0 "a.json $lock"
+done
+
 # A hard link to the original is a copy like any other, and so is a read-only one.
 start_over
 ln top/a.json top/a.json~
