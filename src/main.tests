@@ -566,3 +566,80 @@ test "a guard that's named after a file, or any leftover of it, protects just it
     }
   })
 }
+
+const hidden_rules = [
+  "application editor",
+  `temporary {name}.tmp .{name}.tmp`,
+  `backup {name}~`,
+  `marker .#{name}`,
+  "files *.json",
+  "json",
+].join("\n")
+
+test "an old backup isn't restored beside a save whose name is unclear" with scenarios {
+  files: List<(Text, Text)> = [(".a.json.tmp", `{"new":1}`), ("a.json~", `{"old":1}`)]
+  with_files(files, () => {
+    write_file("rules", hidden_rules)
+    _writer = if each(false, true) { some(lock(".a.json.tmp")) } else { none }
+    stdout = lines([
+      ".a.json.tmp",
+      "  leave      .a.json.tmp: its name could be for .a.json or a.json",
+      "a.json",
+      "  leave      a.json~: .a.json.tmp may be a leftover of this file too",
+      "Done: restore 0, delete 0, set aside 0, leave 2.",
+    ])
+    for _ in 0..2 {
+      expect run_command(apply) == CommandResult { exit_code: 1, stdout }
+      expect has_just(files)
+    }
+  })
+}
+
+test "a name that's given to the one file that exists holds nothing up" with scenarios {
+  with_files([("a.json", "[1]"), (".a.json.tmp", "[1"), ("a.json~", "[1]")], () => {
+    write_file("rules", hidden_rules)
+    stdout = lines([
+      "a.json (complete)",
+      "  delete     a.json~: editor backup, 3 bytes, equals or begins a.json",
+      "  delete     .a.json.tmp: editor temporary, 2 bytes, equals or begins a.json",
+      "Done: restore 0, delete 2, set aside 0, leave 0.",
+    ])
+    expect run_command(apply) == CommandResult { stdout }
+    expect has_just([("a.json", "[1]")])
+  })
+}
+
+test "the first unclear leftover is the reason for each of its files, and no others"
+    with scenarios {
+  files: List<(Text, Text)> = [
+    (".a.json", "[0]"),
+    (".a.json~", "[0]"),
+    ("a.json", "[1]"),
+    ("a.json~", "[1]"),
+    (".#a.json", ""),
+    (".a.json.tmp", "["),
+    (".a.json.tmp~", "["),
+    ("b.json~", "[2]"),
+    ("sub/a.json~", "[3]"),
+  ]
+  with_files(files, () => {
+    write_file("rules", hidden_rules)
+    stdout = lines([
+      ".a.json.tmp",
+      "  leave      .a.json.tmp: its name could be for .a.json or a.json",
+      ".a.json.tmp~",
+      "  leave      .a.json.tmp~: its name could be for .a.json or a.json",
+      ".a.json",
+      "  leave      .a.json~: .a.json.tmp may be a leftover of this file too",
+      "a.json",
+      "  leave      a.json~: .a.json.tmp may be a leftover of this file too",
+      "b.json (missing)",
+      "  restore    b.json~: editor backup, 3 bytes, the only complete version",
+      "sub/a.json (missing)",
+      "  restore    a.json~: editor backup, 3 bytes, the only complete version",
+      "Nothing was changed. With --apply: restore 2, delete 0, set aside 0, leave 4.",
+    ])
+    expect run_command(preview) == CommandResult { exit_code: 1, stdout }
+    expect has_just(files)
+  })
+}
