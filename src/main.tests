@@ -643,3 +643,64 @@ test "the first unclear leftover is the reason for each of its files, and no oth
     expect has_just(files)
   })
 }
+
+// A leftover of a.txt or of .a.txt, or a leftover of such a leftover.
+data Stray { is_of_hidden_file: Bool, spelling: Spelling, again: Spelling?, contents: Contents }
+
+fn Stray.name(self) -> Text {
+  name = @spelling.of(if @is_of_hidden_file { ".a.txt" } else { "a.txt" })
+  if @again is some(spelling) { spelling.of(name) } else { name }
+}
+
+const possible_files: List<Text> = ["a.txt", ".a.txt", "..a.txt", "...a.txt"]
+
+// The files that a stray may be a leftover of, found by spelling all of theirs. As README.md says,
+// those that exist rule out the others.
+fn may_be_for(name: Str, originals: [Text]) -> List<Text> {
+  fitting = possible_files.filter(file => Spelling.all.any(first => {
+    first.of(file) == name or Spelling.all.any(second => spell(file, [first, second]) == name)
+  }))
+
+  existing = fitting.filter(file => originals.has(file))
+  if existing.is_empty() { fitting } else { existing }
+}
+
+test "whatever the names, no restore has a rival, and just what's in doubt is left" (
+  strays: List<Stray>,
+  has_plain_file: Bool,
+  has_hidden_file: Bool,
+) with scenarios {
+  var originals = List<Text>()
+  if has_plain_file { originals.push("a.txt") }
+  if has_hidden_file { originals.push(".a.txt") }
+  leftovers = Map.of(strays.first_items(5), stray => (stray.name(), Text(stray.contents.text)))
+  unclear = leftovers.keys().filter(name => may_be_for(name, originals).size > 1).sorted()
+  files = leftovers.map((name, text) => (Text(name), Text(text)))
+    + originals.map(name => (Text(name), Text("A.")))
+
+  with_files(files, () => {
+    stdout = run_command(apply).stdout
+    after = files_now()
+    for name, text in leftovers {
+      for file in may_be_for(name, originals) {
+        if not originals.has(file) and after.get(file) is some(restored) and is_complete(text) {
+          expect restored.starts_with(text)
+        }
+      }
+    }
+
+    for name, text in leftovers {
+      [file] = may_be_for(name, originals) else {
+        expect after.get(name) == text
+        continue
+      }
+
+      if unclear.first_where(other => may_be_for(other, originals).has(file)) is some(other) {
+        expect after.get(name) == text
+        expect stdout.contains("  leave      {name}: {other} may be a leftover of this file too\n")
+      } else {
+        expect not after.has(name)
+      }
+    }
+  })
+}
