@@ -16,8 +16,8 @@
 3. A temporary that's locked is left alone, whether the lock is on the file itself, or is a lock
    file or a marker that my rules name for it.
 4. Nothing of mine is overwritten, and only leftovers are deleted or moved.
-5. A missing file is restored only from a complete copy, and only if no other complete copy
-   disagrees with it.
+5. A missing file is restored only from a complete copy, and never while a different complete file
+   beside it may be a leftover of it.
 6. Whatever is set aside comes with an explanation.
 7. Nothing changes unless I ask for it.
 
@@ -25,8 +25,8 @@
 - Only regular files are leftovers, and no link is followed below the folder. If the original is a
   link, a folder or a pipe, its leftovers are left.
 - A leftover of a leftover, such as a.txt~.tmp, belongs to the real file.
-- If a name fits several files, those that a `files` line covers come first, and then those that
-  exist. If several still remain, the leftover is left.
+- A leftover whose name could be for several files is the reason that's given for leaving their
+  groups, before any other. Of several such leftovers, the first by name is given.
 - Lock files and markers are never leftovers, and are never removed. A `lock` that isn't a regular
   file counts as a marker. Any application's lock guards the whole group.
 - A lock file or a marker that's named after a name with several readings guards the file of each

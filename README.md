@@ -32,10 +32,18 @@ command line or the rules, and 3 if a file or folder couldn't be read, locked or
 
 | Verdict | When |
 |-|-|
-| leave | Any file of its group is in use: it has an flock or an fcntl lock, is open for writing, or has a marker. Or the rules can't tell what it was meant to be, or whether that's complete. |
+| leave | Any file of its group is in use: it has an flock or an fcntl lock, is open for writing, or has a marker. Or the rules can't tell what it was meant to be, or whether that's complete. Or an unclear leftover may be of the same file. |
 | delete | Its bytes equal or begin a complete copy that's kept: the original, or another leftover of it. |
 | restore | The original is missing, this is its only complete version, and none of its leftovers are waiting from an earlier run. |
 | set aside | Otherwise. It moves to `leftovers-set-aside/FILE/`, beside the file, where WHY.txt gives the reason. |
+
+A name can have several readings: with `{name}.tmp` and `.{name}.tmp`, .a.json.tmp fits both .a.json
+and a.json. Files that a `files` line covers come first, and then those that exist. If several still
+remain, the leftover is unclear. It's left, and so is every leftover of each of those files in that
+folder, whatever its contents or locks, until you rename or remove it.
+
+That only protects the files that remain. If .a.json exists and a.json doesn't, .a.json.tmp is given
+to .a.json alone, and a.json may be restored from a backup without being compared with it.
 
 ## The rules file
 

@@ -13,6 +13,9 @@ pub data Group {
   // The other lock files, by the leftover that they're named after, which needn't be there.
   leftover_lock_files: Map<Text, List<Text>> = Map(),
   markers: List<Text> = [],
+
+  // The first by name of the ambiguous leftovers that could be for the target.
+  possible_leftover: Text? = none,
 }
 
 // A leftover whose name fits several files equally well.
@@ -35,6 +38,13 @@ pub fn group(rules: Rules, entries: [Entry]) -> Grouping {
         .push(Leftover { name: entry.name, origin })
     } else {
       ambiguous.push(Ambiguous { name: entry.name, targets })
+    }
+  }
+
+  for leftover in ambiguous.sorted_by(each => each.name) {
+    for target in leftover.targets {
+      edit doubted = groups.get(target) else continue
+      if doubted.possible_leftover is none { doubted.possible_leftover = leftover.name }
     }
   }
 

@@ -81,6 +81,9 @@ table Obstacle | wording: Str {
   not_regular  | "the original isn't a regular file"
 }
 
+// A group can't be judged without this leftover, which could also be another file's.
+data PossibleLeftover { name: Text }
+
 fn sweep_group(
   folder: io.Folder,
   path: Str,
@@ -92,6 +95,7 @@ fn sweep_group(
   var outcome = Outcome {}
   settle(folder, group, rules, mode, edit outcome) catch trouble {
     reason: Text = match trouble {
+      PossibleLeftover(unclear) => "{unclear.name} may be a leftover of this file too"
       Obstacle(obstacle) => obstacle.wording
       InUse(busy) => "{busy.name} {busy.sign.wording}"
       io.Error(failure) => {
@@ -112,6 +116,7 @@ fn sweep_group(
 }
 
 fn settle(folder: io.Folder, group: Group, rules: Rules, mode: Mode, edit outcome: Outcome) {
+  if group.possible_leftover is some(name) { fail PossibleLeftover { name } }
   if group.markers.first() is some(name) { fail InUse { name, sign: :marker } }
   checks = rules.checks_for(group.target) else fail Obstacle.no_checks
   if folder.stat(group.target) is some(stat) and stat.kind is not :file {
