@@ -1,13 +1,10 @@
 # Notes
 
 ## Open questions
-- **Is a complete leftover redundant when it's the beginning of a longer complete file?** It could
-  be a newer save from which the last lines were cut. SPEC.md counts "the beginning of one" as
-  redundant, so it's deleted, and the longer file stays.
-- **Should one of several different complete versions be restored?** Times don't say which one the
-  user wants, so none is restored, and all are set aside.
-- **Should a complete leftover replace an original that's there but incomplete?** SPEC.md only
-  restores missing originals, so the original stays as it is, and the leftover is set aside.
+- **Should a name that's given to one file still stop the restore of another that it fits?** If
+  .a.json exists and a.json doesn't, .a.json.tmp counts as a leftover of .a.json alone, so a.json~ can
+  be restored though the two differ. The ticket keeps that as a limit, so "may be" in rule 5 means
+  after the preferences that README.md gives.
 
 ## Rules that must always hold
 1. The only complete copy of my file is never deleted, even if the power fails during the cleanup.
@@ -22,6 +19,9 @@
 7. Nothing changes unless I ask for it.
 
 ## Other rules
+- A complete leftover that begins a longer complete file is redundant, so it's deleted.
+- Of several different complete versions, none is restored, and all are set aside.
+- An original that's there but incomplete isn't replaced. A complete leftover of it is set aside.
 - Only regular files are leftovers, and no link is followed below the folder. If the original is a
   link, a folder or a pipe, its leftovers are left.
 - A leftover of a leftover, such as a.txt~.tmp, belongs to the real file.

@@ -96,5 +96,6 @@ kill, a power cut or a failing disk at their file operations, and beside other r
 locks, and files of 2 GiB.
 
 A program that takes no lock can still slip in between the last check and a deletion, since Linux
-can't do both in one step. And unless you're root, Linux doesn't say whether another user's file is
-open, so only its locks count.
+can't do both in one step. Lock files and markers are found when their folder is listed, so one
+that's made later in the run isn't seen. And unless you're root, Linux doesn't say whether another
+user's file is open, so only its locks count.
