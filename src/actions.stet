@@ -2,7 +2,7 @@
 // again, so a survey that's wrong or out of date can't cost the user a file.
 import io
 import ./comparing { compare }
-import ./completeness { Check, first_failed, is_met }
+import ./completeness { Check, first_failed, is_complete }
 import ./locks { Held, InUse, Seen, is_locked_by_us, is_named }
 import ./shelf
 
@@ -20,7 +20,7 @@ pub fn delete_copies(
       every kept: List<u8> {
         if io.holds(folder.name_of(name), contents)
             and io.holds(folder.name_of(keeper_name), kept) {
-          kept.starts_with(contents) and every check in checks { is_met(check.condition, kept) }
+          kept.starts_with(contents) and is_complete(checks, kept)
         }
       }
     }
@@ -82,9 +82,7 @@ spec fn has_locked(folder: io.Folder, name: Str) -> Bool {
 
 fn require_complete(held: Held, checks: [Check]) {
   claim every contents: List<u8> {
-    if succeeds and io.holds(held.file.name, contents) {
-      every check in checks { is_met(check.condition, contents) }
-    }
+    if succeeds and io.holds(held.file.name, contents) { is_complete(checks, contents) }
   }
 
   if first_failed(held.file, checks) is not none {
@@ -96,9 +94,7 @@ fn require_complete(held: Held, checks: [Check]) {
 pub fn restore(folder: io.Folder, leftover: Seen, target: Str, checks: [Check]) {
   claim before io.Folder.rename_new(_, from, to, _, _) {
     to == target and has_locked(folder, from) and every contents: List<u8> {
-      if io.holds(folder.name_of(from), contents) {
-        every check in checks { is_met(check.condition, contents) }
-      }
+      if io.holds(folder.name_of(from), contents) { is_complete(checks, contents) }
     }
   }
 

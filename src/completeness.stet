@@ -1,5 +1,6 @@
 // Recognizes a complete file by its contents.
 import io
+import ./json_grammar { is_document }
 import ./json_syntax { Recognizer }
 
 pub type Condition =
@@ -16,8 +17,8 @@ pub data Check { condition: Condition, wording: Text }
 pub fn first_failed(file: io.File, checks: [Check]) -> Check? {
   claim never uses files except [files.read]
   claim every contents: List<u8> {
-    if succeeds and result is none and io.holds(file.name, contents) {
-      every check in checks { is_met(check.condition, contents) }
+    if succeeds and io.holds(file.name, contents) {
+      (result is none) == is_complete(checks, contents)
     }
   }
 
@@ -28,23 +29,24 @@ pub fn first_failed(file: io.File, checks: [Check]) -> Check? {
   none
 }
 
-// This says nothing about JSON, which is only tested.
-pub spec fn is_met(condition: Condition, contents: [u8]) -> Bool {
+pub spec fn is_complete(checks: [Check], contents: [u8]) -> Bool {
+  every check in checks { is_met(check.condition, contents) }
+}
+
+spec fn is_met(condition: Condition, contents: [u8]) -> Bool {
   match condition {
     :begins_with(marker) => contents.starts_with(marker)
     :ends_with(marker) => contents.ends_with(marker)
     :near_end(marker, window) => contents[max(contents.size - window, 0)..].contains(marker)
     :min_size(size) => contents.size >= size
-    :json => true
+    :json => is_document(without_mark(contents))
   }
 }
 
 fn meets(file: io.File, condition: Condition) -> Bool {
   claim never uses files except [files.read]
   claim every contents: List<u8> {
-    if succeeds and condition is not :json and io.holds(file.name, contents) {
-      result == is_met(condition, contents)
-    }
+    if succeeds and io.holds(file.name, contents) { result == is_met(condition, contents) }
   }
 
   match condition {
@@ -65,12 +67,35 @@ fn last_bytes(file: io.File, count: Size) -> List<u8> {
 
 const byte_order_mark = "\u{FEFF}"
 
+spec fn without_mark(contents: [u8]) -> [u8] {
+  if contents.starts_with(byte_order_mark) { contents[byte_order_mark.size..] } else { contents }
+}
+
+const chunk_size = 64 * 1024
+
 fn is_whole_json(file: io.File) -> Bool {
+  claim never uses files except [files.read]
+  claim every contents: List<u8> {
+    if succeeds and io.holds(file.name, contents) { result == is_document(without_mark(contents)) }
+  }
+
+  size = file.size()
   has_mark = file.read_exact(0, byte_order_mark.size) == byte_order_mark.bytes
-  var recognizer = Recognizer.new()
-  file.read_with(
-    at: if has_mark { byte_order_mark.size } else { 0 },
-    chunk => recognizer.add(chunk),
-  )
+  start = if has_mark { byte_order_mark.size } else { 0 }
+  var recognizer = Recognizer.new(), at = start
+  while at < size {
+    invariant start <= at
+    invariant every contents: List<u8> {
+      if io.holds(file.name, contents) {
+        at <= size
+          and recognizer.accepts(contents[start..], at - start) == is_document(contents[start..])
+      }
+    }
+
+    chunk = file.read_exact(at, min(size - at, chunk_size)) else fail file.error(:changed)
+    recognizer.add(chunk)
+    at += chunk.size
+  }
+
   recognizer.is_whole()
 }

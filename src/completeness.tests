@@ -37,6 +37,16 @@ test "deeply nested JSON is still judged" {
   expect not passes("[".repeat(20_000) + "]".repeat(19_999), :json)
 }
 
+test "every byte of a JSON file counts, on either side of a chunk's edge" {
+  mark = each("", "\u{FEFF}")
+  document = " ".repeat(chunk_size - 2) + "true"
+  expect passes(mark + document, :json)
+
+  at = chunk_size + each(-1, 0, 1)
+  expect not passes(mark + document[..at], :json)
+  expect not passes(mark + document[..at] + "x" + document[at + 1..], :json)
+}
+
 test "the first check that fails is the one that's reported" {
   Fs.files["file"] = "ab".bytes
   checks = [

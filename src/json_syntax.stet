@@ -1,5 +1,8 @@
 // Recognizes one whole JSON document as its bytes go by. Parsing one would take many times its
 // size in memory, and this takes a byte for each level of nesting.
+import ./json_grammar as grammar { byte_at, is_document, spaces_end }
+
+part proofs/json_syntax
 
 type State =
   | value
@@ -39,16 +42,48 @@ table next_part(part: NumberPart, byte: u8) -> NumberPart? {
 // `closers` has the bracket that ends each open array or object.
 pub type Recognizer { state: State = :value, closers: List<u8> = [], is_in_key: Bool = false }
 
-pub fn Recognizer.new() -> Recognizer { Recognizer {} }
+pub fn Recognizer.new() -> Recognizer {
+  claim every text: List<u8> { result.accepts(text, 0) == is_document(text) }
+
+  Recognizer {}
+}
 
 // A number with nothing after it isn't whole, since it may have been cut short.
-pub fn Recognizer.is_whole(self) -> Bool { @state is :after_value and @closers.is_empty() }
+pub fn Recognizer.is_whole(self) -> Bool {
+  claim every text: List<u8> { result == @accepts(text, text.size) }
+
+  @state is :after_value and @closers.is_empty()
+}
 
 pub fn Recognizer.add(edit self, bytes: [u8]) {
-  for byte in bytes { @state = @next_state(byte) }
+  claim every text: List<u8> {
+    every at: Size {
+      if appears_at(text, bytes, at) {
+        @accepts(text, at + bytes.size) == (old self).accepts(text, at)
+      }
+    }
+  }
+
+  for done, byte in bytes {
+    invariant every text: List<u8> {
+      every at: Size {
+        if appears_at(text, bytes, at) { @accepts(text, at + done) == (old self).accepts(text, at) }
+      }
+    }
+
+    @state = @next_state(byte)
+  }
 }
 
 fn Recognizer.next_state(edit self, byte: u8) -> State {
+  claim every text: List<u8> {
+    every at in 0..text.size {
+      if text[at] == byte {
+        completes(result, @closers, @is_in_key, text, at + 1) == (old self).accepts(text, at)
+      }
+    }
+  }
+
   match @state {
     :string => match byte {
       '"' => if @is_in_key { :colon } else { :after_value }
@@ -83,6 +118,16 @@ fn Recognizer.next_state(edit self, byte: u8) -> State {
 }
 
 fn Recognizer.between_tokens(edit self, state: State, byte: u8) -> State {
+  proved require state is not :string | :escape | :hex_digits(_) | :word(_, _) | :number(_)
+  claim every text: List<u8> {
+    every at in 0..text.size {
+      if text[at] == byte {
+        completes(result, @closers, @is_in_key, text, at + 1)
+          == completes(state, old @closers, old @is_in_key, text, at)
+      }
+    }
+  }
+
   match (state, byte) {
     (_, ' ' | '\t' | '\n' | '\r') => state
     (:value_or_close | :key_or_close | :after_value, ']' | '}') => {
@@ -100,6 +145,16 @@ fn Recognizer.between_tokens(edit self, state: State, byte: u8) -> State {
 }
 
 fn Recognizer.begin_value(edit self, byte: u8) -> State {
+  proved require byte is not ' ' | '\t' | '\n' | '\r'
+  claim every text: List<u8> {
+    every at in 0..text.size {
+      if text[at] == byte {
+        completes(result, @closers, @is_in_key, text, at + 1)
+          == closes(old @closers, text, grammar.value_end(text, at))
+      }
+    }
+  }
+
   @is_in_key = false
   match byte {
     '[' => {
