@@ -3,9 +3,20 @@
 // Each function is given where a part of the document begins, and returns where that part ends, or
 // none if it's malformed or cut short.
 
+part proofs/json_grammar
+
 // A value, with only spaces around it.
 pub spec fn is_document(text: [u8]) -> Bool {
   value_end(text, 0) is some(end) and spaces_end(text, end) == text.size
+}
+
+// However a document is cut short, what's left isn't one, unless all that it lost is spaces.
+pub proof fn no_fragment_is_a_document(fragment: [u8], text: [u8]) {
+  require fragment.is_prefix_of(text), is_document(fragment), is_document(text)
+  claim every at in fragment.size..text.size { text[at] is ' ' | '\t' | '\n' | '\r' }
+
+  same_value(fragment, text, 0)
+  only_spaces(text, value_end(text, 0) else 0)
 }
 
 // This is 0 outside the text, which no rule accepts.
