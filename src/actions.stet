@@ -1,6 +1,7 @@
 // Every change that this program makes. Each action locks its files and checks its own conditions
 // again, so a survey that's wrong or out of date can't cost the user a file.
 import io
+import printf { replace_control_chars }
 import ./comparing { compare }
 import ./completeness { Check, first_failed, is_complete }
 import ./locks { Held, InUse, Seen, is_locked_by_us, is_named }
@@ -108,12 +109,33 @@ pub fn restore(folder: io.Folder, leftover: Seen, target: Str, checks: [Check]) 
 
 // Moves a leftover to the shelf. Its explanation is saved first, so that it's never without one.
 pub fn set_aside(folder: io.Folder, leftover: Seen, target: Str, reason: Str) {
-  claim before io.Folder.rename_new(_, from, _, _, _) {
-    has_locked(folder, from) and io.Folder.append_lines returned _
+  claim before io.Folder.rename_new(_, from, _, _, _) { has_locked(folder, from) }
+
+  // The leftover goes beside its file's note, which has a line with its new name and the reason.
+  claim before io.Folder.rename_new(within, from, to, _, into) {
+    within.handle == folder.handle
+      and into is none
+      and from == leftover.name
+      and any shelf.free_name(_, _, _) returned name {
+        to == "leftovers-set-aside/{target}/{name}"
+          and name != "WHY.txt"
+          and (from.has('/') or not name.has('/'))
+          and any io.Folder.append_lines(noted_in, note, line, _) returned _ {
+            noted_in.handle == folder.handle
+              and note == "leftovers-set-aside/{target}/WHY.txt"
+              and line.ends_with(
+                " {replace_control_chars(name)}: {replace_control_chars(reason)}\n"
+              )
+          }
+      }
   }
 
-  // No file of the user's is added to.
-  claim before io.Folder.append_lines(_, path, _, _) { path.starts_with("leftovers-set-aside/") }
+  // No file of the user's is added to, and no other folder is made.
+  claim before io.Folder.append_lines(_, path, _, _) {
+    path == "leftovers-set-aside/{target}/WHY.txt"
+  }
+
+  claim before io.Folder.make_folders(_, path, _, _) { path == "leftovers-set-aside/{target}" }
 
   _held = locks.hold_again(folder, leftover)
   folder.make_folders(shelf.folder_for(target))

@@ -20,8 +20,14 @@ const max_stem_bytes = 235
 
 // Applications use their names again, so a leftover gets a number if its own is taken.
 pub fn free_name(folder: io.Folder, target: Str, name: Str) -> Text {
+  claim if succeeds {
+    result != note_name and (name.has('/') or not result.has('/'))
+  }
+
   var candidate = Text(name), number = 1
   while candidate == note_name or folder.exists("{folder_for(target)}/{candidate}") {
+    invariant name.has('/') or not candidate.has('/')
+
     number += 1
     candidate = "{name.first_bytes(max_stem_bytes)}.{number}"
   }
@@ -30,11 +36,12 @@ pub fn free_name(folder: io.Folder, target: Str, name: Str) -> Text {
 }
 
 pub fn note_header(target: Str) -> Text {
-  one_line("Leftovers of {target}. Move any that you want back, and then remove this folder.")
+  "Leftovers of {printable(target)}. Move any that you want back, and then remove this folder.\n"
 }
 
 pub fn note_line(now: Moment, name: Str, reason: Str) -> Text {
-  one_line("{time.date(now)} {name}: {reason}")
+  "{time.date(now)} {printable(name)}: {printable(reason)}\n"
 }
 
-fn one_line(text: Str) -> Text { "{printf.replace_control_chars(text)}\n" }
+// Other people may have chosen the names, so none can add a line.
+fn printable(text: Str) -> Text { printf.replace_control_chars(text) }
