@@ -11,6 +11,9 @@ const checks = [Check { condition: :ends_with(".".bytes), wording: "dot" }]
 
 fn top() -> io.Folder { io.Folder.open_or_create("top") }
 
+// Every test's group is that of the file a.
+fn job_in(folder: io.Folder) -> Job { Job { folder, target: "a", checks, lock_files: [] } }
+
 // Saves a file, and returns it as a survey would have seen it.
 fn put(name: Str, text: Str) -> Seen {
   top().save(name, text)
@@ -19,7 +22,7 @@ fn put(name: Str, text: Str) -> Seen {
 
 fn delete(leftover: Seen) {
   var done = Set<Text>()
-  delete_copies(top(), "a", checks, [leftover], edit done)
+  delete_copies(job_in(top()), "a", [leftover], edit done)
   expect done.keys() == [leftover.name]
 }
 
@@ -73,28 +76,28 @@ test "a keeper that wasn't on the disk yet survives a power cut after its copy i
 
 test "a restored file is the leftover itself, so it keeps its times and permissions" {
   leftover = put("a~", "One.")
-  restore(top(), leftover, "a", checks)
+  restore(job_in(top()), leftover)
   expect top().list_names() == ["a"] and top().stat("a") == leftover.stat
 }
 
 test "a restore doesn't replace a file that has appeared" {
   leftover = put("a~", "One.")
   _ = put("a", "New")
-  expect restore(top(), leftover, "a", checks) fails InUse { name: "a", sign: :changed }
+  expect restore(job_in(top()), leftover) fails InUse { name: "a", sign: :changed }
   expect top().read_text("a") == "New" and top().read_text("a~") == "One."
 }
 
 test "a leftover that's incomplete or locked isn't restored" {
-  expect restore(top(), put("a~", "On"), "a", checks) fails InUse { sign: :changed, .. }
+  expect restore(job_in(top()), put("a~", "On")) fails InUse { sign: :changed, .. }
   leftover = put("a~", "One.")
   _writer = io.lock("top/a~")
-  expect restore(top(), leftover, "a", checks) fails InUse { sign: :locked, .. }
+  expect restore(job_in(top()), leftover) fails InUse { sign: :locked, .. }
   expect top().list_names() == ["a~"]
 }
 
 test "a leftover is set aside with its reason, and never over an earlier one" {
-  set_aside(top(), put("a~", "First"), "a", "one reason")
-  set_aside(top(), put("a~", "Second"), "a", "another\nreason")
+  set_aside(job_in(top()), put("a~", "First"), "one reason")
+  set_aside(job_in(top()), put("a~", "Second"), "another\nreason")
   expect top().list_names() == ["leftovers-set-aside"]
   expect top().read_text("leftovers-set-aside/a/a~") == "First"
   expect top().read_text("leftovers-set-aside/a/a~.2") == "Second"
@@ -107,23 +110,23 @@ test "a leftover is set aside with its reason, and never over an earlier one" {
 
 test "a name that's the note's, or as long as a name can be, is set aside too" {
   name: Text = each("WHY.txt", "é".repeat(127) + "~")
-  for text in ["First", "Second"] { set_aside(top(), put(name, text), "a", "why") }
+  for text in ["First", "Second"] { set_aside(job_in(top()), put(name, text), "why") }
   expect top().list_names("leftovers-set-aside/a").size == 3
 }
 
 test "a leftover stays if it's locked, or if its explanation can't be saved" {
   leftover = put("a~", "First")
   writer = io.lock("top/a~")
-  expect set_aside(top(), leftover, "a", "why") fails InUse { sign: :locked, .. }
+  expect set_aside(job_in(top()), leftover, "why") fails InUse { sign: :locked, .. }
   _ = take writer
   Fs.free_bytes = 0
-  expect set_aside(top(), leftover, "a", "why") fails io.Error { reason: :full, .. }
+  expect set_aside(job_in(top()), leftover, "why") fails io.Error { reason: :full, .. }
   expect top().exists("a~")
 }
 
 test "leftovers are waiting until a person has taken the last one away" {
   expect not shelf.has_waiting(top(), "a")
-  set_aside(top(), put("a~", "First"), "a", "why")
+  set_aside(job_in(top()), put("a~", "First"), "why")
   expect shelf.has_waiting(top(), "a") and not shelf.has_waiting(top(), "b")
   top().remove("leftovers-set-aside/a/a~")
   expect not shelf.has_waiting(top(), "a")

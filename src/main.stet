@@ -39,9 +39,9 @@ claim never uses io.Folder.make_folders except [actions.set_aside]
 claim never uses io.Folder.append_lines except [actions.set_aside]
 
 // Nothing changes without --apply.
-claim before actions.delete_copies(_, _, _, _, _) { is_asked_to_apply() }
-claim before actions.restore(_, _, _, _) { is_asked_to_apply() }
-claim before actions.set_aside(_, _, _, _) { is_asked_to_apply() }
+claim before actions.delete_copies(_, _, _, _) { is_asked_to_apply() }
+claim before actions.restore(_, _) { is_asked_to_apply() }
+claim before actions.set_aside(_, _, _) { is_asked_to_apply() }
 
 spec fn is_asked_to_apply() -> Bool {
   any cli.read<Options>(_, _, _, _, _) returned options { options.apply }

@@ -1,8 +1,7 @@
 // Goes through a tree of folders, and settles each group of leftovers. Trouble with one group or
 // folder leaves it as it is, and doesn't stop the others.
 import io
-import ./actions
-import ./completeness { Check }
+import ./actions { Job }
 import ./decisions { Fate, Original }
 import ./grouping { Entry, Group }
 import ./locks { InUse, Seen }
@@ -124,7 +123,7 @@ fn settle(folder: io.Folder, group: Group, rules: Rules, mode: Mode, edit outcom
   }
 
   // These keep the application from starting a save until the group is settled.
-  _lock_files = locks.hold_lock_files(folder, group.lock_files)
+  lock_files = locks.hold_lock_files(folder, group.lock_files)
 
   found = survey.examine(folder, group, checks)
   has_waiting = found.original is :missing and shelf.has_waiting(folder, group.target)
@@ -138,7 +137,7 @@ fn settle(folder: io.Folder, group: Group, rules: Rules, mode: Mode, edit outcom
   outcome.original = found.original
   outcome.planned = steps.map(step => step.line)
   if mode is :apply {
-    carry_out(folder, group.target, checks, steps, edit outcome.done)
+    carry_out(Job { folder, target: group.target, checks, lock_files }, steps, edit outcome.done)
   }
 }
 
@@ -146,27 +145,25 @@ data Step { leftover: Seen, fate: Fate, line: Line }
 
 // The order lets a later run finish what was interrupted. Nothing is set aside until the restore
 // is done, which it would prevent, or until the copies that it covers have been deleted.
-fn carry_out(folder: io.Folder, target: Str, checks: [Check], steps: [Step], edit done: Set<Text>) {
+fn carry_out(job: Job, steps: [Step], edit done: Set<Text>) {
   restored = steps.first_where(step => step.fate is :restore)?.leftover
   if restored is some(leftover) {
-    actions.restore(folder, leftover, target, checks)
+    actions.restore(job, leftover)
     done.add(leftover.name)
   }
 
   var copies_by_keeper = Map<Text, List<Seen>>()
   for step in steps {
     :delete(keeper) = step.fate else continue
-    name: Str = if restored?.name == keeper { target } else { keeper }
+    name: Str = if restored?.name == keeper { job.target } else { keeper }
     copies_by_keeper.get_or_insert(name, []).push(step.leftover)
   }
 
-  for keeper, copies in copies_by_keeper {
-    actions.delete_copies(folder, keeper, checks, copies, edit done)
-  }
+  for keeper, copies in copies_by_keeper { actions.delete_copies(job, keeper, copies, edit done) }
 
   for step in steps {
     if step.fate is not :set_aside(_) { continue }
-    actions.set_aside(folder, step.leftover, target, step.line.reason)
+    actions.set_aside(job, step.leftover, step.line.reason)
     done.add(step.leftover.name)
   }
 }
