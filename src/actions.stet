@@ -4,7 +4,7 @@ import io
 import printf { replace_control_chars }
 import ./comparing { compare }
 import ./completeness { Check, first_failed, is_complete }
-import ./locks { Held, InUse, Seen, is_locked_by_us, is_named }
+import ./locks { Held, InUse, Seen, is_among, is_confirmed, is_locked_by_us, is_named }
 import ./shelf
 
 // The group that's being settled. Its lock files stay locked for as long as a Job borrows them.
@@ -25,16 +25,15 @@ pub fn delete_copies(job: Job, keeper_name: Str, copies: [Seen], edit done: Set<
   }
 
   // The keeper and its name are on the disk first, and both files are locked.
-  claim before io.Folder.remove(_, name, _) {
-    io.Folder.sync(_, "") returned _ and any locks.hold(_, _) returned keeper {
-      is_named(keeper, job.folder, keeper_name)
-        and is_locked_by_us(keeper)
-        and (any io.File.sync(file) returned _ { file.name == keeper.file.name })
-        and any locks.hold_beside(_, _, _) returned held {
-          is_named(held, job.folder, name)
-            and (is_locked_by_us(held) or held.seen.stat.is_same_file(keeper.seen.stat))
-        }
-    }
+  claim before remove_held(_, held, keeper) {
+    is_named(keeper, job.folder, keeper_name)
+      and is_locked_by_us(keeper)
+      and (any io.Folder.sync(synced, path) returned _ {
+        synced.handle == job.folder.handle and path == ""
+      })
+      and (any io.File.sync(file) returned _ { file.handle == keeper.file.handle })
+      and (is_locked_by_us(held) or held.seen.stat.is_same_file(keeper.seen.stat))
+      and any leftover in copies { is_held_as(held, job.folder, leftover) }
   }
 
   keeper = locks.hold(job.folder, keeper_name)
@@ -67,15 +66,13 @@ fn delete_copy(job: Job, keeper: Held, leftover: Seen) {
     fail InUse { name: keeper.seen.name, sign: :changed }
   }
 
-  locks.confirm_unchanged(job.folder, keeper.seen)
-  locks.confirm_unchanged(job.folder, leftover)
-
-  // This needs no sync, since a copy that comes back after a power cut does no harm.
-  job.folder.remove(leftover.name, durable: false)
+  remove_held(job, held, keeper)
 }
 
-spec fn has_locked(folder: io.Folder, name: Str) -> Bool {
-  any locks.hold(_, _) returned held { is_named(held, folder, name) and is_locked_by_us(held) }
+// It's the leftover, along with all of its own lock files.
+spec fn is_held_as(held: Held, folder: io.Folder, leftover: Seen) -> Bool {
+  is_named(held, folder, leftover.name)
+    and every name in leftover.lock_files { is_among(held.lock_files, folder, name) }
 }
 
 fn require_complete(held: Held, checks: [Check]) {
@@ -91,22 +88,27 @@ fn require_complete(held: Held, checks: [Check]) {
 // Gives a complete leftover the name of its missing file. If that has appeared meanwhile, it stays.
 pub fn restore(job: Job, leftover: Seen) {
   claim before io.Folder.rename_new(_, from, to, _, _) {
-    to == job.target and has_locked(job.folder, from) and every contents: List<u8> {
+    to == job.target and every contents: List<u8> {
       if io.holds(job.folder.name_of(from), contents) { is_complete(job.checks, contents) }
     }
   }
 
+  claim before move_held(_, held, _) {
+    is_held_as(held, job.folder, leftover) and is_locked_by_us(held)
+  }
+
   held = locks.hold_again(job.folder, leftover)
   require_complete(held, job.checks)
-  locks.confirm_unchanged(job.folder, leftover)
-  job.folder.rename_new(leftover.name, job.target) catch io.Error { reason: :exists, .. } {
+  move_held(job, held, job.target) catch io.Error { reason: :exists, .. } {
     fail InUse { name: job.target, sign: :changed }
   }
 }
 
 // Moves a leftover to the shelf. Its explanation is saved first, so that it's never without one.
 pub fn set_aside(job: Job, leftover: Seen, reason: Str) {
-  claim before io.Folder.rename_new(_, from, _, _, _) { has_locked(job.folder, from) }
+  claim before move_held(_, held, _) {
+    is_held_as(held, job.folder, leftover) and is_locked_by_us(held)
+  }
 
   // The leftover goes beside its file's note, which has a line with its new name and the reason.
   claim before io.Folder.rename_new(within, from, to, _, into) {
@@ -134,11 +136,42 @@ pub fn set_aside(job: Job, leftover: Seen, reason: Str) {
 
   claim before io.Folder.make_folders(_, path, _, _) { path == "leftovers-set-aside/{job.target}" }
 
-  _held = locks.hold_again(job.folder, leftover)
+  held = locks.hold_again(job.folder, leftover)
   job.folder.make_folders(shelf.folder_for(job.target))
   name = shelf.free_name(job.folder, job.target, leftover.name)
   line = shelf.note_line(Clock.now(), name, reason)
   job.folder.append_lines(shelf.note_for(job.target), line, header: shelf.note_header(job.target))
-  locks.confirm_unchanged(job.folder, leftover)
-  job.folder.rename_new(leftover.name, "{shelf.folder_for(job.target)}/{name}")
+  move_held(job, held, "{shelf.folder_for(job.target)}/{name}")
+}
+
+// No file is deleted or moved but by the two functions below. A lock lasts until its file is
+// closed, and what a function borrows can't be, so every lock in their arguments is held during the
+// change.
+
+fn remove_held(job: Job, held: Held, keeper: Held) {
+  claim before io.Folder.remove(within, name, _) {
+    within.handle == job.folder.handle
+      and name == held.seen.name
+      and is_confirmed(job.folder, held.seen)
+  }
+
+  locks.confirm_unchanged(job.folder, keeper.seen)
+  locks.confirm_unchanged(job.folder, held.seen)
+
+  // This needs no sync, since a copy that comes back after a power cut does no harm.
+  job.folder.remove(held.seen.name, durable: false)
+}
+
+fn move_held(job: Job, held: Held, destination: Str) {
+  claim before io.Folder.rename_new(within, from, to, durable, into) {
+    within.handle == job.folder.handle
+      and into is none
+      and durable
+      and from == held.seen.name
+      and to == destination
+      and is_confirmed(job.folder, held.seen)
+  }
+
+  locks.confirm_unchanged(job.folder, held.seen)
+  job.folder.rename_new(held.seen.name, destination)
 }

@@ -39,6 +39,13 @@ test "a second name for the keeper is deleted" {
   expect top().list_names() == ["a"]
 }
 
+test "a second name for the keeper stays if it has since become another file" {
+  kept = put("a", "One.")
+  top().save("a~", "One.")
+  expect delete(Seen { name: "a~", stat: kept.stat }) fails InUse { name: "a~", sign: :changed }
+  expect top().exists("a~")
+}
+
 test "nothing is deleted for a keeper that's different, shorter, incomplete or missing" {
   leftover = put("a~", "One. T")
   expect delete(leftover) fails io.Error { reason: :missing, .. }

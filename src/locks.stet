@@ -16,13 +16,21 @@ pub table Sign     | wording: Str {
 pub data Seen { name: Text, stat: io.Stat, lock_files: List<Text> = [] }
 
 // An open file, which stays locked until this is dropped, along with any lock files of its own.
-pub type Held { pub readonly file: io.File, pub readonly seen: Seen, lock_files: List<Held> = [] }
+pub type Held {
+  pub readonly file: io.File,
+  pub readonly seen: Seen,
+  pub readonly lock_files: List<Held> = [],
+}
 
 // The longest range that can be locked, which is far beyond the end of any file.
 const whole_file = 1 << 61
 
 pub spec fn is_named(held: Held, folder: io.Folder, name: Str) -> Bool {
-  held.seen.name == name and held.file.name == folder.name_of(name)
+  held.seen.name == name
+    and held.file.name == folder.name_of(name)
+    and any io.File.stat(file) returned stat {
+      file.handle == held.file.handle and stat == held.seen.stat
+    }
 }
 
 // We've got both kinds of lock on this very handle, and found that nobody else has either.
@@ -32,10 +40,41 @@ pub spec fn is_locked_by_us(held: Held) -> Bool {
     and Disk.is_locked(held.file.handle, 0, whole_file) returned :unlocked
 }
 
+// The file was listed, but had gone by the time that we came to lock it.
+pub spec fn was_missing(folder: io.Folder, name: Str) -> Bool {
+  any hold_if_present(within, asked) returned none {
+    within.handle == folder.handle and asked == name
+  }
+}
+
+pub spec fn is_among(held: [Held], folder: io.Folder, name: Str) -> Bool {
+  was_missing(folder, name)
+    or any each in held { is_named(each, folder, name) and is_locked_by_us(each) }
+}
+
+// The latest look at any name found that this one still leads to the file, just as it was.
+pub spec fn is_confirmed(folder: io.Folder, seen: Seen) -> Bool {
+  last io.Folder.stat(within, name) returned stat
+    and within.handle == folder.handle
+    and name == seen.name
+    and stat == seen.stat
+}
+
 // Linux has two kinds of lock that don't see each other, flock's and fcntl's, so this takes both.
 // The file is only opened to read, so that it can be read-only, and no watcher takes it for saved.
 pub fn hold(folder: io.Folder, name: Str) -> Held {
   claim if succeeds { is_named(result, folder, name) and is_locked_by_us(result) }
+
+  // Another program's lock is never mistaken for anything else, such as a missing file.
+  claim if FileControl.flock returned :failed(:busy)
+      or Disk.lock returned :failed(:busy)
+      or Disk.is_locked returned :locked {
+    fails InUse
+  }
+
+  // It never lets a lock go.
+  claim before FileControl.flock(_, mode) { mode is :exclusive }
+  claim before Disk.lock(_, _, _, mode) { mode is :shared }
 
   file = folder.open(name)
   if FileControl.flock(file.handle, :exclusive) is :failed(reason) {
@@ -69,16 +108,28 @@ fn refuse_writers(folder: io.Folder, name: Str) {
 }
 
 pub fn hold_if_present(folder: io.Folder, name: Str) -> Held? {
+  claim if succeeds and result is none { hold failed io.Error { reason: :missing, .. } }
+
   hold(folder, name) catch io.Error { reason: :missing, .. } { return none }
 }
 
 pub fn hold_lock_files(folder: io.Folder, names: [Text]) -> List<Held> {
+  claim if succeeds {
+    every name in names { is_among(result, folder, name) }
+  }
+
   names.filter_map(name => hold_if_present(folder, name))
 }
 
 // Like `hold`, but the name has to lead to the file that was examined, just as it was then. This
 // holds its lock files too.
 pub fn hold_again(folder: io.Folder, seen: Seen) -> Held {
+  claim if succeeds {
+    is_named(result, folder, seen.name)
+      and is_locked_by_us(result)
+      and every name in seen.lock_files { is_among(result.lock_files, folder, name) }
+  }
+
   lock_files = hold_lock_files(folder, seen.lock_files)
   held = hold(folder, seen.name)
   if held.seen.stat != seen.stat { fail InUse { name: seen.name, sign: :changed } }
@@ -91,6 +142,7 @@ pub fn hold_beside(folder: io.Folder, seen: Seen, other: Held) -> Held {
   claim if succeeds {
     is_named(result, folder, seen.name)
       and (is_locked_by_us(result) or result.seen.stat.is_same_file(other.seen.stat))
+      and every name in seen.lock_files { is_among(result.lock_files, folder, name) }
   }
 
   if not seen.stat.is_same_file(other.seen.stat) { return hold_again(folder, seen) }

@@ -4,6 +4,7 @@ import io
 import system { Disk }
 import unix { FileControl }
 import ./actions
+import ./locks
 import ./rule_file { BadRules }
 import ./sweep
 
@@ -33,10 +34,16 @@ claim never uses files except [
 ]
 
 // Each change is made only by an action, whose claims say when it may be.
-claim never uses io.Folder.remove except [actions.delete_copies]
-claim never uses io.Folder.rename_new except [actions.restore, actions.set_aside]
+claim never uses io.Folder.remove except [actions.remove_held]
+claim never uses io.Folder.rename_new except [actions.move_held]
+claim never uses actions.remove_held except [actions.delete_copies]
+claim never uses actions.move_held except [actions.restore, actions.set_aside]
 claim never uses io.Folder.make_folders except [actions.set_aside]
 claim never uses io.Folder.append_lines except [actions.set_aside]
+
+// No lock is let go before its file is closed. The library's two calls lock files of their own.
+claim never uses FileControl.flock except [locks.hold, io.Folder.lock, io.Folder.append_lines]
+claim never uses Disk.lock except [locks.hold, io.Folder.lock, io.Folder.append_lines]
 
 // Nothing changes without --apply.
 claim before actions.delete_copies(_, _, _, _) { is_asked_to_apply() }

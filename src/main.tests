@@ -377,11 +377,12 @@ test "a writer that gets a lock at any point of a run keeps its temporary" with 
 
 test "a leftover isn't restored or set aside once a writer has its lock file" with scenarios {
   text: Text = each("One.", "On")
-  files: List<(Text, Text)> = [("a.txt.tmp", text), ("a.txt.tmp.lock", "")]
+  name: Text = each("a.txt.tmp.lock", "a.txt.lock")
+  files: List<(Text, Text)> = [("a.txt.tmp", text), (name, "")]
   with_files(files, () => {
     // A lock that comes just after the move finds the leftover gone already.
     met = interrupt_run(each(1..=many_operations), () => {
-      (try_to_lock("a.txt.tmp.lock"), read_file("top/a.txt.tmp"))
+      (try_to_lock(name), read_file("top/a.txt.tmp"))
     })
 
     expect read_file("top/a.txt.tmp") == if met is some((some(_), found)) { found } else { none }
