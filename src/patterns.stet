@@ -11,11 +11,14 @@ fn Alphabet.has(self, byte: u8) -> Bool {
   }
 }
 
+type FixedText = List<u8> where it.size > 0
+
 // A run with no length is one character or more.
-type Piece = literal(List<u8>) | run(Alphabet, length: Int?)
+type Piece = literal(FixedText) | run(Alphabet, length: Int?)
 
 // What follows `{name}` is matched from the end of a file's name, so it's kept backward.
 pub type Pattern { before: List<Piece>, after_reversed: List<Piece> }
+  claim @before.size + @after_reversed.size > 0
 
 pub table BadPattern  | message: Str {
   not_one_name        | `a pattern needs {name} exactly once`
@@ -59,15 +62,65 @@ fn Piece.reversed(self) -> Piece {
   if self is :literal(bytes) { :literal(bytes.reversed()) } else { self }
 }
 
+// Whether the pattern spells `file_name`, with `name` in place of `{name}`.
+pub spec fn Pattern.fits(self, file_name: [u8], name: [u8]) -> Bool {
+  opaque
+
+  // So no file is its own leftover.
+  claim if result { name.size < file_name.size }
+
+  any start in 0..file_name.size {
+    end = start + name.size
+    start < end <= file_name.size
+      and file_name[start..end] == name
+      and spells(@before, file_name, start)
+      and spells(@after_reversed, file_name.reversed(), file_name.size - end)
+  }
+}
+
+// Whether the pieces, one after another, spell the bytes up to `end`.
+spec fn spells(pieces: [Piece], bytes: [u8], end: Int) -> Bool {
+  claim if result { 0 <= end <= bytes.size and (end > 0 or pieces.is_empty()) }
+
+  piece = pieces.last() else return end == 0
+  any at in 0..end {
+    spells(pieces[..pieces.size - 1], bytes, at) and piece.spans(bytes, at, end)
+  }
+}
+
+spec fn Piece.spans(self, bytes: [u8], at: Int, end: Int) -> Bool {
+  0 <= at < end <= bytes.size and match self {
+    :literal(text) => end == at + text.size and appears_at(bytes, text, at)
+    :run(alphabet, length) => (length is none or (length is some(count) and count == end - at))
+      and every i in at..end { alphabet.has(bytes[i]) }
+  }
+}
+
 // Returns everything that `{name}` could stand for in this file's name.
 pub fn Pattern.names_in(self, file_name: Str) -> List<Text> {
+  claim every name in result { @fits(file_name, name) }
+  claim every name: Text {
+    if @fits(file_name, name) { result.has(name) }
+  }
+
   var names = List<Text>()
   starts = match_lengths(@before, file_name.bytes)
   if starts.is_empty() { return names }
 
-  for suffix_length in match_lengths(@after_reversed, file_name.bytes.reversed()) {
+  suffix_lengths = match_lengths(@after_reversed, file_name.bytes.reversed())
+  for done, suffix_length in suffix_lengths {
+    invariant every length in suffix_lengths[..done] {
+      has_each_cut(names, file_name, starts, file_name.size - length)
+    }
+
     end = file_name.size - suffix_length
-    for start in starts {
+    for tried, start in starts {
+      invariant every length in suffix_lengths[..done] {
+        has_each_cut(names, file_name, starts, file_name.size - length)
+      }
+
+      invariant has_each_cut(names, file_name, starts[..tried], end)
+
       if start < end { names.push(file_name[start..end]) }
     }
   }
@@ -75,25 +128,58 @@ pub fn Pattern.names_in(self, file_name: Str) -> List<Text> {
   names
 }
 
+spec fn has_each_cut(names: [Text], bytes: [u8], starts: [Int], end: Int) -> Bool {
+  every start in starts {
+    if 0 <= start < end <= bytes.size {
+      any name in names { name.bytes == bytes[start..end] }
+    }
+  }
+}
+
 // Returns the length of each beginning of `bytes` that the pieces match.
 fn match_lengths(pieces: [Piece], bytes: [u8]) -> List<Int> {
-  var lengths: List<Int> = [0]
-  for piece in pieces {
-    var longer = List<Int>()
-    for at in lengths {
-      match piece {
-        :literal(text) => if bytes[at..].starts_with(text) { longer.push(at + text.size) }
-        :run(alphabet, length) => for end in at..bytes.size {
-          if not alphabet.has(bytes[end]) { break }
-          if length is none or length == end + 1 - at { longer.push(end + 1) }
-        }
-      }
-    }
+  claim every length: Int { result.has(length) == spells(pieces, bytes, length) }
 
-    longer.sort()
-    longer.dedup()
-    lengths = longer
+  var lengths: List<Int> = [0]
+  for done, piece in pieces {
+    invariant every length: Int { lengths.has(length) == spells(pieces[..done], bytes, length) }
+
+    lengths = piece.ends(bytes, lengths)
   }
 
   lengths
+}
+
+// Returns each place where the piece can end, if it begins at one of `starts`.
+fn Piece.ends(self, bytes: [u8], starts: [Int]) -> List<Int> {
+  proved require every at in starts { 0 <= at <= bytes.size }
+  claim every end: Int {
+    result.has(end) == any at in starts { @spans(bytes, at, end) }
+  }
+
+  var ends = List<Int>()
+  for done, at in starts {
+    invariant every end: Int {
+      ends.has(end) == any i in 0..done { @spans(bytes, starts[i], end) }
+    }
+
+    match self {
+      :literal(text) => if bytes[at..].starts_with(text) { ends.push(at + text.size) }
+      :run(alphabet, length) => for last in at..bytes.size {
+        invariant every i in at..last { alphabet.has(bytes[i]) }
+        invariant every end: Int {
+          ends.has(end)
+            == ((end <= last and @spans(bytes, at, end))
+              or any i in 0..done { @spans(bytes, starts[i], end) })
+        }
+
+        if not alphabet.has(bytes[last]) { break }
+        if length is none or length == last + 1 - at { ends.push(last + 1) }
+      }
+    }
+  }
+
+  ends.sort()
+  ends.dedup()
+  ends
 }
