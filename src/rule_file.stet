@@ -13,15 +13,37 @@ pub data Naming { application: Text, role: Role, pattern: Pattern }
 data FileType { globs: List<Text>, checks: List<Check>, line_number: Int }
 
 pub type Rules {
-  pub readonly namings: List<Naming> = [],
-  file_types: List<FileType> = [],
-  skipped_folders: List<Text> = [".git", ".hg", ".svn"],
+  pub readonly namings: List<Naming>,
+  file_types: List<FileType>,
+  skipped_folders: List<Text>,
 }
+  // With nothing to check, every fragment would count as complete.
+  claim every file_type in @file_types { not file_type.checks.is_empty() }
 
 // Returns none if the rules don't say how to recognize a complete file of this name.
 pub fn Rules.checks_for(self, name: Str) -> [Check]? {
+  claim (result is not none) == @can_check(name)
+  claim if result is some(checks) { @gives_checks(name, checks) and not checks.is_empty() }
+
   file_type = try @file_types.first_where(each => matches_any(each.globs, name))
   file_type.checks[..]
+}
+
+pub spec fn Rules.can_check(self, name: Str) -> Bool {
+  any file_type in @file_types { file_type.covers(name) }
+}
+
+// These are the checks of the first `files` line that matches the name.
+pub spec fn Rules.gives_checks(self, name: Str, checks: [Check]) -> Bool {
+  any at, file_type in @file_types {
+    file_type.covers(name)
+      and checks == file_type.checks
+      and every earlier in 0..at { not @file_types[earlier].covers(name) }
+  }
+}
+
+spec fn FileType.covers(self, name: Str) -> Bool {
+  any wildcard in @globs { glob.matches_wildcard(wildcard, name) }
 }
 
 pub fn Rules.skips(self, folder_name: Str) -> Bool { matches_any(@skipped_folders, folder_name) }
@@ -35,24 +57,31 @@ data BadLine { message: Text }
 
 type Section = top | application(Text) | files
 
+// The rules that have been read so far.
+type Draft {
+  namings: List<Naming> = [],
+  file_types: List<FileType> = [],
+  skipped_folders: List<Text> = [".git", ".hg", ".svn"],
+}
+
 pub fn parse(text: Str) -> Rules {
-  var rules = Rules {}, section = Section.top
+  var draft = Draft {}, section = Section.top
   for index, line in text.lines() {
-    rules.add_line(edit section, line.trim(), index + 1) catch e {
+    draft.add_line(edit section, line.trim(), index + 1) catch e {
       fail BadRules { line_number: index + 1, message: e.message }
     }
   }
 
-  // With nothing to check, every fragment would count as complete.
-  if rules.file_types.first_where(each => each.checks.is_empty()) is some(unchecked) {
+  if draft.file_types.first_where(each => each.checks.is_empty()) is some(unchecked) {
     message = "`files` needs at least one check below it"
     fail BadRules { line_number: unchecked.line_number, message }
   }
 
-  rules
+  Draft { namings, file_types, skipped_folders } = take draft
+  Rules { namings, file_types, skipped_folders }
 }
 
-fn Rules.add_line(edit self, edit section: Section, line: Str, line_number: Int) {
+fn Draft.add_line(edit self, edit section: Section, line: Str, line_number: Int) {
   if line.is_empty() or line.starts_with("#") { return }
   words = split_words(line)
   keyword = words[0].utf8_lossy()
