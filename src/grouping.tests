@@ -1,3 +1,5 @@
+import io
+import system { FileTime }
 import ./rule_file
 
 const rules_text = [
@@ -12,9 +14,15 @@ const rules_text = [
 
 // A name that ends in a slash is a folder.
 fn grouped(names: [Str]) -> Grouping {
-  entries = names.map(name => Entry {
+  entries = names.map(name => io.Entry {
     name: name.trim_suffix("/"),
-    is_regular_file: not name.ends_with("/"),
+    stat: io.Stat {
+      kind: if name.ends_with("/") { :folder } else { :file },
+      size: 0,
+      modified: FileTime { seconds: 0, subsecond_nanos: 0 },
+      device: 0,
+      inode: 0,
+    },
   })
 
   group(rule_file.parse(rules_text), entries)

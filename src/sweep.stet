@@ -3,7 +3,7 @@
 import io
 import ./actions { Job }
 import ./decisions { Fate, Original }
-import ./grouping { Entry, Group }
+import ./grouping { Group }
 import ./locks { InUse, Seen }
 import ./report { Line, Report }
 import ./rule_file { Rules }
@@ -48,11 +48,7 @@ fn sweep_folder(
   mode: Mode,
   edit progress: Report,
 ) {
-  found = grouping.group(rules, entries.map(entry => Entry {
-    name: entry.name,
-    is_regular_file: entry.stat.kind is :file,
-  }))
-
+  found = grouping.group(rules, entries)
   for leftover in found.ambiguous {
     reason = "its name could be for {leftover.targets.join(" or ")}"
     progress.print_group(join(path, leftover.name), [report.left_alone(leftover.name, reason)])
