@@ -1,8 +1,13 @@
 // Groups the leftovers in one folder by the file that they were meant to become, from their names
 // alone. No file is both a leftover and a group's target, so groups can be settled one at a time.
 import io
-import ./names { is_copy_of, is_leftover_name, is_named_after, is_preferred, leads_to }
+import ./names {
+  is_leftover_of, is_likeliest, is_listed, is_lock_file_of, is_marker_of, may_be_leftover_of,
+  is_copy_of, is_leftover_name, is_named_after, is_preferred, leads_to,
+}
 import ./rule_file { Naming, Role, Rules }
+
+part proofs/grouping
 
 // `origin` says who left it, as in "editor backup".
 pub data Leftover { name: Text, origin: Text }
@@ -25,14 +30,92 @@ pub data Ambiguous { name: Text, targets: List<Text> }
 
 pub data Grouping { groups: List<Group>, ambiguous: List<Ambiguous> }
 
+// The group has only leftovers of its target. It has them all, unless it names one that's unclear.
+pub spec fn Group.has_its_leftovers(self, rules: Rules, entries: [io.Entry]) -> Bool {
+  (every leftover in @leftovers { is_leftover_of(rules, entries, leftover.name, @target) })
+    and every entry in entries {
+      if may_be_leftover_of(rules, entries, entry, @target) {
+        @has_leftover(entry.name) or @possible_leftover is not none
+      }
+    }
+}
+
+pub spec fn Group.has_leftover(self, name: Str) -> Bool {
+  any leftover in @leftovers { leftover.name == name }
+}
+
+// The group knows of every marker and lock file that's named after its target or a leftover of it.
+pub spec fn Group.has_its_guards(self, rules: Rules, entries: [io.Entry]) -> Bool {
+  every entry in entries {
+    every stem: Text {
+      if leads_to(rules, stem, @target) { @heeds(rules, entry, stem) }
+    }
+  }
+}
+
+pub spec fn Group.heeds(self, rules: Rules, entry: io.Entry, stem: Text) -> Bool {
+  (not is_marker_of(rules, entry, stem) or not @markers.is_empty())
+    and (not is_lock_file_of(rules, entry, stem) or @has_lock_file(entry.name, stem))
+}
+
+pub spec fn Group.has_lock_file(self, name: Text, stem: Text) -> Bool {
+  @lock_files.has(name)
+    or (stem != @target and @leftover_lock_files.get(stem) is some(own) and own.has(name))
+}
+
 pub fn group(rules: Rules, entries: [io.Entry]) -> Grouping {
+  claim every each in result.groups {
+    each.has_its_leftovers(rules, entries) and each.has_its_guards(rules, entries)
+  }
+
+  var groups = Map<Text, Group>()
+  ambiguous = add_leftovers(rules, entries, edit groups)
+  add_doubts(ambiguous.sorted_by(each => each.name), edit groups)
+  prove every target, each in groups {
+    each.target == target and each.has_its_leftovers(rules, entries)
+  }
+
+  for done, entry in entries {
+    invariant every target, each in groups {
+      each.target == target
+        and each.has_its_leftovers(rules, entries)
+        and each.has_its_guards(rules, entries[..done])
+    }
+
+    add_guard(rules, entry, edit groups)
+  }
+
+  Grouping { groups: groups.values().sorted_by(each => each.target), ambiguous }
+}
+
+// Returns the leftovers that join no group.
+fn add_leftovers(
+  rules: Rules,
+  entries: [io.Entry],
+  edit groups: Map<Text, Group>,
+) -> List<Ambiguous> {
+  proved require groups.is_empty()
+  claim has_only_leftovers(rules, entries, groups)
+  claim every entry in entries { is_placed(rules, entries, entry, groups, result) }
+
   present = Set.of(entries.map(entry => entry.name))
-  var groups = Map<Text, Group>(), ambiguous = List<Ambiguous>()
-  for entry in entries {
+  prove every name: Text { present.has(name) == is_listed(entries, name) }
+  var ambiguous = List<Ambiguous>()
+  for done, entry in entries {
+    invariant has_only_leftovers(rules, entries, groups)
+    invariant every earlier in entries[..done] {
+      is_placed(rules, entries, earlier, groups, ambiguous)
+    }
+
     if entry.stat.kind is not :file { continue }
     naming = leftover_readings(rules, entry.name).first()?.naming else continue
     targets = likeliest(rules, present, entry.name)
+    prove every file: Text {
+      targets.has(file) == is_likeliest(rules, entries, entry.name, file)
+    }
+
     if targets is [target] {
+      prove is_leftover_of(rules, entries, entry.name, target)
       origin = "{naming.application} {naming.role.name}"
       groups.get_or_insert(target, Group { target }).leftovers
         .push(Leftover { name: entry.name, origin })
@@ -41,23 +124,59 @@ pub fn group(rules: Rules, entries: [io.Entry]) -> Grouping {
     }
   }
 
-  for leftover in ambiguous.sorted_by(each => each.name) {
-    for target in leftover.targets {
+  ambiguous
+}
+
+// Tells each group of the first ambiguous leftover that could be for its target.
+fn add_doubts(ambiguous: [Ambiguous], edit groups: Map<Text, Group>) {
+  claim keeps_leftovers(old groups, groups)
+  claim every target, each in groups {
+    if is_in_doubt(ambiguous, target) { each.possible_leftover is not none }
+  }
+
+  for done, leftover in ambiguous {
+    invariant keeps_leftovers(old groups, groups)
+    invariant every target, each in groups {
+      if is_in_doubt(ambiguous[..done], target) { each.possible_leftover is not none }
+    }
+
+    for told, target in leftover.targets {
+      invariant keeps_leftovers(old groups, groups)
+      invariant every file, each in groups {
+        if is_in_doubt(ambiguous[..done], file) or leftover.targets[..told].has(file) {
+          each.possible_leftover is not none
+        }
+      }
+
       edit doubted = groups.get(target) else continue
       if doubted.possible_leftover is none { doubted.possible_leftover = leftover.name }
     }
   }
-
-  for entry in entries { add_guard(rules, entry, edit groups) }
-
-  Grouping { groups: groups.values().sorted_by(each => each.target), ambiguous }
 }
 
 // If the entry is a lock file or a marker, adds it to the group of every file that its name fits.
 fn add_guard(rules: Rules, entry: io.Entry, edit groups: Map<Text, Group>) {
+  proved require every target, each in groups { each.target == target }
+  claim keeps_leftovers(old groups, groups) and keeps_guards(old groups, groups)
+  claim every target, each in groups {
+    every stem: Text {
+      if leads_to(rules, stem, target) { each.heeds(rules, entry, stem) }
+    }
+  }
+
   found = readings(rules, entry.name, as_guard: true)
-  for reading in found {
-    for target in final_targets(rules, reading.target) {
+  for done, reading in found {
+    invariant keeps_leftovers(old groups, groups) and keeps_guards(old groups, groups)
+    invariant heeds_all(rules, groups, entry, found[..done])
+
+    targets = final_targets(rules, reading.target)
+    for told, target in targets {
+      invariant keeps_leftovers(old groups, groups) and keeps_guards(old groups, groups)
+      invariant heeds_all(rules, groups, entry, found[..done])
+      invariant every file, each in groups {
+        if targets[..told].has(file) { each.has_guard(entry, reading) }
+      }
+
       edit guarded = groups.get(target) else continue
 
       // Emacs locks by making a link, and some programs by making a folder, so those are markers.
@@ -116,20 +235,6 @@ fn readings(rules: Rules, name: Str, as_guard: Bool) -> List<Reading> {
   found
 }
 
-spec fn has_reading(found: [Reading], role: Role, stem: Str) -> Bool {
-  any reading in found { reading.naming.role == role and reading.target == stem }
-}
-
-spec fn has_all_readings(found: [Reading], namings: [Naming], name: Str, as_guard: Bool) -> Bool {
-  every naming in namings {
-    every stem: Text {
-      if is_guard(naming.role) == as_guard and naming.pattern.fits(name, stem) {
-        stem == "." or stem == ".." or has_reading(found, naming.role, stem)
-      }
-    }
-  }
-}
-
 // A lock file or a marker is never a leftover, even if a looser pattern matches it too.
 fn leftover_readings(rules: Rules, name: Str) -> List<Reading> {
   from rules
@@ -179,55 +284,6 @@ fn final_targets(rules: Rules, name: Str) -> List<Text> {
   }
 
   targets.sorted()
-}
-
-// Each name that the search has met is still to be followed, or else it has been.
-spec fn is_searching(
-  rules: Rules,
-  name: Str,
-  targets: [Text],
-  seen: Set<Text>,
-  pending: [Text],
-  current: Text?,
-) -> Bool {
-  (every file in targets { leads_to(rules, name, file) })
-    and (every stem in pending { is_on_the_way(rules, name, stem) })
-    and every stem: Text {
-      if (stem == name or seen.has(stem)) and not pending.has(stem) and current != stem {
-        is_followed(rules, stem, targets, seen)
-      }
-    }
-}
-
-spec fn is_on_the_way(rules: Rules, name: Str, stem: Str) -> Bool {
-  every file: Text {
-    if leads_to(rules, stem, file) { leads_to(rules, name, file) }
-  }
-}
-
-spec fn is_followed(rules: Rules, name: Text, targets: [Text], seen: Set<Text>) -> Bool {
-  (is_leftover_name(rules, name) or targets.has(name)) and every stem: Text {
-    if is_copy_of(rules, name, stem) { seen.has(stem) }
-  }
-}
-
-proof fn search_is_complete(
-  rules: Rules,
-  name: Str,
-  targets: [Text],
-  seen: Set<Text>,
-  stem: Text,
-  file: Text,
-) {
-  require is_searching(rules, name, targets, seen, [], none), stem == name or seen.has(stem)
-  decreases stem.size
-  claim if leads_to(rules, stem, file) { targets.has(file) }
-
-  prove every next: Text {
-    if is_copy_of(rules, stem, next) and leads_to(rules, next, file) { targets.has(file) }
-  } by {
-    search_is_complete(rules, name, targets, seen, next, file)
-  }
 }
 
 // Prefers the files that the rules can check, and among them, those that exist.

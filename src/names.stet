@@ -34,6 +34,7 @@ pub spec fn is_leftover_name(rules: Rules, name: Str) -> Bool {
 // The name is the intended file's own, or that of a leftover of it, at any depth.
 pub spec fn leads_to(rules: Rules, name: Str, file: Str) -> Bool {
   decreases name.size
+  claim if result { not is_leftover_name(rules, file) }
 
   if not is_leftover_name(rules, name) { return name == file }
   any stem: Text {
@@ -59,4 +60,47 @@ pub spec fn is_likeliest(rules: Rules, listing: [io.Entry], name: Str, file: Str
 
 pub spec fn is_listed(listing: [io.Entry], name: Str) -> Bool {
   any entry in listing { entry.name == name }
+}
+
+pub spec fn may_be_leftover_of(
+  rules: Rules,
+  listing: [io.Entry],
+  entry: io.Entry,
+  file: Str,
+) -> Bool {
+  entry.stat.kind is :file
+    and is_leftover_name(rules, entry.name)
+    and is_likeliest(rules, listing, entry.name, file)
+}
+
+// A regular file of this name is listed, and it's a leftover of `file` and of no other.
+pub spec fn is_leftover_of(rules: Rules, listing: [io.Entry], name: Str, file: Str) -> Bool {
+  (any entry in listing {
+    entry.name == name and may_be_leftover_of(rules, listing, entry, file)
+  })
+    and every other: Text {
+      if is_likeliest(rules, listing, name, other) { other == file }
+    }
+}
+
+// A leftover is never a lock file or a marker, nor the intended file of any name at all.
+pub proof fn leftovers_have_no_other_part(
+  rules: Rules,
+  listing: [io.Entry],
+  name: Text,
+  file: Text,
+  other: Text,
+) {
+  require is_leftover_of(rules, listing, name, file)
+  claim not is_lock_or_marker(rules, name) and not leads_to(rules, other, name)
+}
+
+// A lock that isn't a regular file can't be tried, so it counts as a marker.
+pub spec fn is_marker_of(rules: Rules, entry: io.Entry, stem: Str) -> Bool {
+  is_named_after(rules, entry.name, :marker, stem)
+    or (is_named_after(rules, entry.name, :lock, stem) and entry.stat.kind is not :file)
+}
+
+pub spec fn is_lock_file_of(rules: Rules, entry: io.Entry, stem: Str) -> Bool {
+  is_named_after(rules, entry.name, :lock, stem) and entry.stat.kind is :file
 }
