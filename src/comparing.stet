@@ -7,6 +7,17 @@ const chunk_size = 256 * 1024
 // beginning of it. Any other sorts before or after it, as in a dictionary.
 pub type Order = covered | before | after
 
+// The bytes of one file equal or begin those of the other.
+pub spec fn is_covered(folder: io.Folder, name: Str, keeper: Str) -> Bool {
+  every contents: List<u8> {
+    every kept: List<u8> {
+      if io.holds(folder.name_of(name), contents) and io.holds(folder.name_of(keeper), kept) {
+        kept.starts_with(contents)
+      }
+    }
+  }
+}
+
 pub fn compare(file: io.File, other: io.File) -> Order {
   claim never uses files except [files.read]
   claim every contents: List<u8> {

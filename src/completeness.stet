@@ -29,6 +29,18 @@ pub fn first_failed(file: io.File, checks: [Check]) -> Check? {
   none
 }
 
+pub spec fn is_complete_file(folder: io.Folder, name: Str, checks: [Check]) -> Bool {
+  every contents: List<u8> {
+    if io.holds(folder.name_of(name), contents) { is_complete(checks, contents) }
+  }
+}
+
+pub spec fn is_incomplete_file(folder: io.Folder, name: Str, checks: [Check]) -> Bool {
+  every contents: List<u8> {
+    if io.holds(folder.name_of(name), contents) { not is_complete(checks, contents) }
+  }
+}
+
 pub spec fn is_complete(checks: [Check], contents: [u8]) -> Bool {
   every check in checks { is_met(check.condition, contents) }
 }

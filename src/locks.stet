@@ -47,6 +47,12 @@ pub spec fn was_missing(folder: io.Folder, name: Str) -> Bool {
   }
 }
 
+// Nobody else had a lock on the file when we tried it.
+pub spec fn was_free(folder: io.Folder, name: Str) -> Bool {
+  was_missing(folder, name)
+    or any hold(_, _) returned held { is_named(held, folder, name) and is_locked_by_us(held) }
+}
+
 pub spec fn is_among(held: [Held], folder: io.Folder, name: Str) -> Bool {
   was_missing(folder, name)
     or any each in held { is_named(each, folder, name) and is_locked_by_us(each) }
@@ -115,7 +121,7 @@ pub fn hold_if_present(folder: io.Folder, name: Str) -> Held? {
 
 pub fn hold_lock_files(folder: io.Folder, names: [Text]) -> List<Held> {
   claim if succeeds {
-    every name in names { is_among(result, folder, name) }
+    every name in names { is_among(result, folder, name) and was_free(folder, name) }
   }
 
   names.filter_map(name => hold_if_present(folder, name))

@@ -1,45 +1,127 @@
 // Compares the files of one group, and changes nothing. It only proposes: what it finds is checked
 // again, under locks, before anything is deleted.
 import io
-import ./comparing { compare }
-import ./completeness { Check, first_failed }
+import ./comparing { compare, is_covered }
+import ./completeness { Check, first_failed, is_complete_file, is_incomplete_file }
 import ./decisions { Finding, Original }
 import ./grouping { Group }
-import ./locks { Seen }
+import ./locks { Seen, was_free, was_missing }
 
 pub data Examined { seen: Seen, origin: Text, finding: Finding }
 pub data Survey { original: Original, leftovers: List<Examined> }
 
+// The survey has just the group's leftovers that are still there, each with its own lock files.
+pub spec fn Survey.is_of(self, folder: io.Folder, group: Group) -> Bool {
+  (every each in @leftovers { is_member(group, each.seen) }) and every leftover in group.leftovers {
+    was_missing(folder, leftover.name) or any each in @leftovers { each.seen.name == leftover.name }
+  }
+}
+
+pub spec fn is_member(group: Group, seen: Seen) -> Bool {
+  group.has_leftover(seen.name)
+    and (group.leftover_lock_files.get(seen.name) is none
+      or group.leftover_lock_files.get(seen.name) == seen.lock_files)
+}
+
+// What it says of each leftover is so.
+pub spec fn Survey.is_true(self, folder: io.Folder, target: Str, checks: [Check]) -> Bool {
+  every each in @leftovers {
+    match each.finding {
+      :covered(keeper) => is_covered(folder, each.seen.name, keeper)
+        and ((keeper == target and @original is :complete) or has_version(@leftovers, keeper))
+      :version => is_complete_file(folder, each.seen.name, checks)
+      :fragment(_) => is_incomplete_file(folder, each.seen.name, checks)
+    }
+  }
+}
+
+pub spec fn has_version(leftovers: [Examined], name: Str) -> Bool {
+  any each in leftovers { each.seen.name == name and each.finding is :version }
+}
+
+// Nobody had a lock on the original, on a leftover or on a leftover's lock file.
+pub spec fn was_idle(folder: io.Folder, group: Group) -> Bool {
+  was_free(folder, group.target)
+    and (every leftover in group.leftovers { was_free(folder, leftover.name) })
+    and every _, names in group.leftover_lock_files {
+      every name in names { was_free(folder, name) }
+    }
+}
+
 // Fails with `InUse` if any file of the group is, since its writer may still need the others.
 pub fn examine(folder: io.Folder, group: Group, checks: [Check]) -> Survey {
+  claim if succeeds { was_idle(folder, group) }
+  claim if succeeds { result.is_of(folder, group) }
+  claim if succeeds { result.is_true(folder, group.target, checks) }
+
   // Each lock is let go at once, since a group can have more files than a process may keep open.
   for _, names in group.leftover_lock_files { _ = locks.hold_lock_files(folder, names) }
 
+  var present = find_present(folder, group)
+  original = examine_original(folder, group.target, checks)
+
+  // With the longest first, a file's keeper has been found by the time that its turn comes.
+  present.sort_by(((seen, _)) => -seen.stat.size)
+  judge(folder, group.target, original, present, checks)
+}
+
+// Returns each leftover that's still there, with its origin.
+fn find_present(folder: io.Folder, group: Group) -> List<(Seen, Text)> {
+  claim if succeeds {
+    (every each in result { is_member(group, each.0) })
+      and every leftover in group.leftovers { was_tried(folder, leftover.name, result) }
+  }
+
   var present = List<(Seen, Text)>()
-  for leftover in group.leftovers {
+  for done, leftover in group.leftovers {
+    invariant every each in present { is_member(group, each.0) }
+    invariant every earlier in group.leftovers[..done] { was_tried(folder, earlier.name, present) }
+
     held = locks.hold_if_present(folder, leftover.name) else continue
     lock_files: List<Text> = group.leftover_lock_files.get(leftover.name) else []
     present.push((Seen { ..held.seen, lock_files }, leftover.origin))
   }
 
-  original = examine_original(folder, group.target, checks)
+  present
+}
 
-  // With the longest first, a file's keeper has been found by the time that its turn comes.
-  present.sort_by(((seen, _)) => -seen.stat.size)
-  var versions = List<Text>(), leftovers = List<Examined>()
-  for (seen, origin) in present {
+spec fn was_tried(folder: io.Folder, name: Str, present: [(Seen, Text)]) -> Bool {
+  was_free(folder, name)
+    and (was_missing(folder, name) or any each in present { each.0.name == name })
+}
+
+fn judge(
+  folder: io.Folder,
+  target: Str,
+  original: Original,
+  present: [(Seen, Text)],
+  checks: [Check],
+) -> Survey {
+  claim never uses files except [files.read]
+  claim if succeeds {
+    result.is_true(folder, target, checks)
+      and result.leftovers.size == present.size
+      and every at, each in result.leftovers { each.seen == present[at].0 }
+  }
+
+  var versions = List<Text>(), survey = Survey { original, leftovers: [] }
+  for done, (seen, origin) in present {
+    invariant survey.original == original and survey.is_true(folder, target, checks)
+    invariant survey.leftovers.size == done
+      and every at, each in survey.leftovers { each.seen == present[at].0 }
+    invariant every name in versions { has_version(survey.leftovers, name) }
+
     file = folder.open(seen.name)
-    finding: Finding = if original is :complete
-        and compare(file, folder.open(group.target)) is :covered {
-      :covered(group.target)
+    finding: Finding = if original is :complete and compare(file, folder.open(target)) is :covered {
+      :covered(target)
     } else {
       classify(folder, seen.name, file, checks, edit versions)
     }
 
-    leftovers.push(Examined { seen, origin, finding })
+    survey.leftovers.push(Examined { seen, origin, finding })
   }
 
-  Survey { original, leftovers }
+  survey
 }
 
 fn examine_original(folder: io.Folder, name: Str, checks: [Check]) -> Original {
@@ -60,6 +142,21 @@ fn classify(
   checks: [Check],
   edit versions: List<Text>,
 ) -> Finding {
+  proved require file.name == folder.name_of(name)
+  claim if succeeds {
+    match result {
+      :covered(keeper) => is_covered(folder, name, keeper) and (old versions).has(keeper)
+      :version => is_complete_file(folder, name, checks)
+      :fragment(_) => is_incomplete_file(folder, name, checks)
+    }
+  }
+
+  claim if succeeds {
+    every each in versions {
+      (old versions).has(each) or (each == name and result is :version)
+    }
+  }
+
   var low = 0, high = versions.size
   while low < high {
     middle = (low + high) / 2
