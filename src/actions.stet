@@ -70,7 +70,7 @@ fn delete_copy(job: Job, keeper: Held, leftover: Seen) {
 }
 
 // It's the leftover, along with all of its own lock files.
-spec fn is_held_as(held: Held, folder: io.Folder, leftover: Seen) -> Bool {
+pub spec fn is_held_as(held: Held, folder: io.Folder, leftover: Seen) -> Bool {
   is_named(held, folder, leftover.name)
     and every name in leftover.lock_files { is_among(held.lock_files, folder, name) }
 }

@@ -27,7 +27,9 @@ const whole_file = 1 << 61
 
 pub spec fn is_named(held: Held, folder: io.Folder, name: Str) -> Bool {
   held.seen.name == name
-    and held.file.name == folder.name_of(name)
+    and (any io.Folder.open(within, path) returned file {
+      within.handle == folder.handle and path == name and file.handle == held.file.handle
+    })
     and any io.File.stat(file) returned stat {
       file.handle == held.file.handle and stat == held.seen.stat
     }
@@ -70,6 +72,7 @@ pub spec fn is_confirmed(folder: io.Folder, seen: Seen) -> Bool {
 // The file is only opened to read, so that it can be read-only, and no watcher takes it for saved.
 pub fn hold(folder: io.Folder, name: Str) -> Held {
   claim if succeeds { is_named(result, folder, name) and is_locked_by_us(result) }
+  claim if succeeds { result.file.name == folder.name_of(name) }
 
   // Another program's lock is never mistaken for anything else, such as a missing file.
   claim if FileControl.flock returned :failed(:busy)

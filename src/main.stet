@@ -5,7 +5,7 @@ import system { Disk }
 import unix { FileControl }
 import ./actions
 import ./locks
-import ./rule_file { BadRules }
+import ./rule_file { BadRules, Rules }
 import ./sweep
 
 // Sorts out the temporary, partial and backup files that interrupted saves have left in a folder
@@ -40,6 +40,28 @@ claim never uses actions.remove_held except [actions.delete_copies]
 claim never uses actions.move_held except [actions.restore, actions.set_aside]
 claim never uses io.Folder.make_folders except [actions.set_aside]
 claim never uses io.Folder.append_lines except [actions.set_aside]
+
+// And an action is only reached through `sweep_folder`, whose claims say which files it may be for.
+// That's given the rules that were parsed from the user's file, and the folder's whole listing.
+claim never uses actions.delete_copies except [sweep.sweep_folder]
+claim never uses actions.restore except [sweep.sweep_folder]
+claim never uses actions.set_aside except [sweep.sweep_folder]
+
+claim before sweep.sweep_folder(folder, _, listing, rules, _, _) {
+  are_users_rules(rules) and any io.Folder.list(listed, path) returned entries {
+    listed.handle == folder.handle and path == "" and entries == listing
+  }
+}
+
+spec fn are_users_rules(rules: Rules) -> Bool {
+  any cli.read<Options>(_, _, _, _, _) returned options {
+    any io.read_text(path, _) returned text {
+      path == options.rules.path() and any rule_file.parse(given) returned parsed {
+        given == text and identical(parsed, rules)
+      }
+    }
+  }
+}
 
 // No lock is let go before its file is closed. The library's two calls lock files of their own.
 claim never uses FileControl.flock except [locks.hold, io.Folder.lock, io.Folder.append_lines]

@@ -4,6 +4,8 @@ import ./rule_file { Role, Rules }
 
 // Some application gives this name to a file that has this role for `stem`.
 pub spec fn is_named_after(rules: Rules, name: Str, role: Role, stem: Str) -> Bool {
+  opaque
+
   claim if result { stem.size < name.size }
 
   stem != "."
@@ -28,6 +30,8 @@ pub spec fn is_copy_of(rules: Rules, name: Str, stem: Str) -> Bool {
 }
 
 pub spec fn is_leftover_name(rules: Rules, name: Str) -> Bool {
+  opaque
+
   any stem: Text { is_copy_of(rules, name, stem) }
 }
 

@@ -4,11 +4,15 @@ import io
 import ./actions { Job }
 import ./decisions { Fate, Original }
 import ./grouping { Group }
-import ./locks { InUse, Seen }
+import ./locks { Held, InUse, Seen }
+import ./names
+import ./promises { may_change }
 import ./report { Line, Report }
 import ./rule_file { Rules }
 import ./shelf
 import ./survey
+
+part proofs/sweep
 
 pub type Mode = preview | apply
 
@@ -48,6 +52,9 @@ fn sweep_folder(
   mode: Mode,
   edit progress: Report,
 ) {
+  claim before actions.remove_held(job, held, _) { may_change(folder, entries, rules, job, held) }
+  claim before actions.move_held(job, held, _) { may_change(folder, entries, rules, job, held) }
+
   found = grouping.group(rules, entries)
   for leftover in found.ambiguous {
     reason = "its name could be for {leftover.targets.join(" or ")}"
@@ -63,7 +70,15 @@ fn sweep_folder(
   }
 
   for group in found.groups {
-    sweep_group(folder, join(path, group.target), group, rules, mode, edit progress)
+    sweep_group(
+      folder,
+      join(path, group.target),
+      group,
+      proof_only(entries),
+      rules,
+      mode,
+      edit progress,
+    )
   }
 }
 
@@ -83,12 +98,15 @@ fn sweep_group(
   folder: io.Folder,
   path: Str,
   group: Group,
+  listing: ProofOnly<List<io.Entry>>,
   rules: Rules,
   mode: Mode,
   edit progress: Report,
 ) {
+  proved require group.has_its_leftovers(rules, listing) and group.has_its_guards(rules, listing)
+
   var outcome = Outcome {}
-  settle(folder, group, rules, mode, edit outcome) catch trouble {
+  settle(folder, group, listing, rules, mode, edit outcome) catch trouble {
     reason: Text = match trouble {
       PossibleLeftover(unclear) => "{unclear.name} may be a leftover of this file too"
       Obstacle(obstacle) => obstacle.wording
@@ -110,7 +128,18 @@ fn sweep_group(
   progress.print_group(report.heading(path, outcome.original), outcome.planned)
 }
 
-fn settle(folder: io.Folder, group: Group, rules: Rules, mode: Mode, edit outcome: Outcome) {
+fn settle(
+  folder: io.Folder,
+  group: Group,
+  listing: ProofOnly<List<io.Entry>>,
+  rules: Rules,
+  mode: Mode,
+  edit outcome: Outcome,
+) {
+  proved require group.has_its_leftovers(rules, listing) and group.has_its_guards(rules, listing)
+  claim before actions.remove_held(job, held, _) { may_change(folder, listing, rules, job, held) }
+  claim before actions.move_held(job, held, _) { may_change(folder, listing, rules, job, held) }
+
   if group.possible_leftover is some(name) { fail PossibleLeftover { name } }
   if group.markers.first() is some(name) { fail InUse { name, sign: :marker } }
   checks = rules.checks_for(group.target) else fail Obstacle.no_checks
@@ -122,6 +151,7 @@ fn settle(folder: io.Folder, group: Group, rules: Rules, mode: Mode, edit outcom
   lock_files = locks.hold_lock_files(folder, group.lock_files)
 
   found = survey.examine(folder, group, checks)
+  prove promises.is_unopposed(folder, listing, rules, group.target)
   has_waiting = found.original is :missing and shelf.has_waiting(folder, group.target)
   fates = decisions.fates(found.leftovers.map(each => each.finding), found.original, has_waiting)
   steps = List.filled_by(fates.size, at => Step {
@@ -129,6 +159,11 @@ fn settle(folder: io.Folder, group: Group, rules: Rules, mode: Mode, edit outcom
     fate: fates[at],
     line: report.explain(found.leftovers[at], fates[at]),
   })
+
+  prove every step in steps { survey.is_member(group, step.leftover) }
+  prove every step in steps { is_listed_leftover(rules, listing, group, step.leftover) } by {
+    members_are_listed_leftovers(rules, listing, group, step.leftover)
+  }
 
   outcome.original = found.original
   outcome.planned = steps.map(step => step.line)
@@ -142,6 +177,14 @@ data Step { leftover: Seen, fate: Fate, line: Line }
 // The order lets a later run finish what was interrupted. Nothing is set aside until the restore
 // is done, which it would prevent, or until the copies that it covers have been deleted.
 fn carry_out(job: Job, steps: [Step], edit done: Set<Text>) {
+  claim before actions.remove_held(used, held, _) {
+    identical(used, job) and is_planned(job, steps, held)
+  }
+
+  claim before actions.move_held(used, held, _) {
+    identical(used, job) and is_planned(job, steps, held)
+  }
+
   restored = steps.first_where(step => step.fate is :restore)?.leftover
   if restored is some(leftover) {
     actions.restore(job, leftover)
@@ -150,6 +193,12 @@ fn carry_out(job: Job, steps: [Step], edit done: Set<Text>) {
 
   var copies_by_keeper = Map<Text, List<Seen>>()
   for step in steps {
+    invariant every _, copies in copies_by_keeper {
+      every each in copies {
+        any planned in steps { planned.leftover == each }
+      }
+    }
+
     :delete(keeper) = step.fate else continue
     name: Str = if restored?.name == keeper { job.target } else { keeper }
     copies_by_keeper.get_or_insert(name, []).push(step.leftover)

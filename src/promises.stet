@@ -1,0 +1,63 @@
+// When a file may be changed, in terms of the user's rules and the folder's listing alone. Only
+// claims use this, and it says nothing of groups, surveys or plans, so it can't share their slips.
+import io
+import ./actions { Job }
+import ./locks { Held, is_among, was_free }
+import ./names { is_leftover_of, is_lock_file_of, is_marker_of, leads_to, may_be_leftover_of }
+import ./rule_file { Rules }
+
+// What has to be so of every file that's deleted or moved.
+pub spec fn may_change(
+  folder: io.Folder,
+  listing: [io.Entry],
+  rules: Rules,
+  job: Job,
+  held: Held,
+) -> Bool {
+  is_set_up(folder, rules, job)
+    and is_leftover_of(rules, listing, held.seen.name, job.target)
+    and is_unopposed(folder, listing, rules, job.target)
+    and holds_lock_files(folder, listing, rules, job, held)
+}
+
+// The job is in this folder, and has the checks that the rules give for its file.
+pub spec fn is_set_up(folder: io.Folder, rules: Rules, job: Job) -> Bool {
+  job.folder.handle == folder.handle
+    and job.folder.name == folder.name
+    and rules.gives_checks(job.target, job.checks)
+    and not job.checks.is_empty()
+}
+
+// The file has no marker and no unclear leftover. Nobody had a lock on it, on a leftover of it, or
+// on a lock file that's named after either.
+pub spec fn is_unopposed(folder: io.Folder, listing: [io.Entry], rules: Rules, file: Str) -> Bool {
+  was_free(folder, file)
+    and (every entry in listing {
+      if may_be_leftover_of(rules, listing, entry, file) {
+        is_leftover_of(rules, listing, entry.name, file) and was_free(folder, entry.name)
+      }
+    })
+    and every entry in listing {
+      every stem: Text {
+        if leads_to(rules, stem, file) {
+          not is_marker_of(rules, entry, stem)
+            and (not is_lock_file_of(rules, entry, stem) or was_free(folder, entry.name))
+        }
+      }
+    }
+}
+
+// We hold each lock file that's named after the intended file, or after this leftover.
+pub spec fn holds_lock_files(
+  folder: io.Folder,
+  listing: [io.Entry],
+  rules: Rules,
+  job: Job,
+  held: Held,
+) -> Bool {
+  every entry in listing {
+    if is_lock_file_of(rules, entry, job.target) or is_lock_file_of(rules, entry, held.seen.name) {
+      is_among(job.lock_files, folder, entry.name) or is_among(held.lock_files, folder, entry.name)
+    }
+  }
+}
