@@ -2,8 +2,8 @@
 // again, so a survey that's wrong or out of date can't cost the user a file.
 import io
 import printf { replace_control_chars }
-import ./comparing { compare }
-import ./completeness { Check, first_failed, is_complete }
+import ./comparing { compare, is_covered }
+import ./completeness { Check, first_failed, is_complete, is_complete_file }
 import ./locks { Held, InUse, Seen, is_among, is_confirmed, is_locked_by_us, is_named }
 import ./shelf
 
@@ -13,15 +13,8 @@ pub data Job { folder: read io.Folder, target: Str, checks: [Check], lock_files:
 // Deletes leftovers whose bytes equal or begin the keeper's, and adds their names to `done`.
 pub fn delete_copies(job: Job, keeper_name: Str, copies: [Seen], edit done: Set<Text>) {
   // The keeper is never deleted. It's complete, and begins with all of the bytes that are.
-  claim before io.Folder.remove(_, name, _) {
-    name != keeper_name and every contents: List<u8> {
-      every kept: List<u8> {
-        if io.holds(job.folder.name_of(name), contents)
-            and io.holds(job.folder.name_of(keeper_name), kept) {
-          kept.starts_with(contents) and is_complete(job.checks, kept)
-        }
-      }
-    }
+  claim before remove_held(used, held, keeper) {
+    identical(used, job) and is_redundant(job, held.seen.name, keeper.seen.name)
   }
 
   // The keeper and its name are on the disk first, and both files are locked.
@@ -51,15 +44,6 @@ pub fn delete_copies(job: Job, keeper_name: Str, copies: [Seen], edit done: Set<
 
 fn delete_copy(job: Job, keeper: Held, leftover: Seen) {
   require leftover.name != keeper.seen.name
-  claim before io.Folder.remove(_, name, _) {
-    name == leftover.name and every contents: List<u8> {
-      every kept: List<u8> {
-        if io.holds(job.folder.name_of(name), contents) and io.holds(keeper.file.name, kept) {
-          kept.starts_with(contents)
-        }
-      }
-    }
-  }
 
   held = locks.hold_beside(job.folder, leftover, keeper)
   if compare(held.file, keeper.file) is not :covered {
@@ -67,6 +51,12 @@ fn delete_copy(job: Job, keeper: Held, leftover: Seen) {
   }
 
   remove_held(job, held, keeper)
+}
+
+spec fn is_redundant(job: Job, name: Str, keeper: Str) -> Bool {
+  name != keeper
+    and is_covered(job.folder, name, keeper)
+    and is_complete_file(job.folder, keeper, job.checks)
 }
 
 // It's the leftover, along with all of its own lock files.
@@ -87,14 +77,12 @@ fn require_complete(held: Held, checks: [Check]) {
 
 // Gives a complete leftover the name of its missing file. If that has appeared meanwhile, it stays.
 pub fn restore(job: Job, leftover: Seen) {
-  claim before io.Folder.rename_new(_, from, to, _, _) {
-    to == job.target and every contents: List<u8> {
-      if io.holds(job.folder.name_of(from), contents) { is_complete(job.checks, contents) }
-    }
-  }
-
-  claim before move_held(_, held, _) {
-    is_held_as(held, job.folder, leftover) and is_locked_by_us(held)
+  claim before move_held(used, held, destination) {
+    identical(used, job)
+      and is_held_as(held, job.folder, leftover)
+      and is_locked_by_us(held)
+      and destination == job.target
+      and is_complete_file(job.folder, leftover.name, job.checks)
   }
 
   held = locks.hold_again(job.folder, leftover)
@@ -106,8 +94,8 @@ pub fn restore(job: Job, leftover: Seen) {
 
 // Moves a leftover to the shelf. Its explanation is saved first, so that it's never without one.
 pub fn set_aside(job: Job, leftover: Seen, reason: Str) {
-  claim before move_held(_, held, _) {
-    is_held_as(held, job.folder, leftover) and is_locked_by_us(held)
+  claim before move_held(used, held, _) {
+    identical(used, job) and is_held_as(held, job.folder, leftover) and is_locked_by_us(held)
   }
 
   // The leftover goes beside its file's note, which has a line with its new name and the reason.

@@ -7,11 +7,16 @@ const chunk_size = 256 * 1024
 // beginning of it. Any other sorts before or after it, as in a dictionary.
 pub type Order = covered | before | after
 
+// Every read of this file has agreed with `contents`, as it does unless someone rewrites the file.
+pub spec fn has_contents(folder: io.Folder, name: Str, contents: [u8]) -> Bool {
+  folder.name_of(name) returns _ and io.holds(folder.name_of(name), contents)
+}
+
 // The bytes of one file equal or begin those of the other.
 pub spec fn is_covered(folder: io.Folder, name: Str, keeper: Str) -> Bool {
   every contents: List<u8> {
     every kept: List<u8> {
-      if io.holds(folder.name_of(name), contents) and io.holds(folder.name_of(keeper), kept) {
+      if has_contents(folder, name, contents) and has_contents(folder, keeper, kept) {
         kept.starts_with(contents)
       }
     }

@@ -1,5 +1,6 @@
 // Recognizes a complete file by its contents.
 import io
+import ./comparing { has_contents }
 import ./json_grammar { is_document }
 import ./json_syntax { Recognizer }
 
@@ -31,13 +32,13 @@ pub fn first_failed(file: io.File, checks: [Check]) -> Check? {
 
 pub spec fn is_complete_file(folder: io.Folder, name: Str, checks: [Check]) -> Bool {
   every contents: List<u8> {
-    if io.holds(folder.name_of(name), contents) { is_complete(checks, contents) }
+    if has_contents(folder, name, contents) { is_complete(checks, contents) }
   }
 }
 
 pub spec fn is_incomplete_file(folder: io.Folder, name: Str, checks: [Check]) -> Bool {
   every contents: List<u8> {
-    if io.holds(folder.name_of(name), contents) { not is_complete(checks, contents) }
+    if has_contents(folder, name, contents) { not is_complete(checks, contents) }
   }
 }
 

@@ -41,13 +41,14 @@ claim never uses actions.move_held except [actions.restore, actions.set_aside]
 claim never uses io.Folder.make_folders except [actions.set_aside]
 claim never uses io.Folder.append_lines except [actions.set_aside]
 
-// And an action is only reached through `sweep_folder`, whose claims say which files it may be for.
-// That's given the rules that were parsed from the user's file, and the folder's whole listing.
-claim never uses actions.delete_copies except [sweep.sweep_folder]
-claim never uses actions.restore except [sweep.sweep_folder]
-claim never uses actions.set_aside except [sweep.sweep_folder]
+// And an action is only reached through `settle`, whose claims say which files it may be for.
+claim never uses actions.delete_copies except [sweep.carry_out]
+claim never uses actions.restore except [sweep.carry_out]
+claim never uses actions.set_aside except [sweep.carry_out]
+claim never uses sweep.carry_out except [sweep.settle]
 
-claim before sweep.sweep_folder(folder, _, listing, rules, _, _) {
+// That's given the rules that were parsed from the user's file, and the folder's whole listing.
+claim before sweep.settle(folder, _, listing, rules, _, _) {
   are_users_rules(rules) and any io.Folder.list(listed, path) returned entries {
     listed.handle == folder.handle and path == "" and entries == listing
   }
@@ -68,9 +69,7 @@ claim never uses FileControl.flock except [locks.hold, io.Folder.lock, io.Folder
 claim never uses Disk.lock except [locks.hold, io.Folder.lock, io.Folder.append_lines]
 
 // Nothing changes without --apply.
-claim before actions.delete_copies(_, _, _, _) { is_asked_to_apply() }
-claim before actions.restore(_, _) { is_asked_to_apply() }
-claim before actions.set_aside(_, _, _) { is_asked_to_apply() }
+claim before sweep.carry_out(_, _, _) { is_asked_to_apply() }
 
 spec fn is_asked_to_apply() -> Bool {
   any cli.read<Options>(_, _, _, _, _) returned options { options.apply }

@@ -4,7 +4,13 @@
 // The characters that a placeholder other than `{name}` stands for.
 type Alphabet = random | number
 
+spec fn Alphabet.includes(self, byte: u8) -> Bool {
+  byte is '0'..='9' or (self is :random and byte is 'a'..='z' | 'A'..='Z' | '_')
+}
+
 fn Alphabet.has(self, byte: u8) -> Bool {
+  claim result == @includes(byte)
+
   match self {
     :random => byte.is_letter() or byte.is_digit() or byte == '_'
     :number => byte.is_digit()
@@ -92,7 +98,7 @@ spec fn Piece.spans(self, bytes: [u8], at: Int, end: Int) -> Bool {
   0 <= at < end <= bytes.size and match self {
     :literal(text) => end == at + text.size and appears_at(bytes, text, at)
     :run(alphabet, length) => (length is none or (length is some(count) and count == end - at))
-      and every i in at..end { alphabet.has(bytes[i]) }
+      and every i in at..end { alphabet.includes(bytes[i]) }
   }
 }
 
@@ -166,7 +172,7 @@ fn Piece.ends(self, bytes: [u8], starts: [Int]) -> List<Int> {
     match self {
       :literal(text) => if bytes[at..].starts_with(text) { ends.push(at + text.size) }
       :run(alphabet, length) => for last in at..bytes.size {
-        invariant every i in at..last { alphabet.has(bytes[i]) }
+        invariant every i in at..last { alphabet.includes(bytes[i]) }
         invariant every end: Int {
           ends.has(end)
             == ((end <= last and @spans(bytes, at, end))

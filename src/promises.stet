@@ -2,22 +2,34 @@
 // claims use this, and it says nothing of groups, surveys or plans, so it can't share their slips.
 import io
 import ./actions { Job }
-import ./locks { Held, is_among, was_free }
+import ./comparing { is_covered }
+import ./completeness { is_incomplete_file }
+import ./locks { Held, is_among, was_free, was_missing }
 import ./names { is_leftover_of, is_lock_file_of, is_marker_of, leads_to, may_be_leftover_of }
 import ./rule_file { Rules }
+import ./shelf
 
-// What has to be so of every file that's deleted or moved.
-pub spec fn may_change(
-  folder: io.Folder,
-  listing: [io.Entry],
-  rules: Rules,
-  job: Job,
-  held: Held,
-) -> Bool {
-  is_set_up(folder, rules, job)
-    and is_leftover_of(rules, listing, held.seen.name, job.target)
-    and is_unopposed(folder, listing, rules, job.target)
-    and holds_lock_files(folder, listing, rules, job, held)
+// It's the intended file itself, or a leftover of it.
+pub spec fn is_of_file(listing: [io.Entry], rules: Rules, name: Str, file: Str) -> Bool {
+  name == file or is_leftover_of(rules, listing, name, file)
+}
+
+// No complete file that may be a leftover of the same file has bytes that this one lacks, and
+// none is waiting from an earlier run.
+pub spec fn has_no_rival(listing: [io.Entry], rules: Rules, job: Job, name: Str) -> Bool {
+  (every entry in listing {
+    if may_be_leftover_of(rules, listing, entry, job.target) { is_no_rival(job, entry.name, name) }
+  })
+    and any shelf.has_waiting(within, file) returned false {
+      within.handle == job.folder.handle and file == job.target
+    }
+}
+
+pub spec fn is_no_rival(job: Job, other: Str, name: Str) -> Bool {
+  other == name
+    or was_missing(job.folder, other)
+    or is_incomplete_file(job.folder, other, job.checks)
+    or is_covered(job.folder, other, name)
 }
 
 // The job is in this folder, and has the checks that the rules give for its file.

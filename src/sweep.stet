@@ -5,18 +5,20 @@ import ./actions { Job }
 import ./decisions { Fate, Original }
 import ./grouping { Group }
 import ./locks { Held, InUse, Seen }
-import ./names
-import ./promises { may_change }
+import ./names { is_leftover_of }
+import ./promises { has_no_rival, holds_lock_files, is_of_file, is_set_up, is_unopposed }
 import ./report { Line, Report }
 import ./rule_file { Rules }
 import ./shelf
-import ./survey
+import ./survey { Survey }
 
 part proofs/sweep
 
 pub type Mode = preview | apply
 
 pub fn sweep(top: io.Folder, rules: Rules, mode: Mode) -> Report {
+  claim before carry_out(_, _, _) { mode is :apply }
+
   var progress = Report.new(), pending: List<Text> = [""]
   while pending.pop() is some(path) {
     {
@@ -52,8 +54,7 @@ fn sweep_folder(
   mode: Mode,
   edit progress: Report,
 ) {
-  claim before actions.remove_held(job, held, _) { may_change(folder, entries, rules, job, held) }
-  claim before actions.move_held(job, held, _) { may_change(folder, entries, rules, job, held) }
+  claim before carry_out(_, _, _) { mode is :apply }
 
   found = grouping.group(rules, entries)
   for leftover in found.ambiguous {
@@ -70,6 +71,7 @@ fn sweep_folder(
   }
 
   for group in found.groups {
+    proof { unfold is_grouped(group, entries, rules) }
     sweep_group(
       folder,
       join(path, group.target),
@@ -103,7 +105,7 @@ fn sweep_group(
   mode: Mode,
   edit progress: Report,
 ) {
-  proved require group.has_its_leftovers(rules, listing) and group.has_its_guards(rules, listing)
+  proved require is_grouped(group, listing, rules)
 
   var outcome = Outcome {}
   settle(folder, group, listing, rules, mode, edit outcome) catch trouble {
@@ -136,9 +138,45 @@ fn settle(
   mode: Mode,
   edit outcome: Outcome,
 ) {
-  proved require group.has_its_leftovers(rules, listing) and group.has_its_guards(rules, listing)
-  claim before actions.remove_held(job, held, _) { may_change(folder, listing, rules, job, held) }
-  claim before actions.move_held(job, held, _) { may_change(folder, listing, rules, job, held) }
+  proved require is_grouped(group, listing, rules)
+
+  // Only a leftover is deleted or moved.
+  claim before actions.remove_held(job, held, _) {
+    is_leftover_of(rules, listing, held.seen.name, job.target)
+  }
+
+  claim before actions.move_held(job, held, _) {
+    is_leftover_of(rules, listing, held.seen.name, job.target)
+  }
+
+  // It's judged by its intended file's own checks.
+  claim before actions.remove_held(job, _, _) { is_set_up(folder, rules, job) }
+  claim before actions.move_held(job, _, _) { is_set_up(folder, rules, job) }
+
+  // A marker, a lock or an unclear leftover stops the whole group.
+  claim before actions.remove_held(job, _, _) { is_unopposed(folder, listing, rules, job.target) }
+  claim before actions.move_held(job, _, _) { is_unopposed(folder, listing, rules, job.target) }
+
+  // Its lock files, and those of its intended file, are held during the change.
+  claim before actions.remove_held(job, held, _) {
+    holds_lock_files(folder, listing, rules, job, held)
+  }
+
+  claim before actions.move_held(job, held, _) {
+    holds_lock_files(folder, listing, rules, job, held)
+  }
+
+  // A leftover is only deleted in favor of another copy of the same file.
+  claim before actions.remove_held(job, _, keeper) {
+    is_of_file(listing, rules, keeper.seen.name, job.target)
+  }
+
+  // A restore never picks a winner. `carry_out` claims that it makes no restore but this one.
+  claim before carry_out(job, steps, _) {
+    if restoring(steps) is some(step) { has_no_rival(listing, rules, job, step.leftover.name) }
+  }
+
+  claim before carry_out(_, _, _) { mode is :apply }
 
   if group.possible_leftover is some(name) { fail PossibleLeftover { name } }
   if group.markers.first() is some(name) { fail InUse { name, sign: :marker } }
@@ -151,25 +189,78 @@ fn settle(
   lock_files = locks.hold_lock_files(folder, group.lock_files)
 
   found = survey.examine(folder, group, checks)
-  prove promises.is_unopposed(folder, listing, rules, group.target)
-  has_waiting = found.original is :missing and shelf.has_waiting(folder, group.target)
-  fates = decisions.fates(found.leftovers.map(each => each.finding), found.original, has_waiting)
-  steps = List.filled_by(fates.size, at => Step {
-    leftover: found.leftovers[at].seen,
-    fate: fates[at],
-    line: report.explain(found.leftovers[at], fates[at]),
-  })
+  prove is_unopposed(folder, listing, rules, group.target) by {
+    unpack_grouping(group, listing, rules)
+  }
 
+  has_waiting = found.original is :missing and shelf.has_waiting(folder, group.target)
+  steps = plan(found, has_waiting)
+  job = Job { folder, target: group.target, checks, lock_files }
   prove every step in steps { survey.is_member(group, step.leftover) }
   prove every step in steps { is_listed_leftover(rules, listing, group, step.leftover) } by {
     members_are_listed_leftovers(rules, listing, group, step.leftover)
   }
 
+  prove every step in steps {
+    if step.fate is :delete(keeper) { keeper == group.target or group.has_leftover(keeper) }
+  }
+
+  prove every step in steps {
+    if step.fate is :delete(keeper) { is_of_file(listing, rules, keeper, group.target) }
+  } by {
+    unpack_grouping(group, listing, rules)
+  }
+
+  prove if restoring(steps) is some(step) {
+    every each in found.leftovers {
+      promises.is_no_rival(job, each.seen.name, step.leftover.name)
+    }
+  }
+
+  prove if restoring(steps) is some(step) {
+    has_no_rival(listing, rules, job, step.leftover.name)
+  } by {
+    unpack_grouping(group, listing, rules)
+  }
+
+  prove every name in group.lock_files { locks.is_among(job.lock_files, folder, name) }
+  prove every step in steps {
+    every entry in listing {
+      if names.is_lock_file_of(rules, entry, job.target)
+          or names.is_lock_file_of(rules, entry, step.leftover.name) {
+        locks.is_among(job.lock_files, folder, entry.name)
+          or step.leftover.lock_files.has(entry.name)
+      }
+    }
+  }
+
   outcome.original = found.original
   outcome.planned = steps.map(step => step.line)
-  if mode is :apply {
-    carry_out(Job { folder, target: group.target, checks, lock_files }, steps, edit outcome.done)
+  if mode is :apply { carry_out(job, steps, edit outcome.done) }
+}
+
+fn plan(found: Survey, has_waiting: Bool) -> List<Step> {
+  claim every step in result {
+    any each in found.leftovers {
+      step.leftover == each.seen
+        and if step.fate is :delete(keeper) { each.finding == :covered(keeper) }
+    }
   }
+
+  claim every step in result {
+    if step.fate is :restore {
+      found.original is :missing and not has_waiting and every each in found.leftovers {
+        if each.finding is :version { each.seen.name == step.leftover.name }
+      }
+    }
+  }
+
+  fates = decisions.fates(found.leftovers.map(each => each.finding), found.original, has_waiting)
+  List.filled_by(fates.size, at => Step {
+    leftover: found.leftovers[at].seen,
+    fate: fates[at],
+    line: report.explain(found.leftovers[at], fates[at]),
+  })
 }
 
 data Step { leftover: Seen, fate: Fate, line: Line }
@@ -185,6 +276,11 @@ fn carry_out(job: Job, steps: [Step], edit done: Set<Text>) {
     identical(used, job) and is_planned(job, steps, held)
   }
 
+  claim before actions.remove_held(_, _, keeper) { is_keeper(job, steps, keeper.seen.name) }
+  claim before actions.restore(used, leftover) {
+    identical(used, job) and restoring(steps) is some(step) and step.leftover == leftover
+  }
+
   restored = steps.first_where(step => step.fate is :restore)?.leftover
   if restored is some(leftover) {
     actions.restore(job, leftover)
@@ -198,6 +294,8 @@ fn carry_out(job: Job, steps: [Step], edit done: Set<Text>) {
         any planned in steps { planned.leftover == each }
       }
     }
+
+    invariant every keeper, _ in copies_by_keeper { is_keeper(job, steps, keeper) }
 
     :delete(keeper) = step.fate else continue
     name: Str = if restored?.name == keeper { job.target } else { keeper }

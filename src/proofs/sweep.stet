@@ -7,7 +7,7 @@ spec fn is_planned(job: Job, steps: [Step], held: Held) -> Bool {
 
 // It's a leftover of the group's target, and no lock file of either has been left out.
 spec fn is_listed_leftover(rules: Rules, listing: [io.Entry], group: Group, seen: Seen) -> Bool {
-  names.is_leftover_of(rules, listing, seen.name, group.target) and every entry in listing {
+  is_leftover_of(rules, listing, seen.name, group.target) and every entry in listing {
     if names.is_lock_file_of(rules, entry, group.target)
         or names.is_lock_file_of(rules, entry, seen.name) {
       group.lock_files.has(entry.name) or seen.lock_files.has(entry.name)
@@ -16,11 +16,12 @@ spec fn is_listed_leftover(rules: Rules, listing: [io.Entry], group: Group, seen
 }
 
 proof fn members_are_listed_leftovers(rules: Rules, listing: [io.Entry], group: Group, seen: Seen) {
-  require group.has_its_leftovers(rules, listing), group.has_its_guards(rules, listing)
+  require is_grouped(group, listing, rules)
   require survey.is_member(group, seen)
   claim is_listed_leftover(rules, listing, group, seen)
 
-  prove names.is_leftover_of(rules, listing, seen.name, group.target)
+  unfold is_grouped(group, listing, rules)
+  prove is_leftover_of(rules, listing, seen.name, group.target)
 
   prove names.leads_to(rules, seen.name, group.target)
   prove names.leads_to(rules, group.target, group.target)
@@ -28,3 +29,22 @@ proof fn members_are_listed_leftovers(rules: Rules, listing: [io.Entry], group: 
     group.heeds(rules, entry, group.target) and group.heeds(rules, entry, seen.name)
   }
 }
+
+spec fn is_keeper(job: Job, steps: [Step], name: Str) -> Bool {
+  name == job.target or any step in steps { step.fate is :delete(keeper) and keeper == name }
+}
+
+spec fn is_grouped(group: Group, listing: [io.Entry], rules: Rules) -> Bool {
+  opaque
+
+  group.has_its_leftovers(rules, listing) and group.has_its_guards(rules, listing)
+}
+
+proof fn unpack_grouping(group: Group, listing: [io.Entry], rules: Rules) {
+  require is_grouped(group, listing, rules)
+  claim group.has_its_leftovers(rules, listing) and group.has_its_guards(rules, listing)
+
+  unfold is_grouped(group, listing, rules)
+}
+
+spec fn restoring(steps: [Step]) -> Step? { steps.first_where(step => step.fate is :restore) }
