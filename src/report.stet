@@ -17,6 +17,8 @@ pub data Line { verdict: Verdict, name: Text, reason: Text }
 pub fn left_alone(name: Str, reason: Str) -> Line { Line { verdict: :leave, name, reason } }
 
 pub fn explain(leftover: Examined, fate: Fate) -> Line {
+  claim result.name == leftover.seen.name and not result.reason.is_empty()
+
   name = leftover.seen.name
   what = "{leftover.origin}, {leftover.seen.stat.size.with_noun("byte", "bytes")}"
   match fate {

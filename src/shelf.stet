@@ -11,8 +11,22 @@ pub fn folder_for(target: Str) -> Text { "{folder_name}/{target}" }
 pub fn note_for(target: Str) -> Text { "{folder_for(target)}/{note_name}" }
 
 pub fn has_waiting(folder: io.Folder, target: Str) -> Bool {
+  // Nothing is waiting only if the file's shelf isn't there, or has nothing but its note.
+  claim if succeeds and not result {
+    (any io.Folder.list_names(within, path) returned names {
+      is_shelf(within, path, folder, target) and every name in names { name == "WHY.txt" }
+    })
+      or any io.Folder.list_names(within, path) failed problem {
+        is_shelf(within, path, folder, target) and problem.reason is :missing
+      }
+  }
+
   names = folder.list_names(folder_for(target)) catch io.Error { reason: :missing, .. } { [] }
   names.any(name => name != note_name)
+}
+
+spec fn is_shelf(within: io.Folder, path: Str, folder: io.Folder, target: Str) -> Bool {
+  within.handle == folder.handle and path == "leftovers-set-aside/{target}"
 }
 
 // A name can have 255 bytes, and this leaves room for a dot and a number.

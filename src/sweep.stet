@@ -263,7 +263,8 @@ fn plan(found: Survey, has_waiting: Bool) -> List<Step> {
   })
 }
 
-data Step { leftover: Seen, fate: Fate, line: Line }
+type Step { leftover: Seen, fate: Fate, line: Line }
+  claim @line.name == @leftover.name and not @line.reason.is_empty()
 
 // The order lets a later run finish what was interrupted. Nothing is set aside until the restore
 // is done, which it would prevent, or until the copies that it covers have been deleted.
@@ -279,6 +280,13 @@ fn carry_out(job: Job, steps: [Step], edit done: Set<Text>) {
   claim before actions.remove_held(_, _, keeper) { is_keeper(job, steps, keeper.seen.name) }
   claim before actions.restore(used, leftover) {
     identical(used, job) and restoring(steps) is some(step) and step.leftover == leftover
+  }
+
+  // What's set aside comes with the explanation that was written for it.
+  claim before actions.set_aside(_, leftover, reason) {
+    not reason.is_empty() and any step in steps {
+      step.line.name == leftover.name and step.line.reason == reason
+    }
   }
 
   restored = steps.first_where(step => step.fate is :restore)?.leftover
