@@ -705,3 +705,70 @@ test "whatever the names, no restore has a rival, and just what's in doubt is le
     }
   })
 }
+
+const document = `{"a": [1], "b": "}"}`
+
+// Returns the whole document for `document.size`, and a fragment of it for anything less.
+fn cut(size: Int) -> Text { document[..size] }
+
+test "a JSON fragment is never restored, and nothing is deleted in its favor" with scenarios {
+  longer = each(1..=document.size)
+  has_original = each(false, true)
+  files: List<(Text, Text)> = [
+    (if has_original { "a.json" } else { "a.json.bak" }, cut(longer)),
+    ("a.json.part", cut(longer - 1)),
+  ]
+  with_files(files, () => {
+    write_file("rules", editor_rules)
+    exit_code = run_command(apply).exit_code
+    if longer == document.size {
+      expect exit_code == 0 and has_just([("a.json", document)])
+    } else {
+      expect exit_code == 1 and has_just([
+        (
+          if has_original { "a.json" } else { "leftovers-set-aside/a.json/a.json.bak" },
+          cut(longer),
+        ),
+        ("leftovers-set-aside/a.json/a.json.part", cut(longer - 1)),
+      ])
+    }
+  })
+}
+
+test "each file is judged by all the checks of the first line that names it" with scenarios {
+  rules = lines([rules_text, "min-size 3", "files *.json a.*", "json"])
+  files: List<(Text, Text)> = [
+    ("a.txt~", "[1]"),
+    ("b.txt~", "B."),
+    ("c.txt~", "Cc."),
+    ("d.json~", "Dd."),
+    ("e.json~", "[]"),
+  ]
+  with_files(files, () => {
+    write_file("rules", rules)
+    expect run_command(apply).exit_code == 1
+    expect has_just([
+      ("leftovers-set-aside/a.txt/a.txt~", "[1]"),
+      ("leftovers-set-aside/b.txt/b.txt~", "B."),
+      ("c.txt", "Cc."),
+      ("leftovers-set-aside/d.json/d.json~", "Dd."),
+      ("e.json", "[]"),
+    ])
+  })
+}
+
+test "a lock file or a marker stays even if it's named and filled like a copy" with scenarios {
+  rules = lines([rules_text, "application other", `lock {name}.0.part`, `marker {name}.9.part`])
+  kept: List<(Text, Text)> = [
+    ("a.txt", "A."),
+    ("a.txt.0.part", "A."),
+    ("b.txt", "B."),
+    ("b.txt.1.part", "B"),
+    ("b.txt.9.part", "B."),
+  ]
+  with_files(kept + [("a.txt.1.part", "A")], () => {
+    write_file("rules", rules)
+    expect run_command(apply).exit_code == 1
+    expect has_just(kept)
+  })
+}
