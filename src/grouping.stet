@@ -99,7 +99,6 @@ fn add_leftovers(
   claim every entry in entries { is_placed(rules, entries, entry, groups, result) }
 
   present = Set.of(entries.map(entry => entry.name))
-  prove every name: Text { present.has(name) == is_listed(entries, name) }
   var ambiguous = List<Ambiguous>()
   for done, entry in entries {
     invariant has_only_leftovers(rules, entries, groups)
@@ -218,8 +217,6 @@ fn readings(rules: Rules, name: Str, as_guard: Bool) -> List<Reading> {
 
   var found = List<Reading>()
   for done, naming in rules.namings {
-    invariant has_all_readings(found, rules.namings[..done], name, as_guard)
-
     if is_guard(naming.role) != as_guard { continue }
     targets = naming.pattern.names_in(name)
     for added, target in targets {

@@ -16,7 +16,6 @@ pub proof fn no_fragment_is_a_document(fragment: [u8], text: [u8]) {
   claim every at in fragment.size..text.size { text[at] is ' ' | '\t' | '\n' | '\r' }
 
   same_value(fragment, text, 0)
-  only_spaces(text, value_end(text, 0) else 0)
 }
 
 // This is 0 outside the text, which no rule accepts.

@@ -65,6 +65,7 @@ pub fn Recognizer.add(edit self, bytes: [u8]) {
   }
 
   for done, byte in bytes {
+    // No byte changes the verdict on the whole text, so at its end the state alone gives that.
     invariant every text: List<u8> {
       every at: Size {
         if appears_at(text, bytes, at) { @accepts(text, at + done) == (old self).accepts(text, at) }

@@ -115,10 +115,6 @@ pub fn Pattern.names_in(self, file_name: Str) -> List<Text> {
 
   suffix_lengths = match_lengths(@after_reversed, file_name.bytes.reversed())
   for done, suffix_length in suffix_lengths {
-    invariant every length in suffix_lengths[..done] {
-      has_each_cut(names, file_name, starts, file_name.size - length)
-    }
-
     end = file_name.size - suffix_length
     for tried, start in starts {
       invariant every length in suffix_lengths[..done] {
@@ -147,11 +143,7 @@ fn match_lengths(pieces: [Piece], bytes: [u8]) -> List<Int> {
   claim every length: Int { result.has(length) == spells(pieces, bytes, length) }
 
   var lengths: List<Int> = [0]
-  for done, piece in pieces {
-    invariant every length: Int { lengths.has(length) == spells(pieces[..done], bytes, length) }
-
-    lengths = piece.ends(bytes, lengths)
-  }
+  for piece in pieces { lengths = piece.ends(bytes, lengths) }
 
   lengths
 }
@@ -172,7 +164,6 @@ fn Piece.ends(self, bytes: [u8], starts: [Int]) -> List<Int> {
     match self {
       :literal(text) => if bytes[at..].starts_with(text) { ends.push(at + text.size) }
       :run(alphabet, length) => for last in at..bytes.size {
-        invariant every i in at..last { alphabet.includes(bytes[i]) }
         invariant every end: Int {
           ends.has(end)
             == ((end <= last and @spans(bytes, at, end))

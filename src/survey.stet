@@ -73,10 +73,7 @@ fn find_present(folder: io.Folder, group: Group) -> List<(Seen, Text)> {
   }
 
   var present = List<(Seen, Text)>()
-  for done, leftover in group.leftovers {
-    invariant every each in present { is_member(group, each.0) }
-    invariant every earlier in group.leftovers[..done] { was_tried(folder, earlier.name, present) }
-
+  for leftover in group.leftovers {
     held = locks.hold_if_present(folder, leftover.name) else continue
     lock_files: List<Text> = group.leftover_lock_files.get(leftover.name) else []
     present.push((Seen { ..held.seen, lock_files }, leftover.origin))

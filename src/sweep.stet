@@ -196,6 +196,8 @@ fn settle(
   has_waiting = found.original is :missing and shelf.has_waiting(folder, group.target)
   steps = plan(found, has_waiting)
   job = Job { folder, target: group.target, checks, lock_files }
+
+  // Each step is for a listed leftover. Each keeper is one too, unless it's the original.
   prove every step in steps { survey.is_member(group, step.leftover) }
   prove every step in steps { is_listed_leftover(rules, listing, group, step.leftover) } by {
     members_are_listed_leftovers(rules, listing, group, step.leftover)
@@ -211,6 +213,7 @@ fn settle(
     unpack_grouping(group, listing, rules)
   }
 
+  // With just one version, any other leftover is a fragment or is covered by that version.
   prove if restoring(steps) is some(step) {
     every each in found.leftovers {
       promises.is_no_rival(job, each.seen.name, step.leftover.name)
@@ -223,6 +226,7 @@ fn settle(
     unpack_grouping(group, listing, rules)
   }
 
+  // A lock file that the job doesn't hold is one that the action will take.
   prove every name in group.lock_files { locks.is_among(job.lock_files, folder, name) }
   prove every step in steps {
     every entry in listing {

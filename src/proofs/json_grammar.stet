@@ -1,13 +1,6 @@
 // A part of a document that ends within a fragment is read the same way in the whole text.
 part of json_grammar
 
-proof fn only_spaces(text: [u8], start: Int) {
-  decreases text.size - start
-  claim every at in start..spaces_end(text, start) { byte_at(text, at) is ' ' | '\t' | '\n' | '\r' }
-
-  if spaces_end(text, start) > start { only_spaces(text, start + 1) }
-}
-
 proof fn same_spaces(fragment: [u8], text: [u8], at: Int) {
   require fragment.is_prefix_of(text)
   claim if spaces_end(fragment, at) < fragment.size {
@@ -30,20 +23,12 @@ proof fn same_number(fragment: [u8], text: [u8], at: Int) {
   claim if digits_of_number_end(fragment, at) is some(end) { digits_of_number_end(text, at) == end }
 }
 
-proof fn same_hex_digits(fragment: [u8], text: [u8], at: Int, count: Int) {
-  require fragment.is_prefix_of(text)
-  claim if hex_digits_end(fragment, at, count) is some(end) {
-    hex_digits_end(text, at, count) == end
-  }
-}
-
 proof fn same_string(fragment: [u8], text: [u8], at: Int) {
   require fragment.is_prefix_of(text)
   decreases fragment.size - at
   claim if string_end(fragment, at) is some(end) { string_end(text, at) == end }
 
   if string_end(fragment, at) is none { return }
-  same_hex_digits(fragment, text, at + 2, 4)
   same_string(fragment, text, at + 1)
   if escape_end(fragment, at + 1) is some(end) { same_string(fragment, text, end) }
 }
@@ -56,10 +41,8 @@ proof fn same_value(fragment: [u8], text: [u8], start: Int) {
   if value_end(fragment, start) is none { return }
   at = spaces_end(fragment, start)
   same_spaces(fragment, text, start)
-  same_spaces(fragment, text, at + 1)
   same_string(fragment, text, at + 1)
   same_number(fragment, text, at)
-  same_number(fragment, text, at + 1)
   if at >= fragment.size { return }
   same_value(fragment, text, at + 1)
   same_member(fragment, text, at + 1)
@@ -76,7 +59,6 @@ proof fn same_member(fragment: [u8], text: [u8], start: Int) {
   same_spaces(fragment, text, start)
   same_string(fragment, text, quote + 1)
   if string_end(fragment, quote + 1) is some(key_end) {
-    same_spaces(fragment, text, key_end)
     if member_end(fragment, start) is not none {
       same_value(fragment, text, spaces_end(fragment, key_end) + 1)
     }
@@ -93,7 +75,6 @@ proof fn same_rest(fragment: [u8], text: [u8], start: Int) {
   same_spaces(fragment, text, start)
   if byte_at(fragment, at) != ',' { return }
   same_value(fragment, text, at + 1)
-  same_member(fragment, text, at + 1)
   if value_end(fragment, at + 1) is some(end) { same_rest(fragment, text, end) }
   if member_end(fragment, at + 1) is some(end) { same_rest(fragment, text, end) }
 }
