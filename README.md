@@ -75,27 +75,49 @@ If the name could be for several files, it guards each.
 
 ## What's proved, and what's tested
 
-Proved, where what's said of contents supposes that nobody rewrites a file while it's being read:
-- A file is deleted only if its bytes equal or begin those of a kept file that passes the checks, and
-  only after the kept file and its folder have been synced.
-- A file is restored only if it passes the checks. The plan restores a version only if it's the
-  only one that was found.
-- A file is deleted or moved only after this program has taken both kinds of lock on it, and found no
-  other. A hard link to the kept file is under that file's locks.
+The proofs start from the rules as they were parsed, and from each folder as it was listed. What they
+say of contents supposes that nobody rewrites a file while it's being read.
+
+Proved:
+- Only a leftover is deleted or moved: a regular file whose name your rules give to just one file.
+  It's never an original, a lock file or a marker.
+- "Complete" means passing every check of the first `files` line that matches the intended file, and
+  there's always at least one. `json` passes just what RFC 8259's grammar does, with the differences
+  that NOTES.md gives. No document passes once it's cut short, unless it only lost trailing spaces.
+- A leftover is deleted only if its bytes equal or begin those of a complete copy, which is the
+  original or another leftover of it, and only after that copy and its folder have been synced.
+- A leftover is restored only if it's complete, and nothing of its file is waiting from an earlier
+  run. Every other file that may be a leftover of the same file has gone, is incomplete, or equals or
+  begins it.
+- Nothing of a group is deleted or moved if it has a marker or an unclear leftover. Nor is it if
+  someone else had a lock on its original, on a leftover or on a lock file when that was tried.
+- While a leftover is deleted or moved, this program holds both kinds of lock on it, on its own and
+  its intended file's lock files, and on the copy that a deletion relies on. A hard link to that copy
+  is under the copy's locks. The last look before the change found the same file under its name.
+- A leftover is set aside only after a line with its new name and its reason has been added to its
+  own file's WHY.txt, and it moves into that note's folder.
 - Files are changed only by those deletions, by moves that refuse to replace anything, and by making
-  folders and adding to a note in leftovers-set-aside. That's added to before a file is set aside.
-- None of that happens without `--apply`.
+  those folders and adding to those notes. None of that happens without `--apply`.
 
-Those proofs leave out the `json` check, which is tested against the library's parser. That the kept
-file isn't the one being deleted is checked on every deletion.
+That the copy which is kept isn't the one being deleted is checked on every deletion. The claims are
+in src/main.stet, on `settle` and `carry_out` in src/sweep.stet, and in src/actions.stet, and
+`stet prove --list-claims` prints them. They take the library's file calls and wildcards on trust,
+and that a lock lasts until its file is closed.
 
-Only tested: reading the rules, picking a file's checks, grouping by name, finding the versions, what
-the report and the notes say, heeding lock files and markers, noticing writers that take no lock, and
-that locks are held until the change is made. Whole runs are tested against a simple model, with a
-kill, a power cut or a failing disk at their file operations, and beside other runs. Scripts try real
-locks, and files of 2 GiB.
+Only tested:
+- That anything is done at all. The proofs say when a file mustn't be changed, and a program that
+  left everything would meet them.
+- Reading the rules file and its patterns, and which folders are entered.
+- The report, the exit code, and the wording of a reason.
+- Noticing writers that take no lock.
+- What's left after a kill, a power cut or a failing disk, which are tried at a run's file
+  operations, and what happens beside other runs.
+
+Whole runs are tested against a simple model, and `json` against the library's parser. Scripts try
+real locks, and files of 2 GiB.
 
 A program that takes no lock can still slip in between the last check and a deletion, since Linux
-can't do both in one step. Lock files and markers are found when their folder is listed, so one
-that's made later in the run isn't seen. And unless you're root, Linux doesn't say whether another
-user's file is open, so only its locks count.
+can't do both in one step. Leftovers, lock files and markers are found when their folder is listed, so
+one that's made later in the run isn't seen. The locks of a group's other files are only tried once,
+before its first change. And unless you're root, Linux doesn't say whether another user's file is
+open, so only its locks count.
