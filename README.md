@@ -117,7 +117,7 @@ Whole runs are tested against a simple model, and `json` against the library's p
 real locks, and files of 2 GiB.
 
 A program that takes no lock can still slip in between the last check and a deletion, since Linux
-can't do both in one step. Leftovers, lock files and markers are found when their folder is listed, so
-one that's made later in the run isn't seen. The locks of a group's other files are only tried once,
-before its first change. And unless you're root, Linux doesn't say whether another user's file is
-open, so only its locks count.
+can't do both in one step. Leftovers, lock files and markers are found when their folder is listed,
+so one that's made later in the run isn't seen. A lock that's taken after a group was examined only
+stops the changes that need that file. And unless you're root, Linux doesn't say whether another
+user's file is open, so only its locks count.
