@@ -334,7 +334,7 @@ test "several runs at once lose nothing, even from different levels" with scenar
 }
 
 // This is more than a run on one small group makes, which `interrupt_run` checks.
-const many_operations = 120
+const many_operations = 300
 
 // Runs `meddle` just before this file operation of a run. Returns none if the run ended first.
 fn interrupt_run<R>(operation: Int, meddle: concurrent fn() -> R) -> R? {
@@ -770,5 +770,21 @@ test "a lock file or a marker stays even if it's named and filled like a copy" w
     write_file("rules", rules)
     expect run_command(apply).exit_code == 1
     expect has_just(kept)
+  })
+}
+
+test "a copy isn't deleted once a writer has the lock file of the one that's kept" with scenarios {
+  files: List<(Text, Text)> = [
+    ("a.txt", "Torn"),
+    ("a.txt.tmp", "One."),
+    ("a.txt.tmp.lock", ""),
+    ("a.txt~", "One."),
+  ]
+  with_files(files, () => {
+    met = interrupt_run(each(1..=many_operations), () => {
+      (try_to_lock("a.txt.tmp.lock"), read_file("top/a.txt~"))
+    })
+
+    expect read_file("top/a.txt~") == if met is some((some(_), found)) { found } else { none }
   })
 }
