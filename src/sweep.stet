@@ -166,6 +166,11 @@ fn settle(
     holds_lock_files(folder, listing, rules, job, held)
   }
 
+  // So are those of the copy that a deletion relies on.
+  claim before actions.remove_held(job, _, keeper) {
+    holds_lock_files(folder, listing, rules, job, keeper)
+  }
+
   // A leftover is only deleted in favor of another copy of the same file.
   claim before actions.remove_held(job, _, keeper) {
     is_of_file(listing, rules, keeper.seen.name, job.target)
