@@ -11,7 +11,13 @@ import ./shelf
 pub data Job { folder: read io.Folder, target: Str, checks: [Check], lock_files: [Held] }
 
 // Deletes leftovers whose bytes equal or begin the keeper's, and adds their names to `done`.
-pub fn delete_copies(job: Job, keeper_name: Str, copies: [Seen], edit done: Set<Text>) {
+pub fn delete_copies(
+  job: Job,
+  keeper_name: Str,
+  keeper_lock_files: [Text],
+  copies: [Seen],
+  edit done: Set<Text>,
+) {
   // The keeper is never deleted. It's complete, and begins with all of the bytes that are.
   claim before remove_held(used, held, keeper) {
     identical(used, job) and is_redundant(job, held.seen.name, keeper.seen.name)
@@ -29,7 +35,11 @@ pub fn delete_copies(job: Job, keeper_name: Str, copies: [Seen], edit done: Set<
       and any leftover in copies { is_held_as(held, job.folder, leftover) }
   }
 
-  keeper = locks.hold(job.folder, keeper_name)
+  claim before remove_held(_, _, keeper) {
+    every name in keeper_lock_files { is_among(keeper.lock_files, job.folder, name) }
+  }
+
+  keeper = locks.hold_with(job.folder, keeper_name, keeper_lock_files)
   require_complete(keeper, job.checks)
 
   // The keeper may have been saved a moment ago, and then a leftover is the only copy on the disk.

@@ -22,7 +22,7 @@ fn put(name: Str, text: Str) -> Seen {
 
 fn delete(leftover: Seen) {
   var done = Set<Text>()
-  delete_copies(job_in(top()), "a", [leftover], edit done)
+  delete_copies(job_in(top()), "a", [], [leftover], edit done)
   expect done.keys() == [leftover.name]
 }
 

@@ -181,7 +181,7 @@ fn add_guard(rules: Rules, entry: io.Entry, edit groups: Map<Text, Group>) {
       // Emacs locks by making a link, and some programs by making a folder, so those are markers.
       if reading.naming.role is :marker or entry.stat.kind is not :file {
         guarded.markers.push_unique(entry.name)
-      } else if found.any(each => each.target == target) {
+      } else if guards_more_than_one_leftover(rules, found, reading.target, target) {
         // However else its name can be read, it's only listed here, as it can't be locked twice.
         guarded.lock_files.push_unique(entry.name)
       } else {
@@ -189,6 +189,12 @@ fn add_guard(rules: Rules, entry: io.Entry, edit groups: Map<Text, Group>) {
       }
     }
   }
+}
+
+// Whether a lock file that's named after `stem` is also the file's own, or another leftover's.
+fn guards_more_than_one_leftover(rules: Rules, found: [Reading], stem: Str, file: Text) -> Bool {
+  stem == file
+    or found.any(each => each.target != stem and final_targets(rules, each.target).has(file))
 }
 
 table is_guard(role: Role) -> Bool {

@@ -130,6 +130,19 @@ pub fn hold_lock_files(folder: io.Folder, names: [Text]) -> List<Held> {
   names.filter_map(name => hold_if_present(folder, name))
 }
 
+// Like `hold`, for a file that has lock files of its own.
+pub fn hold_with(folder: io.Folder, name: Str, lock_names: [Text]) -> Held {
+  claim if succeeds {
+    is_named(result, folder, name)
+      and is_locked_by_us(result)
+      and every each in lock_names { is_among(result.lock_files, folder, each) }
+  }
+
+  lock_files = hold_lock_files(folder, lock_names)
+  held = hold(folder, name)
+  Held { ..held, lock_files }
+}
+
 // Like `hold`, but the name has to lead to the file that was examined, just as it was then. This
 // holds its lock files too.
 pub fn hold_again(folder: io.Folder, seen: Seen) -> Held {
@@ -139,10 +152,9 @@ pub fn hold_again(folder: io.Folder, seen: Seen) -> Held {
       and every name in seen.lock_files { is_among(result.lock_files, folder, name) }
   }
 
-  lock_files = hold_lock_files(folder, seen.lock_files)
-  held = hold(folder, seen.name)
+  held = hold_with(folder, seen.name, seen.lock_files)
   if held.seen.stat != seen.stat { fail InUse { name: seen.name, sign: :changed } }
-  Held { ..held, lock_files }
+  held
 }
 
 // Like `hold_again`, for a file that may be a hard link to one that's held already. It's then under

@@ -788,3 +788,12 @@ test "a copy isn't deleted once a writer has the lock file of the one that's kep
     expect read_file("top/a.txt~") == if met is some((some(_), found)) { found } else { none }
   })
 }
+
+test "a lock file that's read as both a copy's and its keeper's is taken once" with scenarios {
+  kept: List<(Text, Text)> = [("a.txt", "Torn"), ("a.txt~.tmp.lock", "")]
+  with_files(kept + [("a.txt~", "A."), ("a.txt~.tmp", "A")], () => {
+    write_file("rules", lines([rules_text, "application other", `lock {name}.{random}.lock`]))
+    expect run_command(apply).exit_code == 1
+    expect has_just(kept + [("leftovers-set-aside/a.txt/a.txt~", "A.")])
+  })
+}

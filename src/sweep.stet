@@ -243,6 +243,16 @@ fn settle(
     }
   }
 
+  prove if not steps.is_empty() {
+    every entry in listing {
+      if names.is_lock_file_of(rules, entry, job.target) {
+        locks.is_among(job.lock_files, folder, entry.name)
+      }
+    }
+  } by {
+    prove is_listed_leftover(rules, listing, group, steps[0].leftover)
+  }
+
   outcome.original = found.original
   outcome.planned = steps.map(step => step.line)
   if mode is :apply { carry_out(job, steps, edit outcome.done) }
@@ -287,6 +297,12 @@ fn carry_out(job: Job, steps: [Step], edit done: Set<Text>) {
   }
 
   claim before actions.remove_held(_, _, keeper) { is_keeper(job, steps, keeper.seen.name) }
+  claim before actions.remove_held(used, _, keeper) {
+    identical(used, job)
+      and not steps.is_empty()
+      and (keeper.seen.name == job.target or is_planned(job, steps, keeper))
+  }
+
   claim before actions.restore(used, leftover) {
     identical(used, job) and restoring(steps) is some(step) and step.leftover == leftover
   }
@@ -319,7 +335,15 @@ fn carry_out(job: Job, steps: [Step], edit done: Set<Text>) {
     copies_by_keeper.get_or_insert(name, []).push(step.leftover)
   }
 
-  for keeper, copies in copies_by_keeper { actions.delete_copies(job, keeper, copies, edit done) }
+  if copies_by_keeper.get(job.target) is some(copies) {
+    actions.delete_copies(job, job.target, [], copies, edit done)
+  }
+
+  for step in steps {
+    keeper = step.leftover
+    copies = copies_by_keeper.get(keeper.name) else continue
+    actions.delete_copies(job, keeper.name, keeper.lock_files, copies, edit done)
+  }
 
   for step in steps {
     if step.fate is not :set_aside(_) { continue }

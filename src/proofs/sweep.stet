@@ -8,10 +8,9 @@ spec fn is_planned(job: Job, steps: [Step], held: Held) -> Bool {
 // It's a leftover of the group's target, and no lock file of either has been left out.
 spec fn is_listed_leftover(rules: Rules, listing: [io.Entry], group: Group, seen: Seen) -> Bool {
   is_leftover_of(rules, listing, seen.name, group.target) and every entry in listing {
-    if names.is_lock_file_of(rules, entry, group.target)
-        or names.is_lock_file_of(rules, entry, seen.name) {
-      group.lock_files.has(entry.name) or seen.lock_files.has(entry.name)
-    }
+    group.lock_files.has(entry.name)
+      or (not names.is_lock_file_of(rules, entry, group.target)
+        and (not names.is_lock_file_of(rules, entry, seen.name) or seen.lock_files.has(entry.name)))
   }
 }
 
