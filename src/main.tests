@@ -797,3 +797,25 @@ test "a lock file that's read as both a copy's and its keeper's is taken once" w
     expect has_just(kept + [("leftovers-set-aside/a.txt/a.txt~", "A.")])
   })
 }
+
+// Runs `meddle` at some point while a run is still busy with 0.txt~, whose group comes first.
+// Returns none if that point is past.
+fn during_first_group<R>(operation: Int, meddle: concurrent fn() -> R) -> R? {
+  write_file("top/0.txt~", "Zero.")
+  try interrupt_run(operation, () => if read_file("top/0.txt~") is none {
+    none
+  } else {
+    some(meddle())
+  })
+}
+
+test "a lock file that's made after the folder was listed protects its temporary" with scenarios {
+  with_files([("a.txt", "One."), ("a.txt.tmp", "On")], () => {
+    writer = during_first_group(each(1..=many_operations), () => {
+      write_file("top/a.txt.lock", "")
+      lock("a.txt.lock")
+    })
+
+    expect read_file("top/a.txt.tmp") == if writer is none { none } else { some("On") }
+  })
+}
