@@ -819,3 +819,40 @@ test "a lock file that's made after the folder was listed protects its temporary
     expect read_file("top/a.txt.tmp") == if writer is none { none } else { some("On") }
   })
 }
+
+type Newcomer = held_lock | lock_folder | marker
+
+test "whatever guard arrives before a group's turn, its leftover is left" (
+  newcomer: Newcomer,
+  spelling: Spelling,
+  is_named_after_leftover: Bool,
+  has_original: Bool,
+  contents: Contents,
+  operation: u8,
+) with scenarios {
+  leftover = spelling.of("a.txt")
+  stem: Text = if is_named_after_leftover { leftover } else { "a.txt" }
+  with_files([(leftover, contents.text)], () => {
+    if has_original or spelling is :hidden { write_file("top/a.txt", "A.") }
+    arrived = during_first_group(1 + Int(operation) % 100, () => {
+      match newcomer {
+        :held_lock => write_file("top/{stem}.lock", "")
+        :lock_folder => on_machine(() => io.make_folders("top/{stem}.lock"))
+        :marker => write_file("top/.#{stem}", "")
+      }
+
+      if newcomer is :held_lock { some(lock("{stem}.lock")) } else { none }
+    })
+
+    expect read_file("top/{leftover}")
+      == if arrived is none { none } else { some(Text(contents.text)) }
+  })
+}
+
+test "a rival that arrives before a group's turn stops the restore" with scenarios {
+  with_files([("a.txt~", "Old.")], () => {
+    arrived =
+      during_first_group(each(1..=many_operations), () => write_file("top/a.txt.tmp", "New."))
+    expect read_file("top/a.txt") == if arrived is none { some("Old.") } else { none }
+  })
+}
