@@ -5,10 +5,18 @@ import printf { replace_control_chars }
 import ./comparing { compare, is_covered }
 import ./completeness { Check, first_failed, is_complete, is_complete_file }
 import ./locks { Held, InUse, Seen, is_among, is_confirmed, is_locked_by_us, is_named }
+import ./newcomers
+import ./rule_file { Rules }
 import ./shelf
 
 // The group that's being settled. Its lock files stay locked for as long as a Job borrows them.
-pub data Job { folder: read io.Folder, target: Str, checks: [Check], lock_files: [Held] }
+pub data Job {
+  folder: read io.Folder,
+  rules: read Rules,
+  target: Str,
+  checks: [Check],
+  lock_files: [Held],
+}
 
 // Deletes leftovers whose bytes equal or begin the keeper's, and adds their names to `done`.
 pub fn delete_copies(
@@ -153,6 +161,8 @@ fn remove_held(job: Job, held: Held, keeper: Held) {
       and is_confirmed(job.folder, held.seen)
   }
 
+  refuse_new_guards(job, keeper)
+  refuse_new_guards(job, held)
   locks.confirm_unchanged(job.folder, keeper.seen)
   locks.confirm_unchanged(job.folder, held.seen)
 
@@ -170,6 +180,16 @@ fn move_held(job: Job, held: Held, destination: Str) {
       and is_confirmed(job.folder, held.seen)
   }
 
+  refuse_new_guards(job, held)
   locks.confirm_unchanged(job.folder, held.seen)
   job.folder.rename_new(held.seen.name, destination)
+}
+
+fn refuse_new_guards(job: Job, held: Held) {
+  for stem in [job.target, held.seen.name[..]] {
+    newcomers.refuse_guards(job.folder, job.rules, stem, name => {
+      job.lock_files.any(each => each.seen.name == name)
+        or held.lock_files.any(each => each.seen.name == name)
+    })
+  }
 }

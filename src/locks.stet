@@ -9,6 +9,7 @@ pub table Sign     | wording: Str {
   locked           | "is locked"
   open_for_writing | "is open for writing"
   changed          | "has changed since it was examined"
+  new              | "has appeared since the folder was listed"
   marker           | "marks the file as in use"
 }
 

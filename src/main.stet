@@ -48,7 +48,7 @@ claim never uses actions.set_aside except [sweep.carry_out]
 claim never uses sweep.carry_out except [sweep.settle]
 
 // That's given the rules that were parsed from the user's file, and the folder's whole listing.
-claim before sweep.settle(folder, _, listing, rules, _, _) {
+claim before sweep.settle(folder, _, listing, _, rules, _, _) {
   are_users_rules(rules) and any io.Folder.list(listed, path) returned entries {
     listed.handle == folder.handle and path == "" and entries == listing
   }

@@ -856,3 +856,11 @@ test "a rival that arrives before a group's turn stops the restore" with scenari
     expect read_file("top/a.txt") == if arrived is none { some("Old.") } else { none }
   })
 }
+
+test "a leftover is restored though its guards' names would be too long to exist" with scenarios {
+  name = "a".repeat(250) + ".txt"
+  with_files([("{name}~", "A.")], () => {
+    expect run_command(apply).exit_code == 0
+    expect has_just([(name, "A.")])
+  })
+}

@@ -68,6 +68,23 @@ fn Piece.reversed(self) -> Piece {
   if self is :literal(bytes) { :literal(bytes.reversed()) } else { self }
 }
 
+// Returns the one file name that has `name` in place of `{name}`, or none if there are many.
+pub fn Pattern.only_spelling(self, name: Str) -> Text? {
+  before = try fixed_text(@before)
+  after = (try fixed_text(@after_reversed)).reversed()
+  concat([before, name, after]).into_text() else panic("a pattern is made of text")
+}
+
+fn fixed_text(pieces: [Piece]) -> List<u8>? {
+  var text = List<u8>()
+  for piece in pieces {
+    :literal(bytes) = piece else return none
+    text.extend(bytes)
+  }
+
+  text
+}
+
 // Whether the pattern spells `file_name`, with `name` in place of `{name}`.
 pub spec fn Pattern.fits(self, file_name: [u8], name: [u8]) -> Bool {
   opaque

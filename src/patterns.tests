@@ -37,3 +37,8 @@ test "any name is found again in the leftovers that are named after it" (name: T
   expect names(`é{name}.{number}é`, "é{name}.{serial}é") == [name]
   expect names(`{random}-{name}~`, "x{serial}-{name}~") == [name]
 }
+
+test "a pattern with no other placeholder has one spelling for a name" {
+  expect Pattern.parse(`.é{name}.é~`).only_spelling("a") == ".éa.é~"
+  expect Pattern.parse(each(`{name}.{number}`, `{random:6}-{name}`)).only_spelling("a") is none
+}

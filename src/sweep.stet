@@ -11,6 +11,7 @@ import ./report { Line, Report }
 import ./rule_file { Rules }
 import ./shelf
 import ./survey { Survey }
+import ./newcomers
 
 part proofs/sweep
 
@@ -70,6 +71,7 @@ fn sweep_folder(
     return progress.print_failure("{folder.name}: skipped, because another program has locked it")
   }
 
+  listed = Set.of(entries.map(entry => entry.name))
   for group in found.groups {
     proof { unfold is_grouped(group, entries, rules) }
     sweep_group(
@@ -77,6 +79,7 @@ fn sweep_folder(
       join(path, group.target),
       group,
       proof_only(entries),
+      listed,
       rules,
       mode,
       edit progress,
@@ -101,6 +104,7 @@ fn sweep_group(
   path: Str,
   group: Group,
   listing: ProofOnly<List<io.Entry>>,
+  listed: Set<Text>,
   rules: Rules,
   mode: Mode,
   edit progress: Report,
@@ -108,7 +112,7 @@ fn sweep_group(
   proved require is_grouped(group, listing, rules)
 
   var outcome = Outcome {}
-  settle(folder, group, listing, rules, mode, edit outcome) catch trouble {
+  settle(folder, group, listing, listed, rules, mode, edit outcome) catch trouble {
     reason: Text = match trouble {
       PossibleLeftover(unclear) => "{unclear.name} may be a leftover of this file too"
       Obstacle(obstacle) => obstacle.wording
@@ -134,6 +138,7 @@ fn settle(
   folder: io.Folder,
   group: Group,
   listing: ProofOnly<List<io.Entry>>,
+  listed: Set<Text>,
   rules: Rules,
   mode: Mode,
   edit outcome: Outcome,
@@ -198,9 +203,13 @@ fn settle(
     unpack_grouping(group, listing, rules)
   }
 
+  if found.original is :missing {
+    newcomers.refuse_leftovers(folder, rules, group.target, listed)
+  }
+
   has_waiting = found.original is :missing and shelf.has_waiting(folder, group.target)
   steps = plan(found, has_waiting)
-  job = Job { folder, target: group.target, checks, lock_files }
+  job = Job { folder, rules, target: group.target, checks, lock_files }
 
   // Each step is for a listed leftover. Each keeper is one too, unless it's the original.
   prove every step in steps { survey.is_member(group, step.leftover) }
