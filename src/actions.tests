@@ -143,3 +143,14 @@ test "leftovers are waiting until a person has taken the last one away" {
   top().remove("leftovers-set-aside/a/a~")
   expect not shelf.has_waiting(top(), "a")
 }
+
+test "a leftover is synced before the last look at it, since that can take seconds" {
+  folder = top()
+  held = locks.hold_again(folder, put("a~", "One."))
+  folder.save("a~", "Tw")
+  expect move_held(job_in(folder), held, "a") fails InUse { sign: :changed, .. }
+
+  // Whichever of the two comes first stops the move.
+  Fs.failing_syncs = 1
+  expect move_held(job_in(folder), held, "a") fails io.Error { .. }
+}
