@@ -180,6 +180,9 @@ fn move_held(job: Job, held: Held, destination: Str) {
       and is_confirmed(job.folder, held.seen)
   }
 
+  // The rename would do this itself, but it can take seconds, which mustn't follow the last look.
+  held.file.sync()
+
   refuse_new_guards(job, held)
   locks.confirm_unchanged(job.folder, held.seen)
   job.folder.rename_new(held.seen.name, destination)
