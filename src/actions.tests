@@ -154,3 +154,11 @@ test "a leftover is synced before the last look at it, since that can take secon
   Fs.failing_syncs = 1
   expect move_held(job_in(folder), held, "a") fails io.Error { .. }
 }
+
+test "a leftover stays if another program has locked its note" {
+  set_aside(job_in(top()), put("a~", "First"), "why")
+  reader = top().open("leftovers-set-aside/a/WHY.txt")
+  reader.lock(0s, shared: each(true, false))
+  expect set_aside(job_in(top()), put("a~", "Second"), "why") fails InUse { sign: :locked, .. }
+  expect top().exists("a~")
+}
