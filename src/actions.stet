@@ -146,6 +146,9 @@ pub fn set_aside(job: Job, leftover: Seen, reason: Str) {
   job.folder.make_folders(shelf.folder_for(job.target))
   name = shelf.free_name(job.folder, job.target, leftover.name)
   line = shelf.note_line(Clock.now(), name, reason)
+
+  // `append_lines` would wait for another program's lock on the note, however long that took.
+  _ = locks.hold_if_present(job.folder, shelf.note_for(job.target))
   job.folder.append_lines(shelf.note_for(job.target), line, header: shelf.note_header(job.target))
   move_held(job, held, "{shelf.folder_for(job.target)}/{name}")
 }
