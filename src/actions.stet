@@ -13,6 +13,7 @@ import ./shelf
 pub data Job {
   folder: read io.Folder,
   rules: read Rules,
+  listed: read Set<Text>,  // the names that were in the folder when it was listed
   target: Str,
   checks: [Check],
   lock_files: [Held],
@@ -105,6 +106,7 @@ pub fn restore(job: Job, leftover: Seen) {
 
   held = locks.hold_again(job.folder, leftover)
   require_complete(held, job.checks)
+  newcomers.refuse_leftovers(job.folder, job.rules, job.target, job.listed)
   move_held(job, held, job.target) catch io.Error { reason: :exists, .. } {
     fail InUse { name: job.target, sign: :changed }
   }

@@ -11,12 +11,13 @@ with Fs, Disk, FileInfo, FileControl = FakeDisk.new()
 const checks = [Check { condition: :ends_with(".".bytes), wording: "dot" }]
 
 const no_rules = rule_file.parse("") catch _ { panic("an empty file has no mistakes") }
+const no_names = Set<Text>()
 
 fn top() -> io.Folder { io.Folder.open_or_create("top") }
 
 // Every test's group is that of the file a.
 fn job_in(folder: io.Folder) -> Job {
-  Job { folder, rules: no_rules, target: "a", checks, lock_files: [] }
+  Job { folder, rules: no_rules, listed: no_names, target: "a", checks, lock_files: [] }
 }
 
 // Saves a file, and returns it as a survey would have seen it.

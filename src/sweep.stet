@@ -203,13 +203,9 @@ fn settle(
     unpack_grouping(group, listing, rules)
   }
 
-  if found.original is :missing {
-    newcomers.refuse_leftovers(folder, rules, group.target, listed)
-  }
-
   has_waiting = found.original is :missing and shelf.has_waiting(folder, group.target)
   steps = plan(found, has_waiting)
-  job = Job { folder, rules, target: group.target, checks, lock_files }
+  job = Job { folder, rules, listed, target: group.target, checks, lock_files }
 
   // Each step is for a listed leftover. Each keeper is one too, unless it's the original.
   prove every step in steps { survey.is_member(group, step.leftover) }
@@ -223,19 +219,6 @@ fn settle(
 
   prove every step in steps {
     if step.fate is :delete(keeper) { is_of_file(listing, rules, keeper, group.target) }
-  } by {
-    unpack_grouping(group, listing, rules)
-  }
-
-  // With just one version, any other leftover is a fragment or is covered by that version.
-  prove if restoring(steps) is some(step) {
-    every each in found.leftovers {
-      promises.is_no_rival(job, each.seen.name, step.leftover.name)
-    }
-  }
-
-  prove if restoring(steps) is some(step) {
-    has_no_rival(listing, rules, job, step.leftover.name)
   } by {
     unpack_grouping(group, listing, rules)
   }
@@ -260,6 +243,19 @@ fn settle(
     }
   } by {
     prove is_listed_leftover(rules, listing, group, steps[0].leftover)
+  }
+
+  // With just one version, any other leftover is a fragment or is covered by that version.
+  prove if restoring(steps) is some(step) {
+    every each in found.leftovers {
+      promises.is_no_rival(job, each.seen.name, step.leftover.name)
+    }
+  }
+
+  prove if restoring(steps) is some(step) {
+    has_no_rival(listing, rules, job, step.leftover.name)
+  } by {
+    unpack_grouping(group, listing, rules)
   }
 
   outcome.original = found.original
