@@ -864,3 +864,14 @@ test "a leftover is restored though its guards' names would be too long to exist
     expect has_just([(name, "A.")])
   })
 }
+
+test "by the example rules, a PDF whose update was cut short doesn't replace its backup"
+    with scenarios {
+  whole = "%PDF-1.4\nstartxref\n9\n%%EOF" + each("", "\n", "\r\n")
+  torn = whole + "2 0 obj" + " ".repeat(each(0, 900))
+  with_files([("a.pdf.bak", whole), ("a.pdf.part", torn)], () => {
+    write_file("rules", example_rules)
+    expect run_command(apply).exit_code == 1
+    expect has_just([("a.pdf", whole), ("leftovers-set-aside/a.pdf/a.pdf.part", torn)])
+  })
+}
