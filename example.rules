@@ -22,7 +22,8 @@ files *.json *.ipynb
 
 files *.pdf
   begins-with %PDF-
-  near-end %%EOF 1024
+  # Only a line ending may follow, since an update that was cut short has the old %%EOF near its end.
+  near-end %%EOF 7
 
 files *.png
   begins-with "\x89PNG"
@@ -30,6 +31,7 @@ files *.png
 
 files *.zip *.docx *.xlsx *.odt
   begins-with PK
+  # This misses a cut within the last 18 bytes, and an archive that has a comment fails it.
   near-end "PK\x05\x06" 22
 
 files *.svg
