@@ -23,8 +23,9 @@ pub type Held {
   pub readonly lock_files: List<Held> = [],
 }
 
-// The longest range that can be locked, which is far beyond the end of any file.
-const whole_file = 1 << 61
+// The most that `Disk.lock` takes at once, which is far more than any file. Three of these ranges
+// reach as far as it can, which leaves out the last quarter of the offsets that Linux allows.
+const range_size = 1 << 61
 
 pub spec fn is_named(held: Held, folder: io.Folder, name: Str) -> Bool {
   held.seen.name == name
@@ -39,8 +40,8 @@ pub spec fn is_named(held: Held, folder: io.Folder, name: Str) -> Bool {
 // We've got both kinds of lock on this very handle, and found that nobody else has either.
 pub spec fn is_locked_by_us(held: Held) -> Bool {
   FileControl.flock(held.file.handle, :exclusive) returned :done
-    and Disk.lock(held.file.handle, 0, whole_file, :shared) returned :done
-    and Disk.is_locked(held.file.handle, 0, whole_file) returned :unlocked
+    and Disk.lock(held.file.handle, 0, range_size, :shared) returned :done
+    and Disk.is_locked(held.file.handle, 0, range_size) returned :unlocked
 }
 
 // The file was listed, but had gone by the time that we came to lock it.
@@ -91,20 +92,25 @@ pub fn hold(folder: io.Folder, name: Str) -> Held {
     refuse_lock(file, name, reason)
   }
 
+  lock_range(file, name, 0)
+  lock_range(file, name, range_size)
+  lock_range(file, name, 2 * range_size)
+  refuse_writers(folder, name)
+  stat = file.stat()
+  Held { file, seen: Seen { name, stat } }
+}
+
+fn lock_range(file: io.File, name: Str, at: Int) {
   // A reader can only take a shared range, which doesn't conflict with another reader's.
-  if Disk.lock(file.handle, 0, whole_file, :shared) is :failed(reason) {
+  if Disk.lock(file.handle, at, range_size, :shared) is :failed(reason) {
     refuse_lock(file, name, reason)
   }
 
-  match Disk.is_locked(file.handle, 0, whole_file) {
+  match Disk.is_locked(file.handle, at, range_size) {
     :unlocked => {}
     :locked => fail InUse { name, sign: :locked }
     :failed(reason) => fail file.error(reason)
   }
-
-  refuse_writers(folder, name)
-  stat = file.stat()
-  Held { file, seen: Seen { name, stat } }
 }
 
 fn refuse_lock(file: io.File, name: Str, reason: FsError) {

@@ -24,7 +24,7 @@ test "a lock on any range is noticed, even beyond the end" {
   other = top().open_to_write("a")
   expect Disk.lock(
     other.handle,
-    each(0, 1 << 40, (1 << 61) - 1, 1 << 61, (1 << 62) - 1, 1 << 62, (3 << 61) - 1),
+    each(0, 1 << 40, (1 << 61) - 1, 1 << 61, (1 << 62) - 1, 1 << 62),
     1,
     each(:shared, :exclusive),
   ) == :done

@@ -35,10 +35,10 @@ start_over() {
 
 # Each kind of lock protects a temporary for as long as it's held.
 hold_range='
-import fcntl, subprocess, sys
+import fcntl, os, subprocess, sys
 kind, mode = {"shared": (fcntl.LOCK_SH, "r"), "exclusive": (fcntl.LOCK_EX, "r+")}[sys.argv[1]]
 with open("top/a.json.tmp", mode) as file:
-    fcntl.lockf(file, kind, 1, 1 << 30)
+    fcntl.lockf(file, kind, 1, int(os.environ.get("OFFSET", 1 << 30)))
     sys.exit(subprocess.call(sys.argv[2:]))
 '
 start_over
@@ -48,6 +48,8 @@ for kind in shared exclusive; do
   expect 1 'a.json a.json.tmp' python3 -c "$hold_range" "$kind"
   grep -q 'a.json.tmp is locked' out
 done
+expect 1 'a.json a.json.tmp' env OFFSET=$(((3 << 61) - 1)) python3 -c "$hold_range" shared
+grep -q 'a.json.tmp is locked' out
 expect 1 'a.json a.json.tmp' sh -c 'exec 7>> top/a.json.tmp; "$@" 7>&-; exit' sh
 grep -q 'a.json.tmp is open for writing' out
 expect 3 'a.json a.json.tmp' flock top
