@@ -5,6 +5,16 @@
   .a.json exists and a.json doesn't, .a.json.tmp counts as a leftover of .a.json alone, so a.json~ can
   be restored though the two differ. The ticket keeps that as a limit, so "may be" in rule 5 means
   after the preferences that README.md gives.
+- **Is it enough to look up late arrivals by name?** A lock file, a marker or a rival whose pattern has
+  `{random}` or `{number}` is missed if it's made after its folder was listed, which can break rules 3
+  and 5. Listing the folder for each change would find it, but takes quadratic time.
+- **Should a lock on one of the very last offsets count?** Stet can't ask about those from 3 * 2^61 up,
+  and some programs lock the last byte, so rule 3 has that gap. Closing it needs C code, or access to
+  /proc/locks.
+- **Should a lease count as a lock?** File servers take them. Today a run waits for a write lease to be
+  given up, or for Linux to break it after 45 s, and then goes on.
+- **Should FOLDER be refused if it is, or is inside, leftovers-set-aside or a skipped folder?** Today it's
+  cleaned like any other, so a doubtful copy can be "restored" there.
 
 ## Rules that must always hold
 1. The only complete copy of my file is never deleted, even if the power fails during the cleanup.
@@ -35,7 +45,11 @@
 - A restored or set-aside file is renamed, so it keeps its own permissions, owner and times. Of equal
   copies, the first by name is the one that's kept.
 - If a set-aside file's name is taken, it gets a number, as in a.txt~.2. Folders named
-  leftovers-set-aside aren't entered, and nothing is ever removed from them.
+  leftovers-set-aside below FOLDER aren't entered, and nothing is removed from them.
+- A leftover isn't set aside while its WHY.txt is locked or open for writing.
+- A lock file that appears during a run stops a change even if nobody holds it yet.
+- A lock file that's a hard link to another file of its group can be reported as locked, since the
+  run meets its own lock. A preview may not show that.
 - A lone JSON number with nothing after it is incomplete, since it may have been cut short. The
   `json` check allows a byte-order mark, and doesn't check that strings are UTF-8.
 - Trouble with one file stops the rest of its group, and the other groups go on. If a sync fails

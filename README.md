@@ -26,13 +26,14 @@ which prints:
     What was set aside is in leftovers-set-aside, beside each file.
 
 It exits with 0 if nothing needs you, 1 if something is set aside or left, 2 for a mistake in the
-command line or the rules, and 3 if a file or folder couldn't be read, locked or changed.
+command line or the rules, and 3 if a file or folder couldn't be read, locked or changed. If its
+report can't be written, it stops there with 101, or with 141 for a closed pipe.
 
 ## What becomes of a leftover
 
 | Verdict | When |
 |-|-|
-| leave | Any file of its group is in use: it has an flock or an fcntl lock, is open for writing, or has a marker. Or the rules can't tell what it was meant to be, or whether that's complete. Or an unclear leftover may be of the same file. |
+| leave | Any file of its group is in use: it has an flock or an fcntl lock, is open for writing, or has a marker. Or the rules can't tell what it was meant to be, or whether that's complete. Or an unclear leftover may be of the same file. Or a file of its group has changed or appeared during the run. |
 | delete | Its bytes equal or begin a complete copy that's kept: the original, or another leftover of it. |
 | restore | The original is missing, this is its only complete version, and none of its leftovers are waiting from an earlier run. |
 | set aside | Otherwise. It moves to `leftovers-set-aside/FILE/`, beside the file, where WHY.txt gives the reason. |
@@ -76,7 +77,8 @@ If the name could be for several files, it guards each.
 ## What's proved, and what's tested
 
 The proofs start from the rules as they were parsed, and from each folder as it was listed. What they
-say of contents supposes that nobody rewrites a file while it's being read.
+say of contents supposes that nobody rewrites a file while it's being read, and what they say of
+fcntl locks is about offsets below 2^61.
 
 Proved:
 - Only a leftover is deleted or moved: a regular file whose name your rules give to just one file.
@@ -92,8 +94,9 @@ Proved:
 - Nothing of a group is deleted or moved if it has a marker or an unclear leftover. Nor is it if
   someone else had a lock on its original, on a leftover or on a lock file when that was tried.
 - While a leftover is deleted or moved, this program holds both kinds of lock on it, on its own and
-  its intended file's lock files, and on the copy that a deletion relies on. A hard link to that copy
-  is under the copy's locks. The last look before the change found the same file under its name.
+  its intended file's lock files, and on the copy that a deletion relies on and that copy's lock
+  files. A hard link to that copy is under the copy's locks. The last look before the change found
+  the same file under its name.
 - A leftover is set aside only after a line with its new name and its reason has been added to its
   own file's WHY.txt, and it moves into that note's folder.
 - Files are changed only by those deletions, by moves that refuse to replace anything, and by making
@@ -109,15 +112,21 @@ Only tested:
   left everything would meet them.
 - Reading the rules file and its patterns, and which folders are entered.
 - The report, the exit code, and the wording of a reason.
-- Noticing writers that take no lock.
+- Noticing writers that take no lock, locks at higher offsets, and files that appear during a run.
 - What's left after a kill, a power cut or a failing disk, which are tried at a run's file
   operations, and what happens beside other runs.
 
 Whole runs are tested against a simple model, and `json` against the library's parser. Scripts try
 real locks, and files of 2 GiB.
 
-A program that takes no lock can still slip in between the last check and a deletion, since Linux
-can't do both in one step. Leftovers, lock files and markers are found when their folder is listed,
-so one that's made later in the run isn't seen. A lock that's taken after a group was examined only
-stops the changes that need that file. And unless you're root, Linux doesn't say whether another
-user's file is open, so only its locks count.
+## What it can't notice
+
+- A program that takes no lock can still slip in between the last check and a deletion or a move,
+  since Linux can't do both in one step. So can one that makes its lock file just then.
+- A file that's made after its folder was listed is only seen if its pattern has no `{random}` or
+  `{number}`. It has to be a lock file or a marker that's named after the intended file or a leftover
+  that the change needs, or a leftover that's named directly after the file that's being restored.
+- A lock that's taken after a group was examined only stops the changes that need that file.
+- An fcntl lock that begins at offset 3 * 2^61 or beyond isn't seen, though a file that's open for
+  writing still is.
+- Unless you're root, Linux doesn't say whether another user's file is open, so only its locks count.
