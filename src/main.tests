@@ -875,3 +875,20 @@ test "by the example rules, a PDF whose update was cut short doesn't replace its
     expect has_just([("a.pdf", whole), ("leftovers-set-aside/a.pdf/a.pdf.part", torn)])
   })
 }
+
+// The 22 bytes that end an archive, and say how long the comment after them is.
+fn zip_record(low: u8, high: u8 = 0) -> Text {
+  "PK\u{5}\u{6}" + "\0".repeat(16) + "{Char(low)}{Char(high)}"
+}
+
+test "by the example rules, a torn archive is set aside, and one with a comment is restored"
+    with scenarios {
+  entries = "PK\u{3}\u{4} the archive's files"
+  torn = entries + zip_record(0)[..12]
+  commented = entries + zip_record(5) + "Hello"
+  with_files([("r.docx.part", torn), ("c.zip.part", commented)], () => {
+    write_file("rules", example_rules)
+    expect run_command(apply).exit_code == 1
+    expect has_just([("c.zip", commented), ("leftovers-set-aside/r.docx/r.docx.part", torn)])
+  })
+}
