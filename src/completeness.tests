@@ -1,5 +1,6 @@
 import io
 import system { FakeDisk }
+import ./rule_file
 
 with Fs, Disk, FileInfo, FileControl = FakeDisk.new()
 
@@ -55,4 +56,47 @@ test "the first check that fails is the one that's reported" {
     Check { condition: :json, wording: "json" },
   ]
   expect first_failed(io.open("file"), checks)?.wording == "three"
+}
+
+const example_text: [u8] = embed "../example.rules"
+const example_rules = rule_file.parse(example_text.utf8_lossy()) catch e { panic("{e.message}") }
+
+// Returns each size at which the example rules take the beginning of a file for all of it.
+fn complete_sizes(name: Str, whole: [u8]) -> List<Int> {
+  checks = example_rules.checks_for(name) else panic("the example rules cover this name")
+  var sizes = List<Int>()
+  for size in 0..=whole.size {
+    Fs.files["file"] = copy whole[..size]
+    if first_failed(io.open("file"), checks) is none { sizes.push(size) }
+  }
+
+  sizes
+}
+
+fn archive(entries: [u8], comment: [u8]) -> List<u8> {
+  directory = "PK\u{1}\u{2}" + "d".repeat(42)
+  var bytes = concat(["PK\u{3}\u{4}", entries, directory, "PK\u{5}\u{6}", "\0".repeat(16)])
+  bytes.put_le16(u16(comment.size))
+  bytes.extend(comment)
+  bytes
+}
+
+// What an archive's files and its comment are made of. None has a zero, so they can begin an end
+// record, but can't spell a whole one that fits in so small a file.
+table Filling | text: Str {
+  letter      | "x"
+  signature   | "PK\u{5}\u{6}"
+  sentence    | "More than the 22 bytes of a record."
+}
+
+fn fill(fillings: [Filling]) -> Text { fillings.first_items(4).map(each => each.text).join("") }
+
+test "by the example rules, an archive is complete, and no beginning of it is" (
+  entries: List<Filling>,
+  comment: List<Filling>,
+) {
+  whole = archive(fill(entries), fill(comment))
+  for name in ["a.zip", "a.docx", "a.xlsx", "a.odt"] {
+    expect complete_sizes(name, whole) == [whole.size]
+  }
 }
