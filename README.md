@@ -62,6 +62,7 @@ example.rules is a starting point. Each line is a word and its values, and a lin
 | &emsp;`near-end TEXT BYTES` | It has the text within its last BYTES bytes. |
 | &emsp;`min-size BYTES` | It's at least this large. |
 | &emsp;`json` | It's one whole JSON document. |
+| &emsp;`zip` | It ends as a zip archive does: with a record of 22 bytes that begins with `PK\x05\x06`, and then a comment of just the size that the record gives, from 0 to 65,535 bytes. |
 | `skip WILDCARD…` | Folders with these names aren't entered. .git, .hg and .svn never are. |
 
 In a pattern, `{name}` is the intended file, in the same folder. `{random}` is ASCII letters, digits
@@ -73,6 +74,7 @@ would be a leftover of it, such as plan.json.part or #plan.json.bak#. That lefto
 If the name could be for several files, it guards each.
 
 "Complete" means only what your checks say. If they let a truncated file pass, it may be restored.
+`zip` misses damage inside an archive, and a cut exactly at the end of an inner archive.
 
 ## What's proved, and what's tested
 

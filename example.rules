@@ -31,8 +31,7 @@ files *.png
 
 files *.zip *.docx *.xlsx *.odt
   begins-with PK
-  # This misses a cut within the last 18 bytes, and an archive that has a comment fails it.
-  near-end "PK\x05\x06" 22
+  zip
 
 files *.svg
   near-end </svg> 16

@@ -10,6 +10,7 @@ pub type Condition =
   | near_end(marker: List<u8>, window: Size)
   | min_size(Size)
   | json
+  | zip
 
 // `wording` is the condition as the user wrote it, for explanations.
 pub data Check { condition: Condition, wording: Text }
@@ -53,6 +54,7 @@ spec fn is_met(condition: Condition, contents: [u8]) -> Bool {
     :near_end(marker, window) => contents[max(contents.size - window, 0)..].contains(marker)
     :min_size(size) => contents.size >= size
     :json => is_document(without_mark(contents))
+    :zip => any comment_size in 0..=65_535 { has_zip_end(contents, comment_size) }
   }
 }
 
@@ -68,6 +70,7 @@ fn meets(file: io.File, condition: Condition) -> Bool {
     :near_end(marker, window) => last_bytes(file, window).contains(marker)
     :min_size(size) => file.size() >= size
     :json => is_whole_json(file)
+    :zip => is_whole_zip(file)
   }
 }
 
@@ -111,4 +114,31 @@ fn is_whole_json(file: io.File) -> Bool {
   }
 
   recognizer.is_whole()
+}
+
+// An archive ends with a record and then a comment, whose size is in the record's last two bytes.
+const zip_signature = "PK\u{5}\u{6}"
+const zip_record_size = 22
+const max_zip_comment_size = 65_535
+
+spec fn has_zip_end(contents: [u8], comment_size: Int) -> Bool {
+  at = contents.size - 22 - comment_size
+  comment_size >= 0
+    and at >= 0
+    and contents[at..].starts_with("PK\u{5}\u{6}")
+    and Int(contents[at + 20]) + 256 * Int(contents[at + 21]) == comment_size
+}
+
+// The comment may have the signature in it too, so every place is tried.
+fn is_whole_zip(file: io.File) -> Bool {
+  tail = last_bytes(file, zip_record_size + max_zip_comment_size)
+  for comment_size in 0..=tail.size - zip_record_size {
+    end = tail.size - comment_size
+    if tail[end - zip_record_size..].starts_with(zip_signature)
+        and tail.le16(end - 2) == u16(comment_size) {
+      return true
+    }
+  }
+
+  false
 }

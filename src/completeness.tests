@@ -100,3 +100,16 @@ test "by the example rules, an archive is complete, and no beginning of it is" (
     expect complete_sizes(name, whole) == [whole.size]
   }
 }
+
+test "a zip's comment has to be just as long as its record says, up to the longest" {
+  whole = archive("e".repeat(each(0, 70_000)), "c".repeat(each(0, 1, 255, 256, 258, 65_535)))
+  expect passes(whole, :zip)
+  expect not passes(whole[..whole.size - 1], :zip)
+  expect not passes(concat([whole, "c"]), :zip)
+}
+
+test "a zip that holds another passes when it's cut just at that one's end, and nowhere else" {
+  inner = archive("inner", "")
+  whole = archive(inner, "")
+  expect complete_sizes("a.zip", whole) == [4 + inner.size, whole.size]
+}

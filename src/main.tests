@@ -892,3 +892,58 @@ test "by the example rules, a torn archive is set aside, and one with a comment 
     expect has_just([("c.zip", commented), ("leftovers-set-aside/r.docx/r.docx.part", torn)])
   })
 }
+
+const zip_rules = editor_rules + "\nfiles *.zip *.docx\nbegins-with PK\nzip"
+
+test "a torn archive isn't restored, and doesn't cost its whole backup" with scenarios {
+  whole = zip_record(0)
+  with_files([("r.docx.part", whole[..12]), ("s.docx", whole[..21]), ("s.docx.bak", whole)], () => {
+    write_file("rules", zip_rules)
+    stdout = lines([
+      "r.docx (missing)",
+      "  set aside  r.docx.part: editor partial, 12 bytes, fails `zip`, and isn't the beginning of any complete copy",
+      "s.docx (incomplete: fails `zip`)",
+      "  set aside  s.docx.bak: editor backup, 22 bytes, complete, and may be a better copy than the original",
+      "Done: restore 0, delete 0, set aside 2, leave 0.",
+      "What was set aside is in leftovers-set-aside, beside each file.",
+    ])
+    expect run_command(apply) == CommandResult { exit_code: 1, stdout }
+  })
+}
+
+test "an archive is restored only with all of its comment, and nothing more" with scenarios {
+  files: List<(Text, Text)> = [
+    ("c.zip.bak", zip_record(2, 1) + "c".repeat(258)),
+    ("c.zip.part", zip_record(2, 1) + "c".repeat(257)),
+    ("d.zip.part", zip_record(2, 1)),
+    ("e.zip.part", zip_record(0) + "\0"),
+    ("f.zip.part", zip_record(38) + "see PK\u{5}\u{6}" + "x".repeat(30)),
+  ]
+  with_files(files, () => {
+    write_file("rules", zip_rules)
+    stdout = lines([
+      "c.zip (missing)",
+      "  restore    c.zip.bak: editor backup, 280 bytes, the only complete version",
+      "  delete     c.zip.part: editor partial, 279 bytes, equals or begins c.zip.bak",
+      "d.zip (missing)",
+      "  set aside  d.zip.part: editor partial, 22 bytes, fails `zip`, and isn't the beginning of any complete copy",
+      "e.zip (missing)",
+      "  set aside  e.zip.part: editor partial, 23 bytes, fails `zip`, and isn't the beginning of any complete copy",
+      "f.zip (missing)",
+      "  restore    f.zip.part: editor partial, 60 bytes, the only complete version",
+      "Done: restore 2, delete 1, set aside 2, leave 0.",
+      "What was set aside is in leftovers-set-aside, beside each file.",
+    ])
+    expect run_command(apply) == CommandResult { exit_code: 1, stdout }
+  })
+}
+
+test "zip takes no values" with scenarios {
+  files: List<(Text, Text)> = [("a.zip.part", zip_record(0))]
+  with_files(files, () => {
+    write_file("rules", zip_rules + " 22")
+    result = run_command(apply)
+    expect result.exit_code == 2 and result.stdout == "" and result.stderr.contains("rules:11:")
+    expect has_just(files)
+  })
+}

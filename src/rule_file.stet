@@ -137,8 +137,9 @@ fn parse_condition(keyword: Str, values: [List<u8>]) -> Condition {
     }
     ("min-size", [digits]) => :min_size(parse_size(digits))
     ("json", []) => :json
+    ("zip", []) => :zip
     else => fail BadLine {
-      message: "expected begins-with TEXT, ends-with TEXT, near-end TEXT BYTES, min-size BYTES or json",
+      message: "expected begins-with TEXT, ends-with TEXT, near-end TEXT BYTES, min-size BYTES, json or zip",
     }
   }
 }

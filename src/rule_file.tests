@@ -53,6 +53,7 @@ test "a mistake is reported with its line" {
 
 test "a check that can't be read is never passed over" {
   expect mistake("files *\nends-with a b").starts_with("2: expected begins-with TEXT")
+  expect mistake("files *\nzip 22").ends_with("min-size BYTES, json or zip")
   expect mistake("files *\nmin-size " + each("-1", "1k", "9223372036854775807"))
     == "2: expected a number of bytes"
   expect mistake("files *\nnear-end abc 2") == "2: the text can't fit in so few bytes"
