@@ -113,3 +113,14 @@ test "a zip that holds another passes when it's cut just at that one's end, and 
   whole = archive(inner, "")
   expect complete_sizes("a.zip", whole) == [4 + inner.size, whole.size]
 }
+
+test "by the example rules, a PNG is complete, and no beginning of it is" (pixels: List<Filling>) {
+  whole =
+    concat([[0x89], "PNG\r\n\u{1a}\n", fill(pixels), "\0\0\0\0IEND", [0xae, 0x42, 0x60, 0x82]])
+  expect complete_sizes("a.png", whole) == [whole.size]
+}
+
+test "by the example rules, an SVG is only complete once it's closed" (text: List<Filling>) {
+  picture = each("", `<?xml version="1.0"?>`) + "<svg><g/><text>{fill(text)}</text></svg>"
+  expect complete_sizes("a.svg", picture + "\n") == [picture.size, picture.size + 1]
+}

@@ -947,3 +947,26 @@ test "zip takes no values" with scenarios {
     expect has_just(files)
   })
 }
+
+test "by the example rules, a torn picture is set aside, and a whole one is restored"
+    with scenarios {
+  png = concat([[0x89], "PNG\r\n\u{1a}\n\0\0\0\0IEND", [0xae, 0x42, 0x60, 0x82]])
+  with_files([("a.svg.part", "<svg><g/>"), ("b.svg.part", "<svg><g/></svg>\n")], () => {
+    write_file("rules", example_rules)
+    write_file("top/c.png.part", png[..png.size - 1])
+    write_file("top/d.png.part", png)
+    stdout = lines([
+      "a.svg (missing)",
+      "  set aside  a.svg.part: Firefox partial, 9 bytes, fails `near-end </svg> 16`, and isn't the beginning of any complete copy",
+      "b.svg (missing)",
+      "  restore    b.svg.part: Firefox partial, 16 bytes, the only complete version",
+      "c.png (missing)",
+      "  set aside  c.png.part: Firefox partial, 19 bytes, fails `ends-with \"IEND\\xae\\x42\\x60\\x82\"`, and isn't the beginning of any complete copy",
+      "d.png (missing)",
+      "  restore    d.png.part: Firefox partial, 20 bytes, the only complete version",
+      "Done: restore 2, delete 0, set aside 2, leave 0.",
+      "What was set aside is in leftovers-set-aside, beside each file.",
+    ])
+    expect run_command(apply) == CommandResult { exit_code: 1, stdout }
+  })
+}
