@@ -970,3 +970,35 @@ test "by the example rules, a torn picture is set aside, and a whole one is rest
     expect run_command(apply) == CommandResult { exit_code: 1, stdout }
   })
 }
+
+fn is_refusal(result: CommandResult) -> Bool {
+  result.exit_code == 2
+    and result.stdout == ""
+    and result.stderr.contains("set aside for you to sort out")
+}
+
+test "a folder of what's been set aside is refused, in a preview too" with scenarios {
+  files: List<(Text, Text)> = [("p.json", "[1]"), ("leftovers-set-aside/p.json/p.json.part", "[2]")]
+  with_files(files, () => {
+    write_file("rules", editor_rules)
+    write_file("top/leftovers-set-aside/p.json/WHY.txt", "Leftovers of p.json.\n")
+    folder = "top/leftovers-set-aside" + each("", "/p.json")
+    expect is_refusal(run_command("{folder} --rules rules" + each("", " --apply")))
+    expect has_just(files)
+    expect read_file("top/leftovers-set-aside/p.json/WHY.txt") == "Leftovers of p.json.\n"
+  })
+}
+
+test "a skipped folder is cleaned if it's named as FOLDER" with scenarios {
+  with_files([("old-leftovers-set-aside/vendor/p.json.bak", "[1]")], () => {
+    write_file("rules", "skip vendor\n" + editor_rules)
+    stdout = lines([
+      "p.json (missing)",
+      "  restore    p.json.bak: editor backup, 3 bytes, the only complete version",
+      "Done: restore 1, delete 0, set aside 0, leave 0.",
+    ])
+    expect run_command("top/old-leftovers-set-aside/vendor --rules rules --apply")
+      == CommandResult { stdout }
+    expect has_just([("old-leftovers-set-aside/vendor/p.json", "[1]")])
+  })
+}

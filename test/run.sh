@@ -89,3 +89,14 @@ printf '[3]' > "top/$odd.tmp"
 printf '[4' > "top/$odd~"
 expect 1 "a.json $odd leftovers-set-aside"
 [ "$(cat "top/$odd" "top/leftovers-set-aside/$odd/$odd~")" = '[3][4' ]
+
+# What's been set aside stays as it is, even when the run starts among it.
+start_over
+printf '[2]' > top/a.json.tmp
+expect 1 'a.json leftovers-set-aside'
+rules=$PWD/rules code=0
+(cd top/leftovers-set-aside/a.json && "$PROGRAM" . --rules "$rules" --apply) > out 2> err || code=$?
+[ "$code" = 2 ]
+[ ! -s out ]
+grep -q 'set aside for you to sort out' err
+[ -f top/leftovers-set-aside/a.json/a.json.tmp ]
