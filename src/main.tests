@@ -1002,3 +1002,50 @@ test "a skipped folder is cleaned if it's named as FOLDER" with scenarios {
     expect has_just([("old-leftovers-set-aside/vendor/p.json", "[1]")])
   })
 }
+
+table FolderName | text: Str {
+  shelf          | "leftovers-set-aside"
+  longer_before  | "old-leftovers-set-aside"
+  longer_after   | "leftovers-set-aside.2"
+  skipped        | "vendor"
+}
+
+// One step of a path: into a new folder, to . or .., or by way of a new link that has this name.
+type Turn = down(FolderName) | stay | up | link(FolderName)
+
+test "however FOLDER is spelled or linked, it's refused just if it's really been set aside" (
+  turns: List<Turn>,
+  has_slash: Bool,
+) with scenarios {
+  with_files([], () => {
+    var spelled = "top", real = List<Text>()
+    for at, turn in turns.first_items(6) {
+      match turn {
+        :down(name) => {
+          real.push(name.text)
+          spelled += "/{name.text}"
+          on_machine(() => io.Folder.open_to_edit("top").make_folders(real.join("/")))
+        }
+        :stay => spelled += "/."
+        :up => if real.pop() is not none { spelled += "/.." }
+        :link(name) => {
+          spelled = "links/{at}/{name.text}"
+          on_machine(() => {
+            here = io.Folder.open_to_edit(".")
+            here.make_folders("links/{at}")
+            file_details.make_symlink_below(here, spelled, (["../../top"] + real).join("/"))
+          })
+        }
+      }
+    }
+
+    file = (real + ["a.txt"]).join("/")
+    write_file("top/{file}~", "A.")
+    result = run_command("{spelled}{if has_slash { "/" } else { "" }} --rules rules --apply")
+    if real.has("leftovers-set-aside") {
+      expect is_refusal(result) and has_just([("{file}~", "A.")])
+    } else {
+      expect result.exit_code == 0 and has_just([(file, "A.")])
+    }
+  })
+}
