@@ -13,8 +13,6 @@
   /proc/locks.
 - **Should a lease count as a lock?** File servers take them. Today a run waits for a write lease to be
   given up, or for Linux to break it after 45 s, and then goes on.
-- **Should FOLDER be refused if it is, or is inside, leftovers-set-aside or a skipped folder?** Today it's
-  cleaned like any other, so a doubtful copy can be "restored" there.
 
 ## Rules that must always hold
 1. The only complete copy of my file is never deleted, even if the power fails during the cleanup.
@@ -27,6 +25,7 @@
    beside it may be a leftover of it.
 6. Whatever is set aside comes with an explanation.
 7. Nothing changes unless I ask for it.
+8. What's been set aside stays as it is until I deal with it.
 
 ## Other rules
 - A complete leftover that begins a longer complete file is redundant, so it's deleted.

@@ -29,6 +29,9 @@ It exits with 0 if nothing needs you, 1 if something is set aside or left, 2 for
 command line or the rules, and 3 if a file or folder couldn't be read, locked or changed. If its
 report can't be written, it stops there with 101, or with 141 for a closed pipe.
 
+A FOLDER that is, or is inside, a folder named exactly `leftovers-set-aside` is refused with 2, in a
+preview too. That goes by where it really is, however it's spelled or linked.
+
 ## What becomes of a leftover
 
 | Verdict | When |
@@ -63,7 +66,7 @@ example.rules is a starting point. Each line is a word and its values, and a lin
 | &emsp;`min-size BYTES` | It's at least this large. |
 | &emsp;`json` | It's one whole JSON document. |
 | &emsp;`zip` | It ends as a zip archive does: with a record of 22 bytes that begins with `PK\x05\x06`, and then a comment of just the size that the record gives, from 0 to 65,535 bytes. |
-| `skip WILDCARD…` | Folders with these names aren't entered. .git, .hg and .svn never are. |
+| `skip WILDCARD…` | Folders with these names aren't entered, and nor are .git, .hg and .svn. One that you name as FOLDER is still cleaned. |
 
 In a pattern, `{name}` is the intended file, in the same folder. `{random}` is ASCII letters, digits
 and underscores, `{number}` is digits, and `{random:6}` or `{number:6}` is exactly six of them. A
@@ -112,7 +115,7 @@ and that a lock lasts until its file is closed.
 Only tested:
 - That anything is done at all. The proofs say when a file mustn't be changed, and a program that
   left everything would meet them.
-- Reading the rules file and its patterns, and which folders are entered.
+- Reading the rules file and its patterns, and which folders are entered or refused.
 - The report, the exit code, and the wording of a reason.
 - Noticing writers that take no lock, locks at higher offsets, and files that appear during a run.
 - What's left after a kill, a power cut or a failing disk, which are tried at a run's file

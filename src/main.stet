@@ -6,6 +6,7 @@ import unix { FileControl }
 import ./actions
 import ./locks
 import ./rule_file { BadRules, Rules }
+import ./shelf
 import ./sweep
 
 // Sorts out the temporary, partial and backup files that interrupted saves have left in a folder
@@ -82,6 +83,11 @@ fn main() -> u8 {
       io.Error(failure) => failure.unquoted()
       BadRules(bad) => "{options.rules.path().display()}:{bad.line_number}: {bad.message}"
     })
+  }
+
+  place = io.real_path(options.folder.path()) catch e { return refuse(e.unquoted()) }
+  if shelf.encloses(place) {
+    return refuse("{place}: the files here were set aside for you to sort out")
   }
 
   // Even a preview opens it to edit, since it takes an exclusive lock to notice a shared one.

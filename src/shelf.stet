@@ -10,6 +10,9 @@ const note_name = "WHY.txt"
 pub fn folder_for(target: Str) -> Text { "{folder_name}/{target}" }
 pub fn note_for(target: Str) -> Text { "{folder_for(target)}/{note_name}" }
 
+// Whether a folder is a shelf, or is inside one. Its path has to be absolute, with links resolved.
+pub fn encloses(real_path: Str) -> Bool { real_path.split('/').has(folder_name) }
+
 pub fn has_waiting(folder: io.Folder, target: Str) -> Bool {
   // Nothing is waiting only if the file's shelf isn't there, or has nothing but its note.
   claim if succeeds and not result {
