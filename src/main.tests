@@ -1049,3 +1049,31 @@ test "however FOLDER is spelled or linked, it's refused just if it's really been
     }
   })
 }
+
+fn hard_link(from: Str, at: Str) {
+  on_machine(() => file_details.make_hard_link_in(io.Folder.open_to_edit("."), from, at))
+}
+
+test "lock files that are hard links to one file only count while it's locked" with scenarios {
+  files: List<(Text, Text)> = [(".p.json.lock", ""), ("p.json", "[1]"), ("p.json.part", "[1")]
+  with_files(files, () => {
+    write_file("rules", editor_rules)
+    hard_link("top/.p.json.lock", "top/.p.json.part.lock")
+    writer = lock(".p.json.part.lock")
+    while_held = lines([
+      "p.json",
+      "  leave      p.json.part: .p.json.lock is locked",
+      "Done: restore 0, delete 0, set aside 0, leave 1.",
+    ])
+    expect run_command(apply) == CommandResult { exit_code: 1, stdout: while_held }
+
+    on_machine(() => writer.unlock())
+    once_free = lines([
+      "p.json (complete)",
+      "  delete     p.json.part: editor partial, 2 bytes, equals or begins p.json",
+      "Done: restore 0, delete 1, set aside 0, leave 0.",
+    ])
+    expect run_command(apply) == CommandResult { stdout: once_free }
+    expect has_just([(".p.json.lock", ""), (".p.json.part.lock", ""), ("p.json", "[1]")])
+  })
+}
