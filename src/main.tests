@@ -1077,3 +1077,58 @@ test "lock files that are hard links to one file only count while it's locked" w
     expect has_just([(".p.json.lock", ""), (".p.json.part.lock", ""), ("p.json", "[1]")])
   })
 }
+
+// The names in one group: the original, its leftovers, and lock files for them.
+const members: List<Text> = [
+  "a.txt",
+  "a.txt.tmp",
+  "a.txt~",
+  "a.txt.lock",
+  "a.txt.lck",
+  "a.txt.tmp.lock",
+  "a.txt.tmp.lck",
+  "a.txt~.lock",
+]
+
+// Which of three files a name leads to. The fourth number is for a name that isn't there.
+type FileNumber = Int where 0 <= it <= 3
+
+test "a group fares the same with hard links as with copies, and another's lock stops both" (
+  numbers: [FileNumber; 8],
+  contents: [Contents; 3],
+  locked: FileNumber?,
+) with scenarios {
+  with_files([], () => {
+    write_file("rules", lines([rules_text, "application other", `lock {name}.lck`]))
+    on_machine(() => for folder in ["copied", "linked"] { io.make_folders("top/{folder}") })
+    var writers = List<io.File>()
+    for at, name in members {
+      text = contents.get(numbers[at])?.text else continue
+      first = members[numbers[..at].find(numbers[at]) else at]
+      for folder in ["copied", "linked"] {
+        if folder == "linked" and name != first {
+          hard_link("top/linked/{first}", "top/linked/{name}")
+        } else {
+          write_file("top/{folder}/{name}", text)
+          if locked == numbers[at] { writers.push(lock("{folder}/{name}")) }
+        }
+      }
+    }
+
+    before = files_now()
+    for options in ["--rules rules", "--rules rules --apply"] {
+      expect run_command("top/linked {options}") == run_command("top/copied {options}")
+    }
+
+    after = files_now()
+    for name in members {
+      expect after.get("linked/{name}") == after.get("copied/{name}")
+    }
+
+    if writers.is_empty() {
+      expect not after.has("linked/a.txt.tmp") and not after.has("linked/a.txt~")
+    } else {
+      expect after == before
+    }
+  })
+}
