@@ -47,8 +47,8 @@
   leftovers-set-aside below FOLDER aren't entered, and nothing is removed from them.
 - A leftover isn't set aside while its WHY.txt is locked or open for writing.
 - A lock file that appears during a run stops a change even if nobody holds it yet.
-- A lock file that's a hard link to another file of its group can be reported as locked, since the
-  run meets its own lock. A preview may not show that.
+- A group whose files are hard links to each other fares as it would with copies. Another program's
+  lock on such a file is reported under the first of its names that the run tries.
 - A lone JSON number with nothing after it is incomplete, since it may have been cut short. The
   `json` check allows a byte-order mark, and doesn't check that strings are UTF-8.
 - Trouble with one file stops the rest of its group, and the other groups go on. If a sync fails

@@ -100,8 +100,8 @@ Proved:
   someone else had a lock on its original, on a leftover or on a lock file when that was tried.
 - While a leftover is deleted or moved, this program holds both kinds of lock on it, on its own and
   its intended file's lock files, and on the copy that a deletion relies on and that copy's lock
-  files. A hard link to that copy is under the copy's locks. The last look before the change found
-  the same file under its name.
+  files. If some of those are hard links to one file, it's locked through one of them. The last look
+  before the change found the same file under its name.
 - A leftover is set aside only after a line with its new name and its reason has been added to its
   own file's WHY.txt, and it moves into that note's folder.
 - Files are changed only by those deletions, by moves that refuse to replace anything, and by making
@@ -117,6 +117,7 @@ Only tested:
   left everything would meet them.
 - Reading the rules file and its patterns, and which folders are entered or refused.
 - The report, the exit code, and the wording of a reason.
+- That a run never takes its own lock for another program's.
 - Noticing writers that take no lock, locks at higher offsets, and files that appear during a run.
 - What's left after a kill, a power cut or a failing disk, which are tried at a run's file
   operations, and what happens beside other runs.

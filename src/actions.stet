@@ -4,7 +4,7 @@ import io
 import printf { replace_control_chars }
 import ./comparing { compare, is_covered }
 import ./completeness { Check, first_failed, is_complete, is_complete_file }
-import ./locks { Held, InUse, Seen, is_among, is_confirmed, is_locked_by_us, is_named }
+import ./locks { Held, InUse, Ours, Seen, has_lock_file, is_confirmed, is_locked_by_us, is_named }
 import ./newcomers
 import ./rule_file { Rules }
 import ./shelf
@@ -18,6 +18,9 @@ pub data Job {
   checks: [Check],
   lock_files: [Held],
 }
+
+pub fn Job.ours(self) -> Ours { Ours { lock_files: @lock_files } }
+pub fn Job.ours_with(self, other: Held) -> Ours { Ours { lock_files: @lock_files, other } }
 
 // Deletes leftovers whose bytes equal or begin the keeper's, and adds their names to `done`.
 pub fn delete_copies(
@@ -35,20 +38,22 @@ pub fn delete_copies(
   // The keeper and its name are on the disk first, and both files are locked.
   claim before remove_held(_, held, keeper) {
     is_named(keeper, job.folder, keeper_name)
-      and is_locked_by_us(keeper)
+      and is_locked_by_us(keeper, job.ours())
       and (any io.Folder.sync(synced, path) returned _ {
         synced.handle == job.folder.handle and path == ""
       })
       and (any io.File.sync(file) returned _ { file.handle == keeper.file.handle })
-      and (is_locked_by_us(held) or held.seen.stat.is_same_file(keeper.seen.stat))
-      and any leftover in copies { is_held_as(held, job.folder, leftover) }
+      and is_locked_by_us(held, job.ours_with(keeper))
+      and any leftover in copies {
+        is_held_as(held, job.ours_with(keeper), job.folder, leftover)
+      }
   }
 
   claim before remove_held(_, _, keeper) {
-    every name in keeper_lock_files { is_among(keeper.lock_files, job.folder, name) }
+    every name in keeper_lock_files { has_lock_file(keeper, job.ours(), job.folder, name) }
   }
 
-  keeper = locks.hold_with(job.folder, keeper_name, keeper_lock_files)
+  keeper = locks.hold_with(job.folder, keeper_name, keeper_lock_files, job.ours())
   require_complete(keeper, job.checks)
 
   // The keeper may have been saved a moment ago, and then a leftover is the only copy on the disk.
@@ -64,7 +69,7 @@ pub fn delete_copies(
 fn delete_copy(job: Job, keeper: Held, leftover: Seen) {
   require leftover.name != keeper.seen.name
 
-  held = locks.hold_beside(job.folder, leftover, keeper)
+  held = locks.hold_again(job.folder, leftover, job.ours_with(keeper))
   if compare(held.file, keeper.file) is not :covered {
     fail InUse { name: keeper.seen.name, sign: :changed }
   }
@@ -79,9 +84,9 @@ spec fn is_redundant(job: Job, name: Str, keeper: Str) -> Bool {
 }
 
 // It's the leftover, along with all of its own lock files.
-pub spec fn is_held_as(held: Held, folder: io.Folder, leftover: Seen) -> Bool {
+pub spec fn is_held_as(held: Held, ours: Ours, folder: io.Folder, leftover: Seen) -> Bool {
   is_named(held, folder, leftover.name)
-    and every name in leftover.lock_files { is_among(held.lock_files, folder, name) }
+    and every name in leftover.lock_files { has_lock_file(held, ours, folder, name) }
 }
 
 fn require_complete(held: Held, checks: [Check]) {
@@ -98,13 +103,13 @@ fn require_complete(held: Held, checks: [Check]) {
 pub fn restore(job: Job, leftover: Seen) {
   claim before move_held(used, held, destination) {
     identical(used, job)
-      and is_held_as(held, job.folder, leftover)
-      and is_locked_by_us(held)
+      and is_held_as(held, job.ours(), job.folder, leftover)
+      and is_locked_by_us(held, job.ours())
       and destination == job.target
       and is_complete_file(job.folder, leftover.name, job.checks)
   }
 
-  held = locks.hold_again(job.folder, leftover)
+  held = locks.hold_again(job.folder, leftover, job.ours())
   require_complete(held, job.checks)
   newcomers.refuse_leftovers(job.folder, job.rules, job.target, job.listed)
   move_held(job, held, job.target) catch io.Error { reason: :exists, .. } {
@@ -115,7 +120,9 @@ pub fn restore(job: Job, leftover: Seen) {
 // Moves a leftover to the shelf. Its explanation is saved first, so that it's never without one.
 pub fn set_aside(job: Job, leftover: Seen, reason: Str) {
   claim before move_held(used, held, _) {
-    identical(used, job) and is_held_as(held, job.folder, leftover) and is_locked_by_us(held)
+    identical(used, job)
+      and is_held_as(held, job.ours(), job.folder, leftover)
+      and is_locked_by_us(held, job.ours())
   }
 
   // The leftover goes beside its file's note, which has a line with its new name and the reason.
@@ -144,13 +151,13 @@ pub fn set_aside(job: Job, leftover: Seen, reason: Str) {
 
   claim before io.Folder.make_folders(_, path, _, _) { path == "leftovers-set-aside/{job.target}" }
 
-  held = locks.hold_again(job.folder, leftover)
+  held = locks.hold_again(job.folder, leftover, job.ours())
   job.folder.make_folders(shelf.folder_for(job.target))
   name = shelf.free_name(job.folder, job.target, leftover.name)
   line = shelf.note_line(Clock.now(), name, reason)
 
   // `append_lines` would wait for another program's lock on the note, however long that took.
-  _ = locks.hold_if_present(job.folder, shelf.note_for(job.target))
+  _ = locks.hold_if_present(job.folder, shelf.note_for(job.target), job.ours_with(held))
   job.folder.append_lines(shelf.note_for(job.target), line, header: shelf.note_header(job.target))
   move_held(job, held, "{shelf.folder_for(job.target)}/{name}")
 }

@@ -2,7 +2,7 @@ import file_details
 import io
 import system { FakeDisk }
 import ./completeness { Check }
-import ./locks { InUse, Seen }
+import ./locks { InUse, Ours, Seen }
 import ./rule_file
 import ./shelf
 
@@ -23,7 +23,7 @@ fn job_in(folder: io.Folder) -> Job {
 // Saves a file, and returns it as a survey would have seen it.
 fn put(name: Str, text: Str) -> Seen {
   top().save(name, text)
-  locks.hold(top(), name).seen
+  locks.hold(top(), name, Ours {}).seen
 }
 
 fn delete(leftover: Seen) {
@@ -147,7 +147,7 @@ test "leftovers are waiting until a person has taken the last one away" {
 
 test "a leftover is synced before the last look at it, since that can take seconds" {
   folder = top()
-  held = locks.hold_again(folder, put("a~", "One."))
+  held = locks.hold_again(folder, put("a~", "One."), Ours {})
   folder.save("a~", "Tw")
   expect move_held(job_in(folder), held, "a") fails InUse { sign: :changed, .. }
 

@@ -182,7 +182,7 @@ fn add_guard(rules: Rules, entry: io.Entry, edit groups: Map<Text, Group>) {
       if reading.naming.role is :marker or entry.stat.kind is not :file {
         guarded.markers.push_unique(entry.name)
       } else if guards_more_than_one_leftover(rules, found, reading.target, target) {
-        // However else its name can be read, it's only listed here, as it can't be locked twice.
+        // However else its name can be read, it's held for as long as the group takes.
         guarded.lock_files.push_unique(entry.name)
       } else {
         guarded.leftover_lock_files.get_or_insert(reading.target, []).push_unique(entry.name)

@@ -17,11 +17,16 @@ pub table Sign     | wording: Str {
 pub data Seen { name: Text, stat: io.Stat, lock_files: List<Text> = [] }
 
 // An open file, which stays locked until this is dropped, along with any lock files of its own.
+// But two handles on one file would be in each other's way, so a hard link to a file that's held
+// already takes no locks. It's under that one's.
 pub type Held {
   pub readonly file: io.File,
   pub readonly seen: Seen,
   pub readonly lock_files: List<Held> = [],
 }
+
+// What a run holds already: a group's lock files, and maybe another of its files.
+pub data Ours { lock_files: [Held] = [], other: read Held? = none }
 
 // The most that `Disk.lock` takes at once, which is far more than any file. Three of these ranges
 // reach as far as it can, which leaves out the last quarter of the offsets that Linux allows.
@@ -38,10 +43,30 @@ pub spec fn is_named(held: Held, folder: io.Folder, name: Str) -> Bool {
 }
 
 // We've got both kinds of lock on this very handle, and found that nobody else has either.
-pub spec fn is_locked_by_us(held: Held) -> Bool {
+spec fn has_locks(held: Held) -> Bool {
   FileControl.flock(held.file.handle, :exclusive) returned :done
     and Disk.lock(held.file.handle, 0, range_size, :shared) returned :done
     and Disk.is_locked(held.file.handle, 0, range_size) returned :unlocked
+}
+
+spec fn is_lock_on(held: Held, file: io.Stat) -> Bool {
+  has_locks(held) and held.seen.stat.is_same_file(file)
+}
+
+spec fn has_lock_on(held: [Held], file: io.Stat) -> Bool {
+  any each in held { is_lock_on(each, file) }
+}
+
+spec fn Ours.other_has_lock_on(self, file: io.Stat) -> Bool {
+  @other is some(other) and (is_lock_on(other, file) or has_lock_on(other.lock_files, file))
+}
+
+// It has the locks itself, or is a hard link to a file that has them.
+pub spec fn is_locked_by_us(held: Held, ours: Ours) -> Bool {
+  has_locks(held)
+    or has_lock_on(held.lock_files, held.seen.stat)
+    or has_lock_on(ours.lock_files, held.seen.stat)
+    or ours.other_has_lock_on(held.seen.stat)
 }
 
 // The file was listed, but had gone by the time that we came to lock it.
@@ -54,12 +79,27 @@ pub spec fn was_missing(folder: io.Folder, name: Str) -> Bool {
 // Nobody else had a lock on the file when we tried it.
 pub spec fn was_free(folder: io.Folder, name: Str) -> Bool {
   was_missing(folder, name)
-    or any hold(_, _) returned held { is_named(held, folder, name) and is_locked_by_us(held) }
+    or any hold(_, _, _, _) returned named { is_named(named, folder, name) and was_tried(named) }
+}
+
+spec fn was_tried(held: Held) -> Bool {
+  has_locks(held) or any lock(first, _) returned _ { is_lock_on(first, held.seen.stat) }
 }
 
 pub spec fn is_among(held: [Held], folder: io.Folder, name: Str) -> Bool {
-  was_missing(folder, name)
-    or any each in held { is_named(each, folder, name) and is_locked_by_us(each) }
+  was_missing(folder, name) or any hold(_, _, _, _) returned named {
+    is_named(named, folder, name) and has_lock_on(held, named.seen.stat)
+  }
+}
+
+pub spec fn Ours.has(self, folder: io.Folder, name: Str) -> Bool {
+  is_among(@lock_files, folder, name) or any hold(_, _, _, _) returned named {
+    is_named(named, folder, name) and @other_has_lock_on(named.seen.stat)
+  }
+}
+
+pub spec fn has_lock_file(held: Held, ours: Ours, folder: io.Folder, name: Str) -> Bool {
+  is_among(held.lock_files, folder, name) or ours.has(folder, name)
 }
 
 // The latest look at any name found that this one still leads to the file, just as it was.
@@ -70,10 +110,19 @@ pub spec fn is_confirmed(folder: io.Folder, seen: Seen) -> Bool {
     and stat == seen.stat
 }
 
-// Linux has two kinds of lock that don't see each other, flock's and fcntl's, so this takes both.
 // The file is only opened to read, so that it can be read-only, and no watcher takes it for saved.
-pub fn hold(folder: io.Folder, name: Str) -> Held {
-  claim if succeeds { is_named(result, folder, name) and is_locked_by_us(result) }
+// Between them, `ours` and `more` have to have all that the run holds, or it may meet its own lock.
+pub fn hold(folder: io.Folder, name: Str, ours: Ours, more: [Held] = []) -> Held {
+  claim if succeeds {
+    is_named(result, folder, name) and result.lock_files.is_empty()
+  }
+
+  claim if succeeds {
+    is_locked_by_us(result, ours) or has_lock_on(more, result.seen.stat)
+  }
+
+  claim if succeeds { was_tried(result) }
+
   claim if succeeds { result.file.name == folder.name_of(name) }
 
   // Another program's lock is never mistaken for anything else, such as a missing file.
@@ -88,16 +137,42 @@ pub fn hold(folder: io.Folder, name: Str) -> Held {
   claim before Disk.lock(_, _, _, mode) { mode is :shared }
 
   file = folder.open(name)
-  if FileControl.flock(file.handle, :exclusive) is :failed(reason) {
-    refuse_lock(file, name, reason)
+  stat = file.stat()
+  var held = Held { file, seen: Seen { name, stat } }
+  if (ours.find(stat) else find(more, stat)) is some(first) {
+    // Its locks are tried again, since they don't keep another program from taking a shared range.
+    lock(first, name)
+    refuse_writers(folder, name)
+  } else {
+    lock(held, name)
+    refuse_writers(folder, name)
+    held.seen.stat = held.file.stat()  // It may have changed before it was locked.
   }
 
-  lock_range(file, name, 0)
-  lock_range(file, name, range_size)
-  lock_range(file, name, 2 * range_size)
-  refuse_writers(folder, name)
-  stat = file.stat()
-  Held { file, seen: Seen { name, stat } }
+  held
+}
+
+// This looks in the order in which they were taken, so it finds the one that has the file's locks.
+fn Ours.find(self, file: io.Stat) -> read Held? {
+  if find(@lock_files, file) is some(first) { return first }
+  other = try @other
+  if find(other.lock_files, file) is some(first) { return first }
+  if other.seen.stat.is_same_file(file) { other } else { none }
+}
+
+fn find(held: [Held], file: io.Stat) -> read Held? {
+  held.first_where(each => each.seen.stat.is_same_file(file))
+}
+
+// Linux has two kinds of lock that don't see each other, flock's and fcntl's, so this takes both.
+fn lock(held: Held, name: Str) {
+  if FileControl.flock(held.file.handle, :exclusive) is :failed(reason) {
+    refuse_lock(held.file, name, reason)
+  }
+
+  lock_range(held.file, name, 0)
+  lock_range(held.file, name, range_size)
+  lock_range(held.file, name, 2 * range_size)
 }
 
 fn lock_range(file: io.File, name: Str, at: Int) {
@@ -123,61 +198,53 @@ fn refuse_writers(folder: io.Folder, name: Str) {
   if folder.is_open_for_writing(name) == true { fail InUse { name, sign: :open_for_writing } }
 }
 
-pub fn hold_if_present(folder: io.Folder, name: Str) -> Held? {
+pub fn hold_if_present(folder: io.Folder, name: Str, ours: Ours, more: [Held] = []) -> Held? {
   claim if succeeds and result is none { hold failed io.Error { reason: :missing, .. } }
 
-  hold(folder, name) catch io.Error { reason: :missing, .. } { return none }
+  hold(folder, name, ours, more) catch io.Error { reason: :missing, .. } { return none }
 }
 
-pub fn hold_lock_files(folder: io.Folder, names: [Text]) -> List<Held> {
+pub fn hold_lock_files(folder: io.Folder, names: [Text], ours: Ours) -> List<Held> {
   claim if succeeds {
-    every name in names { is_among(result, folder, name) and was_free(folder, name) }
+    every name in names {
+      (is_among(result, folder, name) or ours.has(folder, name)) and was_free(folder, name)
+    }
   }
 
-  names.filter_map(name => hold_if_present(folder, name))
+  var held = List<Held>()
+  for name in names {
+    lock_file = hold_if_present(folder, name, ours, held) else continue
+    held.push(lock_file)
+  }
+
+  held
 }
 
 // Like `hold`, for a file that has lock files of its own.
-pub fn hold_with(folder: io.Folder, name: Str, lock_names: [Text]) -> Held {
+pub fn hold_with(folder: io.Folder, name: Str, lock_names: [Text], ours: Ours) -> Held {
   claim if succeeds {
     is_named(result, folder, name)
-      and is_locked_by_us(result)
-      and every each in lock_names { is_among(result.lock_files, folder, each) }
+      and is_locked_by_us(result, ours)
+      and every each in lock_names { has_lock_file(result, ours, folder, each) }
   }
 
-  lock_files = hold_lock_files(folder, lock_names)
-  held = hold(folder, name)
+  lock_files = hold_lock_files(folder, lock_names, ours)
+  held = hold(folder, name, ours, lock_files)
   Held { ..held, lock_files }
 }
 
 // Like `hold`, but the name has to lead to the file that was examined, just as it was then. This
 // holds its lock files too.
-pub fn hold_again(folder: io.Folder, seen: Seen) -> Held {
+pub fn hold_again(folder: io.Folder, seen: Seen, ours: Ours) -> Held {
   claim if succeeds {
     is_named(result, folder, seen.name)
-      and is_locked_by_us(result)
-      and every name in seen.lock_files { is_among(result.lock_files, folder, name) }
+      and is_locked_by_us(result, ours)
+      and every name in seen.lock_files { has_lock_file(result, ours, folder, name) }
   }
 
-  held = hold_with(folder, seen.name, seen.lock_files)
+  held = hold_with(folder, seen.name, seen.lock_files, ours)
   if held.seen.stat != seen.stat { fail InUse { name: seen.name, sign: :changed } }
   held
-}
-
-// Like `hold_again`, for a file that may be a hard link to one that's held already. It's then under
-// that one's lock, which can't be taken twice.
-pub fn hold_beside(folder: io.Folder, seen: Seen, other: Held) -> Held {
-  claim if succeeds {
-    is_named(result, folder, seen.name)
-      and (is_locked_by_us(result) or result.seen.stat.is_same_file(other.seen.stat))
-      and every name in seen.lock_files { is_among(result.lock_files, folder, name) }
-  }
-
-  if not seen.stat.is_same_file(other.seen.stat) { return hold_again(folder, seen) }
-  lock_files = hold_lock_files(folder, seen.lock_files)
-  file = folder.open(seen.name)
-  if file.stat() != seen.stat { fail InUse { name: seen.name, sign: :changed } }
-  Held { file, seen, lock_files }
 }
 
 // Locks don't stop a program that ignores them, so call this last thing before a change.

@@ -1,3 +1,4 @@
+import file_details
 import io
 import system { Disk, FakeDisk }
 import unix { FileControl }
@@ -15,9 +16,9 @@ fn top() -> io.Folder { io.Folder.open_to_edit("top") }
 test "another program's flock is noticed, whether or not it's shared" {
   other = top().open("a")
   other.lock(0s, shared: each(true, false))
-  expect hold(top(), "a") fails InUse { sign: :locked, .. }
+  expect hold(top(), "a", Ours {}) fails InUse { sign: :locked, .. }
   other.unlock()
-  expect hold(top(), "a") succeeds
+  expect hold(top(), "a", Ours {}) succeeds
 }
 
 test "a lock on any range is noticed, even beyond the end" {
@@ -28,19 +29,19 @@ test "a lock on any range is noticed, even beyond the end" {
     1,
     each(:shared, :exclusive),
   ) == :done
-  expect hold(top(), "a") fails InUse { sign: :locked, .. }
+  expect hold(top(), "a", Ours {}) fails InUse { sign: :locked, .. }
 }
 
 test "a writer is noticed without a lock, and a reader doesn't count" {
   _reader = top().open("a")
-  seen = copy hold(top(), "a").seen
+  seen = copy hold(top(), "a", Ours {}).seen
   _writer = top().open_to_write("a")
-  expect hold(top(), "a") fails InUse { sign: :open_for_writing, .. }
+  expect hold(top(), "a", Ours {}) fails InUse { sign: :open_for_writing, .. }
   expect confirm_unchanged(top(), seen) fails InUse { sign: :open_for_writing, .. }
 }
 
 test "a held file keeps others out until it's dropped" {
-  held = hold(top(), "a")
+  held = hold(top(), "a", Ours {})
   other = top().open_to_write("a")
   expect FileControl.flock(other.handle, :shared) == :failed(:busy)
   expect Disk.lock(other.handle, 0, 1, :exclusive) == :failed(:busy)
@@ -50,13 +51,30 @@ test "a held file keeps others out until it's dropped" {
 
 test "a disk that has no locks is a failure, and doesn't mean that a file is free" {
   Fs.has_flock = false
-  expect hold(top(), "a") fails io.Error { reason: :unsupported, .. }
+  expect hold(top(), "a", Ours {}) fails io.Error { reason: :unsupported, .. }
 }
 
 test "a file that was replaced is noticed, even by the same bytes" {
-  seen = copy hold(top(), "a").seen
+  seen = copy hold(top(), "a", Ours {}).seen
   expect confirm_unchanged(top(), seen) succeeds
   top().save("a", "contents")
-  expect hold_again(top(), seen) fails InUse { sign: :changed, .. }
+  expect hold_again(top(), seen, Ours {}) fails InUse { sign: :changed, .. }
   expect confirm_unchanged(top(), seen) fails InUse { sign: :changed, .. }
+}
+
+test "a file stays locked when a second name for it is dropped" {
+  file_details.make_hard_link("top/a", "top/b")
+  first = hold(top(), "a", Ours {})
+  _ = hold(top(), "b", Ours { other: first })
+  other = top().open_to_write("b")
+  expect FileControl.flock(other.handle, :shared) == :failed(:busy)
+  expect Disk.lock(other.handle, 0, 1, :exclusive) == :failed(:busy)
+}
+
+test "a range that's locked after one name is held is noticed under the next" {
+  file_details.make_hard_link("top/a", "top/b")
+  first = hold(top(), "a", Ours {})
+  other = top().open("b")
+  expect Disk.lock(other.handle, 0, 1, :shared) == :done
+  expect hold(top(), "b", Ours { other: first }) fails InUse { name: "b", sign: :locked }
 }

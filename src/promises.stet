@@ -4,7 +4,7 @@ import io
 import ./actions { Job }
 import ./comparing { is_covered }
 import ./completeness { is_incomplete_file }
-import ./locks { Held, is_among, was_free, was_missing }
+import ./locks { Held, Ours, has_lock_file, was_free, was_missing }
 import ./names { is_leftover_of, is_lock_file_of, is_marker_of, leads_to, may_be_leftover_of }
 import ./rule_file { Rules }
 import ./shelf
@@ -64,12 +64,13 @@ pub spec fn holds_lock_files(
   folder: io.Folder,
   listing: [io.Entry],
   rules: Rules,
-  job: Job,
+  file: Str,
   held: Held,
+  ours: Ours,
 ) -> Bool {
   every entry in listing {
-    if is_lock_file_of(rules, entry, job.target) or is_lock_file_of(rules, entry, held.seen.name) {
-      is_among(job.lock_files, folder, entry.name) or is_among(held.lock_files, folder, entry.name)
+    if is_lock_file_of(rules, entry, file) or is_lock_file_of(rules, entry, held.seen.name) {
+      has_lock_file(held, ours, folder, entry.name)
     }
   }
 }

@@ -5,7 +5,7 @@ import ./comparing { compare, is_covered }
 import ./completeness { Check, first_failed, is_complete_file, is_incomplete_file }
 import ./decisions { Finding, Original }
 import ./grouping { Group }
-import ./locks { Seen, was_free, was_missing }
+import ./locks { Ours, Seen, was_free, was_missing }
 
 pub data Examined { seen: Seen, origin: Text, finding: Finding }
 pub data Survey { original: Original, leftovers: List<Examined> }
@@ -49,16 +49,16 @@ pub spec fn was_idle(folder: io.Folder, group: Group) -> Bool {
 }
 
 // Fails with `InUse` if any file of the group is, since its writer may still need the others.
-pub fn examine(folder: io.Folder, group: Group, checks: [Check]) -> Survey {
+pub fn examine(folder: io.Folder, group: Group, checks: [Check], ours: Ours) -> Survey {
   claim if succeeds { was_idle(folder, group) }
   claim if succeeds { result.is_of(folder, group) }
   claim if succeeds { result.is_true(folder, group.target, checks) }
 
   // Each lock is let go at once, since a group can have more files than a process may keep open.
-  for _, names in group.leftover_lock_files { _ = locks.hold_lock_files(folder, names) }
+  for _, names in group.leftover_lock_files { _ = locks.hold_lock_files(folder, names, ours) }
 
-  var present = find_present(folder, group)
-  original = examine_original(folder, group.target, checks)
+  var present = find_present(folder, group, ours)
+  original = examine_original(folder, group.target, checks, ours)
 
   // With the longest first, a file's keeper has been found by the time that its turn comes.
   present.sort_by(((seen, _)) => -seen.stat.size)
@@ -66,7 +66,7 @@ pub fn examine(folder: io.Folder, group: Group, checks: [Check]) -> Survey {
 }
 
 // Returns each leftover that's still there, with its origin.
-fn find_present(folder: io.Folder, group: Group) -> List<(Seen, Text)> {
+fn find_present(folder: io.Folder, group: Group, ours: Ours) -> List<(Seen, Text)> {
   claim if succeeds {
     (every each in result { is_member(group, each.0) })
       and every leftover in group.leftovers { was_tried(folder, leftover.name, result) }
@@ -74,7 +74,7 @@ fn find_present(folder: io.Folder, group: Group) -> List<(Seen, Text)> {
 
   var present = List<(Seen, Text)>()
   for leftover in group.leftovers {
-    held = locks.hold_if_present(folder, leftover.name) else continue
+    held = locks.hold_if_present(folder, leftover.name, ours) else continue
     lock_files: List<Text> = group.leftover_lock_files.get(leftover.name) else []
     present.push((Seen { ..held.seen, lock_files }, leftover.origin))
   }
@@ -121,8 +121,8 @@ fn judge(
   survey
 }
 
-fn examine_original(folder: io.Folder, name: Str, checks: [Check]) -> Original {
-  held = locks.hold_if_present(folder, name) else return :missing
+fn examine_original(folder: io.Folder, name: Str, checks: [Check], ours: Ours) -> Original {
+  held = locks.hold_if_present(folder, name, ours) else return :missing
   if first_failed(held.file, checks) is some(check) {
     :incomplete(check.wording)
   } else {

@@ -2,7 +2,7 @@ import io
 import system { FakeDisk }
 import ./completeness { Check }
 import ./grouping { Group, Leftover }
-import ./locks { InUse }
+import ./locks { InUse, Ours }
 
 with Fs, Disk, FileInfo, FileControl = FakeDisk.new()
 
@@ -17,7 +17,7 @@ fn examine_files(original: Text?, leftovers: [Text]) -> Survey {
   }
 
   checks = [Check { condition: :ends_with(".".bytes), wording: "dot" }]
-  examine(io.Folder.open_to_edit("top"), group, checks)
+  examine(io.Folder.open_to_edit("top"), group, checks, Ours {})
 }
 
 test "each leftover is covered, a version or a fragment" {

@@ -4,7 +4,7 @@ import io
 import ./actions { Job }
 import ./decisions { Fate, Original }
 import ./grouping { Group }
-import ./locks { Held, InUse, Seen }
+import ./locks { Held, InUse, Ours, Seen }
 import ./names { is_leftover_of }
 import ./promises { has_no_rival, holds_lock_files, is_of_file, is_set_up, is_unopposed }
 import ./report { Line, Report }
@@ -163,17 +163,17 @@ fn settle(
   claim before actions.move_held(job, _, _) { is_unopposed(folder, listing, rules, job.target) }
 
   // Its lock files, and those of its intended file, are held during the change.
-  claim before actions.remove_held(job, held, _) {
-    holds_lock_files(folder, listing, rules, job, held)
+  claim before actions.remove_held(job, held, keeper) {
+    holds_lock_files(folder, listing, rules, job.target, held, job.ours_with(keeper))
   }
 
   claim before actions.move_held(job, held, _) {
-    holds_lock_files(folder, listing, rules, job, held)
+    holds_lock_files(folder, listing, rules, job.target, held, job.ours())
   }
 
   // So are those of the copy that a deletion relies on.
   claim before actions.remove_held(job, _, keeper) {
-    holds_lock_files(folder, listing, rules, job, keeper)
+    holds_lock_files(folder, listing, rules, job.target, keeper, job.ours())
   }
 
   // A leftover is only deleted in favor of another copy of the same file.
@@ -196,9 +196,9 @@ fn settle(
   }
 
   // These keep the application from starting a save until the group is settled.
-  lock_files = locks.hold_lock_files(folder, group.lock_files)
+  lock_files = locks.hold_lock_files(folder, group.lock_files, Ours {})
 
-  found = survey.examine(folder, group, checks)
+  found = survey.examine(folder, group, checks, Ours { lock_files })
   prove is_unopposed(folder, listing, rules, group.target) by {
     unpack_grouping(group, listing, rules)
   }
@@ -293,19 +293,19 @@ type Step { leftover: Seen, fate: Fate, line: Line }
 // The order lets a later run finish what was interrupted. Nothing is set aside until the restore
 // is done, which it would prevent, or until the copies that it covers have been deleted.
 fn carry_out(job: Job, steps: [Step], edit done: Set<Text>) {
-  claim before actions.remove_held(used, held, _) {
-    identical(used, job) and is_planned(job, steps, held)
+  claim before actions.remove_held(used, held, keeper) {
+    identical(used, job) and is_planned(job, steps, held, job.ours_with(keeper))
   }
 
   claim before actions.move_held(used, held, _) {
-    identical(used, job) and is_planned(job, steps, held)
+    identical(used, job) and is_planned(job, steps, held, job.ours())
   }
 
   claim before actions.remove_held(_, _, keeper) { is_keeper(job, steps, keeper.seen.name) }
   claim before actions.remove_held(used, _, keeper) {
     identical(used, job)
       and not steps.is_empty()
-      and (keeper.seen.name == job.target or is_planned(job, steps, keeper))
+      and (keeper.seen.name == job.target or is_planned(job, steps, keeper, job.ours()))
   }
 
   claim before actions.restore(used, leftover) {

@@ -1,8 +1,8 @@
 // How a group's plan leads to what's promised of each change.
 part of sweep
 
-spec fn is_planned(job: Job, steps: [Step], held: Held) -> Bool {
-  any step in steps { actions.is_held_as(held, job.folder, step.leftover) }
+spec fn is_planned(job: Job, steps: [Step], held: Held, ours: Ours) -> Bool {
+  any step in steps { actions.is_held_as(held, ours, job.folder, step.leftover) }
 }
 
 // It's a leftover of the group's target, and no lock file of either has been left out.
