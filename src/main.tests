@@ -1132,3 +1132,28 @@ test "a group fares the same with hard links as with copies, and another's lock 
     }
   })
 }
+
+test "a note that's in a snapshot too isn't added to, and the leftover is left" with scenarios {
+  note = "leftovers-set-aside/p.json/WHY.txt"
+  files: List<(Text, Text)> = [
+    ("p.json", "[1]"),
+    ("p.json.part", "[2]"),
+    ("snapshot", "Leftovers of p.json.\n"),
+  ]
+  with_files(files, () => {
+    write_file("rules", editor_rules)
+    on_machine(() => io.make_folders("top/leftovers-set-aside/p.json"))
+    hard_link("top/snapshot", "top/{note}")
+    stdout = lines([
+      "p.json (complete)",
+      "  leave      p.json.part: {note} has another hard link",
+      "Done: restore 0, delete 0, set aside 0, leave 1.",
+    ])
+    expect run_command(apply) == CommandResult { exit_code: 1, stdout }
+    expect has_just(files)
+
+    on_machine(() => io.remove("top/snapshot"))
+    expect run_command(apply).exit_code == 1
+    expect has_just([("p.json", "[1]"), ("leftovers-set-aside/p.json/p.json.part", "[2]")])
+  })
+}
