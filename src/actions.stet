@@ -1,5 +1,6 @@
 // Every change that this program makes. Each action locks its files and checks its own conditions
 // again, so a survey that's wrong or out of date can't cost the user a file.
+import file_details
 import io
 import printf { replace_control_chars }
 import ./comparing { compare, is_covered }
@@ -149,6 +150,7 @@ pub fn set_aside(job: Job, leftover: Seen, reason: Str) {
     path == "leftovers-set-aside/{job.target}/WHY.txt"
   }
 
+  claim before io.Folder.append_lines(within, path, _, _) { has_no_other_name(within, path) }
   claim before io.Folder.make_folders(_, path, _, _) { path == "leftovers-set-aside/{job.target}" }
 
   held = locks.hold_again(job.folder, leftover, job.ours())
@@ -160,6 +162,14 @@ pub fn set_aside(job: Job, leftover: Seen, reason: Str) {
   _ = locks.hold_if_present(job.folder, shelf.note_for(job.target), job.ours_with(held))
   job.folder.append_lines(shelf.note_for(job.target), line, header: shelf.note_header(job.target))
   move_held(job, held, "{shelf.folder_for(job.target)}/{name}")
+}
+
+// The latest look at any file's links found that this name is free, or is its file's only one.
+spec fn has_no_other_name(folder: io.Folder, name: Str) -> Bool {
+  last file_details.metadata_in(within, path) returned found
+    and within.handle == folder.handle
+    and path == name
+    and if found is some(metadata) { metadata.links <= 1 }
 }
 
 // No file is deleted or moved but by the two functions below. A lock lasts until its file is

@@ -1157,3 +1157,31 @@ test "a note that's in a snapshot too isn't added to, and the leftover is left" 
     expect has_just([("p.json", "[1]"), ("leftovers-set-aside/p.json/p.json.part", "[2]")])
   })
 }
+
+test "whichever file of mine the note is linked to, nothing is added to it" with scenarios {
+  files: List<(Text, Text)> = [
+    ("a.txt", "One."),
+    ("a.txt.lock", ""),
+    ("a.txt~", "Two."),
+    ("a.txt~.lock", ""),
+    ("leftovers-set-aside/a.txt/a.txt.tmp", "Three."),
+    ("sub/diary", "Mine."),
+  ]
+  with_files(files, () => {
+    mine = files[each(0..files.size)].0
+    note = "leftovers-set-aside/a.txt/WHY.txt"
+    if each(true, false) {
+      hard_link("top/{mine}", "top/{note}")
+      result = run_command(apply)
+      expect result.exit_code == 1 and result.stdout.contains("{note} has another hard link\n")
+    } else {
+      on_machine(() => {
+        file_details.make_symlink_below(io.Folder.open_to_edit("top"), note, "../../{mine}")
+      })
+
+      expect run_command(apply).exit_code == 3
+    }
+
+    expect has_just(files)
+  })
+}
