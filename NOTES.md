@@ -26,6 +26,7 @@
 6. Whatever is set aside comes with an explanation.
 7. Nothing changes unless I ask for it.
 8. What's been set aside stays as it is until I deal with it.
+9. No file of mine is ever added to, under any of its names.
 
 ## Other rules
 - A complete leftover that begins a longer complete file is redundant, so it's deleted.
@@ -45,7 +46,8 @@
   copies, the first by name is the one that's kept.
 - If a set-aside file's name is taken, it gets a number, as in a.txt~.2. Folders named
   leftovers-set-aside below FOLDER aren't entered, and nothing is removed from them.
-- A leftover isn't set aside while its WHY.txt is locked or open for writing.
+- A leftover isn't set aside while its WHY.txt is locked, is open for writing or has another hard link.
+  It's left, with the first of those reasons that applies. A preview doesn't foresee that.
 - A lock file that appears during a run stops a change even if nobody holds it yet.
 - A group whose files are hard links to each other fares as it would with copies. Another program's
   lock on such a file is reported under the first of its names that the run tries.

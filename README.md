@@ -39,7 +39,7 @@ preview too. That goes by where it really is, however it's spelled or linked.
 | leave | Any file of its group is in use: it has an flock or an fcntl lock, is open for writing, or has a marker. Or the rules can't tell what it was meant to be, or whether that's complete. Or an unclear leftover may be of the same file. Or a file of its group has changed or appeared during the run. |
 | delete | Its bytes equal or begin a complete copy that's kept: the original, or another leftover of it. |
 | restore | The original is missing, this is its only complete version, and none of its leftovers are waiting from an earlier run. |
-| set aside | Otherwise. It moves to `leftovers-set-aside/FILE/`, beside the file, where WHY.txt gives the reason. |
+| set aside | Otherwise. It moves to `leftovers-set-aside/FILE/`, beside the file, where WHY.txt gives the reason. While that note has another hard link, as after `cp -al`, the leftover is left. |
 
 A name can have several readings: with `{name}.tmp` and `.{name}.tmp`, .a.json.tmp fits both .a.json
 and a.json. Files that a `files` line covers come first, and then those that exist. If several still
@@ -104,6 +104,7 @@ Proved:
   before the change found the same file under its name.
 - A leftover is set aside only after a line with its new name and its reason has been added to its
   own file's WHY.txt, and it moves into that note's folder.
+- A WHY.txt is added to only if the last look found that it was missing, or had no other hard link.
 - Files are changed only by those deletions, by moves that refuse to replace anything, and by making
   those folders and adding to those notes. None of that happens without `--apply`.
 
@@ -129,6 +130,7 @@ real locks, and files of 2 GiB.
 
 - A program that takes no lock can still slip in between the last check and a deletion or a move,
   since Linux can't do both in one step. So can one that makes its lock file just then.
+- A hard link to a WHY.txt that's made in the instant before a line is added gets that line too.
 - A file that's made after its folder was listed is only seen if its pattern has no `{random}` or
   `{number}`. It has to be a lock file or a marker that's named after the intended file or a leftover
   that the change needs, or a leftover that's named directly after the file that's being restored.

@@ -159,8 +159,13 @@ pub fn set_aside(job: Job, leftover: Seen, reason: Str) {
   line = shelf.note_line(Clock.now(), name, reason)
 
   // `append_lines` would wait for another program's lock on the note, however long that took.
-  _ = locks.hold_if_present(job.folder, shelf.note_for(job.target), job.ours_with(held))
-  job.folder.append_lines(shelf.note_for(job.target), line, header: shelf.note_header(job.target))
+  note = shelf.note_for(job.target)
+  _ = locks.hold_if_present(job.folder, note, job.ours_with(held))
+  if file_details.metadata_in(job.folder, note) is some(metadata) and metadata.links > 1 {
+    fail InUse { name: note, sign: :hard_link }
+  }
+
+  job.folder.append_lines(note, line, header: shelf.note_header(job.target))
   move_held(job, held, "{shelf.folder_for(job.target)}/{name}")
 }
 

@@ -11,6 +11,7 @@ pub table Sign     | wording: Str {
   changed          | "has changed since it was examined"
   new              | "has appeared since the folder was listed"
   marker           | "marks the file as in use"
+  hard_link        | "has another hard link"
 }
 
 // A file as it was when it was examined, and the lock files that have to be held to change it.
