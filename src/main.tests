@@ -1185,3 +1185,24 @@ test "whichever file of mine the note is linked to, nothing is added to it" with
     expect has_just(files)
   })
 }
+
+// Each new folder is made in the latest one, or this many levels above that.
+type Climb = Int where 0 <= it <= 5
+
+test "every folder of a tree is swept once, in order, under its own path" (climbs: List<Climb>)
+    with scenarios {
+  var names = List<Text>(), targets = List<Text>()
+  for at, climb in [0, 0, 0, 0] + climbs.first_items(12) {
+    names.truncate(max(names.size - climb, 0))
+    names.push(at.zero_pad(2))
+    targets.push("{names.join("/")}/a.txt")
+  }
+
+  with_files(targets.map(path => ("{path}~", "{path}.")), () => {
+    result = run_command(apply)
+    expect result.exit_code == 0
+    reported = result.stdout.lines().filter_map(line => line.strip_suffix(" (missing)"))
+    expect reported.map(path => Text(path)) == targets
+    expect has_just(targets.map(path => (Text(path), "{path}.")))
+  })
+}
