@@ -11,6 +11,7 @@ import ./report { Line, Report }
 import ./rule_file { Rules }
 import ./shelf
 import ./survey { Survey }
+import ./trail { Trail }
 import ./newcomers
 
 part proofs/sweep
@@ -20,17 +21,20 @@ pub type Mode = preview | apply
 pub fn sweep(top: io.Folder, rules: Rules, mode: Mode) -> Report {
   claim before carry_out(_, _, _) { mode is :apply }
 
-  var progress = Report.new(), pending: List<Text> = [""]
-  while pending.pop() is some(path) {
+  // A folder that's pending has its parent's depth, and its own name.
+  var progress = Report.new(), trail = Trail.new(top), pending = List<(Size, Text)>()
+  loop {
+    depth = trail.depth()
+    path = trail.path()
     {
-      subfolder = if path.is_empty() { none } else { top.subfolder(path) }
-      folder = subfolder else top
+      trail.open()
+      folder = trail.folder()
       entries = folder.list()
       for entry in reverse entries {
         if entry.stat.kind is :folder
             and entry.name != shelf.folder_name
             and not rules.skips(entry.name) {
-          pending.push(join(path, entry.name))
+          pending.push((depth, entry.name))
         }
       }
 
@@ -38,9 +42,10 @@ pub fn sweep(top: io.Folder, rules: Rules, mode: Mode) -> Report {
     } catch e {
       progress.print_failure(e.unquoted())
     }
-  }
 
-  progress
+    (parent_depth, name) = pending.pop() else return progress
+    trail.turn(parent_depth, name)
+  }
 }
 
 fn join(path: Str, name: Str) -> Text {
