@@ -5,7 +5,9 @@ import io
 import printf { replace_control_chars }
 import ./comparing { compare, is_covered }
 import ./completeness { Check, first_failed, is_complete, is_complete_file }
-import ./locks { Held, InUse, Ours, Seen, has_lock_file, is_confirmed, is_locked_by_us, is_named }
+import ./locks {
+  Held, InUse, Ours, Seen, is_among, is_in_hand, is_confirmed, is_locked_by_us, is_named,
+}
 import ./newcomers
 import ./rule_file { Rules }
 import ./shelf
@@ -20,8 +22,10 @@ pub data Job {
   lock_files: [Held],
 }
 
-pub fn Job.ours(self) -> Ours { Ours { lock_files: @lock_files } }
-pub fn Job.ours_with(self, other: Held) -> Ours { Ours { lock_files: @lock_files, other } }
+fn Job.ours(self) -> Ours { Ours { lock_files: @lock_files } }
+fn Job.ours_with(self, other: Held) -> Ours { Ours { lock_files: @lock_files, other } }
+
+pub spec fn Job.holds(self, name: Str) -> Bool { is_among(Ours {}, @lock_files, @folder, name) }
 
 // Deletes leftovers whose bytes equal or begin the keeper's, and adds their names to `done`.
 pub fn delete_copies(
@@ -45,13 +49,11 @@ pub fn delete_copies(
       })
       and (any io.File.sync(file) returned _ { file.handle == keeper.file.handle })
       and is_locked_by_us(held, job.ours_with(keeper))
-      and any leftover in copies {
-        is_held_as(held, job.ours_with(keeper), job.folder, leftover)
-      }
+      and any leftover in copies { is_held_as(job, held, keeper, leftover) }
   }
 
   claim before remove_held(_, _, keeper) {
-    every name in keeper_lock_files { has_lock_file(keeper, job.ours(), job.folder, name) }
+    every name in keeper_lock_files { is_in_hand(job.lock_files, keeper, keeper, job.folder, name) }
   }
 
   keeper = locks.hold_with(job.folder, keeper_name, keeper_lock_files, job.ours())
@@ -85,9 +87,10 @@ spec fn is_redundant(job: Job, name: Str, keeper: Str) -> Bool {
 }
 
 // It's the leftover, along with all of its own lock files.
-pub spec fn is_held_as(held: Held, ours: Ours, folder: io.Folder, leftover: Seen) -> Bool {
-  is_named(held, folder, leftover.name)
-    and every name in leftover.lock_files { has_lock_file(held, ours, folder, name) }
+spec fn is_held_as(job: Job, held: Held, other: Held, leftover: Seen) -> Bool {
+  is_named(held, job.folder, leftover.name) and every name in leftover.lock_files {
+    is_in_hand(job.lock_files, held, other, job.folder, name)
+  }
 }
 
 fn require_complete(held: Held, checks: [Check]) {
@@ -104,7 +107,7 @@ fn require_complete(held: Held, checks: [Check]) {
 pub fn restore(job: Job, leftover: Seen) {
   claim before move_held(used, held, destination) {
     identical(used, job)
-      and is_held_as(held, job.ours(), job.folder, leftover)
+      and is_held_as(job, held, held, leftover)
       and is_locked_by_us(held, job.ours())
       and destination == job.target
       and is_complete_file(job.folder, leftover.name, job.checks)
@@ -122,7 +125,7 @@ pub fn restore(job: Job, leftover: Seen) {
 pub fn set_aside(job: Job, leftover: Seen, reason: Str) {
   claim before move_held(used, held, _) {
     identical(used, job)
-      and is_held_as(held, job.ours(), job.folder, leftover)
+      and is_held_as(job, held, held, leftover)
       and is_locked_by_us(held, job.ours())
   }
 

@@ -58,16 +58,19 @@ spec fn has_lock_on(held: [Held], file: io.Stat) -> Bool {
   any each in held { is_lock_on(each, file) }
 }
 
-spec fn Ours.other_has_lock_on(self, file: io.Stat) -> Bool {
-  @other is some(other) and (is_lock_on(other, file) or has_lock_on(other.lock_files, file))
+spec fn Held.covers(self, file: io.Stat) -> Bool {
+  is_lock_on(self, file) or has_lock_on(@lock_files, file)
+}
+
+spec fn Ours.covers(self, more: [Held], file: io.Stat) -> Bool {
+  has_lock_on(more, file)
+    or has_lock_on(@lock_files, file)
+    or (@other is some(other) and other.covers(file))
 }
 
 // It has the locks itself, or is a hard link to a file that has them.
 pub spec fn is_locked_by_us(held: Held, ours: Ours) -> Bool {
-  has_locks(held)
-    or has_lock_on(held.lock_files, held.seen.stat)
-    or has_lock_on(ours.lock_files, held.seen.stat)
-    or ours.other_has_lock_on(held.seen.stat)
+  has_locks(held) or ours.covers(held.lock_files, held.seen.stat)
 }
 
 // The file was listed, but had gone by the time that we came to lock it.
@@ -77,30 +80,34 @@ pub spec fn was_missing(folder: io.Folder, name: Str) -> Bool {
   }
 }
 
-// Nobody else had a lock on the file when we tried it.
+// Nobody else had a lock on the file when we tried it, which `hold` claims of each call that
+// returns.
 pub spec fn was_free(folder: io.Folder, name: Str) -> Bool {
   was_missing(folder, name)
-    or any hold(_, _, _, _) returned named { is_named(named, folder, name) and was_tried(named) }
+    or any hold(within, asked, _, _) returned _ { within.handle == folder.handle and asked == name }
 }
 
-spec fn was_tried(held: Held) -> Bool {
-  has_locks(held) or any lock(first, _) returned _ { is_lock_on(first, held.seen.stat) }
-}
-
-pub spec fn is_among(held: [Held], folder: io.Folder, name: Str) -> Bool {
-  was_missing(folder, name) or any hold(_, _, _, _) returned named {
-    is_named(named, folder, name) and has_lock_on(held, named.seen.stat)
+// The name has gone, or one of these has the locks on the file that it led to.
+pub spec fn is_among(ours: Ours, more: [Held], folder: io.Folder, name: Str) -> Bool {
+  was_missing(folder, name) or any hold(within, asked, _, _) returned named {
+    within.handle == folder.handle and asked == name and ours.covers(more, named.seen.stat)
   }
 }
 
-pub spec fn Ours.has(self, folder: io.Folder, name: Str) -> Bool {
-  is_among(@lock_files, folder, name) or any hold(_, _, _, _) returned named {
-    is_named(named, folder, name) and @other_has_lock_on(named.seen.stat)
+// The same, for all that a change has: its group's lock files, and its two files, which may be one.
+pub spec fn is_in_hand(
+  lock_files: [Held],
+  held: Held,
+  other: Held,
+  folder: io.Folder,
+  name: Str,
+) -> Bool {
+  was_missing(folder, name) or any hold(within, asked, _, _) returned named {
+    file = named.seen.stat
+    within.handle == folder.handle
+      and asked == name
+      and (has_lock_on(lock_files, file) or held.covers(file) or other.covers(file))
   }
-}
-
-pub spec fn has_lock_file(held: Held, ours: Ours, folder: io.Folder, name: Str) -> Bool {
-  is_among(held.lock_files, folder, name) or ours.has(folder, name)
 }
 
 // The latest look at any name found that this one still leads to the file, just as it was.
@@ -115,14 +122,8 @@ pub spec fn is_confirmed(folder: io.Folder, seen: Seen) -> Bool {
 // Between them, `ours` and `more` have to have all that the run holds, or it may meet its own lock.
 pub fn hold(folder: io.Folder, name: Str, ours: Ours, more: [Held] = []) -> Held {
   claim if succeeds {
-    is_named(result, folder, name) and result.lock_files.is_empty()
+    is_named(result, folder, name) and (has_locks(result) or ours.covers(more, result.seen.stat))
   }
-
-  claim if succeeds {
-    is_locked_by_us(result, ours) or has_lock_on(more, result.seen.stat)
-  }
-
-  claim if succeeds { was_tried(result) }
 
   claim if succeeds { result.file.name == folder.name_of(name) }
 
@@ -208,7 +209,7 @@ pub fn hold_if_present(folder: io.Folder, name: Str, ours: Ours, more: [Held] = 
 pub fn hold_lock_files(folder: io.Folder, names: [Text], ours: Ours) -> List<Held> {
   claim if succeeds {
     every name in names {
-      (is_among(result, folder, name) or ours.has(folder, name)) and was_free(folder, name)
+      is_among(ours, result, folder, name) and was_free(folder, name)
     }
   }
 
@@ -226,7 +227,7 @@ pub fn hold_with(folder: io.Folder, name: Str, lock_names: [Text], ours: Ours) -
   claim if succeeds {
     is_named(result, folder, name)
       and is_locked_by_us(result, ours)
-      and every each in lock_names { has_lock_file(result, ours, folder, each) }
+      and every each in lock_names { is_among(ours, result.lock_files, folder, each) }
   }
 
   lock_files = hold_lock_files(folder, lock_names, ours)
@@ -240,7 +241,7 @@ pub fn hold_again(folder: io.Folder, seen: Seen, ours: Ours) -> Held {
   claim if succeeds {
     is_named(result, folder, seen.name)
       and is_locked_by_us(result, ours)
-      and every name in seen.lock_files { has_lock_file(result, ours, folder, name) }
+      and every name in seen.lock_files { is_among(ours, result.lock_files, folder, name) }
   }
 
   held = hold_with(folder, seen.name, seen.lock_files, ours)

@@ -70,7 +70,7 @@ claim never uses FileControl.flock except [locks.hold, io.Folder.lock, io.Folder
 claim never uses Disk.lock except [locks.hold, io.Folder.lock, io.Folder.append_lines]
 
 // Nothing changes without --apply.
-claim before sweep.carry_out(_, _, _) { is_asked_to_apply() }
+claim before sweep.carry_out(_, _, _, _, _) { is_asked_to_apply() }
 
 spec fn is_asked_to_apply() -> Bool {
   any cli.read<Options>(_, _, _, _, _) returned options { options.apply }

@@ -4,7 +4,7 @@ import io
 import ./actions { Job }
 import ./comparing { is_covered }
 import ./completeness { is_incomplete_file }
-import ./locks { Held, Ours, has_lock_file, was_free, was_missing }
+import ./locks { Held, is_in_hand, was_free, was_missing }
 import ./names { is_leftover_of, is_lock_file_of, is_marker_of, leads_to, may_be_leftover_of }
 import ./rule_file { Rules }
 import ./shelf
@@ -59,18 +59,19 @@ pub spec fn is_unopposed(folder: io.Folder, listing: [io.Entry], rules: Rules, f
     }
 }
 
-// We hold each lock file that's named after the intended file, or after this leftover.
+// We hold each lock file that's named after the intended file, or after this leftover. It may be a
+// hard link to another file that the change holds. `other` is its second file, or else this one
+// again.
 pub spec fn holds_lock_files(
-  folder: io.Folder,
   listing: [io.Entry],
   rules: Rules,
-  file: Str,
+  job: Job,
   held: Held,
-  ours: Ours,
+  other: Held,
 ) -> Bool {
   every entry in listing {
-    if is_lock_file_of(rules, entry, file) or is_lock_file_of(rules, entry, held.seen.name) {
-      has_lock_file(held, ours, folder, entry.name)
+    if is_lock_file_of(rules, entry, job.target) or is_lock_file_of(rules, entry, held.seen.name) {
+      job.holds(entry.name) or is_in_hand(job.lock_files, held, other, job.folder, entry.name)
     }
   }
 }

@@ -10,13 +10,14 @@ import ./locks { Ours, Seen, was_free, was_missing }
 pub data Examined { seen: Seen, origin: Text, finding: Finding }
 pub data Survey { original: Original, leftovers: List<Examined> }
 
-// The survey has just the group's leftovers that are still there, each with its own lock files.
-pub spec fn Survey.is_of(self, folder: io.Folder, group: Group) -> Bool {
-  (every each in @leftovers { is_member(group, each.seen) }) and every leftover in group.leftovers {
+// The survey has each of the group's leftovers that's still there.
+pub spec fn Survey.has_all(self, folder: io.Folder, group: Group) -> Bool {
+  every leftover in group.leftovers {
     was_missing(folder, leftover.name) or any each in @leftovers { each.seen.name == leftover.name }
   }
 }
 
+// It's one of the group's leftovers, with its own lock files.
 pub spec fn is_member(group: Group, seen: Seen) -> Bool {
   group.has_leftover(seen.name)
     and (group.leftover_lock_files.get(seen.name) is none
@@ -51,7 +52,11 @@ pub spec fn was_idle(folder: io.Folder, group: Group) -> Bool {
 // Fails with `InUse` if any file of the group is, since its writer may still need the others.
 pub fn examine(folder: io.Folder, group: Group, checks: [Check], ours: Ours) -> Survey {
   claim if succeeds { was_idle(folder, group) }
-  claim if succeeds { result.is_of(folder, group) }
+  claim if succeeds {
+    every each in result.leftovers { is_member(group, each.seen) }
+  }
+
+  claim if succeeds { result.has_all(folder, group) }
   claim if succeeds { result.is_true(folder, group.target, checks) }
 
   // Each lock is let go at once, since a group can have more files than a process may keep open.
@@ -68,8 +73,11 @@ pub fn examine(folder: io.Folder, group: Group, checks: [Check], ours: Ours) -> 
 // Returns each leftover that's still there, with its origin.
 fn find_present(folder: io.Folder, group: Group, ours: Ours) -> List<(Seen, Text)> {
   claim if succeeds {
-    (every each in result { is_member(group, each.0) })
-      and every leftover in group.leftovers { was_tried(folder, leftover.name, result) }
+    every each in result { is_member(group, each.0) }
+  }
+
+  claim if succeeds {
+    every leftover in group.leftovers { was_tried(folder, leftover.name, result) }
   }
 
   var present = List<(Seen, Text)>()
@@ -95,9 +103,9 @@ fn judge(
   checks: [Check],
 ) -> Survey {
   claim never uses files except [files.read]
+  claim if succeeds { result.is_true(folder, target, checks) }
   claim if succeeds {
-    result.is_true(folder, target, checks)
-      and result.leftovers.size == present.size
+    result.leftovers.size == present.size
       and every at, each in result.leftovers { each.seen == present[at].0 }
   }
 

@@ -19,7 +19,7 @@ part proofs/sweep
 pub type Mode = preview | apply
 
 pub fn sweep(top: io.Folder, rules: Rules, mode: Mode) -> Report {
-  claim before carry_out(_, _, _) { mode is :apply }
+  claim before carry_out(_, _, _, _, _) { mode is :apply }
 
   // A folder that's pending has its parent's depth, and its own name.
   var progress = Report.new(), trail = Trail.new(top), pending = List<(Size, Text)>()
@@ -60,7 +60,7 @@ fn sweep_folder(
   mode: Mode,
   edit progress: Report,
 ) {
-  claim before carry_out(_, _, _) { mode is :apply }
+  claim before carry_out(_, _, _, _, _) { mode is :apply }
 
   found = grouping.group(rules, entries)
   for leftover in found.ambiguous {
@@ -169,16 +169,14 @@ fn settle(
 
   // Its lock files, and those of its intended file, are held during the change.
   claim before actions.remove_held(job, held, keeper) {
-    holds_lock_files(folder, listing, rules, job.target, held, job.ours_with(keeper))
+    holds_lock_files(listing, rules, job, held, keeper)
   }
 
-  claim before actions.move_held(job, held, _) {
-    holds_lock_files(folder, listing, rules, job.target, held, job.ours())
-  }
+  claim before actions.move_held(job, held, _) { holds_lock_files(listing, rules, job, held, held) }
 
   // So are those of the copy that a deletion relies on.
   claim before actions.remove_held(job, _, keeper) {
-    holds_lock_files(folder, listing, rules, job.target, keeper, job.ours())
+    holds_lock_files(listing, rules, job, keeper, keeper)
   }
 
   // A leftover is only deleted in favor of another copy of the same file.
@@ -187,11 +185,11 @@ fn settle(
   }
 
   // A restore never picks a winner. `carry_out` claims that it makes no restore but this one.
-  claim before carry_out(job, steps, _) {
+  claim before carry_out(job, steps, _, _, _) {
     if restoring(steps) is some(step) { has_no_rival(listing, rules, job, step.leftover.name) }
   }
 
-  claim before carry_out(_, _, _) { mode is :apply }
+  claim before carry_out(_, _, _, _, _) { mode is :apply }
 
   if group.possible_leftover is some(name) { fail PossibleLeftover { name } }
   if group.markers.first() is some(name) { fail InUse { name, sign: :marker } }
@@ -228,27 +226,9 @@ fn settle(
     unpack_grouping(group, listing, rules)
   }
 
-  // A lock file that the job doesn't hold is one that the action will take.
-  prove every name in group.lock_files { locks.is_among(job.lock_files, folder, name) }
-  prove every step in steps {
-    every entry in listing {
-      if names.is_lock_file_of(rules, entry, job.target)
-          or names.is_lock_file_of(rules, entry, step.leftover.name) {
-        locks.is_among(job.lock_files, folder, entry.name)
-          or step.leftover.lock_files.has(entry.name)
-      }
-    }
-  }
-
-  prove if not steps.is_empty() {
-    every entry in listing {
-      if names.is_lock_file_of(rules, entry, job.target) {
-        locks.is_among(job.lock_files, folder, entry.name)
-      }
-    }
-  } by {
-    prove is_listed_leftover(rules, listing, group, steps[0].leftover)
-  }
+  // The job holds the group's lock files, and `carry_out` claims that an action takes the others.
+  prove every name in group.lock_files { job.holds(name) }
+  prove every step in steps { has_all_lock_files(job.rules, listing, group, step.leftover) }
 
   // With just one version, any other leftover is a fragment or is covered by that version.
   prove if restoring(steps) is some(step) {
@@ -265,7 +245,9 @@ fn settle(
 
   outcome.original = found.original
   outcome.planned = steps.map(step => step.line)
-  if mode is :apply { carry_out(job, steps, edit outcome.done) }
+  if mode is :apply {
+    carry_out(job, steps, proof_only(group), listing, edit outcome.done)
+  }
 }
 
 fn plan(found: Survey, has_waiting: Bool) -> List<Step> {
@@ -297,20 +279,39 @@ type Step { leftover: Seen, fate: Fate, line: Line }
 
 // The order lets a later run finish what was interrupted. Nothing is set aside until the restore
 // is done, which it would prevent, or until the copies that it covers have been deleted.
-fn carry_out(job: Job, steps: [Step], edit done: Set<Text>) {
+fn carry_out(
+  job: Job,
+  steps: [Step],
+  group: ProofOnly<Group>,
+  listing: ProofOnly<List<io.Entry>>,
+  edit done: Set<Text>,
+) {
+  proved require every step in steps {
+    has_all_lock_files(job.rules, listing, group, step.leftover)
+  }
+
+  proved require job.target == group.target
+
   claim before actions.remove_held(used, held, keeper) {
-    identical(used, job) and is_planned(job, steps, held, job.ours_with(keeper))
+    identical(used, job)
+      and is_planned(steps, held.seen.name)
+      and is_keeper(job, steps, keeper.seen.name)
   }
 
   claim before actions.move_held(used, held, _) {
-    identical(used, job) and is_planned(job, steps, held, job.ours())
+    identical(used, job) and is_planned(steps, held.seen.name)
   }
 
-  claim before actions.remove_held(_, _, keeper) { is_keeper(job, steps, keeper.seen.name) }
+  claim before actions.remove_held(used, held, keeper) {
+    takes_other_lock_files(used, group, listing, held, keeper)
+  }
+
   claim before actions.remove_held(used, _, keeper) {
-    identical(used, job)
-      and not steps.is_empty()
-      and (keeper.seen.name == job.target or is_planned(job, steps, keeper, job.ours()))
+    takes_other_lock_files(used, group, listing, keeper, keeper)
+  }
+
+  claim before actions.move_held(used, held, _) {
+    takes_other_lock_files(used, group, listing, held, held)
   }
 
   claim before actions.restore(used, leftover) {
@@ -334,7 +335,7 @@ fn carry_out(job: Job, steps: [Step], edit done: Set<Text>) {
   for step in steps {
     invariant every _, copies in copies_by_keeper {
       every each in copies {
-        any planned in steps { planned.leftover == each }
+        is_planned(steps, each.name) and has_all_lock_files(job.rules, listing, group, each)
       }
     }
 

@@ -1,13 +1,37 @@
 // How a group's plan leads to what's promised of each change.
 part of sweep
 
-spec fn is_planned(job: Job, steps: [Step], held: Held, ours: Ours) -> Bool {
-  any step in steps { actions.is_held_as(held, ours, job.folder, step.leftover) }
+spec fn is_planned(steps: [Step], name: Str) -> Bool {
+  any step in steps { step.leftover.name == name }
+}
+
+// Each lock file that the change needs is held along with this file, unless it's the whole group's.
+spec fn takes_other_lock_files(
+  job: Job,
+  group: Group,
+  listing: [io.Entry],
+  held: Held,
+  other: Held,
+) -> Bool {
+  every entry in listing {
+    if names.is_lock_file_of(job.rules, entry, job.target)
+        or names.is_lock_file_of(job.rules, entry, held.seen.name) {
+      group.lock_files.has(entry.name)
+        or locks.is_in_hand(job.lock_files, held, other, job.folder, entry.name)
+    }
+  }
 }
 
 // It's a leftover of the group's target, and no lock file of either has been left out.
 spec fn is_listed_leftover(rules: Rules, listing: [io.Entry], group: Group, seen: Seen) -> Bool {
-  is_leftover_of(rules, listing, seen.name, group.target) and every entry in listing {
+  is_leftover_of(rules, listing, seen.name, group.target)
+    and has_all_lock_files(rules, listing, group, seen)
+}
+
+spec fn has_all_lock_files(rules: Rules, listing: [io.Entry], group: Group, seen: Seen) -> Bool {
+  opaque
+
+  every entry in listing {
     group.lock_files.has(entry.name)
       or (not names.is_lock_file_of(rules, entry, group.target)
         and (not names.is_lock_file_of(rules, entry, seen.name) or seen.lock_files.has(entry.name)))
