@@ -1,18 +1,7 @@
 # Notes
 
 ## Open questions
-- **Should a name that's given to one file still stop the restore of another that it fits?** If
-  .a.json exists and a.json doesn't, .a.json.tmp counts as a leftover of .a.json alone, so a.json~ can
-  be restored though the two differ. The ticket keeps that as a limit, so "may be" in rule 5 means
-  after the preferences that README.md gives.
-- **Is it enough to look up late arrivals by name?** A lock file, a marker or a rival whose pattern has
-  `{random}` or `{number}` is missed if it's made after its folder was listed, which can break rules 3
-  and 5. Listing the folder for each change would find it, but takes quadratic time.
-- **Should a lock on one of the very last offsets count?** Stet can't ask about those from 3 * 2^61 up,
-  and some programs lock the last byte, so rule 3 has that gap. Closing it needs C code, or access to
-  /proc/locks.
-- **Should a lease count as a lock?** File servers take them. Today a run waits for a write lease to be
-  given up, or for Linux to break it after 45 s, and then goes on.
+None.
 
 ## Rules that must always hold
 1. The only complete copy of my file is never deleted, even if the power fails during the cleanup.
@@ -22,7 +11,8 @@
    file or a marker that my rules name for it.
 4. Nothing of mine is overwritten, and only leftovers are deleted or moved.
 5. A missing file is restored only from a complete copy, and never while a different complete file
-   beside it may be a leftover of it.
+   beside it may be a leftover of it. "May be" comes after the preferences among a name's readings
+   that README.md gives.
 6. Whatever is set aside comes with an explanation.
 7. Nothing changes unless I ask for it.
 8. What's been set aside stays as it is until I deal with it.
@@ -57,6 +47,7 @@
   just after a move, the file is reported as left, with the error, though it may have moved.
 - A power cut may bring back a deleted leftover, or leave a moved one under both names. Running
   again is always safe.
+- If a folder is moved while a run is inside it, the run may finish it in its new place.
 - Even a preview locks files for a moment, as that's how it notices other locks.
 - A folder is locked while its leftovers are handled. If another program or run has its lock, its
   leftovers are skipped, and the exit code is 3.

@@ -77,7 +77,8 @@ would be a leftover of it, such as plan.json.part or #plan.json.bak#. That lefto
 If the name could be for several files, it guards each.
 
 "Complete" means only what your checks say. If they let a truncated file pass, it may be restored.
-`zip` misses damage inside an archive, and a cut exactly at the end of an inner archive.
+`zip` misses damage inside an archive, and a cut exactly at the end of an inner archive. In the same
+way, example.rules passes an SVG that's cut within 10 bytes after an inner `</svg>`.
 
 ## What's proved, and what's tested
 
@@ -91,6 +92,7 @@ Proved:
 - "Complete" means passing every check of the first `files` line that matches the intended file, and
   there's always at least one. `json` passes just what RFC 8259's grammar does, with the differences
   that NOTES.md gives. No document passes once it's cut short, unless it only lost trailing spaces.
+  `zip` passes just the files that end as the table above says.
 - A leftover is deleted only if its bytes equal or begin those of a complete copy, which is the
   original or another leftover of it, and only after that copy and its folder have been synced.
 - A leftover is restored only if it's complete, and nothing of its file is waiting from an earlier
@@ -123,18 +125,22 @@ Only tested:
 - What's left after a kill, a power cut or a failing disk, which are tried at a run's file
   operations, and what happens beside other runs.
 
-Whole runs are tested against a simple model, and `json` against the library's parser. Scripts try
-real locks, and files of 2 GiB.
+Whole runs are tested against a simple model, `json` against the library's parser, and example.rules
+on archives and pictures that are cut at every byte. Scripts try real locks, files of 2 GiB, and trees
+that are 3,000 folders deep.
 
 ## What it can't notice
 
 - A program that takes no lock can still slip in between the last check and a deletion or a move,
   since Linux can't do both in one step. So can one that makes its lock file just then.
 - A hard link to a WHY.txt that's made in the instant before a line is added gets that line too.
-- A file that's made after its folder was listed is only seen if its pattern has no `{random}` or
-  `{number}`. It has to be a lock file or a marker that's named after the intended file or a leftover
-  that the change needs, or a leftover that's named directly after the file that's being restored.
+- A file that's made after its folder was listed is looked up by name alone, so it's only seen if its
+  pattern has no `{random}` or `{number}`. It has to be a lock file or a marker that's named after the
+  intended file or a leftover that the change needs, or a leftover that's named directly after the
+  file that's being restored.
 - A lock that's taken after a group was examined only stops the changes that need that file.
 - An fcntl lock that begins at offset 3 * 2^61 or beyond isn't seen, though a file that's open for
   writing still is.
+- A lease, such as a file server takes, isn't a lock. A run may wait 45 s for each, and then goes on.
+- A set-aside folder that's mounted under another name isn't known for one.
 - Unless you're root, Linux doesn't say whether another user's file is open, so only its locks count.
