@@ -6,7 +6,7 @@ import printf { replace_control_chars }
 import ./comparing { compare, is_covered }
 import ./completeness { Check, first_failed, is_complete, is_complete_file }
 import ./locks {
-  Held, InUse, Ours, Seen, is_among, is_in_hand, is_confirmed, is_locked_by_us, is_named,
+  Held, InUse, Ours, Seen, is_among, is_confirmed, is_in_hand, is_locked_by_us, is_named,
 }
 import ./newcomers
 import ./rule_file { Rules }
@@ -22,9 +22,11 @@ pub data Job {
   lock_files: [Held],
 }
 
+// What's held throughout a job, and while it has another file in hand.
 fn Job.ours(self) -> Ours { Ours { lock_files: @lock_files } }
 fn Job.ours_with(self, other: Held) -> Ours { Ours { lock_files: @lock_files, other } }
 
+// The lock file has gone, or stays locked for the whole job.
 pub spec fn Job.holds(self, name: Str) -> Bool { is_among(Ours {}, @lock_files, @folder, name) }
 
 // Deletes leftovers whose bytes equal or begin the keeper's, and adds their names to `done`.

@@ -28,8 +28,8 @@ for name in ["top"] + ["d"] * 3000:
 END
 expect_quickly 'Nothing was changed. With --apply: restore 0, delete 0, set aside 0, leave 0.'
 
-# Each level has a folder that comes before the next level, and one that comes after all below it. The
-# last level has many, and some of each kind have a leftover.
+# Each level has a folder that comes before the next level, and one that comes after all below it.
+# The last level has many, and some of each kind have a leftover.
 rm -rf top
 python3 - <<'END'
 import os

@@ -45,12 +45,13 @@ proof fn same_value(fragment: [u8], text: [u8], start: Int) {
   same_number(fragment, text, at)
   if at >= fragment.size { return }
   same_value(fragment, text, at + 1)
+
+  // The prover can do without this, but it shows a reader the case of an object's member.
   same_member(fragment, text, at + 1)
   if value_end(fragment, at + 1) is some(end) { same_rest(fragment, text, end) }
   if member_end(fragment, at + 1) is some(end) { same_rest(fragment, text, end) }
 }
 
-// The prover can do without this, but it shows a reader the case of an object's member.
 proof fn same_member(fragment: [u8], text: [u8], start: Int) {
   require fragment.is_prefix_of(text)
   decreases (fragment.size - start, 0)
