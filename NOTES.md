@@ -1,7 +1,9 @@
 # Notes
 
 ## Open questions
-None.
+- Should `--keep` work for a file whose own name the rules take for a leftover's, such as a.txt~ under
+  `files *`? Only a change of rules leads there. For now its entries are left, since its guards are
+  another file's, and the next run would move or delete what was put in place.
 
 ## Rules that must always hold
 1. The only complete copy of my file is never deleted, even if the power fails during the cleanup.
@@ -9,19 +11,24 @@ None.
    one.
 3. A temporary that's locked is left alone, whether the lock is on the file itself, or is a lock
    file or a marker that my rules name for it.
-4. Nothing of mine is overwritten, and only leftovers are deleted or moved.
+4. Nothing of mine is overwritten, and only leftovers are deleted or moved, except that `--keep` may
+   move or delete one file's original and its waiting entries.
 5. A missing file is restored only from a complete copy, and never while a different complete file
    beside it may be a leftover of it. "May be" comes after the preferences among a name's readings
-   that README.md gives.
+   that README.md gives. Rivals don't stop `--keep`.
 6. Whatever is set aside comes with an explanation.
 7. Nothing changes unless I ask for it.
-8. What's been set aside stays as it is until I deal with it.
+8. What's been set aside stays as it is until I deal with it, by hand or with `--keep`.
 9. No file of mine is ever added to, under any of its names.
+10. Choosing a version never loses another. Even after a kill or a power cut, the bytes of the
+    original and of every entry still equal or begin a file that's in place or waiting.
+11. `--keep` puts only the complete entry that I named in place, and never while its file is in use.
 
 ## Other rules
 - A complete leftover that begins a longer complete file is redundant, so it's deleted.
 - Of several different complete versions, none is restored, and all are set aside.
-- An original that's there but incomplete isn't replaced. A complete leftover of it is set aside.
+- An original that's there but incomplete isn't replaced by an ordinary run. A complete leftover of
+  it is set aside.
 - Only regular files are leftovers, and no link is followed below the folder. If the original is a
   link, a folder or a pipe, its leftovers are left.
 - A leftover of a leftover, such as a.txt~.tmp, belongs to the real file.
@@ -35,8 +42,8 @@ None.
 - A restored or set-aside file is renamed, so it keeps its own permissions, owner and times. Of equal
   copies, the first by name is the one that's kept.
 - If a set-aside file's name is taken, it gets a number, as in a.txt~.2. Folders named
-  leftovers-set-aside below FOLDER aren't entered, and nothing is removed from them.
-- A leftover isn't set aside while its WHY.txt is locked, is open for writing or has another hard link.
+  leftovers-set-aside below FOLDER aren't cleaned, and only `--keep` removes anything from them.
+- Nothing is set aside while its WHY.txt is locked, is open for writing or has another hard link.
   It's left, with the first of those reasons that applies. A preview doesn't foresee that.
 - A lock file that appears during a run stops a change even if nobody holds it yet.
 - A group whose files are hard links to each other fares as it would with copies. Another program's
@@ -48,6 +55,19 @@ None.
 - A power cut may bring back a deleted leftover, or leave a moved one under both names. Running
   again is always safe.
 - If a folder is moved while a run is inside it, the run may finish it in its new place.
-- Even a preview locks files for a moment, as that's how it notices other locks.
+- Even a preview locks files for a moment, as that's how it notices other locks. `--waiting` doesn't.
 - A folder is locked while its leftovers are handled. If another program or run has its lock, its
-  leftovers are skipped, and the exit code is 3.
+  leftovers are skipped, and the exit code is 3. The same goes for `--keep`.
+- The reminder comes after a preview too, and counts what waits in a folder that's skipped for its
+  lock. A set-aside folder that can't be read is reported, isn't counted, and makes the exit code 3.
+- A link or a file in place of a set-aside folder has nothing waiting in it.
+- `--waiting` lists an entry that it can't read with the error, and exits with 3. If it can't read the
+  original, the heading is bare, and the entries aren't compared with it.
+- A name that `--waiting` had to make printable can be given to `--keep` as it really is. It can also
+  be given as it was printed, unless another name in its folder prints the same.
+- In a reason, `--keep` calls an entry by its bare name. A marker in the set-aside folder that's named
+  after an entry counts as a lock on that entry.
+- A replaced original is numbered if its name was taken when `--keep` began, even by the chosen entry.
+- `--keep` puts the chosen entry in place last, just after the original has gone. If it's stopped
+  between the two, the file is missing until the same command is run again. If it's stopped after
+  that, a set-aside folder may stay with nothing waiting in it.
