@@ -143,7 +143,7 @@ test "a wrong command line or rules file exits with 2" with scenarios {
   })
 }
 
-test "--apply does what the preview showed, and a second run finds nothing" with scenarios {
+test "--apply does what the preview showed, and a second run only reminds" with scenarios {
   with_files(debris, () => {
     shown = run_command(preview).stdout.cut_text("Nothing was changed").0
     ending = lines([
@@ -156,8 +156,11 @@ test "--apply does what the preview showed, and a second run finds nothing" with
       " a.txt~: editor backup, 5 bytes, complete, but differs from the original\n"
     )
 
-    stdout = "Done: restore 0, delete 0, set aside 0, leave 0.\n"
-    expect run_command(apply) == CommandResult { stdout }
+    stdout = lines([
+      "Done: restore 0, delete 0, set aside 0, leave 0.",
+      "Waiting from earlier runs: 2. List them with --waiting.",
+    ])
+    expect run_command(apply) == CommandResult { exit_code: 1, stdout }
     expect has_just(debris_settled)
   })
 }
@@ -1204,5 +1207,98 @@ test "every folder of a tree is swept once, in order, under its own path" (climb
     reported = result.stdout.lines().filter_map(line => line.strip_suffix(" (missing)"))
     expect reported.map(path => Text(path)) == targets
     expect has_just(targets.map(path => (Text(path), "{path}.")))
+  })
+}
+
+// What a crash and a few runs have left, for `editor_rules` with vendor skipped.
+const after_crash: List<(Text, Text)> = [
+  ("a.json", "[1,"),
+  ("leftovers-set-aside/a.json/a.json.bak", "[1,2]"),
+  ("leftovers-set-aside/a.json/a.json.part", "[1"),
+  ("leftovers-set-aside/n.md/n.md.bak", "x"),
+  ("n.md", "y"),
+  ("sub/leftovers-set-aside/b.json/b.json.bak", "[3]"),
+  ("sub/leftovers-set-aside/b.json/b.json.part", "[4]"),
+  ("sub/leftovers-set-aside/b.json/old/b.json", "[3]"),
+  ("vendor/leftovers-set-aside/v.json/v.json.bak", "[5]"),
+]
+
+fn with_crash_debris(scene: fn()) {
+  with_files(after_crash, () => {
+    write_file("rules", "skip vendor\n" + editor_rules)
+    for folder in ["a.json", "gone.json"] {
+      write_file("top/leftovers-set-aside/{folder}/WHY.txt", "Leftovers.\n")
+    }
+
+    write_file("top/sub/leftovers-set-aside/b.json/WHY.txt", "Leftovers.\n")
+    scene()
+  })
+}
+
+fn reminder(count: Int) -> Text {
+  "Waiting from earlier runs: {count}. List them with --waiting.\n"
+}
+
+test "a run ends with a reminder of what was waiting before it began" with scenarios {
+  with_crash_debris(() => {
+    stdout = "Nothing was changed. With --apply: restore 0, delete 0, set aside 0, leave 0.\n"
+    expect run_command(preview) == CommandResult { exit_code: 1, stdout: stdout + reminder(6) }
+
+    write_file("top/a.json.bak", "[7]")
+    expect run_command(apply).stdout.ends_with("beside each file.\n" + reminder(6))
+    expect run_command(apply).stdout.ends_with("leave 0.\n" + reminder(7))
+  })
+}
+
+test "the reminder counts a folder that's locked, and doesn't hide a failure" with scenarios {
+  with_crash_debris(() => {
+    write_file("top/a.json.bak", "[7]")
+    _other = on_machine(() => io.lock("top/"))
+    result = run_command(apply)
+    expect result.exit_code == 3 and result.stdout.ends_with(reminder(6))
+  })
+}
+
+fn set_mode(path: Str, mode: Int) {
+  on_machine(() => file_details.set_metadata(io.Folder.open_to_edit("top"), path, mode: mode))
+}
+
+test "a set-aside folder that can't be read is a failure, and the rest goes on" with scenarios {
+  with_crash_debris(() => {
+    (folder, count): (Text, Int) = each(("", 3), ("/a.json", 4))
+    set_mode("leftovers-set-aside{folder}", 0)
+    for name in ["c.json", "c.json.bak"] { write_file("top/{name}", "[7]") }
+    result = run_command(apply)
+    expect result.exit_code == 3 and result.stdout.ends_with(reminder(count))
+    expect result.stderr == "leftovers: top/leftovers-set-aside{folder}: access is denied\n"
+    expect read_file("top/c.json.bak") is none
+  })
+}
+
+fn symlink(at: Str, target: Str) {
+  on_machine(() => file_details.make_symlink_below(io.Folder.open_to_edit("top"), at, target))
+}
+
+// Each of these would have an entry if links were followed, or if a file were taken for one.
+fn with_false_shelves(scene: fn()) {
+  files: List<(Text, Text)> = [
+    ("a/leftovers-set-aside", ""),
+    ("leftovers-set-aside/stray", ""),
+    ("vendor/leftovers-set-aside/a.txt/a.txt~", "A."),
+  ]
+  with_files(files, () => {
+    on_machine(() => io.make_folders("top/b"))
+    symlink("b/leftovers-set-aside", "../vendor/leftovers-set-aside")
+    symlink("leftovers-set-aside/a.txt", "../vendor/leftovers-set-aside/a.txt")
+    symlink("c", "vendor")
+    scene()
+    expect has_just(files)
+  })
+}
+
+test "nothing waits behind a link, or in a file in place of a folder" with scenarios {
+  with_false_shelves(() => {
+    stdout = "Done: restore 0, delete 0, set aside 0, leave 0.\n"
+    expect run_command(apply) == CommandResult { stdout }
   })
 }

@@ -46,7 +46,7 @@ pub fn heading(path: Str, original: Original?) -> Text {
   }
 }
 
-pub type Report { counts: Map<Verdict, Int> = Map(), has_failed: Bool = false }
+pub type Report { counts: Map<Verdict, Int> = Map(), waiting: Int = 0, has_failed: Bool = false }
 
 pub fn Report.new() -> Report { Report {} }
 
@@ -65,21 +65,27 @@ pub fn Report.print_failure(edit self, message: Str) {
   io.print_error("leftovers: {printf.replace_control_chars(message)}")
 }
 
+pub fn Report.add_waiting(edit self, count: Size) { @waiting += count }
+
 fn Report.count(self, verdict: Verdict) -> Int { @counts.get(verdict) else 0 }
 
 pub fn Report.print_summary(self, is_applied: Bool) {
   totals = Verdict.all.map(verdict => "{verdict.label} {@count(verdict)}").join(", ")
-  if not is_applied {
-    return Console.print("Nothing was changed. With --apply: {totals}.")
+  if is_applied {
+    Console.print("Done: {totals}.")
+    if @count(:set_aside) > 0 {
+      Console.print("What was set aside is in {shelf.folder_name}, beside each file.")
+    }
+  } else {
+    Console.print("Nothing was changed. With --apply: {totals}.")
   }
 
-  Console.print("Done: {totals}.")
-  if @count(:set_aside) > 0 {
-    Console.print("What was set aside is in {shelf.folder_name}, beside each file.")
+  if @waiting > 0 {
+    Console.print("Waiting from earlier runs: {@waiting}. List them with --waiting.")
   }
 }
 
 pub fn Report.exit_code(self) -> u8 {
   if @has_failed { return 3 }
-  if @count(:set_aside) > 0 or @count(:leave) > 0 { 1 } else { 0 }
+  if @count(:set_aside) > 0 or @count(:leave) > 0 or @waiting > 0 { 1 } else { 0 }
 }

@@ -13,6 +13,25 @@ pub fn note_for(target: Str) -> Text { "{folder_for(target)}/{note_name}" }
 // Whether a folder is a shelf, or is inside one. Its path has to be absolute, with links resolved.
 pub fn encloses(real_path: Str) -> Bool { real_path.split('/').has(folder_name) }
 
+// The files that have a folder on the shelf, by name. `listing` is that of `folder`.
+pub fn targets(folder: io.Folder, listing: [io.Entry]) -> List<Text> {
+  if not listing.any(entry => entry.name == folder_name and entry.stat.kind is :folder) {
+    return []
+  }
+
+  list(folder, folder_name).filter(entry => entry.stat.kind is :folder).map(entry => entry.name)
+}
+
+// What's waiting for a file, by name.
+pub fn entries(folder: io.Folder, target: Str) -> List<io.Entry> {
+  list(folder, folder_for(target)).filter(entry => entry.name != note_name)
+}
+
+// A person may remove these folders at any time.
+fn list(folder: io.Folder, path: Str) -> List<io.Entry> {
+  folder.list(path) catch io.Error { reason: :missing, .. } { [] }
+}
+
 pub fn has_waiting(folder: io.Folder, target: Str) -> Bool {
   // Nothing is waiting only if the file's shelf isn't there, or has nothing but its note.
   claim if succeeds and not result {

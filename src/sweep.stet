@@ -13,6 +13,7 @@ import ./shelf
 import ./survey { Survey }
 import ./trail { Trail }
 import ./newcomers
+import ./waiting
 
 part proofs/sweep
 
@@ -38,6 +39,7 @@ pub fn sweep(top: io.Folder, rules: Rules, mode: Mode) -> Report {
         }
       }
 
+      waiting.count(folder, entries, edit progress)
       sweep_folder(folder, path, entries, rules, mode, edit progress)
     } catch e {
       progress.print_failure(e.unquoted())
