@@ -1,4 +1,5 @@
 // leftovers FOLDER --rules FILE [--apply]
+// leftovers FOLDER --rules FILE --waiting
 import cli
 import io
 import system { Disk }
@@ -15,7 +16,8 @@ data Options {
   folder: cli.File,
   rules: cli.File,  // how leftovers are named, and how to recognize a complete file
   apply: Bool,      // make the changes; without this, they're only shown
-}
+  waiting: Bool,    // just list what earlier runs have set aside
+} where not (waiting and apply), "--waiting can't be used with --apply"
 
 Options is cli.Cli { folder as "FOLDER", rules as "--rules FILE" }
 
@@ -92,6 +94,12 @@ fn main() -> u8 {
 
   // Even a preview opens it to edit, since it takes an exclusive lock to notice a shared one.
   top = io.Folder.open_to_edit(options.folder.path()) catch e { return refuse(e.unquoted()) }
+  if options.waiting {
+    listed = sweep.sweep(top, rules, :list_waiting)
+    listed.print_total_waiting()
+    return listed.exit_code()
+  }
+
   outcome = sweep.sweep(top, rules, if options.apply { :apply } else { :preview })
   outcome.print_summary(is_applied: options.apply)
   outcome.exit_code()

@@ -20,7 +20,7 @@ pub fn explain(leftover: Examined, fate: Fate) -> Line {
   claim result.name == leftover.seen.name and not result.reason.is_empty()
 
   name = leftover.seen.name
-  what = "{leftover.origin}, {leftover.seen.stat.size.with_noun("byte", "bytes")}"
+  what = "{leftover.origin}, {size_of(leftover.seen.stat)}"
   match fate {
     :restore => Line { verdict: :restore, name, reason: "{what}, the only complete version" }
     :delete(keeper) => Line { verdict: :delete, name, reason: "{what}, equals or begins {keeper}" }
@@ -38,6 +38,12 @@ fn describe(doubt: Doubt) -> Text {
   }
 }
 
+pub fn size_of(stat: io.Stat) -> Text { stat.size.with_noun("byte", "bytes") }
+
+pub fn join(path: Str, name: Str) -> Text {
+  if path.is_empty() { name } else { "{path}/{name}" }
+}
+
 pub fn heading(path: Str, original: Original?) -> Text {
   match (original else return path) {
     :missing => "{path} (missing)"
@@ -51,12 +57,13 @@ pub type Report { counts: Map<Verdict, Int> = Map(), waiting: Int = 0, has_faile
 pub fn Report.new() -> Report { Report {} }
 
 // Other people may have chosen the names, so none can add a line or control the terminal.
+pub fn print_line(text: Str) { Console.print(printf.replace_control_chars(text)) }
+
 pub fn Report.print_group(edit self, title: Str, lines: [Line]) {
-  Console.print(printf.replace_control_chars(title))
+  print_line(title)
   for line in lines {
     @counts.increment(line.verdict)
-    text = "  {line.verdict.label.pad_end(9)}  {line.name}: {line.reason}"
-    Console.print(printf.replace_control_chars(text))
+    print_line("  {line.verdict.label.pad_end(9)}  {line.name}: {line.reason}")
   }
 }
 
@@ -84,6 +91,8 @@ pub fn Report.print_summary(self, is_applied: Bool) {
     Console.print("Waiting from earlier runs: {@waiting}. List them with --waiting.")
   }
 }
+
+pub fn Report.print_total_waiting(self) { Console.print("Waiting: {@waiting}.") }
 
 pub fn Report.exit_code(self) -> u8 {
   if @has_failed { return 3 }

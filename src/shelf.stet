@@ -8,6 +8,7 @@ pub const folder_name = "leftovers-set-aside"
 const note_name = "WHY.txt"
 
 pub fn folder_for(target: Str) -> Text { "{folder_name}/{target}" }
+pub fn path_for(target: Str, name: Str) -> Text { "{folder_name}/{target}/{name}" }
 pub fn note_for(target: Str) -> Text { "{folder_for(target)}/{note_name}" }
 
 // Whether a folder is a shelf, or is inside one. Its path has to be absolute, with links resolved.

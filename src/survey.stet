@@ -131,11 +131,11 @@ fn judge(
 
 fn examine_original(folder: io.Folder, name: Str, checks: [Check], ours: Ours) -> Original {
   held = locks.hold_if_present(folder, name, ours) else return :missing
-  if first_failed(held.file, checks) is some(check) {
-    :incomplete(check.wording)
-  } else {
-    :complete
-  }
+  judge_original(held.file, checks)
+}
+
+pub fn judge_original(file: io.File, checks: [Check]) -> Original {
+  if first_failed(file, checks) is some(check) { :incomplete(check.wording) } else { :complete }
 }
 
 // `versions` is sorted by contents. There, all that begin with this file's bytes come right after

@@ -7,7 +7,7 @@ import ./grouping { Group }
 import ./locks { Held, InUse, Ours, Seen }
 import ./names { is_leftover_of }
 import ./promises { has_no_rival, holds_lock_files, is_of_file, is_set_up, is_unopposed }
-import ./report { Line, Report }
+import ./report { Line, Report, join }
 import ./rule_file { Rules }
 import ./shelf
 import ./survey { Survey }
@@ -17,7 +17,7 @@ import ./waiting
 
 part proofs/sweep
 
-pub type Mode = preview | apply
+pub type Mode = preview | apply | list_waiting
 
 pub fn sweep(top: io.Folder, rules: Rules, mode: Mode) -> Report {
   claim before carry_out(_, _, _, _, _) { mode is :apply }
@@ -39,8 +39,12 @@ pub fn sweep(top: io.Folder, rules: Rules, mode: Mode) -> Report {
         }
       }
 
-      waiting.count(folder, entries, edit progress)
-      sweep_folder(folder, path, entries, rules, mode, edit progress)
+      if mode is :list_waiting {
+        waiting.list(folder, path, entries, rules, edit progress)
+      } else {
+        waiting.count(folder, entries, edit progress)
+        sweep_folder(folder, path, entries, rules, mode, edit progress)
+      }
     } catch e {
       progress.print_failure(e.unquoted())
     }
@@ -48,10 +52,6 @@ pub fn sweep(top: io.Folder, rules: Rules, mode: Mode) -> Report {
     (parent_depth, name) = pending.pop() else return progress
     trail.turn(parent_depth, name)
   }
-}
-
-fn join(path: Str, name: Str) -> Text {
-  if path.is_empty() { name } else { "{path}/{name}" }
 }
 
 fn sweep_folder(
