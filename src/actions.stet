@@ -150,6 +150,13 @@ pub fn set_aside(job: Job, leftover: Seen, reason: Str) {
       }
   }
 
+  held = locks.hold_again(job.folder, leftover, job.ours())
+  destination = add_to_note(job, leftover.name, reason, job.ours_with(held))
+  move_held(job, held, destination)
+}
+
+// Saves why a file is about to be set aside, and returns the path that it's to have.
+fn add_to_note(job: Job, old_name: Str, reason: Str, ours: Ours) -> Text {
   // No file of the user's is added to, and no other folder is made.
   claim before io.Folder.append_lines(_, path, _, _) {
     path == "leftovers-set-aside/{job.target}/WHY.txt"
@@ -158,20 +165,19 @@ pub fn set_aside(job: Job, leftover: Seen, reason: Str) {
   claim before io.Folder.append_lines(within, path, _, _) { has_no_other_name(within, path) }
   claim before io.Folder.make_folders(_, path, _, _) { path == "leftovers-set-aside/{job.target}" }
 
-  held = locks.hold_again(job.folder, leftover, job.ours())
   job.folder.make_folders(shelf.folder_for(job.target))
-  name = shelf.free_name(job.folder, job.target, leftover.name)
+  name = shelf.free_name(job.folder, job.target, old_name)
   line = shelf.note_line(Clock.now(), name, reason)
 
   // `append_lines` would wait for another program's lock on the note, however long that took.
   note = shelf.note_for(job.target)
-  _ = locks.hold_if_present(job.folder, note, job.ours_with(held))
+  _ = locks.hold_if_present(job.folder, note, ours)
   if file_details.metadata_in(job.folder, note) is some(metadata) and metadata.links > 1 {
     fail InUse { name: note, sign: :hard_link }
   }
 
   job.folder.append_lines(note, line, header: shelf.note_header(job.target))
-  move_held(job, held, "{shelf.folder_for(job.target)}/{name}")
+  shelf.path_for(job.target, name)
 }
 
 // The latest look at any file's links found that this name is free, or is its file's only one.

@@ -41,8 +41,9 @@ claim never uses io.Folder.remove except [actions.remove_held]
 claim never uses io.Folder.rename_new except [actions.move_held]
 claim never uses actions.remove_held except [actions.delete_copies]
 claim never uses actions.move_held except [actions.restore, actions.set_aside]
-claim never uses io.Folder.make_folders except [actions.set_aside]
-claim never uses io.Folder.append_lines except [actions.set_aside]
+claim never uses io.Folder.make_folders except [actions.add_to_note]
+claim never uses io.Folder.append_lines except [actions.add_to_note]
+claim never uses actions.add_to_note except [actions.set_aside]
 
 // And an action is only reached through `settle`, whose claims say which files it may be for.
 claim never uses actions.delete_copies except [sweep.carry_out]

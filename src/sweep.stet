@@ -4,7 +4,7 @@ import io
 import ./actions { Job }
 import ./decisions { Fate, Original }
 import ./grouping { Group }
-import ./locks { Held, InUse, Ours, Seen }
+import ./locks { Held, Ours, Seen }
 import ./names { is_leftover_of }
 import ./promises { has_no_rival, holds_lock_files, is_of_file, is_set_up, is_unopposed }
 import ./report { Line, Report, join }
@@ -13,6 +13,7 @@ import ./shelf
 import ./survey { Survey }
 import ./trail { Trail }
 import ./newcomers
+import ./obstacles
 import ./waiting
 
 part proofs/sweep
@@ -72,12 +73,7 @@ fn sweep_folder(
 
   if found.groups.is_empty() { return }
 
-  // Two runs would take each other's locks for a writer's. Each folder has its own lock, since
-  // they may have started from different levels of the tree.
-  _lock = folder.lock(0s) catch io.Error { reason: :busy, .. } {
-    return progress.print_failure("{folder.name}: skipped, because another program has locked it")
-  }
-
+  _lock = obstacles.lock_folder(folder, edit progress) else return
   listed = Set.of(entries.map(entry => entry.name))
   for group in found.groups {
     proof { unfold is_grouped(group, entries, rules) }
@@ -97,15 +93,6 @@ fn sweep_folder(
 // What's planned for a group, and the names of the leftovers for which that's done.
 data Outcome { original: Original? = none, planned: List<Line> = [], done: Set<Text> = Set() }
 
-// A reason to leave a group alone that only a person can mend.
-table Obstacle | wording: Str {
-  no_checks    | "the rules don't say how to recognize a complete file of this name"
-  not_regular  | "the original isn't a regular file"
-}
-
-// A group can't be judged without this leftover, which could also be another file's.
-data PossibleLeftover { name: Text }
-
 fn sweep_group(
   folder: io.Folder,
   path: Str,
@@ -119,17 +106,11 @@ fn sweep_group(
   proved require is_grouped(group, listing, rules)
 
   var outcome = Outcome {}
-  settle(folder, group, listing, listed, rules, mode, edit outcome) catch trouble {
-    reason: Text = match trouble {
-      PossibleLeftover(unclear) => "{unclear.name} may be a leftover of this file too"
-      Obstacle(obstacle) => obstacle.wording
-      InUse(busy) => "{busy.name} {busy.sign.wording}"
-      io.Error(failure) => {
-        progress.print_failure(failure.unquoted())
-        failure.unquoted()
-      }
-    }
+  stopped = obstacles.attempt(edit progress, () => {
+    settle(folder, group, listing, listed, rules, mode, edit outcome)
+  })
 
+  if stopped is some(reason) {
     outcome.planned.retain(line => outcome.done.has(line.name))
     for leftover in group.leftovers {
       if not outcome.done.has(leftover.name) {
@@ -193,12 +174,7 @@ fn settle(
 
   claim before carry_out(_, _, _, _, _) { mode is :apply }
 
-  if group.possible_leftover is some(name) { fail PossibleLeftover { name } }
-  if group.markers.first() is some(name) { fail InUse { name, sign: :marker } }
-  checks = rules.checks_for(group.target) else fail Obstacle.no_checks
-  if folder.stat(group.target) is some(stat) and stat.kind is not :file {
-    fail Obstacle.not_regular
-  }
+  checks = obstacles.admit(folder, group, rules)
 
   // These keep the application from starting a save until the group is settled.
   lock_files = locks.hold_lock_files(folder, group.lock_files, Ours {})

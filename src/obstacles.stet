@@ -1,0 +1,60 @@
+// Why a whole group is left as it is.
+import io
+import ./completeness { Check }
+import ./grouping { Group }
+import ./locks { InUse }
+import ./report { Report }
+import ./rule_file { Rules }
+
+// A reason to leave a group alone that only a person can mend.
+pub table Obstacle | wording: Str {
+  no_checks        | "the rules don't say how to recognize a complete file of this name"
+  not_regular      | "the original isn't a regular file"
+}
+
+// A group can't be judged without this leftover, which could also be another file's.
+pub data PossibleLeftover { name: Text }
+
+// Returns the checks for the group's file, or fails if the group has to be left whatever its files
+// hold, and whoever has locked them.
+pub fn admit(folder: io.Folder, group: Group, rules: Rules) -> [Check] {
+  from rules, group
+
+  if group.possible_leftover is some(name) { fail PossibleLeftover { name } }
+  if group.markers.first() is some(name) { fail InUse { name, sign: :marker } }
+  checks = rules.checks_for(group.target) else fail Obstacle.no_checks
+  if folder.stat(group.target) is some(stat) and stat.kind is not :file {
+    fail Obstacle.not_regular
+  }
+
+  checks
+}
+
+// Does the work on a group. If that stops, returns the reason for leaving the rest of it.
+pub fn attempt(
+  edit progress: Report,
+  work: fn() fails PossibleLeftover | Obstacle | InUse | io.Error,
+) -> Text? {
+  work() catch trouble {
+    return match trouble {
+      PossibleLeftover(unclear) => "{unclear.name} may be a leftover of this file too"
+      Obstacle(obstacle) => obstacle.wording
+      InUse(busy) => "{busy.name} {busy.sign.wording}"
+      io.Error(failure) => {
+        progress.print_failure(failure.unquoted())
+        failure.unquoted()
+      }
+    }
+  }
+
+  none
+}
+
+// Two runs would take each other's locks for a writer's. Each folder has its own lock, since they
+// may have started from different levels of the tree. Returns none if the folder has to be skipped.
+pub fn lock_folder(folder: io.Folder, edit progress: Report) -> io.Lock? {
+  folder.lock(0s) catch io.Error { reason: :busy, .. } {
+    progress.print_failure("{folder.name}: skipped, because another program has locked it")
+    return none
+  }
+}
