@@ -3,6 +3,7 @@
 import file_details
 import io
 import printf { replace_control_chars }
+import unix { FileControl }
 import ./comparing { compare, is_covered }
 import ./completeness { Check, first_failed, is_complete, is_complete_file }
 import ./locks {
@@ -118,6 +119,10 @@ pub fn restore(job: Job, leftover: Seen) {
   held = locks.hold_again(job.folder, leftover, job.ours())
   require_complete(held, job.checks)
   newcomers.refuse_leftovers(job.folder, job.rules, job.target, job.listed)
+  move_into_place(job, held)
+}
+
+fn move_into_place(job: Job, held: Held) {
   move_held(job, held, job.target) catch io.Error { reason: :exists, .. } {
     fail InUse { name: job.target, sign: :changed }
   }
@@ -188,6 +193,62 @@ spec fn has_no_other_name(folder: io.Folder, name: Str) -> Bool {
     and if found is some(metadata) { metadata.links <= 1 }
 }
 
+// What becomes of an original that makes way for a waiting entry.
+pub type Ousting = delete(Seen) | set_aside(Seen, reason: Text)
+
+// An entry's name here is its path from the job's folder. The copies equal or begin the chosen one.
+pub data Choice { chosen: Seen, original: Ousting?, copies: List<Seen> }
+
+// Makes a waiting entry the file, and adds the names of all that it deletes or moves to `done`. The
+// entry moves last, so that the same command can finish what was interrupted.
+pub fn put_back(job: Job, choice: Choice, edit done: Set<Text>) {
+  // The original stays locked throughout, as if it were a lock file of the entry's.
+  keeper =
+    locks.hold_again(job.folder, Seen { ..choice.chosen, lock_files: [job.target] }, job.ours())
+  require_complete(keeper, job.checks)
+  require_writable_shelf(job)
+
+  // This comes first, since nothing may change if the note can't be added to.
+  destination: Text? = if choice.original is some(:set_aside(_, reason)) {
+    add_to_note(job, job.target, reason, job.ours_with(keeper))
+  } else {
+    none
+  }
+
+  // The entry may have been copied here a moment ago, and even its folders may not be on the disk.
+  keeper.file.sync()
+  job.folder.sync(shelf.folder_for(job.target))
+  job.folder.sync(shelf.folder_name)
+  job.folder.sync()
+
+  for entry in choice.copies {
+    delete_copy(job, keeper, entry)
+    done.add(entry.name)
+  }
+
+  // A new leftover is no rival here, but it may be a save that's under way.
+  newcomers.refuse_leftovers(job.folder, job.rules, job.target, job.listed)
+  if choice.original is some(:delete(original)) {
+    delete_copy(job, keeper, original)
+    done.add(job.target)
+  } else if choice.original is some(:set_aside(original, _)) and destination is some(path) {
+    move_held(job, locks.hold_again(job.folder, original, job.ours_with(keeper)), path)
+    done.add(job.target)
+  }
+
+  move_into_place(job, keeper)
+  done.add(choice.chosen.name)
+}
+
+// Otherwise the original could be deleted for an entry that can't then be moved, as after a run by
+// root.
+fn require_writable_shelf(job: Job) {
+  place = job.folder.subfolder(shelf.folder_for(job.target))
+  if FileControl.check_write_access_in(place.handle, "", false) is :failed(reason) {
+    fail place.error("", reason)
+  }
+}
+
 // No file is deleted or moved but by the two functions below. A lock lasts until its file is
 // closed, and what a function borrows can't be, so every lock in their arguments is held during the
 // change.
@@ -228,6 +289,7 @@ fn move_held(job: Job, held: Held, destination: Str) {
 
 fn refuse_new_guards(job: Job, held: Held) {
   for stem in [job.target, held.seen.name[..]] {
+    if stem.has('/') { continue }  // It's a waiting entry, and patterns only name files beside it.
     newcomers.refuse_guards(job.folder, job.rules, stem, name => {
       job.lock_files.any(each => each.seen.name == name)
         or held.lock_files.any(each => each.seen.name == name)

@@ -163,3 +163,68 @@ test "a leftover stays if another program has locked its note" {
   expect set_aside(job_in(top()), put("a~", "Second"), "why") fails InUse { sign: :locked, .. }
   expect top().exists("a~")
 }
+
+const shelf_path = "leftovers-set-aside/a"
+
+fn put_waiting(name: Str, text: Str) -> Seen {
+  top().make_folders(shelf_path)
+  put("{shelf_path}/{name}", text)
+}
+
+fn choose(chosen: Seen, original: Ousting?, copies: [Seen] = []) {
+  var done = Set<Text>()
+  put_back(job_in(top()), Choice { chosen, original, copies }, edit done)
+}
+
+test "an entry that's put back is renamed, and what it covers is deleted" {
+  chosen = put_waiting("new", "One.")
+  choose(chosen, :delete(put("a", "On")), [put_waiting("copy", "One.")])
+  expect top().stat("a") == chosen.stat and top().list_names(shelf_path).is_empty()
+}
+
+test "an original that's replaced is set aside with its reason, and never over an entry" {
+  choose(put_waiting("a", "New."), :set_aside(put("a", "Old."), "why"))
+  expect top().read_text("a") == "New." and top().read_text("{shelf_path}/a.2") == "Old."
+  expect top().read_text("{shelf_path}/WHY.txt").ends_with(" a.2: why\n")
+}
+
+test "nothing is deleted for an entry that's incomplete or doesn't cover it" {
+  original = put("a", "One. Tw")
+  chosen = put_waiting("new", each("One. Two", "One.", "Two. Two."))
+  expect choose(chosen, :delete(original)) fails InUse { sign: :changed, .. }
+  expect top().stat("a") == original.stat and top().stat(chosen.name) == chosen.stat
+}
+
+test "an entry doesn't replace a file that has appeared" {
+  chosen = put_waiting("new", "One.")
+  _ = put("a", "New")
+  expect choose(chosen, none) fails InUse { name: "a", sign: :changed }
+  expect top().read_text("a") == "New" and top().stat(chosen.name) == chosen.stat
+}
+
+test "nothing changes once the original, the chosen entry or the note has been locked" {
+  (original, chosen) = (put("a", "Old."), put_waiting("new", "New."))
+  copies = [put_waiting("copy", "N")]
+  note = put_waiting("WHY.txt", "")
+  writer = top().open(each(original.name, chosen.name, note.name))
+  writer.lock()
+  expect choose(chosen, :set_aside(original, "why"), copies) fails InUse { sign: :locked, .. }
+  for seen in [original, chosen, note, copies[0]] { expect top().stat(seen.name) == seen.stat }
+}
+
+test "the original stays if its entry can't be moved out of its folder" {
+  (original, chosen) = (put("a", "On"), put_waiting("new", "One."))
+  file_details.set_metadata(top(), shelf_path, mode: 0o555)
+  expect choose(chosen, :delete(original)) fails io.Error { reason: :denied, .. }
+  expect top().stat("a") == original.stat
+}
+
+test "an entry that wasn't on the disk yet survives a power cut after the original is deleted" {
+  original = put("a", "One")
+  top().make_folders(shelf_path, durable: false)
+  top().save("{shelf_path}/new", "One.", durable: false)
+  chosen = copy locks.hold(top(), "{shelf_path}/new", Ours {}).seen
+  choose(chosen, :delete(original))
+  Disk.restart(each(0..10))
+  expect io.read_text("top/a") == "One."
+}
