@@ -63,13 +63,15 @@ pub spec fn Group.has_lock_file(self, name: Text, stem: Text) -> Bool {
     or (stem != @target and @leftover_lock_files.get(stem) is some(own) and own.has(name))
 }
 
-pub fn group(rules: Rules, entries: [io.Entry]) -> Grouping {
+// The file that's `wanted` gets a group even if it has no leftovers.
+pub fn group(rules: Rules, entries: [io.Entry], wanted: Str? = none) -> Grouping {
   claim every each in result.groups {
     each.has_its_leftovers(rules, entries) and each.has_its_guards(rules, entries)
   }
 
   var groups = Map<Text, Group>()
   ambiguous = add_leftovers(rules, entries, edit groups)
+  if wanted is some(target) and not groups.has(target) { groups[target] = Group { target } }
   add_doubts(ambiguous.sorted_by(each => each.name), edit groups)
   prove every target, each in groups {
     each.target == target and each.has_its_leftovers(rules, entries)
@@ -86,6 +88,11 @@ pub fn group(rules: Rules, entries: [io.Entry]) -> Grouping {
   }
 
   Grouping { groups: groups.values().sorted_by(each => each.target), ambiguous }
+}
+
+pub fn group_of(rules: Rules, entries: [io.Entry], target: Str) -> Group {
+  found = group(rules, entries, wanted: target)
+  found.groups.first_where(each => each.target == target) else panic("it was asked for")
 }
 
 // Returns the leftovers that join no group.

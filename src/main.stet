@@ -1,10 +1,11 @@
-// leftovers FOLDER --rules FILE [--apply]
+// leftovers FOLDER --rules FILE [--keep PATH] [--apply]
 // leftovers FOLDER --rules FILE --waiting
 import cli
 import io
 import system { Disk }
 import unix { FileControl }
 import ./actions
+import ./keeping { NotWaiting }
 import ./locks
 import ./rule_file { BadRules, Rules }
 import ./shelf
@@ -17,15 +18,21 @@ data Options {
   rules: cli.File,  // how leftovers are named, and how to recognize a complete file
   apply: Bool,      // make the changes; without this, they're only shown
   waiting: Bool,    // just list what earlier runs have set aside
-} where not (waiting and apply), "--waiting can't be used with --apply"
+  keep: Text?,      // just make this entry, as --waiting lists it, the file
+}
+  where not waiting or (keep is none and not apply),
+    "--waiting can't be used with --keep or --apply"
 
-Options is cli.Cli { folder as "FOLDER", rules as "--rules FILE" }
+Options is cli.Cli {
+  folder as "FOLDER", rules as "--rules FILE", keep as "--keep PATH"
+}
 
 // These are all of the ways in which the program touches a file. None of them overwrites one.
 claim never uses files except [
   files.read,
   io.Folder.open_to_edit,
   io.Folder.lock,
+  FileControl.check_write_access_in,
   FileControl.flock,
   Disk.lock,
   io.File.sync,
@@ -39,17 +46,19 @@ claim never uses files except [
 // Each change is made only by an action, whose claims say when it may be.
 claim never uses io.Folder.remove except [actions.remove_held]
 claim never uses io.Folder.rename_new except [actions.move_held]
-claim never uses actions.remove_held except [actions.delete_copies]
-claim never uses actions.move_held except [actions.restore, actions.set_aside]
+claim never uses actions.remove_held except [actions.delete_copies, actions.put_back]
+claim never uses actions.move_held except [actions.restore, actions.set_aside, actions.put_back]
 claim never uses io.Folder.make_folders except [actions.add_to_note]
 claim never uses io.Folder.append_lines except [actions.add_to_note]
-claim never uses actions.add_to_note except [actions.set_aside]
+claim never uses actions.add_to_note except [actions.set_aside, actions.put_back]
 
-// And an action is only reached through `settle`, whose claims say which files it may be for.
+// And an action is only reached through `settle` or `choose`, whose claims say which files it may
+// be for.
 claim never uses actions.delete_copies except [sweep.carry_out]
 claim never uses actions.restore except [sweep.carry_out]
 claim never uses actions.set_aside except [sweep.carry_out]
 claim never uses sweep.carry_out except [sweep.settle]
+claim never uses actions.put_back except [keeping.choose]
 
 // That's given the rules that were parsed from the user's file, and the folder's whole listing.
 claim before sweep.settle(folder, _, listing, _, rules, _, _) {
@@ -101,7 +110,15 @@ fn main() -> u8 {
     return listed.exit_code()
   }
 
-  outcome = sweep.sweep(top, rules, if options.apply { :apply } else { :preview })
+  mode: sweep.Mode = if options.apply { :apply } else { :preview }
+  outcome = if options.keep is some(path) {
+    keeping.keep(top, rules, path, mode) catch NotWaiting(_) {
+      return refuse("{path} isn't waiting as a regular file. List what is with --waiting.")
+    }
+  } else {
+    sweep.sweep(top, rules, mode)
+  }
+
   outcome.print_summary(is_applied: options.apply)
   outcome.exit_code()
 }

@@ -1373,8 +1373,74 @@ test "--waiting goes on past an original or an entry that it can't read" with sc
 
 test "--waiting can't be given with an option that chooses or changes" with scenarios {
   with_crash_debris(() => {
-    result = run_command("{list_waiting} --apply")
+    result = run_command(list_waiting + each(" --apply", " --keep {after_crash[1].0}"))
     expect result.exit_code == 2 and result.stdout == "" and result.stderr.contains("--waiting")
     expect has_just(after_crash)
+  })
+}
+
+fn keep(path: Str) -> CommandResult { run_command("{apply} --keep '{path}'") }
+
+test "--keep puts a complete entry in place, and deletes what begins it" with scenarios {
+  with_crash_debris(() => {
+    refused = lines([
+      "a.json",
+      "  leave      a.json.bak: a.json.part fails `json`",
+      "  leave      a.json.part: a.json.part fails `json`",
+      "Done: restore 0, delete 0, set aside 0, leave 2.",
+    ])
+    expect keep("leftovers-set-aside/a.json/a.json.part")
+      == CommandResult { exit_code: 1, stdout: refused }
+    expect has_just(after_crash)
+
+    stdout = lines([
+      "a.json (incomplete: fails `json`)",
+      "  delete     a.json: 3 bytes, equals or begins a.json.bak",
+      "  restore    a.json.bak: 5 bytes, chosen by you",
+      "  delete     a.json.part: 2 bytes, equals or begins a.json.bak",
+      "Done: restore 1, delete 2, set aside 0, leave 0.",
+    ])
+    expect keep("leftovers-set-aside/a.json/a.json.bak") == CommandResult { stdout }
+    expect has_just(after_crash[3..] + [("a.json", "[1,2]")])
+
+    summary = "Done: restore 0, delete 0, set aside 0, leave 0.\n"
+    expect run_command(apply) == CommandResult { exit_code: 1, stdout: summary + reminder(4) }
+  })
+}
+
+test "--keep sets another original aside, and a preview offers it back" with scenarios {
+  place = "sub/leftovers-set-aside/p.json"
+  untouched: List<(Text, Text)> = [("sub/p.json.bak", "[9]"), ("{place}/p.json", "[0]")]
+  files: List<(Text, Text)> = [
+    ("sub/p.json", "[1]"),
+    ("{place}/p.json.part", "[22]"),
+    ("{place}/p.json.part.2", "[22]"),
+  ]
+  with_files(untouched + files, () => {
+    write_file("rules", editor_rules)
+    write_file("top/{place}/WHY.txt", "Leftovers.\n")
+    stdout = lines([
+      "sub/p.json (complete)",
+      "  set aside  p.json: 3 bytes, replaced by p.json.part",
+      "  leave      p.json: still waiting",
+      "  restore    p.json.part: 4 bytes, chosen by you",
+      "  delete     p.json.part.2: 4 bytes, equals or begins p.json.part",
+      "Done: restore 1, delete 1, set aside 1, leave 1.",
+      "What was set aside is in leftovers-set-aside, beside each file.",
+    ])
+    expect keep("{place}/p.json.part") == CommandResult { exit_code: 1, stdout }
+
+    shown = lines([
+      "sub/p.json (complete)",
+      "  set aside  p.json: 4 bytes, replaced by p.json.2",
+      "  leave      p.json: still waiting",
+      "  restore    p.json.2: 3 bytes, chosen by you",
+      "Nothing was changed. With --apply: restore 1, delete 0, set aside 1, leave 1.",
+    ])
+    expect run_command("{preview} --keep {place}/p.json.2")
+      == CommandResult { exit_code: 1, stdout: shown }
+    expect has_just(untouched + [("sub/p.json", "[22]"), ("{place}/p.json.2", "[1]")])
+    expect read_file("top/{place}/WHY.txt")
+      == "Leftovers.\n2027-03-01 p.json.2: 3 bytes, replaced by p.json.part\n"
   })
 }

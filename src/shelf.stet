@@ -11,6 +11,11 @@ pub fn folder_for(target: Str) -> Text { "{folder_name}/{target}" }
 pub fn path_for(target: Str, name: Str) -> Text { "{folder_name}/{target}/{name}" }
 pub fn note_for(target: Str) -> Text { "{folder_for(target)}/{note_name}" }
 
+// An entry's own name, given its path. The note's path stays whole, as does any other name.
+pub fn short_name(target: Str, path: Str) -> Text {
+  if path == note_for(target) { path } else { path.trim_prefix(path_for(target, "")) }
+}
+
 // Whether a folder is a shelf, or is inside one. Its path has to be absolute, with links resolved.
 pub fn encloses(real_path: Str) -> Bool { real_path.split('/').has(folder_name) }
 

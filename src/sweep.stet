@@ -33,11 +33,7 @@ pub fn sweep(top: io.Folder, rules: Rules, mode: Mode) -> Report {
       folder = trail.folder()
       entries = folder.list()
       for entry in reverse entries {
-        if entry.stat.kind is :folder
-            and entry.name != shelf.folder_name
-            and not rules.skips(entry.name) {
-          pending.push((depth, entry.name))
-        }
+        if enters(rules, entry) { pending.push((depth, entry.name)) }
       }
 
       if mode is :list_waiting {
@@ -53,6 +49,10 @@ pub fn sweep(top: io.Folder, rules: Rules, mode: Mode) -> Report {
     (parent_depth, name) = pending.pop() else return progress
     trail.turn(parent_depth, name)
   }
+}
+
+pub fn enters(rules: Rules, entry: io.Entry) -> Bool {
+  entry.stat.kind is :folder and entry.name != shelf.folder_name and not rules.skips(entry.name)
 }
 
 fn sweep_folder(
