@@ -249,7 +249,15 @@ fn require_writable_shelf(job: Job) {
   }
 }
 
-// No file is deleted or moved but by the two functions below. A lock lasts until its file is
+// Removes a file's set-aside folder if nothing is waiting in it, and then the shelf if it's empty.
+pub fn clear_shelf(folder: io.Folder, target: Str) {
+  if shelf.has_waiting(folder, target) { return }
+  folder.remove(shelf.note_for(target))
+  _ = folder.remove_folder_if_empty(shelf.folder_for(target))
+  _ = folder.remove_folder_if_empty(shelf.folder_name)
+}
+
+// No other file is deleted or moved but by the two functions below. A lock lasts until its file is
 // closed, and what a function borrows can't be, so every lock in their arguments is held during the
 // change.
 

@@ -120,7 +120,10 @@ fn choose(folder: io.Folder, request: Request, rules: Rules, mode: Mode, edit ou
   choice = plan(job, request)
   outcome.original = found.original
   outcome.planned = explain(request, choice)
-  if mode is :apply { actions.put_back(job, choice, edit outcome.done) }
+  if mode is :apply {
+    actions.put_back(job, choice, edit outcome.done)
+    actions.clear_shelf(folder, job.target)
+  }
 }
 
 // Like a survey, this only proposes, and lets each lock go at once.

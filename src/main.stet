@@ -38,13 +38,15 @@ claim never uses files except [
   io.File.sync,
   io.Folder.sync,
   io.Folder.remove,
+  io.Folder.remove_folder_if_empty,
   io.Folder.rename_new,
   io.Folder.make_folders,
   io.Folder.append_lines,
 ]
 
 // Each change is made only by an action, whose claims say when it may be.
-claim never uses io.Folder.remove except [actions.remove_held]
+claim never uses io.Folder.remove except [actions.remove_held, actions.clear_shelf]
+claim never uses io.Folder.remove_folder_if_empty except [actions.clear_shelf]
 claim never uses io.Folder.rename_new except [actions.move_held]
 claim never uses actions.remove_held except [actions.delete_copies, actions.put_back]
 claim never uses actions.move_held except [actions.restore, actions.set_aside, actions.put_back]
@@ -59,6 +61,7 @@ claim never uses actions.restore except [sweep.carry_out]
 claim never uses actions.set_aside except [sweep.carry_out]
 claim never uses sweep.carry_out except [sweep.settle]
 claim never uses actions.put_back except [keeping.choose]
+claim never uses actions.clear_shelf except [keeping.choose]
 
 // That's given the rules that were parsed from the user's file, and the folder's whole listing.
 claim before sweep.settle(folder, _, listing, _, rules, _, _) {

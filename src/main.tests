@@ -1444,3 +1444,43 @@ test "--keep sets another original aside, and a preview offers it back" with sce
       == "Leftovers.\n2027-03-01 p.json.2: 3 bytes, replaced by p.json.part\n"
   })
 }
+
+fn names_in(path: Str) -> List<Text> {
+  on_machine(() => io.Folder.open_to_read("top").list_names(path))
+}
+
+test "a set-aside folder goes with its last entry, and the shelf with its last folder"
+    with scenarios {
+  with_files([("a.txt", "On"), ("a.txt~", "One."), ("b.txt", "Tw"), ("b.txt~", "Two.")], () => {
+    expect run_command(apply).exit_code == 1
+    expect keep("leftovers-set-aside/a.txt/a.txt~").exit_code == 0
+    expect names_in("leftovers-set-aside") == ["b.txt"]
+    expect keep("leftovers-set-aside/b.txt/b.txt~").exit_code == 0
+    expect names_in("") == ["a.txt", "b.txt"] and has_just([("a.txt", "One."), ("b.txt", "Two.")])
+    expect run_command(apply).exit_code == 0
+  })
+}
+
+test "an entry that isn't a regular file stays, and so does its note" with scenarios {
+  with_files([("a.txt", "On"), ("a.txt~", "One.")], () => {
+    expect run_command(apply).exit_code == 1
+    symlink("leftovers-set-aside/a.txt/link", "a.txt~")
+    result = keep("leftovers-set-aside/a.txt/a.txt~")
+    expect result.exit_code == 1 and result.stdout.contains("  leave      link: still waiting\n")
+    expect names_in("leftovers-set-aside/a.txt") == ["WHY.txt", "link"]
+  })
+}
+
+test "a note that goes doesn't take the file that it's linked to" with scenarios {
+  with_files([("diary", "Mine."), ("leftovers-set-aside/a.txt/a.txt~", "One.")], () => {
+    note = "leftovers-set-aside/a.txt/WHY.txt"
+    if each(true, false) {
+      hard_link("top/diary", "top/{note}")
+    } else {
+      symlink(note, "../../diary")
+    }
+
+    expect keep("leftovers-set-aside/a.txt/a.txt~").exit_code == 0
+    expect names_in("") == ["a.txt", "diary"] and read_file("top/diary") == "Mine."
+  })
+}
