@@ -1484,3 +1484,171 @@ test "a note that goes doesn't take the file that it's linked to" with scenarios
     expect names_in("") == ["a.txt", "diary"] and read_file("top/diary") == "Mine."
   })
 }
+
+fn is_not_waiting(result: CommandResult) -> Bool {
+  result.exit_code == 2 and result.stdout == "" and result.stderr.contains("isn't waiting")
+}
+
+test "--keep refuses any PATH but that of a regular file that --waiting lists" with scenarios {
+  with_crash_debris(() => {
+    symlink("leftovers-set-aside/a.json/link", "a.json.bak")
+    _other = if each(false, true) { some(on_machine(() => io.lock("top/"))) } else { none }
+    for path in [
+      "",
+      "a.json",
+      "leftovers-set-aside/a.json",
+      "leftovers-set-aside/a.json/",
+      "leftovers-set-aside/a.json/WHY.txt",
+      "leftovers-set-aside/a.json/link",
+      "leftovers-set-aside/a.json/other",
+      "leftovers-set-aside/a.json/a.json.bak/",
+      "leftovers-set-aside//a.json/a.json.bak",
+      "leftovers-set-aside/../a.json",
+      "./leftovers-set-aside/a.json/a.json.bak",
+      "/leftovers-set-aside/a.json/a.json.bak",
+      "top/leftovers-set-aside/a.json/a.json.bak",
+      "sub/../leftovers-set-aside/a.json/a.json.bak",
+      "sub/leftovers-set-aside/b.json/old",
+      "sub/leftovers-set-aside/b.json/old/b.json",
+      "vendor/leftovers-set-aside/v.json/v.json.bak",
+    ] {
+      expect is_not_waiting(keep(path))
+    }
+
+    expect has_just(after_crash)
+  })
+}
+
+test "--keep follows no link to an entry" with scenarios {
+  with_false_shelves(() => {
+    expect is_not_waiting(keep(each("", "a/", "b/", "c/") + "leftovers-set-aside/a.txt/a.txt~"))
+  })
+}
+
+test "--keep takes a name as it is, or as it's printed if no other is printed so" with scenarios {
+  place = "\t/leftovers-set-aside/a\n.txt"
+  printed = "\u{FFFD}/leftovers-set-aside/a\u{FFFD}.txt"
+  with_files([("{place}/a\n", "A."), ("{place}/a\t", "B."), ("{place}/c\n", "C.")], () => {
+    expect is_not_waiting(keep("{printed}/a\u{FFFD}"))
+    expect keep("{printed}/c\u{FFFD}").stdout.lines().size == 5
+    expect read_file("top/\t/a\n.txt") == "C."
+    expect keep("{place}/a\t").exit_code == 1
+    expect read_file("top/\t/a\n.txt") == "B."
+  })
+}
+
+test "a marker leaves every entry waiting" with scenarios {
+  files: List<(Text, Text)> = [
+    ("p.json", ""),
+    (".#p.json", ""),
+    ("leftovers-set-aside/p.json/p.json.bak", "[1]"),
+  ]
+  with_files(files, () => {
+    write_file("rules", editor_rules)
+    stdout = lines([
+      "p.json",
+      "  leave      p.json.bak: .#p.json marks the file as in use",
+      "Done: restore 0, delete 0, set aside 0, leave 1.",
+    ])
+    expect keep(files[2].0) == CommandResult { exit_code: 1, stdout }
+    expect has_just(files)
+  })
+}
+
+const a_shelf = "leftovers-set-aside/a.txt"
+
+// Choosing `new` takes every kind of step: the original is set aside, and `cut` is deleted.
+const to_choose_from: List<(Text, Text)> = [
+  ("a.txt", "Old."),
+  ("a.txt.lock", ""),
+  ("a.txt~", "Older."),
+  ("a.txt~.lock", ""),
+  ("{a_shelf}/cut", "Ne"),
+  ("{a_shelf}/new", "New."),
+  ("{a_shelf}/other", "Other."),
+]
+
+const old_note = "2027-01-01 cut: why\n2027-01-01 new: why\n2027-01-01 other: why\n"
+
+fn with_choices(scene: fn()) {
+  with_files(to_choose_from, () => {
+    write_file("top/{a_shelf}/WHY.txt", old_note)
+    scene()
+  })
+}
+
+fn expect_all_left(name: Str, reason: Str, exit_code: u8 = 1) {
+  before = files_now()
+  result = keep("{a_shelf}/{name}")
+  left = names_in(a_shelf).filter(entry => entry != "WHY.txt")
+  expect result.exit_code == exit_code
+    and result.stdout == lines([
+      "a.txt",
+      left.map(entry => "  leave      {entry}: {reason}").join("\n"),
+      "Done: restore 0, delete 0, set aside 0, leave {left.size}.",
+    ])
+  expect files_now() == before and read_file("top/{a_shelf}/WHY.txt") == old_note
+}
+
+test "a lock or a writer on any file or entry stops --keep, and comes before incompleteness"
+    with scenarios {
+  with_choices(() => {
+    path = to_choose_from[each(0..to_choose_from.size)].0
+    is_locked = each(true, false)
+    _other = if is_locked {
+      lock(path)
+    } else {
+      on_machine(() => io.Folder.open_to_edit("top").open_to_write(path))
+    }
+
+    sign: Str = if is_locked { "is locked" } else { "is open for writing" }
+    for name in ["new", "cut"] {
+      expect_all_left(name, "{path.trim_prefix("{a_shelf}/")} {sign}")
+    }
+  })
+}
+
+test "whatever else makes a run leave the group stops --keep" with scenarios {
+  with_choices(() => {
+    write_file("top/.#a.txt.tmp", "")
+    expect_all_left("new", ".#a.txt.tmp marks the file as in use")
+    for name in [".a.txt", ".a.txt.tmp"] { write_file("top/{name}", "") }
+    expect_all_left("new", ".a.txt.tmp may be a leftover of this file too")
+  })
+}
+
+test "--keep needs checks, and an original that's a regular file if any" with scenarios {
+  with_choices(() => {
+    on_machine(() => io.remove("top/a.txt"))
+    symlink("a.txt", "{a_shelf}/new")
+    expect_all_left("new", "the original isn't a regular file")
+    write_file("rules", editor_rules)
+    expect_all_left("new", "the rules don't say how to recognize a complete file of this name")
+  })
+}
+
+test "nothing changes if the original can't be added to the note" with scenarios {
+  with_choices(() => {
+    note = "{a_shelf}/WHY.txt"
+    writer = lock(note)
+    expect_all_left("new", "{note} is locked")
+    on_machine(() => writer.unlock())
+    set_mode(note, 0o444)
+    expect_all_left("new", "top/{note}: access is denied", exit_code: 3)
+    hard_link("top/{note}", "top/snapshot")
+    expect_all_left("new", "{note} has another hard link")
+  })
+}
+
+test "--keep skips a folder that another run has locked" with scenarios {
+  with_choices(() => {
+    _other = on_machine(() => io.lock("top/"))
+    expect keep("{a_shelf}/new") == CommandResult {
+      exit_code: 3,
+      stdout: "Done: restore 0, delete 0, set aside 0, leave 0.\n",
+      stderr: "leftovers: top: skipped, because another program has locked it\n",
+    }
+
+    expect has_just(to_choose_from)
+  })
+}
