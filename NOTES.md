@@ -34,8 +34,8 @@
 - A leftover of a leftover, such as a.txt~.tmp, belongs to the real file.
 - A leftover whose name could be for several files is the reason that's given for leaving their
   groups, before any other. Of several such leftovers, the first by name is given.
-- Lock files and markers are never leftovers, and are never removed. A `lock` that isn't a regular
-  file counts as a marker. Any application's lock guards the whole group.
+- Lock files and markers are never leftovers, and a run never removes them. A `lock` that isn't a
+  regular file counts as a marker. Any application's lock guards the whole group.
 - A lock file or a marker that's named after a name with several readings guards the file of each
   reading, even where a leftover of that name would be given to just one of them.
 - A backup whose original was deleted on purpose looks like any other, and is restored.

@@ -95,6 +95,22 @@ pub fn group_of(rules: Rules, entries: [io.Entry], target: Str) -> Group {
   found.groups.first_where(each => each.target == target) else panic("it was asked for")
 }
 
+pub fn is_named_like_leftover(rules: Rules, name: Str) -> Bool {
+  not leftover_readings(rules, name).is_empty()
+}
+
+// Returns the first of these entries that's a marker for another of them.
+pub fn marker_among(rules: Rules, entries: [io.Entry]) -> Text? {
+  present = Set.of(entries.map(entry => entry.name))
+  for entry in entries {
+    for reading in readings(rules, entry.name, as_guard: true) {
+      if acts_as_marker(entry, reading) and present.has(reading.target) { return entry.name }
+    }
+  }
+
+  none
+}
+
 // Returns the leftovers that join no group.
 fn add_leftovers(
   rules: Rules,
@@ -184,9 +200,7 @@ fn add_guard(rules: Rules, entry: io.Entry, edit groups: Map<Text, Group>) {
       }
 
       edit guarded = groups.get(target) else continue
-
-      // Emacs locks by making a link, and some programs by making a folder, so those are markers.
-      if reading.naming.role is :marker or entry.stat.kind is not :file {
+      if acts_as_marker(entry, reading) {
         guarded.markers.push_unique(entry.name)
       } else if guards_more_than_one_leftover(rules, found, reading.target, target) {
         // However else its name can be read, it's held for as long as the group takes.
@@ -196,6 +210,11 @@ fn add_guard(rules: Rules, entry: io.Entry, edit groups: Map<Text, Group>) {
       }
     }
   }
+}
+
+// Emacs locks by making a link, and some programs by making a folder, so those are markers.
+fn acts_as_marker(entry: io.Entry, reading: Reading) -> Bool {
+  reading.naming.role is :marker or entry.stat.kind is not :file
 }
 
 // Whether a lock file that's named after `stem` is also the file's own, or another leftover's.

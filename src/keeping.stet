@@ -7,7 +7,7 @@ import ./completeness { first_failed }
 import ./decisions { Original }
 import ./grouping
 import ./locks { InUse, Ours, Seen }
-import ./obstacles { IncompleteChoice }
+import ./obstacles { IncompleteChoice, Obstacle }
 import ./report { Line, Report }
 import ./rule_file { Rules }
 import ./shelf
@@ -112,6 +112,10 @@ fn choose(folder: io.Folder, request: Request, rules: Rules, mode: Mode, edit ou
   // Whatever makes a run leave the group stops this too.
   group = grouping.group_of(rules, request.listing, request.target)
   checks = obstacles.admit(folder, group, rules)
+
+  // Such a name's guards are in another file's group. Only a change of rules can lead here.
+  if grouping.is_named_like_leftover(rules, group.target) { fail Obstacle.is_leftover }
+
   lock_files = locks.hold_lock_files(folder, group.lock_files, Ours {})
   found = survey.examine(folder, group, checks, Ours { lock_files })
 
@@ -128,6 +132,11 @@ fn choose(folder: io.Folder, request: Request, rules: Rules, mode: Mode, edit ou
 
 // Like a survey, this only proposes, and lets each lock go at once.
 fn plan(job: Job, request: Request) -> Choice {
+  // Someone may have opened an entry where it waits, to see which one to choose.
+  if grouping.marker_among(job.rules, request.entries) is some(name) {
+    fail InUse { name, sign: :marker }
+  }
+
   ours = Ours { lock_files: job.lock_files }
   var entries = List<Seen>()
   for entry in request.entries {

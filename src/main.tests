@@ -1652,3 +1652,35 @@ test "--keep skips a folder that another run has locked" with scenarios {
     expect has_just(to_choose_from)
   })
 }
+
+test "an entry that's being edited where it waits stops --keep" with scenarios {
+  with_choices(() => {
+    guard: Str = each(".#cut", ".#new", "other.lock")
+    symlink("{a_shelf}/{guard}", "ann@host")
+    expect_all_left("new", "{guard} marks the file as in use")
+  })
+}
+
+test "a lock file where an entry waits only counts while it's held" with scenarios {
+  with_choices(() => {
+    write_file("top/{a_shelf}/new.lock", "1234")
+    writer = lock("{a_shelf}/new.lock")
+    expect_all_left("new", "new.lock is locked")
+    on_machine(() => writer.unlock())
+    expect keep("{a_shelf}/new").exit_code == 1 and read_file("top/a.txt") == "New."
+  })
+}
+
+test "--keep doesn't replace what the rules now take for another file's temporary" with scenarios {
+  files: List<(Text, Text)> = [
+    ("a.1.part", "On"),
+    ("a.1.part.lock", ""),
+    ("leftovers-set-aside/a.1.part/a.1.part~", "One."),
+  ]
+  with_files(files, () => {
+    write_file("rules", lines([rules_text, "files *", "ends-with ."]))
+    _writer = lock("a.1.part.lock")
+    expect keep(files[2].0).stdout.contains("the rules take a file of this name for a leftover")
+    expect has_just(files)
+  })
+}

@@ -10,6 +10,7 @@ import ./rule_file { Rules }
 pub table Obstacle | wording: Str {
   no_checks        | "the rules don't say how to recognize a complete file of this name"
   not_regular      | "the original isn't a regular file"
+  is_leftover      | "the rules take a file of this name for a leftover"
 }
 
 // A group can't be judged without this leftover, which could also be another file's.
