@@ -1684,3 +1684,181 @@ test "--keep doesn't replace what the rules now take for another file's temporar
     expect has_just(files)
   })
 }
+
+// The first entry has the original's own name.
+const entry_names: List<Text> = ["a.txt", "a.txt.tmp", "a.txt~", "b"]
+
+// What the ticket says that --waiting prints of one entry.
+fn model_of_listing(text: Str, original: Text?) -> Text {
+  size = if text.size == 1 { "1 byte" } else { "{text.size} bytes" }
+  what = size + if is_complete(text) { ", complete" } else { ", fails `ends-with .`" }
+  other = original else return what
+  if other.starts_with(text) { return "{what}, equals or begins the original" }
+  if text.starts_with(other) { return "{what}, goes on from the original" }
+  "{what}, differs from the original"
+}
+
+// And what it says is left after --keep.
+fn model_of_keep(before: Map<Text, Text>, path: Str) -> Map<Text, Text> {
+  chosen = before.get(path) else panic("it's one of the entries")
+  if not is_complete(chosen) { return before }
+  var after = before.filter((name, text) => name != "a.txt" and not chosen.starts_with(text))
+  if before.get("a.txt") is some(original) and not chosen.starts_with(original) {
+    after[if before.has("{a_shelf}/a.txt") { "{a_shelf}/a.txt.2" } else { "{a_shelf}/a.txt" }] =
+      original
+  }
+
+  after["a.txt"] = chosen
+  after
+}
+
+test "--waiting and --keep do as a simple model says, with copies or with hard links" (
+  original: Contents?,
+  entries: [Contents?; 4],
+  chosen: FileNumber,
+  chosen_contents: Contents,
+  has_links: Bool,
+) with scenarios {
+  var before = Map<Text, Text>(), listing = List<Text>()
+  if original is some(contents) { before["a.txt"] = contents.text }
+  for at, name in entry_names {
+    contents = (if at == chosen { some(chosen_contents) } else { entries[at] }) else continue
+    before["{a_shelf}/{name}"] = contents.text
+    listing.push("  {a_shelf}/{name}: {model_of_listing(contents.text, before.get("a.txt"))}")
+  }
+
+  with_files([], () => {
+    on_machine(() => io.make_folders("top/leftovers-set-aside/a.txt"))
+    var first_names = Map<Text, Text>()
+    for name, text in before {
+      first = first_names.get_or_insert(text, name)
+      if has_links and first != name {
+        hard_link("top/{first}", "top/{name}")
+      } else {
+        write_file("top/{name}", text)
+      }
+    }
+
+    expect run_command(list_waiting).stdout.cut('\n').1
+      == lines([listing.join("\n"), "Waiting: {listing.size}."])
+
+    path = "{a_shelf}/{entry_names[chosen]}"
+    shown = run_command("{preview} --keep {path}")
+    expect files_now() == before
+
+    (result, expected) = (keep(path), model_of_keep(before, path))
+    expect files_now() == expected
+    expect result.stdout.cut_text("Done").0 == shown.stdout.cut_text("Nothing was changed").0
+
+    is_clean = expected.keys() == ["a.txt"]
+    expect result.exit_code == shown.exit_code and result.exit_code == if is_clean { 0 } else { 1 }
+    expect names_in("").has("leftovers-set-aside") != is_clean
+  })
+}
+
+// Rules 6, 10 and 11 of NOTES.md, for a choice of "New.". They hold however a run ends.
+fn expect_no_version_lost(before: [(Text, Text)]) {
+  after = files_now()
+  kept = after.filter((path, _) => path == "a.txt" or path.starts_with(a_shelf))
+  for (path, text) in before {
+    if path == "a.txt" or path.starts_with(a_shelf) {
+      expect kept.any((_, other) => other.starts_with(text))
+    } else {
+      expect after.get(path) == text
+    }
+  }
+
+  for path, text in kept {
+    if path.strip_prefix("{a_shelf}/") is some(name) {
+      expect (try read_file("top/{a_shelf}/WHY.txt")).contains(" {name}: ")
+    } else {
+      expect text == "New." or before.has((path, text))
+    }
+  }
+}
+
+fn expect_choice_recovers(files: [(Text, Text)], still_waiting: [Text]) {
+  with_files(files, () => {
+    write_file("top/{a_shelf}/WHY.txt", old_note)
+    _ = simulate(() => keep("{a_shelf}/new"))
+    expect_no_version_lost(files)
+
+    // As for a run, a power cut may undo a move that was never synced.
+    for _ in 0..2 {
+      if read_file("top/{a_shelf}/new") is not none { expect keep("{a_shelf}/new").exit_code <= 1 }
+      expect read_file("top/a.txt") == "New."
+      power_loss()
+      expect_no_version_lost(files)
+    }
+
+    waiting = files_now().filter((path, _) => path.starts_with(a_shelf))
+    expect Set.of(waiting.values()) == Set.of(still_waiting)
+  })
+}
+
+test "whatever fails, an original that's replaced isn't lost, and --keep can finish"
+    with scenarios {
+  expect_choice_recovers(to_choose_from, ["Old.", "Other."])
+}
+
+test "whatever fails, what's deleted begins a file that's left, and --keep can finish"
+    with scenarios {
+  expect_choice_recovers([("a.txt", "New"), ("{a_shelf}/cut", "Ne"), ("{a_shelf}/new", "New.")], [])
+}
+
+test "choices and runs at the same time lose no version" with scenarios {
+  with_choices(() => {
+    commands = [
+      "{apply} --keep {a_shelf}/new",
+      "{apply} --keep {a_shelf}/other",
+      "{apply} --keep {a_shelf}/new",
+      apply,
+    ]
+    results = simulate(only: [], () => tasks.map_index(4, at => run_command(commands[at])))
+    for result in results {
+      expect is_not_waiting(result)
+        or result.stderr.lines().all(line => line.ends_with("another program has locked it"))
+    }
+
+    texts = files_now().values().filter(text => is_complete(text))
+    expect texts.sorted() == ["New.", "Old.", "Older.", "Other."]
+  })
+}
+
+// This is more than --keep makes on `to_choose_from`, which `interrupt_keep` checks.
+const many_keep_operations = 500
+
+fn interrupt_keep<R>(operation: Int, meddle: concurrent fn() -> R) -> R? {
+  (_, meddled) =
+    sim.pause_at_file_operation(operation, 1m, () => keep("{a_shelf}/new"), _ => meddle())
+  if operation == many_keep_operations { expect meddled is none }
+  meddled
+}
+
+test "once a writer has the file or its lock file, --keep doesn't replace it" with scenarios {
+  with_choices(() => {
+    name: Str = each("a.txt", "a.txt.lock")
+    met = interrupt_keep(each(1..=many_keep_operations), () => {
+      (try_to_lock(name), read_file("top/a.txt"))
+    })
+
+    expect read_file("top/a.txt")
+      == if met is some((some(_), found)) { found } else { some("New.") }
+  })
+}
+
+// As for a run, the instant between the last look and the deletion remains.
+test "a save that takes no lock is noticed by --keep up to the last instant" with scenarios {
+  with_files([], () => {
+    var losses = 0
+    for operation in 1..=many_keep_operations {
+      write_file("top/a.txt", "Ne")
+      write_file("top/{a_shelf}/new", "New.")
+      _ = interrupt_keep(operation, () => write_file("top/a.txt", "Saved.")) else continue
+      if not files_now().values().has("Saved.") { losses += 1 }
+      on_machine(() => io.remove_tree("top/leftovers-set-aside"))
+    }
+
+    expect losses == 1
+  })
+}
