@@ -50,3 +50,17 @@ for number in range(1000):
 END
 expect_quickly 'Done: restore 70, delete 0, set aside 0, leave 0.' --apply
 expect_quickly 'Nothing was changed. With --apply: restore 0, delete 0, set aside 0, leave 0.'
+
+# What waits at the very bottom is listed, and can be put back.
+python3 - <<'END'
+import os
+for name in ["top"] + ["middle"] * 2999:
+    os.chdir(name)
+os.makedirs("leftovers-set-aside/a.json")
+with open("leftovers-set-aside/a.json/a.json~", "w") as file:
+    file.write("[]")
+END
+"$PROGRAM" top --rules rules --waiting > out || [ $? = 1 ]
+entry=$(sed -n 's/^  \(.*\): 2 bytes, complete$/\1/p' out)
+expect_quickly 'Done: restore 1, delete 0, set aside 0, leave 0.' --keep "$entry" --apply
+expect_quickly 'Waiting: 0.' --waiting

@@ -14,17 +14,22 @@ files *.json
   json
 END
 
-# Runs the cleanup, and checks that it sets something aside, its totals, and that it stayed under 100 MB.
-expect_totals() {
-  python3 - "$PROGRAM" "$1" > out <<'END'
+# Runs the program, and checks a line of its report, that something is left for a person, and that
+# it stayed under 100 MB.
+expect_line() {
+  line=$1
+  shift
+  python3 - "$PROGRAM" --rules rules "$@" > out <<'END'
 import resource, subprocess, sys
 resource.setrlimit(resource.RLIMIT_NOFILE, (64, 64))
-code = subprocess.call([sys.argv[1], sys.argv[2], "--rules", "rules", "--apply"])
+code = subprocess.call(sys.argv[1:])
 assert code == 1, code
 assert resource.getrusage(resource.RUSAGE_CHILDREN).ru_maxrss < 100_000
 END
-  grep -qxF "Done: $2." out || { tail out; exit 1; }
+  grep -qxF "$line" out || { tail out; exit 1; }
 }
+
+expect_totals() { expect_line "Done: $2." "$1" --apply; }
 
 # These are sparse, and the one that's set aside differs only beyond 2 GiB.
 mkdir huge
@@ -37,6 +42,12 @@ expect_totals huge 'restore 2, delete 1, set aside 1, leave 0'
 [ "$(tail -c 3 huge/a.txt)" = 'ab.' ]
 [ -f huge/leftovers-set-aside/a.txt/a.txt.different.tmp ]
 
+entry=leftovers-set-aside/a.txt/a.txt.different.tmp
+printf '.' >> "huge/$entry"
+expect_line "  $entry: 2,147,483,651 bytes, complete, differs from the original" huge --waiting
+expect_line 'Done: restore 1, delete 0, set aside 1, leave 0.' huge --keep "$entry" --apply
+[ "$(tail -qc 3 huge/a.txt huge/leftovers-set-aside/a.txt/a.txt)" = 'ax.ab.' ]
+
 mkdir many
 for i in $(seq 500); do
   printf 'version %s ends.' "$i" > "many/a.txt.whole$i.tmp"
@@ -45,4 +56,9 @@ for i in $(seq 500); do
 done
 expect_totals many 'restore 0, delete 500, set aside 500, leave 0'
 [ "$(ls many/leftovers-set-aside/a.txt | grep -c whole)" = 500 ]
+
+for i in $(seq 500); do printf 'version 7 e' > "many/leftovers-set-aside/a.txt/copy$i"; done
+expect_line 'Waiting: 1000.' many --waiting
+expect_line 'Done: restore 1, delete 500, set aside 0, leave 499.' \
+  many --keep leftovers-set-aside/a.txt/a.txt.whole7.tmp --apply
 rm -r huge many

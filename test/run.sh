@@ -100,3 +100,40 @@ rules=$PWD/rules code=0
 [ ! -s out ]
 grep -q 'set aside for you to sort out' err
 [ -f top/leftovers-set-aside/a.json/a.json.tmp ]
+
+# Runs --keep on an entry under the given command, if any, and checks its exit code.
+expect_keep() {
+  expected_code=$1 entry=$2
+  shift 2
+  code=0
+  "$@" "$PROGRAM" top --rules rules --keep "$entry" --apply > out 2>&1 || code=$?
+  [ "$code" = "$expected_code" ] || { cat out; exit 1; }
+}
+
+# An entry isn't put back while it or its file has a lock. A pipe beside it isn't opened.
+entry=leftovers-set-aside/a.json/a.json.tmp
+mkfifo top/leftovers-set-aside/a.json/pipe
+timeout 20 flock "top/$entry" "$PROGRAM" top --rules rules --waiting > out || [ $? = 1 ]
+grep -qxF "  $entry: 3 bytes, complete, differs from the original" out
+grep -qxF '  leftovers-set-aside/a.json/pipe: not a regular file' out
+for name in a.json "$entry"; do
+  expect_keep 1 "$entry" flock --shared "top/$name"
+  grep -qxF "  leave      pipe: ${name##*/} is locked" out
+done
+expect_keep 1 "$entry" timeout 20
+[ "$(cat top/a.json top/leftovers-set-aside/a.json/a.json)" = '[2][1, 2]' ]
+
+# A name that isn't UTF-8 can be given as it is, or as it's listed.
+for spelling in raw listed; do
+  start_over
+  printf '[3' > "top/$odd"
+  printf '[3]' > "top/$odd~"
+  expect 1 "a.json $odd leftovers-set-aside"
+  entry=leftovers-set-aside/$odd/$odd~
+  if [ "$spelling" = listed ]; then
+    entry=$("$PROGRAM" top --rules rules --waiting | sed -n 's/^  \(.*\): 3 bytes.*/\1/p')
+  fi
+  expect_keep 0 "$entry"
+  expect 0 "a.json $odd"
+  [ "$(cat "top/$odd")" = '[3]' ]
+done
