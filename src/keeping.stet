@@ -7,7 +7,7 @@ import ./completeness { first_failed }
 import ./decisions { Original }
 import ./grouping
 import ./locks { InUse, Ours, Seen }
-import ./obstacles { IncompleteChoice, Obstacle }
+import ./obstacles { Obstacle, PossibleLeftover }
 import ./report { Line, Report }
 import ./rule_file { Rules }
 import ./shelf
@@ -16,6 +16,7 @@ import ./sweep { Mode }
 import ./trail { Trail }
 
 pub data NotWaiting {}
+data Incomplete { failed_check: Text }
 
 // The entry that's named, and all that's waiting for its file. `listing` is that of the file's
 // folder.
@@ -86,14 +87,19 @@ fn keep_entry(
   mode: Mode,
   edit progress: Report,
 ) {
-  var outcome = Outcome {}
-  stopped = obstacles.attempt(edit progress, () => {
-    choose(folder, request, rules, mode, edit outcome) catch InUse(busy) {
-      fail InUse { name: shelf.short_name(request.target, busy.name), sign: busy.sign }
+  var outcome = Outcome {}, reason = "still waiting"
+  choose(folder, request, rules, mode, edit outcome) catch trouble {
+    reason = match trouble {
+      PossibleLeftover(unclear) => unclear.wording()
+      Obstacle(obstacle) => obstacle.wording
+      InUse(busy) => "{shelf.short_name(request.target, busy.name)} {busy.sign.wording}"
+      Incomplete(entry) => "{request.name} fails `{entry.failed_check}`"
+      io.Error(failure) => {
+        progress.print_failure(failure.unquoted())
+        failure.unquoted()
+      }
     }
-  })
 
-  if stopped is not none {
     outcome.planned.retain((name, _) => outcome.done.has(name))
     if outcome.done.is_empty() { outcome.original = none }
   }
@@ -101,7 +107,7 @@ fn keep_entry(
   var lines = List<Line>()
   if outcome.planned.get(request.target) is some(line) { lines.push(line) }
   for entry in request.entries {
-    left = report.left_alone(entry.name, stopped else "still waiting")
+    left = report.left_alone(entry.name, reason)
     lines.push(outcome.planned.get(request.path_of(entry.name)) else left)
   }
 
@@ -149,7 +155,7 @@ fn plan(job: Job, request: Request) -> Choice {
     entries.first_where(entry => entry.name == path) else panic("`find` saw that it's a file")
   file = job.folder.open(path)
   if first_failed(file, job.checks) is some(check) {
-    fail IncompleteChoice { name: request.name, check: check.wording }
+    fail Incomplete { failed_check: check.wording }
   }
 
   var choice = Choice { chosen, original: none, copies: [] }

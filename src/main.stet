@@ -7,6 +7,7 @@ import unix { FileControl }
 import ./actions
 import ./keeping { NotWaiting }
 import ./locks
+import ./promises { is_listing_of }
 import ./rule_file { BadRules, Rules }
 import ./shelf
 import ./sweep
@@ -25,6 +26,10 @@ data Options {
 
 Options is cli.Cli {
   folder as "FOLDER", rules as "--rules FILE", keep as "--keep PATH"
+}
+
+fn Options.mode(self) -> sweep.Mode {
+  if @waiting { :list_waiting } else if @apply { :apply } else { :preview }
 }
 
 // These are all of the ways in which the program touches a file. None of them overwrites one.
@@ -65,9 +70,7 @@ claim never uses actions.clear_shelf except [keeping.choose]
 
 // That's given the rules that were parsed from the user's file, and the folder's whole listing.
 claim before sweep.settle(folder, _, listing, _, rules, _, _) {
-  are_users_rules(rules) and any io.Folder.list(listed, path) returned entries {
-    listed.handle == folder.handle and path == "" and entries == listing
-  }
+  are_users_rules(rules) and is_listing_of(folder, listing)
 }
 
 spec fn are_users_rules(rules: Rules) -> Bool {
@@ -107,13 +110,7 @@ fn main() -> u8 {
 
   // Even a preview opens it to edit, since it takes an exclusive lock to notice a shared one.
   top = io.Folder.open_to_edit(options.folder.path()) catch e { return refuse(e.unquoted()) }
-  if options.waiting {
-    listed = sweep.sweep(top, rules, :list_waiting)
-    listed.print_total_waiting()
-    return listed.exit_code()
-  }
-
-  mode: sweep.Mode = if options.apply { :apply } else { :preview }
+  mode = options.mode()
   outcome = if options.keep is some(path) {
     keeping.keep(top, rules, path, mode) catch NotWaiting(_) {
       return refuse("{path} isn't waiting as a regular file. List what is with --waiting.")
@@ -122,7 +119,12 @@ fn main() -> u8 {
     sweep.sweep(top, rules, mode)
   }
 
-  outcome.print_summary(is_applied: options.apply)
+  if options.waiting {
+    outcome.print_total_waiting()
+  } else {
+    outcome.print_summary(is_applied: options.apply)
+  }
+
   outcome.exit_code()
 }
 

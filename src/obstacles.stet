@@ -16,8 +16,7 @@ pub table Obstacle | wording: Str {
 // A group can't be judged without this leftover, which could also be another file's.
 pub data PossibleLeftover { name: Text }
 
-// The entry that --keep names fails this check.
-pub data IncompleteChoice { name: Text, check: Text }
+pub fn PossibleLeftover.wording(self) -> Text { "{@name} may be a leftover of this file too" }
 
 // Returns the checks for the group's file, or fails if the group has to be left whatever its files
 // hold, and whoever has locked them.
@@ -32,27 +31,6 @@ pub fn admit(folder: io.Folder, group: Group, rules: Rules) -> [Check] {
   }
 
   checks
-}
-
-// Does the work on a group. If that stops, returns the reason for leaving the rest of it.
-pub fn attempt(
-  edit progress: Report,
-  work: fn() fails PossibleLeftover | IncompleteChoice | Obstacle | InUse | io.Error,
-) -> Text? {
-  work() catch trouble {
-    return match trouble {
-      PossibleLeftover(unclear) => "{unclear.name} may be a leftover of this file too"
-      IncompleteChoice(entry) => "{entry.name} fails `{entry.check}`"
-      Obstacle(obstacle) => obstacle.wording
-      InUse(busy) => "{busy.name} {busy.sign.wording}"
-      io.Error(failure) => {
-        progress.print_failure(failure.unquoted())
-        failure.unquoted()
-      }
-    }
-  }
-
-  none
 }
 
 // Two runs would take each other's locks for a writer's. Each folder has its own lock, since they

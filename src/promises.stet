@@ -9,6 +9,12 @@ import ./names { is_leftover_of, is_lock_file_of, is_marker_of, leads_to, may_be
 import ./rule_file { Rules }
 import ./shelf
 
+pub spec fn is_listing_of(folder: io.Folder, listing: [io.Entry]) -> Bool {
+  any io.Folder.list(listed, path) returned entries {
+    listed.handle == folder.handle and path == "" and entries == listing
+  }
+}
+
 // It's the intended file itself, or a leftover of it.
 pub spec fn is_of_file(listing: [io.Entry], rules: Rules, name: Str, file: Str) -> Bool {
   name == file or is_leftover_of(rules, listing, name, file)

@@ -4,16 +4,18 @@ import io
 import ./actions { Job }
 import ./decisions { Fate, Original }
 import ./grouping { Group }
-import ./locks { Held, Ours, Seen }
+import ./locks { Held, InUse, Ours, Seen }
 import ./names { is_leftover_of }
-import ./promises { has_no_rival, holds_lock_files, is_of_file, is_set_up, is_unopposed }
+import ./promises {
+  has_no_rival, holds_lock_files, is_listing_of, is_of_file, is_set_up, is_unopposed,
+}
 import ./report { Line, Report, join }
 import ./rule_file { Rules }
 import ./shelf
 import ./survey { Survey }
 import ./trail { Trail }
 import ./newcomers
-import ./obstacles
+import ./obstacles { Obstacle, PossibleLeftover }
 import ./waiting
 
 part proofs/sweep
@@ -22,6 +24,9 @@ pub type Mode = preview | apply | list_waiting
 
 pub fn sweep(top: io.Folder, rules: Rules, mode: Mode) -> Report {
   claim before carry_out(_, _, _, _, _) { mode is :apply }
+  claim before settle(folder, _, listing, _, used, _, _) {
+    identical(used, rules) and is_listing_of(folder, listing)
+  }
 
   // A folder that's pending has its parent's depth, and its own name.
   var progress = Report.new(), trail = Trail.new(top), pending = List<(Size, Text)>()
@@ -64,6 +69,9 @@ fn sweep_folder(
   edit progress: Report,
 ) {
   claim before carry_out(_, _, _, _, _) { mode is :apply }
+  claim before settle(within, _, listing, _, used, _, _) {
+    within.handle == folder.handle and listing == entries and identical(used, rules)
+  }
 
   found = grouping.group(rules, entries)
   for leftover in found.ambiguous {
@@ -106,11 +114,17 @@ fn sweep_group(
   proved require is_grouped(group, listing, rules)
 
   var outcome = Outcome {}
-  stopped = obstacles.attempt(edit progress, () => {
-    settle(folder, group, listing, listed, rules, mode, edit outcome)
-  })
+  settle(folder, group, listing, listed, rules, mode, edit outcome) catch trouble {
+    reason: Text = match trouble {
+      PossibleLeftover(unclear) => unclear.wording()
+      Obstacle(obstacle) => obstacle.wording
+      InUse(busy) => "{busy.name} {busy.sign.wording}"
+      io.Error(failure) => {
+        progress.print_failure(failure.unquoted())
+        failure.unquoted()
+      }
+    }
 
-  if stopped is some(reason) {
     outcome.planned.retain(line => outcome.done.has(line.name))
     for leftover in group.leftovers {
       if not outcome.done.has(leftover.name) {
