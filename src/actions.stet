@@ -136,28 +136,30 @@ pub fn set_aside(job: Job, leftover: Seen, reason: Str) {
       and is_locked_by_us(held, job.ours())
   }
 
-  // The leftover goes beside its file's note, which has a line with its new name and the reason.
   claim before io.Folder.rename_new(within, from, to, _, into) {
     within.handle == job.folder.handle
       and into is none
       and from == leftover.name
-      and any shelf.free_name(_, _, _) returned name {
-        to == "leftovers-set-aside/{job.target}/{name}"
-          and name != "WHY.txt"
-          and (from.has('/') or not name.has('/'))
-          and any io.Folder.append_lines(noted_in, note, line, _) returned _ {
-            noted_in.handle == job.folder.handle
-              and note == "leftovers-set-aside/{job.target}/WHY.txt"
-              and line.ends_with(
-                " {replace_control_chars(name)}: {replace_control_chars(reason)}\n"
-              )
-          }
-      }
+      and is_noted(job, from, to, reason)
   }
 
   held = locks.hold_again(job.folder, leftover, job.ours())
   destination = add_to_note(job, leftover.name, reason, job.ours_with(held))
   move_held(job, held, destination)
+}
+
+// The file goes beside its own note, which has a line with its new name and the reason.
+spec fn is_noted(job: Job, from: Str, to: Str, reason: Str) -> Bool {
+  any shelf.free_name(_, _, _) returned name {
+    to == "leftovers-set-aside/{job.target}/{name}"
+      and name != "WHY.txt"
+      and (from.has('/') or not name.has('/'))
+      and any io.Folder.append_lines(noted_in, note, line, _) returned _ {
+        noted_in.handle == job.folder.handle
+          and note == "leftovers-set-aside/{job.target}/WHY.txt"
+          and line.ends_with(" {replace_control_chars(name)}: {replace_control_chars(reason)}\n")
+      }
+  }
 }
 
 // Saves why a file is about to be set aside, and returns the path that it's to have.
@@ -199,18 +201,63 @@ pub type Ousting = delete(Seen) | set_aside(Seen, reason: Text)
 // An entry's name here is its path from the job's folder. The copies equal or begin the chosen one.
 pub data Choice { chosen: Seen, original: Ousting?, copies: List<Seen> }
 
+pub spec fn Choice.deletes(self, name: Str) -> Bool {
+  (@original is some(:delete(original)) and original.name == name)
+    or any entry in @copies { entry.name == name }
+}
+
 // Makes a waiting entry the file, and adds the names of all that it deletes or moves to `done`. The
 // entry moves last, so that the same command can finish what was interrupted.
 pub fn put_back(job: Job, choice: Choice, edit done: Set<Text>) {
+  // Choosing a version never loses another: the chosen entry has all of the bytes that are deleted.
+  claim before remove_held(used, held, _) {
+    identical(used, job)
+      and choice.deletes(held.seen.name)
+      and is_redundant(job, held.seen.name, choice.chosen.name)
+  }
+
+  // It and its whole path are on the disk first, and both files are locked.
+  claim before remove_held(_, held, keeper) {
+    is_named(keeper, job.folder, choice.chosen.name)
+      and is_locked_by_us(keeper, job.ours())
+      and is_locked_by_us(held, job.ours_with(keeper))
+      and (any io.File.sync(file) returned _ { file.handle == keeper.file.handle })
+      and was_synced(job.folder, "leftovers-set-aside/{job.target}")
+      and was_synced(job.folder, "leftovers-set-aside")
+      and was_synced(job.folder, "")
+  }
+
+  // Only the chosen entry is put in place, and only if it's complete. The one other move is the
+  // original's, to its note.
+  claim before move_held(used, held, destination) {
+    identical(used, job)
+      and if destination == job.target {
+        is_named(held, job.folder, choice.chosen.name)
+          and is_locked_by_us(held, job.ours())
+          and is_complete_file(job.folder, choice.chosen.name, job.checks)
+      } else {
+        choice.original is some(:set_aside(original, reason))
+          and is_named(held, job.folder, original.name)
+          and is_noted(job, job.target, destination, reason)
+      }
+  }
+
+  // Nothing changes if an original that's to be set aside can't be added to the note.
+  claim before remove_held(_, _, _) {
+    choice.original is not some(:set_aside(_, _)) or add_to_note returned _
+  }
+
   // The original stays locked throughout, as if it were a lock file of the entry's.
   keeper =
     locks.hold_again(job.folder, Seen { ..choice.chosen, lock_files: [job.target] }, job.ours())
   require_complete(keeper, job.checks)
+  prove keeper.file.name == job.folder.name_of(choice.chosen.name)
+  prove is_complete_file(job.folder, choice.chosen.name, job.checks)
   require_writable_shelf(job)
 
   // This comes first, since nothing may change if the note can't be added to.
-  destination: Text? = if choice.original is some(:set_aside(_, reason)) {
-    add_to_note(job, job.target, reason, job.ours_with(keeper))
+  noted: (Seen, Text)? = if choice.original is some(:set_aside(original, reason)) {
+    (copy original, add_to_note(job, job.target, reason, job.ours_with(keeper)))
   } else {
     none
   }
@@ -222,6 +269,8 @@ pub fn put_back(job: Job, choice: Choice, edit done: Set<Text>) {
   job.folder.sync()
 
   for entry in choice.copies {
+    invariant is_complete_file(job.folder, choice.chosen.name, job.checks)
+
     delete_copy(job, keeper, entry)
     done.add(entry.name)
   }
@@ -231,13 +280,19 @@ pub fn put_back(job: Job, choice: Choice, edit done: Set<Text>) {
   if choice.original is some(:delete(original)) {
     delete_copy(job, keeper, original)
     done.add(job.target)
-  } else if choice.original is some(:set_aside(original, _)) and destination is some(path) {
-    move_held(job, locks.hold_again(job.folder, original, job.ours_with(keeper)), path)
+  } else if noted is some((original, destination)) {
+    move_held(job, locks.hold_again(job.folder, original, job.ours_with(keeper)), destination)
     done.add(job.target)
   }
 
   move_into_place(job, keeper)
   done.add(choice.chosen.name)
+}
+
+spec fn was_synced(folder: io.Folder, path: Str) -> Bool {
+  any io.Folder.sync(within, synced) returned _ {
+    within.handle == folder.handle and synced == path
+  }
 }
 
 // Otherwise the original could be deleted for an entry that can't then be moved, as after a run by
@@ -251,6 +306,19 @@ fn require_writable_shelf(job: Job) {
 
 // Removes a file's set-aside folder if nothing is waiting in it, and then the shelf if it's empty.
 pub fn clear_shelf(folder: io.Folder, target: Str) {
+  // The only file that goes is the note, once it has nothing left to explain.
+  claim before io.Folder.remove(within, path, _) {
+    within.handle == folder.handle
+      and path == "leftovers-set-aside/{target}/WHY.txt"
+      and any shelf.has_waiting(asked_in, file) returned false {
+        asked_in.handle == folder.handle and file == target
+      }
+  }
+
+  claim before io.Folder.remove_folder_if_empty(_, path, _) {
+    path == "leftovers-set-aside/{target}" or path == "leftovers-set-aside"
+  }
+
   if shelf.has_waiting(folder, target) { return }
   folder.remove(shelf.note_for(target))
   _ = folder.remove_folder_if_empty(shelf.folder_for(target))

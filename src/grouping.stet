@@ -91,11 +91,17 @@ pub fn group(rules: Rules, entries: [io.Entry], wanted: Str? = none) -> Grouping
 }
 
 pub fn group_of(rules: Rules, entries: [io.Entry], target: Str) -> Group {
+  claim result.target == target
+    and result.has_its_leftovers(rules, entries)
+    and result.has_its_guards(rules, entries)
+
   found = group(rules, entries, wanted: target)
   found.groups.first_where(each => each.target == target) else panic("it was asked for")
 }
 
 pub fn is_named_like_leftover(rules: Rules, name: Str) -> Bool {
+  claim result == is_leftover_name(rules, name)
+
   not leftover_readings(rules, name).is_empty()
 }
 

@@ -3,11 +3,13 @@ import io
 import printf
 import ./actions { Choice, Job }
 import ./comparing { compare }
-import ./completeness { first_failed }
+import ./completeness { first_failed, is_complete_file }
 import ./decisions { Original }
 import ./grouping
-import ./locks { InUse, Ours, Seen }
+import ./locks { InUse, Ours, Seen, was_free }
+import ./names { is_lock_file_of }
 import ./obstacles { Obstacle, PossibleLeftover }
+import ./promises { is_listing_of, is_set_up, is_unopposed }
 import ./report { Line, Report }
 import ./rule_file { Rules }
 import ./shelf
@@ -25,6 +27,10 @@ data Request { listing: List<io.Entry>, target: Text, entries: List<io.Entry>, n
 fn Request.path_of(self, name: Str) -> Text { shelf.path_for(@target, name) }
 
 pub fn keep(top: io.Folder, rules: Rules, spelled: Str, mode: Mode) -> Report {
+  claim before choose(folder, request, used, used_mode, _) {
+    is_listing_of(folder, request.listing) and identical(used, rules) and used_mode == mode
+  }
+
   parts = spelled.split('/').list()
   [.., shelf_name, target, name] = parts else fail NotWaiting {}
   if shelf_name != shelf.folder_name { fail NotWaiting {} }
@@ -115,6 +121,30 @@ fn keep_entry(
 }
 
 fn choose(folder: io.Folder, request: Request, rules: Rules, mode: Mode, edit outcome: Outcome) {
+  claim before actions.put_back(job, _, _) {
+    mode is :apply and job.target == request.target and is_set_up(folder, rules, job)
+  }
+
+  // Only the file's original and entries are touched, and not at all for an incomplete choice.
+  claim before actions.put_back(job, choice, _) {
+    request.allows(choice) and is_complete_file(job.folder, choice.chosen.name, job.checks)
+  }
+
+  // The file isn't in use, and nor is any entry. Its lock files are held throughout.
+  claim before actions.put_back(_, _, _) {
+    is_unopposed(folder, request.listing, rules, request.target) and request.was_free(folder)
+  }
+
+  claim before actions.put_back(job, _, _) {
+    every entry in request.listing {
+      if is_lock_file_of(rules, entry, request.target) { job.holds(entry.name) }
+    }
+  }
+
+  claim before actions.clear_shelf(within, target) {
+    actions.put_back returned _ and within.handle == folder.handle and target == request.target
+  }
+
   // Whatever makes a run leave the group stops this too.
   group = grouping.group_of(rules, request.listing, request.target)
   checks = obstacles.admit(folder, group, rules)
@@ -124,9 +154,27 @@ fn choose(folder: io.Folder, request: Request, rules: Rules, mode: Mode, edit ou
 
   lock_files = locks.hold_lock_files(folder, group.lock_files, Ours {})
   found = survey.examine(folder, group, checks, Ours { lock_files })
+  prove group.markers.is_empty() and group.possible_leftover is none
+  prove survey.was_idle(folder, group)
+  prove every name in group.lock_files { was_free(folder, name) }
+  prove every name: Text {
+    every stem: Text {
+      if group.has_lock_file(name, stem) { was_free(folder, name) }
+    }
+  }
+
+  prove every name: Text {
+    if group.has_leftover(name) { was_free(folder, name) }
+  }
+
+  prove is_unopposed(folder, request.listing, rules, group.target)
 
   listed = Set.of(request.listing.map(entry => entry.name))
   job = Job { folder, rules, listed, target: request.target, checks, lock_files }
+  prove names.leads_to(rules, group.target, group.target)
+  prove every entry in request.listing { group.heeds(rules, entry, group.target) }
+  prove every name in group.lock_files { job.holds(name) }
+
   choice = plan(job, request)
   outcome.original = found.original
   outcome.planned = explain(request, choice)
@@ -136,20 +184,42 @@ fn choose(folder: io.Folder, request: Request, rules: Rules, mode: Mode, edit ou
   }
 }
 
+spec fn Request.allows(self, choice: Choice) -> Bool {
+  choice.chosen.name == "leftovers-set-aside/{@target}/{@name}"
+    and (every seen in choice.copies { @has_file(seen.name) })
+    and match choice.original {
+      none => true
+      some(:delete(original) | :set_aside(original, _)) => original.name == @target
+    }
+}
+
+spec fn Request.has_file(self, path: Str) -> Bool {
+  any entry in @entries {
+    entry.stat.kind is :file and path == "leftovers-set-aside/{@target}/{entry.name}"
+  }
+}
+
+spec fn Request.was_free(self, folder: io.Folder) -> Bool {
+  every entry in @entries {
+    if entry.stat.kind is :file {
+      was_free(folder, "leftovers-set-aside/{@target}/{entry.name}")
+    }
+  }
+}
+
 // Like a survey, this only proposes, and lets each lock go at once.
 fn plan(job: Job, request: Request) -> Choice {
+  proved require job.target == request.target
+  claim if succeeds { request.allows(result) and request.was_free(job.folder) }
+  claim if succeeds { is_complete_file(job.folder, result.chosen.name, job.checks) }
+
   // Someone may have opened an entry where it waits, to see which one to choose.
   if grouping.marker_among(job.rules, request.entries) is some(name) {
     fail InUse { name, sign: :marker }
   }
 
   ours = Ours { lock_files: job.lock_files }
-  var entries = List<Seen>()
-  for entry in request.entries {
-    if entry.stat.kind is not :file { continue }
-    entries.push(locks.hold(job.folder, request.path_of(entry.name), ours).seen)
-  }
-
+  entries = examine_entries(job.folder, request, ours)
   path = request.path_of(request.name)
   chosen =
     entries.first_where(entry => entry.name == path) else panic("`find` saw that it's a file")
@@ -168,12 +238,34 @@ fn plan(job: Job, request: Request) -> Choice {
   }
 
   for entry in entries {
+    invariant request.allows(choice) and choice.chosen.name == path
+
     if entry.name != path and compare(job.folder.open(entry.name), file) is :covered {
       choice.copies.push(entry)
     }
   }
 
   choice
+}
+
+// Returns the entries that are regular files, or fails if one is in use.
+fn examine_entries(folder: io.Folder, request: Request, ours: Ours) -> List<Seen> {
+  claim if succeeds {
+    request.was_free(folder) and every seen in result { request.has_file(seen.name) }
+  }
+
+  var found = List<Seen>()
+  for done, entry in request.entries {
+    invariant every seen in found { request.has_file(seen.name) }
+    invariant every earlier in request.entries[..done] {
+      if earlier.stat.kind is :file { was_free(folder, request.path_of(earlier.name)) }
+    }
+
+    if entry.stat.kind is not :file { continue }
+    found.push(locks.hold(folder, request.path_of(entry.name), ours).seen)
+  }
+
+  found
 }
 
 // Returns a line for each file that changes, by its path.

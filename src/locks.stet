@@ -244,6 +244,8 @@ pub fn hold_again(folder: io.Folder, seen: Seen, ours: Ours) -> Held {
       and every name in seen.lock_files { is_among(ours, result.lock_files, folder, name) }
   }
 
+  claim if succeeds { result.file.name == folder.name_of(seen.name) }
+
   held = hold_with(folder, seen.name, seen.lock_files, ours)
   if held.seen.stat != seen.stat { fail InUse { name: seen.name, sign: :changed } }
   held

@@ -68,9 +68,13 @@ claim never uses sweep.carry_out except [sweep.settle]
 claim never uses actions.put_back except [keeping.choose]
 claim never uses actions.clear_shelf except [keeping.choose]
 
-// That's given the rules that were parsed from the user's file, and the folder's whole listing.
+// Each is given the rules that were parsed from the user's file, and the folder's whole listing.
 claim before sweep.settle(folder, _, listing, _, rules, _, _) {
   are_users_rules(rules) and is_listing_of(folder, listing)
+}
+
+claim before keeping.choose(folder, request, rules, _, _) {
+  are_users_rules(rules) and is_listing_of(folder, request.listing)
 }
 
 spec fn are_users_rules(rules: Rules) -> Bool {
@@ -87,11 +91,16 @@ spec fn are_users_rules(rules: Rules) -> Bool {
 claim never uses FileControl.flock except [locks.hold, io.Folder.lock, io.Folder.append_lines]
 claim never uses Disk.lock except [locks.hold, io.Folder.lock, io.Folder.append_lines]
 
-// Nothing changes without --apply.
-claim before sweep.carry_out(_, _, _, _, _) { is_asked_to_apply() }
+// Nothing changes without --apply. What's waiting only changes with --keep, and leftovers only
+// without it.
+claim before sweep.carry_out(_, _, _, _, _) { is_asked_to_apply(with_keep: false) }
+claim before actions.put_back(_, _, _) { is_asked_to_apply(with_keep: true) }
+claim before actions.clear_shelf(_, _) { is_asked_to_apply(with_keep: true) }
 
-spec fn is_asked_to_apply() -> Bool {
-  any cli.read<Options>(_, _, _, _, _) returned options { options.apply }
+spec fn is_asked_to_apply(with_keep: Bool) -> Bool {
+  any cli.read<Options>(_, _, _, _, _) returned options {
+    options.apply and (options.keep is not none) == with_keep
+  }
 }
 
 fn main() -> u8 {

@@ -80,6 +80,17 @@ table Relation | wording: Str {
 }
 
 fn relate(entry: io.File, original: io.File) -> Relation {
+  claim never uses files except [files.read]
+  claim every contents: List<u8> {
+    every in_place: List<u8> {
+      if succeeds and io.holds(entry.name, contents) and io.holds(original.name, in_place) {
+        (result is :covered) == in_place.starts_with(contents)
+          and (result is :different)
+            == (not in_place.starts_with(contents) and not contents.starts_with(in_place))
+      }
+    }
+  }
+
   if compare(entry, original) is :covered { return :covered }
   if compare(original, entry) is :covered { :longer } else { :different }
 }
