@@ -5,8 +5,10 @@ groups them by the file that they were meant to become, checks whether their wri
 work, and compares their contents. Then it deletes redundant copies, restores missing originals, and
 sets doubtful cases aside with an explanation.
 
-    leftovers FOLDER --rules FILE            # shows what it would do, in FOLDER and below
-    leftovers FOLDER --rules FILE --apply    # does it
+    leftovers FOLDER --rules FILE                        # shows what it would do, in FOLDER and below
+    leftovers FOLDER --rules FILE --apply                # does it
+    leftovers FOLDER --rules FILE --waiting              # lists what's been set aside
+    leftovers FOLDER --rules FILE --keep PATH [--apply]  # makes one of those the file
 
 `stet build` builds it as tmp/main. To try it:
 
@@ -25,12 +27,67 @@ which prints:
     Done: restore 1, delete 1, set aside 1, leave 0.
     What was set aside is in leftovers-set-aside, beside each file.
 
-It exits with 0 if nothing needs you, 1 if something is set aside or left, 2 for a mistake in the
-command line or the rules, and 3 if a file or folder couldn't be read, locked or changed. If its
-report can't be written, it stops there with 101, or with 141 for a closed pipe.
+It exits with 0 if nothing needs you, 1 if something is set aside, left or still waiting, 2 for a
+mistake in the command line or the rules, and 3 if a file or folder couldn't be read, locked or
+changed. If its report can't be written, it stops there with 101, or with 141 for a closed pipe.
 
 A FOLDER that is, or is inside, a folder named exactly `leftovers-set-aside` is refused with 2, in a
 preview too. That goes by where it really is, however it's spelled or linked.
+
+## From a crash to a clean folder
+
+Say that a crash has left a broken file, and a good backup of it:
+
+    mkdir tmp/crash
+    printf '[1,'   > tmp/crash/a.json
+    printf '[1,2]' > tmp/crash/a.json.bak
+
+1. Clean up. A run never replaces an original, so this sets the backup aside:
+
+       tmp/main tmp/crash --rules example.rules --apply
+
+   Until you've dealt with it, each later run exits with 1, and ends with
+   `Waiting from earlier runs: 1. List them with --waiting.`
+
+2. See what's waiting:
+
+       tmp/main tmp/crash --rules example.rules --waiting
+
+       a.json (incomplete: fails `json`)
+         leftovers-set-aside/a.json/a.json.bak: 5 bytes, complete, goes on from the original
+       Waiting: 1.
+
+3. Choose a version, by the path that's listed. Leave out `--apply` for a preview.
+
+       tmp/main tmp/crash --rules example.rules --keep leftovers-set-aside/a.json/a.json.bak --apply
+
+       a.json (incomplete: fails `json`)
+         delete     a.json: 3 bytes, equals or begins a.json.bak
+         restore    a.json.bak: 5 bytes, chosen by you
+       Done: restore 1, delete 1, set aside 0, leave 0.
+
+4. Versions that differ from the one in place go on waiting. Once you're sure that you don't want
+   them, remove their folder, `leftovers-set-aside/FILE`, yourself. Here there are none, so tmp/crash
+   has just a.json, and a run exits with 0.
+
+A file's *waiting* entries are everything directly in its set-aside folder, except WHY.txt. `--waiting`
+changes nothing and ignores locks, and can't be given with `--keep` or `--apply`. It says whether each
+entry is `complete`, fails a check or is `unchecked`, and whether it `equals or begins`, `goes on from`
+or `differs from` the original.
+
+`--keep` takes a regular file that `--waiting` lists, spelled just so, and refuses any other PATH with
+2. Write `--keep=PATH` if it begins with a dash. Leftovers beside the file stay as they are.
+
+| Verdict | For |
+|-|-|
+| restore | The entry that you chose. |
+| delete | The original, and any other entry, if it equals or begins that one. |
+| set aside | Any other original, under its own name, or with a number if that's taken. WHY.txt says why. |
+| leave | Any other entry. If none is left, the set-aside folder goes, with its WHY.txt. |
+
+Nothing changes if a run would leave the file's group, if an entry is locked or open for writing, if
+the one that you chose is incomplete, or if the original can't be added to WHY.txt. If `--keep` is
+interrupted, the file may be missing until you run the same command again.
 
 ## What becomes of a leftover
 
@@ -86,7 +143,7 @@ The proofs start from the rules as they were parsed, and from each folder as it 
 say of contents supposes that nobody rewrites a file while it's being read, and what they say of
 fcntl locks is about offsets below 2^61.
 
-Proved:
+Proved of a run without `--keep`:
 - Only a leftover is deleted or moved: a regular file whose name your rules give to just one file.
   It's never an original, a lock file or a marker.
 - "Complete" means passing every check of the first `files` line that matches the intended file, and
@@ -106,28 +163,46 @@ Proved:
   before the change found the same file under its name.
 - A leftover is set aside only after a line with its new name and its reason has been added to its
   own file's WHY.txt, and it moves into that note's folder.
+
+Proved of `--keep`, once it has found the entry that PATH names and those beside it:
+- Only that entry is put in place, and only if it's complete by its file's checks. The one other file
+  that may move is the original, to its set-aside folder, after a line with its new name and its reason
+  has been added to WHY.txt. Then nothing is deleted before that line has been added.
+- Apart from WHY.txt, only the original or another of those entries is deleted. That's only if its bytes
+  equal or begin the chosen entry's, while both are locked, and after the chosen entry and its folders
+  have been synced.
+- Nothing changes if the file has a marker or an unclear leftover beside it. Nor does it if someone else
+  had a lock on the original, a leftover, a lock file or a regular entry when that was tried. The lock
+  files that are named after the file are held during every change.
+- WHY.txt is removed only after the entry is in place, and a look has found nothing else in its folder.
+
+Proved of every command:
 - A WHY.txt is added to only if the last look found that it was missing, or had no other hard link.
-- Files are changed only by those deletions, by moves that refuse to replace anything, and by making
-  those folders and adding to those notes. None of that happens without `--apply`.
+- Files are changed only by those deletions, by moves that refuse to replace anything, by making and
+  removing empty set-aside folders, and by adding to those notes. None of that happens without
+  `--apply`.
+- The comparison behind `--waiting` tells rightly whether an entry equals or begins the original, goes
+  on from it, or differs.
 
 That the copy which is kept isn't the one being deleted is checked on every deletion. The claims are
-in src/main.stet, on `settle` and `carry_out` in src/sweep.stet, and in src/actions.stet, and
-`stet prove --list-claims` prints them. They take the library's file calls and wildcards on trust,
-and that a lock lasts until its file is closed.
+in src/main.stet, on `settle` and `carry_out` in src/sweep.stet, on `choose` in src/keeping.stet, and
+in src/actions.stet, and `stet prove --list-claims` prints them. They take the library's file calls
+and wildcards on trust, and that a lock lasts until its file is closed.
 
 Only tested:
 - That anything is done at all. The proofs say when a file mustn't be changed, and a program that
   left everything would meet them.
 - Reading the rules file and its patterns, and which folders are entered or refused.
+- Finding and counting what's waiting, which entry a PATH names, and markers among the entries.
 - The report, the exit code, and the wording of a reason.
 - That a run never takes its own lock for another program's.
 - Noticing writers that take no lock, locks at higher offsets, and files that appear during a run.
 - What's left after a kill, a power cut or a failing disk, which are tried at a run's file
   operations, and what happens beside other runs.
 
-Whole runs are tested against a simple model, `json` against the library's parser, and example.rules
-on archives and pictures that are cut at every byte. Scripts try real locks, files of 2 GiB, and trees
-that are 3,000 folders deep.
+Whole runs, `--waiting` and `--keep` are tested against simple models, `json` against the library's
+parser, and example.rules on archives and pictures that are cut at every byte. Scripts try real locks,
+files of 2 GiB, and trees that are 3,000 folders deep.
 
 ## What it can't notice
 
@@ -137,7 +212,7 @@ that are 3,000 folders deep.
 - A file that's made after its folder was listed is looked up by name alone, so it's only seen if its
   pattern has no `{random}` or `{number}`. It has to be a lock file or a marker that's named after the
   intended file or a leftover that the change needs, or a leftover that's named directly after the
-  file that's being restored.
+  file that's being restored. One that's made among the waiting entries isn't seen as a guard.
 - A lock that's taken after a group was examined only stops the changes that need that file.
 - An fcntl lock that begins at offset 3 * 2^61 or beyond isn't seen, though a file that's open for
   writing still is.
