@@ -247,6 +247,10 @@ pub fn put_back(job: Job, choice: Choice, edit done: Set<Text>) {
     choice.original is not some(:set_aside(_, _)) or add_to_note returned _
   }
 
+  claim if succeeds {
+    any move_held(_, _, destination) returned _ { destination == job.target }
+  }
+
   // The original stays locked throughout, as if it were a lock file of the entry's.
   keeper =
     locks.hold_again(job.folder, Seen { ..choice.chosen, lock_files: [job.target] }, job.ours())
