@@ -1,9 +1,12 @@
 # Notes
 
 ## Open questions
-- Should `--keep` work for a file whose own name the rules take for a leftover's, such as a.txt~ under
-  `files *`? Only a change of rules leads there. For now its entries are left, since its guards are
-  another file's, and the next run would move or delete what was put in place.
+- Should a recent leftover that's in use hold up the older leftovers of its file? For now it does, as
+  any file of a group does: a save that's under way may still need its backup, which keeps the old
+  file's time. So the older ones are left, and the exit code is 1. The same goes for a recent one
+  whose name is unclear, and, with 3, for one that can't be opened to try its locks.
+- Should an older leftover be deleted because it begins a longer, complete one that's recent? For now
+  it is, by rule 2, though the program that wrote the recent one may yet discard it.
 
 ## Rules that must always hold
 1. The only complete copy of my file is never deleted, even if the power fails during the cleanup.
@@ -15,7 +18,7 @@
    move or delete one file's original and its waiting entries.
 5. A missing file is restored only from a complete copy, and never while a different complete file
    beside it may be a leftover of it. "May be" comes after the preferences among a name's readings
-   that README.md gives. Rivals don't stop `--keep`.
+   that README.md gives. A recent leftover is a rival like any other. Rivals don't stop `--keep`.
 6. Whatever is set aside comes with an explanation.
 7. Nothing changes unless I ask for it.
 8. What's been set aside stays as it is until I deal with it, by hand or with `--keep`.
@@ -23,6 +26,7 @@
 10. Choosing a version never loses another. Even after a kill or a power cut, the bytes of the
     original and of every entry still equal or begin a file that's in place or waiting.
 11. `--keep` puts only the complete entry that I named in place, and never while its file is in use.
+12. With `--older-than`, a recent leftover stays just where it is, with all of its bytes.
 
 ## Other rules
 - A complete leftover that begins a longer complete file is redundant, so it's deleted.
@@ -40,7 +44,7 @@
   reading, even where a leftover of that name would be given to just one of them.
 - A backup whose original was deleted on purpose looks like any other, and is restored.
 - A restored or set-aside file is renamed, so it keeps its own permissions, owner and times. Of equal
-  copies, the first by name is the one that's kept.
+  copies, the first by name is the one that's kept, except that older ones come before recent ones.
 - If a set-aside file's name is taken, it gets a number, as in a.txt~.2. Folders named
   leftovers-set-aside below FOLDER aren't cleaned, and only `--keep` removes anything from them.
 - Nothing is set aside while its WHY.txt is locked, is open for writing or has another hard link.
@@ -67,7 +71,13 @@
   be given as it was printed, unless another name in its folder prints the same.
 - In a reason, `--keep` calls an entry by its bare name. A marker in the set-aside folder that's named
   after an entry counts as a lock on that entry.
+- `--keep` changes nothing for a file whose own name the rules take for a leftover's, such as a.txt~
+  under `files *`.
 - A replaced original is numbered if its name was taken when `--keep` began, even by the chosen entry.
 - `--keep` puts the chosen entry in place last, just after the original has gone. If it's stopped
   between the two, the file is missing until the same command is run again. If it's stopped after
   that, a set-aside folder may stay with nothing waiting in it.
+- A file with only recent leftovers isn't opened, and a folder with only recent ones isn't locked.
+- `Too recent to touch` counts unclear leftovers too, and those in a folder that's skipped for its lock.
+- A leftover is recent if it was so when its folder was listed, or when it was examined. One that's
+  written to during a run may instead be reported as left, because it's in use or has changed.
