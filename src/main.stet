@@ -1,10 +1,11 @@
-// leftovers FOLDER --rules FILE [--keep PATH] [--apply]
+// leftovers FOLDER --rules FILE [--older-than AGE | --keep PATH] [--apply]
 // leftovers FOLDER --rules FILE --waiting
 import cli
 import io
 import system { Disk }
 import unix { FileControl }
 import ./actions
+import ./ages { Age }
 import ./keeping { NotWaiting }
 import ./locks
 import ./promises { is_listing_of }
@@ -16,16 +17,21 @@ import ./sweep
 // and below it.
 data Options {
   folder: cli.File,
-  rules: cli.File,  // how leftovers are named, and how to recognize a complete file
-  apply: Bool,      // make the changes; without this, they're only shown
-  waiting: Bool,    // just list what earlier runs have set aside
-  keep: Text?,      // just make this entry, as --waiting lists it, the file
+  rules: cli.File,   // how leftovers are named, and how to recognize a complete file
+  apply: Bool,       // make the changes; without this, they're only shown
+  older_than: Age?,  // pass over leftovers that were modified within AGE, such as 90m or 7d
+  waiting: Bool,     // just list what earlier runs have set aside
+  keep: Text?,       // just make this entry, as --waiting lists it, the file
 }
-  where not waiting or (keep is none and not apply),
-    "--waiting can't be used with --keep or --apply"
+  where older_than is none or (keep is none and not waiting),
+    "--older-than can't be used with --waiting or --keep",
+    not waiting or (keep is none and not apply), "--waiting can't be used with --keep or --apply"
 
 Options is cli.Cli {
-  folder as "FOLDER", rules as "--rules FILE", keep as "--keep PATH"
+  folder as "FOLDER",
+  rules as "--rules FILE",
+  older_than as "--older-than AGE",
+  keep as "--keep PATH"
 }
 
 fn Options.mode(self) -> sweep.Mode {
@@ -69,7 +75,7 @@ claim never uses actions.put_back except [keeping.choose]
 claim never uses actions.clear_shelf except [keeping.choose]
 
 // Each is given the rules that were parsed from the user's file, and the folder's whole listing.
-claim before sweep.settle(folder, _, listing, _, rules, _, _) {
+claim before sweep.settle(folder, _, listing, _, rules, _, _, _) {
   are_users_rules(rules) and is_listing_of(folder, listing)
 }
 
@@ -93,7 +99,7 @@ claim never uses Disk.lock except [locks.hold, io.Folder.lock, io.Folder.append_
 
 // Nothing changes without --apply. What's waiting only changes with --keep, and leftovers only
 // without it.
-claim before sweep.carry_out(_, _, _, _, _) { is_asked_to_apply(with_keep: false) }
+claim before sweep.carry_out(_, _, _, _, _, _) { is_asked_to_apply(with_keep: false) }
 claim before actions.put_back(_, _, _) { is_asked_to_apply(with_keep: true) }
 claim before actions.clear_shelf(_, _) { is_asked_to_apply(with_keep: true) }
 
@@ -105,6 +111,7 @@ spec fn is_asked_to_apply(with_keep: Bool) -> Bool {
 
 fn main() -> u8 {
   options = cli.read<Options>("leftovers") catch e { return cli.report(e) }
+  began = Clock.now()
   rules = rule_file.parse(io.read_text(options.rules.path())) catch e {
     return refuse(match e {
       io.Error(failure) => failure.unquoted()
@@ -125,7 +132,7 @@ fn main() -> u8 {
       return refuse("{path} isn't waiting as a regular file. List what is with --waiting.")
     }
   } else {
-    sweep.sweep(top, rules, mode)
+    sweep.sweep(top, rules, mode, cutoff: options.older_than.map(age => began - age.length()))
   }
 
   if options.waiting {

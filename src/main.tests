@@ -1862,3 +1862,117 @@ test "a save that takes no lock is noticed by --keep up to the last instant" wit
     expect losses == 1
   })
 }
+
+// Gives these files a modification time that's so long ago.
+fn set_age(age: Duration, paths: [Text]) {
+  modified = system.FileTime.of(Clock.now() - age)
+  on_machine(
+    () => for path in paths {
+      file_details.set_metadata(io.Folder.open_to_edit("top"), path, modified: modified)
+    }
+  )
+}
+
+// Like `with_files`, but the first files are two hours old.
+fn with_ages(older: [(Text, Text)], recent: [(Text, Text)], scene: fn()) {
+  with_files(older + recent, () => {
+    set_age(2h, older.map(file => file.0))
+    scene()
+  })
+}
+
+const nightly = "{apply} --older-than 1h"
+const nothing_done = "Done: restore 0, delete 0, set aside 0, leave 0.\n"
+
+fn too_recent(count: Int) -> Text { "Too recent to touch: {count}.\n" }
+
+test "recent leftovers are only counted, until they're old enough" with scenarios {
+  files: List<(Text, Text)> = [
+    ("a.json", "[1,2]"),
+    ("a.json.bak", "[3]"),
+    ("a.json.part", "[1"),
+    ("sub/b.json.bak", `{}`),
+  ]
+  with_files(files, () => {
+    write_file("rules", editor_rules)
+    expect run_command(nightly) == CommandResult { stdout: nothing_done + too_recent(3) }
+
+    shown = "Nothing was changed. With --apply: restore 0, delete 0, set aside 0, leave 0.\n"
+    expect run_command("{preview} --older-than 999999d")
+      == CommandResult { stdout: shown + too_recent(3) }
+    expect has_just(files)
+
+    stdout = lines([
+      "a.json (complete)",
+      "  set aside  a.json.bak: editor backup, 3 bytes, complete, but differs from the original",
+      "  delete     a.json.part: editor partial, 2 bytes, equals or begins a.json",
+      "sub/b.json (missing)",
+      "  restore    b.json.bak: editor backup, 2 bytes, the only complete version",
+      "Done: restore 1, delete 1, set aside 1, leave 0.",
+      "What was set aside is in leftovers-set-aside, beside each file.",
+    ])
+    expect run_command("{apply} --older-than 0s") == CommandResult { exit_code: 1, stdout }
+    expect run_command("{apply} --older-than 90m")
+      == CommandResult { exit_code: 1, stdout: nothing_done + reminder(1) }
+  })
+}
+
+test "the count comes before the reminder, and leaves out skipped folders" with scenarios {
+  files: List<(Text, Text)> = [
+    ("a.json", "[1,"),
+    ("leftovers-set-aside/a.json/a.json.bak", "[1,2]"),
+    ("notes.md", "hi"),
+    ("notes.md.bak", "hi"),
+    ("vendor/v.json.bak", `{}`),
+  ]
+  with_files(files, () => {
+    write_file("rules", "skip vendor\n" + editor_rules)
+    expect run_command("{apply} --older-than 2d")
+      == CommandResult { exit_code: 1, stdout: nothing_done + too_recent(1) + reminder(1) }
+    expect has_just(files)
+  })
+}
+
+test "--older-than takes only an AGE, and only in an ordinary run" with scenarios {
+  with_crash_debris(() => {
+    for options in [
+      "90 --apply",
+      "1h30m",
+      "-1h",
+      "''",
+      "",
+      "--apply",
+      "2d --waiting",
+      "2d --waiting --apply",
+      "2d --waiting --keep {after_crash[1].0}",
+      "0s --keep {after_crash[1].0} --apply",
+    ] {
+      result = run_command("{preview} --older-than {options}")
+      expect result.exit_code == 2 and result.stdout == ""
+      expect result.stderr.contains("--older-than")
+    }
+
+    expect has_just(after_crash)
+  })
+}
+
+test "older leftovers are sorted out beside recent ones, however old the original is"
+    with scenarios {
+  older: List<(Text, Text)> = [("a.txt.tmp", "On"), ("a.txt~", "Zero."), ("b.txt~", "Two.")]
+  recent: List<(Text, Text)> = [("a.txt", "One."), ("a.txt.1.part", "O"), ("b.txt.tmp", "Thr")]
+  with_ages(older, recent, () => {
+    set_age(each(0s, 2h), ["a.txt"])
+    stdout = lines([
+      "a.txt (complete)",
+      "  set aside  a.txt~: editor backup, 5 bytes, complete, but differs from the original",
+      "  delete     a.txt.tmp: editor temporary, 2 bytes, equals or begins a.txt",
+      "b.txt (missing)",
+      "  restore    b.txt~: editor backup, 4 bytes, the only complete version",
+      "Done: restore 1, delete 1, set aside 1, leave 0.",
+      "What was set aside is in leftovers-set-aside, beside each file.",
+      "Too recent to touch: 2.",
+    ])
+    expect run_command(nightly) == CommandResult { exit_code: 1, stdout }
+    expect has_just(recent + [("b.txt", "Two."), ("{a_shelf}/a.txt~", "Zero.")])
+  })
+}

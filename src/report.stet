@@ -52,7 +52,12 @@ pub fn heading(path: Str, original: Original?) -> Text {
   }
 }
 
-pub type Report { counts: Map<Verdict, Int> = Map(), waiting: Int = 0, has_failed: Bool = false }
+pub type Report {
+  counts: Map<Verdict, Int> = Map(),
+  recent: Int = 0,
+  waiting: Int = 0,
+  has_failed: Bool = false,
+}
 
 pub fn Report.new() -> Report { Report {} }
 
@@ -72,6 +77,7 @@ pub fn Report.print_failure(edit self, message: Str) {
   io.print_error("leftovers: {printf.replace_control_chars(message)}")
 }
 
+pub fn Report.add_recent(edit self, count: Size) { @recent += count }
 pub fn Report.add_waiting(edit self, count: Size) { @waiting += count }
 
 fn Report.count(self, verdict: Verdict) -> Int { @counts.get(verdict) else 0 }
@@ -87,6 +93,7 @@ pub fn Report.print_summary(self, is_applied: Bool) {
     Console.print("Nothing was changed. With --apply: {totals}.")
   }
 
+  if @recent > 0 { Console.print("Too recent to touch: {@recent}.") }
   if @waiting > 0 {
     Console.print("Waiting from earlier runs: {@waiting}. List them with --waiting.")
   }

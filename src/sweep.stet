@@ -2,6 +2,7 @@
 // folder leaves it as it is, and doesn't stop the others.
 import io
 import ./actions { Job }
+import ./ages { is_recent }
 import ./decisions { Fate, Original }
 import ./grouping { Group }
 import ./locks { Held, InUse, Ours, Seen }
@@ -22,9 +23,9 @@ part proofs/sweep
 
 pub type Mode = preview | apply | list_waiting
 
-pub fn sweep(top: io.Folder, rules: Rules, mode: Mode) -> Report {
-  claim before carry_out(_, _, _, _, _) { mode is :apply }
-  claim before settle(folder, _, listing, _, used, _, _) {
+pub fn sweep(top: io.Folder, rules: Rules, mode: Mode, cutoff: Moment?) -> Report {
+  claim before carry_out(_, _, _, _, _, _) { mode is :apply }
+  claim before settle(folder, _, listing, _, used, _, _, _) {
     identical(used, rules) and is_listing_of(folder, listing)
   }
 
@@ -45,7 +46,7 @@ pub fn sweep(top: io.Folder, rules: Rules, mode: Mode) -> Report {
         waiting.list(folder, path, entries, rules, edit progress)
       } else {
         waiting.count(folder, entries, edit progress)
-        sweep_folder(folder, path, entries, rules, mode, edit progress)
+        sweep_folder(folder, path, entries, rules, mode, cutoff, edit progress)
       }
     } catch e {
       progress.print_failure(e.unquoted())
@@ -66,24 +67,39 @@ fn sweep_folder(
   entries: [io.Entry],
   rules: Rules,
   mode: Mode,
+  cutoff: Moment?,
   edit progress: Report,
 ) {
-  claim before carry_out(_, _, _, _, _) { mode is :apply }
-  claim before settle(within, _, listing, _, used, _, _) {
+  claim before carry_out(_, _, _, _, _, _) { mode is :apply }
+  claim before settle(within, _, listing, _, used, _, _, _) {
     within.handle == folder.handle and listing == entries and identical(used, rules)
   }
 
+  // Recent leftovers are grouped too, since one may be a rival, or show that its file is in use.
   found = grouping.group(rules, entries)
+  recent = Set.of(entries.filter(entry => is_recent(entry.stat, cutoff)).map(entry => entry.name))
   for leftover in found.ambiguous {
+    if recent.has(leftover.name) {
+      progress.add_recent(1)
+      continue
+    }
+
     reason = "its name could be for {leftover.targets.join(" or ")}"
     progress.print_group(join(path, leftover.name), [report.left_alone(leftover.name, reason)])
   }
 
   if found.groups.is_empty() { return }
 
-  _lock = obstacles.lock_folder(folder, edit progress) else return
+  // What's only passed over needs no lock, so another program's can't make that a failure.
+  needs_lock = found.groups.any(group => has_older(group, recent))
+  lock = if needs_lock { obstacles.lock_folder(folder, edit progress) } else { none }
   listed = Set.of(entries.map(entry => entry.name))
   for group in found.groups {
+    if lock is none or not has_older(group, recent) {
+      progress.add_recent(recent_leftovers(group, recent).size)
+      continue
+    }
+
     proof { unfold is_grouped(group, entries, rules) }
     sweep_group(
       folder,
@@ -91,15 +107,30 @@ fn sweep_folder(
       group,
       proof_only(entries),
       listed,
+      recent,
       rules,
       mode,
+      cutoff,
       edit progress,
     )
   }
 }
 
+fn has_older(group: Group, recent: Set<Text>) -> Bool {
+  group.leftovers.any(leftover => not recent.has(leftover.name))
+}
+
+fn recent_leftovers(group: Group, recent: Set<Text>) -> Set<Text> {
+  Set.of(group.leftovers.map(leftover => leftover.name).filter(name => recent.has(name)))
+}
+
 // What's planned for a group, and the names of the leftovers for which that's done.
-data Outcome { original: Original? = none, planned: List<Line> = [], done: Set<Text> = Set() }
+data Outcome {
+  original: Original? = none,
+  planned: List<Line> = [],
+  done: Set<Text> = Set(),
+  passed_over: Set<Text>,
+}
 
 fn sweep_group(
   folder: io.Folder,
@@ -107,14 +138,16 @@ fn sweep_group(
   group: Group,
   listing: ProofOnly<List<io.Entry>>,
   listed: Set<Text>,
+  recent: Set<Text>,
   rules: Rules,
   mode: Mode,
+  cutoff: Moment?,
   edit progress: Report,
 ) {
   proved require is_grouped(group, listing, rules)
 
-  var outcome = Outcome {}
-  settle(folder, group, listing, listed, rules, mode, edit outcome) catch trouble {
+  var outcome = Outcome { passed_over: recent_leftovers(group, recent) }
+  settle(folder, group, listing, listed, rules, mode, cutoff, edit outcome) catch trouble {
     reason: Text = match trouble {
       PossibleLeftover(unclear) => unclear.wording()
       Obstacle(obstacle) => obstacle.wording
@@ -127,13 +160,16 @@ fn sweep_group(
 
     outcome.planned.retain(line => outcome.done.has(line.name))
     for leftover in group.leftovers {
-      if not outcome.done.has(leftover.name) {
+      if not outcome.done.has(leftover.name) and not outcome.passed_over.has(leftover.name) {
         outcome.planned.push(report.left_alone(leftover.name, reason))
       }
     }
   }
 
-  progress.print_group(report.heading(path, outcome.original), outcome.planned)
+  progress.add_recent(outcome.passed_over.size)
+  if outcome.passed_over.size < group.leftovers.size {
+    progress.print_group(report.heading(path, outcome.original), outcome.planned)
+  }
 }
 
 fn settle(
@@ -143,6 +179,7 @@ fn settle(
   listed: Set<Text>,
   rules: Rules,
   mode: Mode,
+  cutoff: Moment?,
   edit outcome: Outcome,
 ) {
   proved require is_grouped(group, listing, rules)
@@ -182,11 +219,11 @@ fn settle(
   }
 
   // A restore never picks a winner. `carry_out` claims that it makes no restore but this one.
-  claim before carry_out(job, steps, _, _, _) {
+  claim before carry_out(job, steps, _, _, _, _) {
     if restoring(steps) is some(step) { has_no_rival(listing, rules, job, step.leftover.name) }
   }
 
-  claim before carry_out(_, _, _, _, _) { mode is :apply }
+  claim before carry_out(_, _, _, _, _, _) { mode is :apply }
 
   checks = obstacles.admit(folder, group, rules)
 
@@ -199,7 +236,14 @@ fn settle(
   }
 
   has_waiting = found.original is :missing and shelf.has_waiting(folder, group.target)
-  steps = plan(found, has_waiting)
+
+  // A leftover may have been written to since its folder was listed.
+  present = found.leftovers.map(each => each.seen)
+  for seen in present {
+    if is_recent(seen.stat, cutoff) { outcome.passed_over.add(seen.name) }
+  }
+
+  steps = plan(found, has_waiting).filter(step => not outcome.passed_over.has(step.leftover.name))
   job = Job { folder, rules, listed, target: group.target, checks, lock_files }
 
   // Each step is for a listed leftover. Each keeper is one too, unless it's the original.
@@ -238,7 +282,7 @@ fn settle(
   outcome.original = found.original
   outcome.planned = steps.map(step => step.line)
   if mode is :apply {
-    carry_out(job, steps, proof_only(group), listing, edit outcome.done)
+    carry_out(job, steps, present, proof_only(group), listing, edit outcome.done)
   }
 }
 
@@ -271,9 +315,11 @@ type Step { leftover: Seen, fate: Fate, line: Line }
 
 // The order lets a later run finish what was interrupted. Nothing is set aside until the restore
 // is done, which it would prevent, or until the copies that it covers have been deleted.
+// Any leftover that's `present` may be a keeper, even a recent one, which has no step.
 fn carry_out(
   job: Job,
   steps: [Step],
+  present: [Seen],
   group: ProofOnly<Group>,
   listing: ProofOnly<List<io.Entry>>,
   edit done: Set<Text>,
@@ -282,6 +328,7 @@ fn carry_out(
     has_all_lock_files(job.rules, listing, group, step.leftover)
   }
 
+  proved require every seen in present { has_all_lock_files(job.rules, listing, group, seen) }
   proved require job.target == group.target
 
   claim before actions.remove_held(used, held, keeper) {
@@ -342,8 +389,7 @@ fn carry_out(
     actions.delete_copies(job, job.target, [], copies, edit done)
   }
 
-  for step in steps {
-    keeper = step.leftover
+  for keeper in present {
     copies = copies_by_keeper.get(keeper.name) else continue
     actions.delete_copies(job, keeper.name, keeper.lock_files, copies, edit done)
   }
