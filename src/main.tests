@@ -1976,3 +1976,134 @@ test "older leftovers are sorted out beside recent ones, however old the origina
     expect has_just(recent + [("b.txt", "Two."), ("{a_shelf}/a.txt~", "Zero.")])
   })
 }
+
+test "an old backup isn't restored beside a recent version that differs" with scenarios {
+  with_ages([("a.txt~", "Old.")], [("a.txt.tmp", "New.")], () => {
+    stdout = lines([
+      "a.txt (missing)",
+      "  set aside  a.txt~: editor backup, 4 bytes, one of several complete versions that differ",
+      "Done: restore 0, delete 0, set aside 1, leave 0.",
+      "What was set aside is in leftovers-set-aside, beside each file.",
+      "Too recent to touch: 1.",
+    ])
+    expect run_command(nightly) == CommandResult { exit_code: 1, stdout }
+    expect has_just([("a.txt.tmp", "New."), ("{a_shelf}/a.txt~", "Old.")])
+  })
+}
+
+test "what begins a recent, complete leftover is deleted, and that isn't restored" with scenarios {
+  recent: List<(Text, Text)> = [("a.txt.tmp", "One.")]
+  with_ages([("a.txt~", "On")], recent, () => {
+    stdout = lines([
+      "a.txt (missing)",
+      "  delete     a.txt~: editor backup, 2 bytes, equals or begins a.txt.tmp",
+      "Done: restore 0, delete 1, set aside 0, leave 0.",
+      "Too recent to touch: 1.",
+    ])
+    expect run_command(nightly) == CommandResult { stdout }
+    expect has_just(recent)
+  })
+}
+
+test "a recent leftover that's in use holds up its file's older ones, and gets no line"
+    with scenarios {
+  older: List<(Text, Text)> = [("a.txt~", "Old.")]
+  recent: List<(Text, Text)> = [("a.txt.tmp", "Ne"), ("a.txt.tmp.lock", "")]
+  with_ages(older, recent, () => {
+    name: Str = each("a.txt.tmp", "a.txt.tmp.lock")
+    _writer = lock(name)
+    stdout = lines([
+      "a.txt",
+      "  leave      a.txt~: {name} is locked",
+      "Done: restore 0, delete 0, set aside 0, leave 1.",
+      "Too recent to touch: 1.",
+    ])
+    expect run_command(nightly) == CommandResult { exit_code: 1, stdout }
+    expect has_just(older + recent)
+  })
+}
+
+test "an old backup isn't restored beside a recent save whose name is unclear" with scenarios {
+  with_ages([("a.txt~", "Old.")], [(".a.txt.tmp", "New.")], () => {
+    stdout = lines([
+      "a.txt",
+      "  leave      a.txt~: .a.txt.tmp may be a leftover of this file too",
+      "Done: restore 0, delete 0, set aside 0, leave 1.",
+      "Too recent to touch: 1.",
+    ])
+    expect run_command(nightly) == CommandResult { exit_code: 1, stdout }
+    expect has_just([("a.txt~", "Old."), (".a.txt.tmp", "New.")])
+  })
+}
+
+test "nothing that's wrong with recent leftovers alone is reported" with scenarios {
+  names: List<Text> = [
+    ".#a.txt", "a.txt~", ".b.txt.tmp", "c.txt~", "d.txt~", "e.png~", "sub/f.txt~",
+  ]
+  with_ages([("z.txt~", "Z.")], names.map(name => (Text(name), Text("A."))), () => {
+    _writer = lock("c.txt~")
+    _other = on_machine(() => io.lock("top/sub/"))
+    set_mode("d.txt~", 0)
+    stdout = lines([
+      "z.txt (missing)",
+      "  restore    z.txt~: editor backup, 2 bytes, the only complete version",
+      "Done: restore 1, delete 0, set aside 0, leave 0.",
+      "Too recent to touch: 6.",
+    ])
+    expect run_command(nightly) == CommandResult { stdout }
+  })
+}
+
+test "recent leftovers are counted in a folder that's skipped for its lock" with scenarios {
+  with_ages([("a.txt~", "A.")], [("a.txt.tmp", "A"), ("b.txt~", "B.")], () => {
+    _other = on_machine(() => io.lock("top/"))
+    expect run_command(nightly) == CommandResult {
+      exit_code: 3,
+      stdout: nothing_done + too_recent(2),
+      stderr: "leftovers: top: skipped, because another program has locked it\n",
+    }
+  })
+}
+
+test "a time in the future is recent, and AGE counts back from the start of the run"
+    with scenarios {
+  with_files([("a.txt~", "A."), ("sub/b.txt~", "B.")], () => {
+    set_age(-24h, ["a.txt~"])
+    set_age(1h - 2s, ["sub/b.txt~"])
+    (result, _) =
+      sim.pause_at_file_operation(1, 1m, () => run_command(nightly), _ => { _ = tasks.sleep(4s) })
+
+    expect result == CommandResult { stdout: nothing_done + too_recent(2) }
+    expect run_command(nightly).stdout.ends_with(too_recent(1))
+    expect has_just([("a.txt~", "A."), ("sub/b.txt", "B.")])
+  })
+}
+
+test "a leftover that's written to before its group's turn is passed over" with scenarios {
+  with_ages([("0.txt~", "Zero."), ("a.txt.tmp", "On")], [], () => {
+    operation = each(1..=many_operations)
+    (result, resumed) = sim.pause_at_file_operation(
+      operation,
+      1m,
+      () => run_command(nightly),
+      _ => {
+        is_early = read_file("top/0.txt~") is not none
+        if is_early { write_file("top/a.txt.tmp", "One") }
+        is_early
+      },
+    )
+
+    if resumed == true {
+      stdout = lines([
+        "0.txt (missing)",
+        "  restore    0.txt~: editor backup, 5 bytes, the only complete version",
+        "Done: restore 1, delete 0, set aside 0, leave 0.",
+        "Too recent to touch: 1.",
+      ])
+      expect result == CommandResult { stdout }
+      expect has_just([("0.txt", "Zero."), ("a.txt.tmp", "One")])
+    } else {
+      expect has_just([("0.txt", "Zero."), ("{a_shelf}/a.txt.tmp", "On")])
+    }
+  })
+}
