@@ -2107,3 +2107,12 @@ test "a leftover that's written to before its group's turn is passed over" with 
     }
   })
 }
+
+test "an older leftover is restored beside a recent copy of it, whichever comes first by name"
+    with scenarios {
+  (older, recent): (Text, Text) = each(("a.txt~", "a.txt.tmp"), ("a.txt.tmp", "a.txt~"))
+  with_ages([(older, "One.")], [(recent, "One.")], () => {
+    expect run_command(nightly).exit_code == 0
+    expect has_just([("a.txt", "One."), (recent, "One.")])
+  })
+}

@@ -1,6 +1,7 @@
 // Compares the files of one group, and changes nothing. It only proposes: what it finds is checked
 // again, under locks, before anything is deleted.
 import io
+import ./ages { is_recent }
 import ./comparing { compare, is_covered }
 import ./completeness { Check, first_failed, is_complete_file, is_incomplete_file }
 import ./decisions { Finding, Original }
@@ -50,7 +51,13 @@ pub spec fn was_idle(folder: io.Folder, group: Group) -> Bool {
 }
 
 // Fails with `InUse` if any file of the group is, since its writer may still need the others.
-pub fn examine(folder: io.Folder, group: Group, checks: [Check], ours: Ours) -> Survey {
+pub fn examine(
+  folder: io.Folder,
+  group: Group,
+  checks: [Check],
+  ours: Ours,
+  cutoff: Moment? = none,
+) -> Survey {
   claim if succeeds { was_idle(folder, group) }
   claim if succeeds {
     every each in result.leftovers { is_member(group, each.seen) }
@@ -65,8 +72,9 @@ pub fn examine(folder: io.Folder, group: Group, checks: [Check], ours: Ours) -> 
   var present = find_present(folder, group, ours)
   original = examine_original(folder, group.target, checks, ours)
 
-  // With the longest first, a file's keeper has been found by the time that its turn comes.
-  present.sort_by(((seen, _)) => -seen.stat.size)
+  // With the longest first, a file's keeper has been found by the time that its turn comes. Of
+  // equal copies, an older one is the keeper, since a recent one couldn't be restored.
+  present.sort_by(((seen, _)) => (-seen.stat.size, is_recent(seen.stat, cutoff)))
   judge(folder, group.target, original, present, checks)
 }
 

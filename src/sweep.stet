@@ -230,7 +230,7 @@ fn settle(
   // These keep the application from starting a save until the group is settled.
   lock_files = locks.hold_lock_files(folder, group.lock_files, Ours {})
 
-  found = survey.examine(folder, group, checks, Ours { lock_files })
+  found = survey.examine(folder, group, checks, Ours { lock_files }, cutoff)
   prove is_unopposed(folder, listing, rules, group.target) by {
     unpack_grouping(group, listing, rules)
   }
