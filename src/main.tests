@@ -1863,14 +1863,16 @@ test "a save that takes no lock is noticed by --keep up to the last instant" wit
   })
 }
 
-// Gives these files a modification time that's so long ago.
+// Gives these files a modification time that's so long ago, and that outlasts a power cut.
 fn set_age(age: Duration, paths: [Text]) {
   modified = system.FileTime.of(Clock.now() - age)
-  on_machine(
-    () => for path in paths {
-      file_details.set_metadata(io.Folder.open_to_edit("top"), path, modified: modified)
+  on_machine(() => {
+    top = io.Folder.open_to_edit("top")
+    for path in paths {
+      file_details.set_metadata(top, path, modified: modified)
+      top.sync(path)
     }
-  )
+  })
 }
 
 // Like `with_files`, but the first files are two hours old.
@@ -2114,5 +2116,98 @@ test "an older leftover is restored beside a recent copy of it, whichever comes 
   with_ages([(older, "One.")], [(recent, "One.")], () => {
     expect run_command(nightly).exit_code == 0
     expect has_just([("a.txt", "One."), (recent, "One.")])
+  })
+}
+
+// With --older-than, every leftover is compared as before, but just the older ones can move.
+fn model_of_nightly(original: Text?, older: [Text], recent: [Text]) -> (Text?, List<Text>) {
+  (in_place, doubtful) = model(original, older + recent)
+  fragments = older.filter(text => not is_complete(text) and doubtful.has(text))
+  versions = doubtful.filter(text => is_complete(text) and older.has(text))
+  is_restored = in_place is some(text) and older.has(text)
+  (if is_restored { in_place } else { original }, (versions + fragments).sorted())
+}
+
+data Aged { contents: Contents, is_recent: Bool }
+
+test "a run with --older-than ends as a simple model says" (
+  original: Contents?,
+  leftovers: List<Aged>,
+) with scenarios {
+  var older = List<(Text, Text)>(), recent = List<(Text, Text)>()
+  for at, leftover in leftovers.first_items(5) {
+    edit files = if leftover.is_recent { recent } else { older }
+    files.push(("a.txt.{at}.part", leftover.contents.text))
+  }
+
+  original_text = original.map(contents => Text(contents.text))
+  (expected, doubtful) =
+    model_of_nightly(original_text, older.map(file => file.1), recent.map(file => file.1))
+
+  with_ages(older, recent, () => {
+    if original_text is some(text) { write_file("top/a.txt", text) }
+    before = files_now()
+    shown = run_command("{preview} --older-than 1h")
+    expect files_now() == before
+
+    result = run_command(nightly)
+    report = result.stdout.cut_text("Done").0
+    expect report == shown.stdout.cut_text("Nothing was changed").0
+    expect report.lines().size == if older.is_empty() { 0 } else { 1 + older.size }
+    expect result.stdout.ends_with(too_recent(recent.size)) != recent.is_empty()
+    expect result.exit_code == if doubtful.is_empty() { 0 } else { 1 }
+    expect_no_harm(before.map((path, text) => (Text(path), Text(text))))
+
+    var after = files_now()
+    for (path, text) in recent { expect after.swap_remove(path) == text }
+    expect after.swap_remove("a.txt") == expected
+    expect after.values().sorted() == doubtful
+    expect after.all((path, _) => path.starts_with(a_shelf))
+  })
+}
+
+// One of these is a rival and a keeper, and the other begins a leftover that's restored.
+const recent_debris: List<(Text, Text)> = [("a.txt.tmp", "New."), ("sub/b.txt.tmp", "Tw")]
+
+const older_debris: List<(Text, Text)> = [
+  ("a.txt.1.part", "N"),
+  ("a.txt~", "Old."),
+  ("sub/b.txt~", "Two."),
+]
+
+fn expect_recent_stay() {
+  expect_no_harm(older_debris + recent_debris)
+  for (path, text) in recent_debris { expect read_file("top/{path}") == text }
+}
+
+fn expect_nightly_finishes() {
+  expect_recent_stay()
+  expect run_command(nightly).exit_code == 1
+  expect has_settled(recent_debris + [("{a_shelf}/a.txt~", "Old."), ("sub/b.txt", "Two.")])
+}
+
+test "whatever fails, recent leftovers stay, and a later run finishes the older ones"
+    with scenarios {
+  with_ages(older_debris, recent_debris, () => {
+    _ = simulate(() => run_command(nightly))
+    expect_recent_stay()
+    expect run_command(nightly).exit_code == 1
+    expect_recent_stay()
+
+    // As without --older-than, this may undo a move that the first run never synced.
+    power_loss()
+    expect_nightly_finishes()
+  })
+}
+
+test "several runs with --older-than at once leave recent leftovers" with scenarios {
+  with_ages(older_debris, recent_debris, () => {
+    results = simulate(only: [], () => tasks.map_index(3, _ => run_command(nightly)))
+    for result in results {
+      expect result.stderr.lines().all(line => line.ends_with("another program has locked it"))
+      expect result.stdout.contains(too_recent(2))
+    }
+
+    expect_nightly_finishes()
   })
 }

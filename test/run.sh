@@ -137,3 +137,15 @@ for spelling in raw listed; do
   expect 0 "a.json $odd"
   [ "$(cat "top/$odd")" = '[3]' ]
 done
+
+# Age goes by the modification time alone, though all of these were made just now.
+start_over
+printf '[4' > top/paused.json.tmp
+printf '[5]' > top/future.json.tmp
+touch -d '25 hours ago' top/a.json.tmp
+touch -d '23 hours ago' top/paused.json.tmp
+touch -d 'next year' top/future.json.tmp
+expect 0 'a.json future.json.tmp paused.json.tmp' sh -c '"$@" --older-than 1d' sh
+[ "$(tail -n 1 out)" = 'Too recent to touch: 2.' ]
+expect 1 'a.json future.json.tmp leftovers-set-aside' sh -c '"$@" --older-than 0s' sh
+grep -qxF 'Too recent to touch: 1.' out
