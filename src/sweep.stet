@@ -13,7 +13,7 @@ import ./promises {
 import ./report { Line, Report, join }
 import ./rule_file { Rules }
 import ./shelf
-import ./survey { Survey }
+import ./survey { Examined, Survey }
 import ./trail { Trail }
 import ./newcomers
 import ./obstacles { Obstacle, PossibleLeftover }
@@ -121,7 +121,7 @@ fn has_older(group: Group, recent: Set<Text>) -> Bool {
 }
 
 fn recent_leftovers(group: Group, recent: Set<Text>) -> Set<Text> {
-  Set.of(group.leftovers.map(leftover => leftover.name).filter(name => recent.has(name)))
+  Set.of(group.leftovers.filter(each => recent.has(each.name)).map(each => each.name))
 }
 
 // What's planned for a group, and the names of the leftovers for which that's done.
@@ -238,12 +238,12 @@ fn settle(
   has_waiting = found.original is :missing and shelf.has_waiting(folder, group.target)
 
   // A leftover may have been written to since its folder was listed.
-  present = found.leftovers.map(each => each.seen)
-  for seen in present {
-    if is_recent(seen.stat, cutoff) { outcome.passed_over.add(seen.name) }
+  for each in found.leftovers {
+    if is_recent(each.seen.stat, cutoff) { outcome.passed_over.add(each.seen.name) }
   }
 
-  steps = plan(found, has_waiting).filter(step => not outcome.passed_over.has(step.leftover.name))
+  var steps = plan(found, has_waiting)
+  steps.retain(step => not outcome.passed_over.has(step.leftover.name))
   job = Job { folder, rules, listed, target: group.target, checks, lock_files }
 
   // Each step is for a listed leftover. Each keeper is one too, unless it's the original.
@@ -282,7 +282,7 @@ fn settle(
   outcome.original = found.original
   outcome.planned = steps.map(step => step.line)
   if mode is :apply {
-    carry_out(job, steps, present, proof_only(group), listing, edit outcome.done)
+    carry_out(job, steps, found.leftovers, proof_only(group), listing, edit outcome.done)
   }
 }
 
@@ -319,7 +319,7 @@ type Step { leftover: Seen, fate: Fate, line: Line }
 fn carry_out(
   job: Job,
   steps: [Step],
-  present: [Seen],
+  present: [Examined],
   group: ProofOnly<Group>,
   listing: ProofOnly<List<io.Entry>>,
   edit done: Set<Text>,
@@ -328,7 +328,7 @@ fn carry_out(
     has_all_lock_files(job.rules, listing, group, step.leftover)
   }
 
-  proved require every seen in present { has_all_lock_files(job.rules, listing, group, seen) }
+  proved require every each in present { has_all_lock_files(job.rules, listing, group, each.seen) }
   proved require job.target == group.target
 
   claim before actions.remove_held(used, held, keeper) {
@@ -389,7 +389,8 @@ fn carry_out(
     actions.delete_copies(job, job.target, [], copies, edit done)
   }
 
-  for keeper in present {
+  for each in present {
+    keeper = each.seen
     copies = copies_by_keeper.get(keeper.name) else continue
     actions.delete_copies(job, keeper.name, keeper.lock_files, copies, edit done)
   }
