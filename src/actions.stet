@@ -89,11 +89,13 @@ spec fn is_redundant(job: Job, name: Str, keeper: Str) -> Bool {
     and is_complete_file(job.folder, keeper, job.checks)
 }
 
-// It's the leftover, along with all of its own lock files.
+// It's the leftover as it was examined, along with all of its own lock files.
 spec fn is_held_as(job: Job, held: Held, other: Held, leftover: Seen) -> Bool {
-  is_named(held, job.folder, leftover.name) and every name in leftover.lock_files {
-    is_in_hand(job.lock_files, held, other, job.folder, name)
-  }
+  is_named(held, job.folder, leftover.name)
+    and held.seen.stat == leftover.stat
+    and every name in leftover.lock_files {
+      is_in_hand(job.lock_files, held, other, job.folder, name)
+    }
 }
 
 fn require_complete(held: Held, checks: [Check]) {

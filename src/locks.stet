@@ -245,6 +245,7 @@ pub fn hold_again(folder: io.Folder, seen: Seen, ours: Ours) -> Held {
   }
 
   claim if succeeds { result.file.name == folder.name_of(seen.name) }
+  claim if succeeds { result.seen.stat == seen.stat }
 
   held = hold_with(folder, seen.name, seen.lock_files, ours)
   if held.seen.stat != seen.stat { fail InUse { name: seen.name, sign: :changed } }

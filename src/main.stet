@@ -93,6 +93,17 @@ spec fn are_users_rules(rules: Rules) -> Bool {
   }
 }
 
+// A run's cutoff is the user's AGE before a time at which it hadn't yet listed any folder.
+claim never uses sweep.settle except [sweep.sweep]
+
+claim before sweep.sweep(_, _, _, cutoff) {
+  any cli.read<Options>(_, _, _, _, _) returned options {
+    any Clock.now() returned began {
+      if options.older_than is some(age) { cutoff == began - age.length() } else { cutoff is none }
+    }
+  }
+}
+
 // No lock is let go before its file is closed. The library's two calls lock files of their own.
 claim never uses FileControl.flock except [locks.hold, io.Folder.lock, io.Folder.append_lines]
 claim never uses Disk.lock except [locks.hold, io.Folder.lock, io.Folder.append_lines]

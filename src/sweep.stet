@@ -29,6 +29,8 @@ pub fn sweep(top: io.Folder, rules: Rules, mode: Mode, cutoff: Moment?) -> Repor
     identical(used, rules) and is_listing_of(folder, listing)
   }
 
+  claim before settle(_, _, _, _, _, _, used, _) { used == cutoff }
+
   // A folder that's pending has its parent's depth, and its own name.
   var progress = Report.new(), trail = Trail.new(top), pending = List<(Size, Text)>()
   loop {
@@ -74,6 +76,8 @@ fn sweep_folder(
   claim before settle(within, _, listing, _, used, _, _, _) {
     within.handle == folder.handle and listing == entries and identical(used, rules)
   }
+
+  claim before settle(_, _, _, _, _, _, used, _) { used == cutoff }
 
   // Recent leftovers are grouped too, since one may be a rival, or show that its file is in use.
   found = grouping.group(rules, entries)
@@ -193,6 +197,10 @@ fn settle(
     is_leftover_of(rules, listing, held.seen.name, job.target)
   }
 
+  // It isn't recent. Those two claim that their last look found the file with this very time.
+  claim before actions.remove_held(_, held, _) { not is_recent(held.seen.stat, cutoff) }
+  claim before actions.move_held(_, held, _) { not is_recent(held.seen.stat, cutoff) }
+
   // It's judged by its intended file's own checks.
   claim before actions.remove_held(job, _, _) { is_set_up(folder, rules, job) }
   claim before actions.move_held(job, _, _) { is_set_up(folder, rules, job) }
@@ -238,13 +246,19 @@ fn settle(
   has_waiting = found.original is :missing and shelf.has_waiting(folder, group.target)
 
   // A leftover may have been written to since its folder was listed.
-  for each in found.leftovers {
+  for done, each in found.leftovers {
+    invariant every earlier in found.leftovers[..done] {
+      if is_recent(earlier.seen.stat, cutoff) { outcome.passed_over.has(earlier.seen.name) }
+    }
+
     if is_recent(each.seen.stat, cutoff) { outcome.passed_over.add(each.seen.name) }
   }
 
   var steps = plan(found, has_waiting)
   steps.retain(step => not outcome.passed_over.has(step.leftover.name))
   job = Job { folder, rules, listed, target: group.target, checks, lock_files }
+
+  prove every step in steps { not is_recent(step.leftover.stat, cutoff) }
 
   // Each step is for a listed leftover. Each keeper is one too, unless it's the original.
   prove every step in steps { survey.is_member(group, step.leftover) }
@@ -265,6 +279,11 @@ fn settle(
   // The job holds the group's lock files, and `carry_out` claims that an action takes the others.
   prove every name in group.lock_files { job.holds(name) }
   prove every step in steps { has_all_lock_files(job.rules, listing, group, step.leftover) }
+  prove every each in found.leftovers {
+    has_all_lock_files(job.rules, listing, group, each.seen)
+  } by {
+    members_are_listed_leftovers(rules, listing, group, each.seen)
+  }
 
   // With just one version, any other leftover is a fragment or is covered by that version.
   prove if restoring(steps) is some(step) {
@@ -333,12 +352,12 @@ fn carry_out(
 
   claim before actions.remove_held(used, held, keeper) {
     identical(used, job)
-      and is_planned(steps, held.seen.name)
+      and is_planned(steps, held.seen)
       and is_keeper(job, steps, keeper.seen.name)
   }
 
   claim before actions.move_held(used, held, _) {
-    identical(used, job) and is_planned(steps, held.seen.name)
+    identical(used, job) and is_planned(steps, held.seen)
   }
 
   claim before actions.remove_held(used, held, keeper) {
@@ -374,7 +393,7 @@ fn carry_out(
   for step in steps {
     invariant every _, copies in copies_by_keeper {
       every each in copies {
-        is_planned(steps, each.name) and has_all_lock_files(job.rules, listing, group, each)
+        is_planned(steps, each) and has_all_lock_files(job.rules, listing, group, each)
       }
     }
 

@@ -1,8 +1,10 @@
 // How a group's plan leads to what's promised of each change.
 part of sweep
 
-spec fn is_planned(steps: [Step], name: Str) -> Bool {
-  any step in steps { step.leftover.name == name }
+spec fn is_planned(steps: [Step], seen: Seen) -> Bool {
+  any step in steps {
+    step.leftover.name == seen.name and step.leftover.stat == seen.stat
+  }
 }
 
 // Each lock file that the change needs is held along with this file, unless it's the whole group's.
