@@ -74,6 +74,7 @@ pub fn delete_copies(
 
 fn delete_copy(job: Job, keeper: Held, leftover: Seen) {
   require leftover.name != keeper.seen.name
+  claim before remove_held(_, held, _) { held.seen.stat == leftover.stat }
 
   held = locks.hold_again(job.folder, leftover, job.ours_with(keeper))
   if compare(held.file, keeper.file) is not :covered {
