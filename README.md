@@ -5,10 +5,11 @@ groups them by the file that they were meant to become, checks whether their wri
 work, and compares their contents. Then it deletes redundant copies, restores missing originals, and
 sets doubtful cases aside with an explanation.
 
-    leftovers FOLDER --rules FILE                        # shows what it would do, in FOLDER and below
-    leftovers FOLDER --rules FILE --apply                # does it
-    leftovers FOLDER --rules FILE --waiting              # lists what's been set aside
-    leftovers FOLDER --rules FILE --keep PATH [--apply]  # makes one of those the file
+    leftovers FOLDER --rules FILE                             # shows what it would do, in FOLDER and below
+    leftovers FOLDER --rules FILE --apply                     # does it
+    leftovers FOLDER --rules FILE --older-than AGE [--apply]  # passes over recent leftovers
+    leftovers FOLDER --rules FILE --waiting                   # lists what's been set aside
+    leftovers FOLDER --rules FILE --keep PATH [--apply]       # makes one of those the file
 
 `stet build` builds it as tmp/main. To try it:
 
@@ -89,6 +90,31 @@ Nothing changes if a run would leave the file's group, if an entry is locked or 
 the one that you chose is incomplete, or if the original can't be added to WHY.txt. If `--keep` is
 interrupted, the file may be missing until you run the same command again.
 
+## A nightly cleanup
+
+A download that's paused holds no lock, so it looks like debris. With the program installed as
+~/bin/leftovers, this line of a crontab only touches leftovers that haven't changed for a week:
+
+    30 3 * * * ~/bin/leftovers ~/Downloads --rules ~/leftovers.rules --older-than 7d --apply
+
+AGE is one to six digits and then `s`, `m`, `h` or `d`, for seconds, minutes, hours or days of 24
+hours. `--older-than` can't be given with `--waiting` or `--keep`.
+
+A leftover is *recent* if its modification time is later than AGE before the run began, or is in the
+future. The original's age doesn't matter. **Age goes by the modification time alone, which some
+programs set back.** A file that `cp -p`, `rsync -t` or `wget` has just made can look years old, and so
+can a backup that's just been made by renaming the original.
+
+A recent leftover stays where it is. It gets no line, and isn't in the summary or the exit code. It's
+only counted, just before any reminder of what's waiting:
+
+    Done: restore 0, delete 0, set aside 0, leave 0.
+    Too recent to touch: 3.
+
+Older leftovers are sorted out by the table below, and for that a recent one is still part of its
+group. So an old backup is set aside, and not restored, beside a recent version that's complete and
+differs. One that only begins such a version is deleted. And they're left while a recent one is in use.
+
 ## What becomes of a leftover
 
 | Verdict | When |
@@ -146,6 +172,9 @@ fcntl locks is about offsets below 2^61.
 Proved of a run without `--keep`:
 - Only a leftover is deleted or moved: a regular file whose name your rules give to just one file.
   It's never an original, a lock file or a marker.
+- With `--older-than`, a leftover is deleted or moved only if the last look before the change found a
+  modification time no later than AGE before a reading of the clock, which came before any folder was
+  listed. All that follows holds with it too, and there "leftover" includes the recent ones.
 - "Complete" means passing every check of the first `files` line that matches the intended file, and
   there's always at least one. `json` passes just what RFC 8259's grammar does, with the differences
   that NOTES.md gives. No document passes once it's cut short, unless it only lost trailing spaces.
@@ -193,6 +222,7 @@ Only tested:
 - That anything is done at all. The proofs say when a file mustn't be changed, and a program that
   left everything would meet them.
 - Reading the rules file and its patterns, and which folders are entered or refused.
+- Reading AGE as a length of time, and counting recent leftovers.
 - Finding and counting what's waiting, which entry a PATH names, and markers among the entries.
 - The report, the exit code, and the wording of a reason.
 - That a run never takes its own lock for another program's.
@@ -200,9 +230,9 @@ Only tested:
 - What's left after a kill, a power cut or a failing disk, which are tried at a run's file
   operations, and what happens beside other runs.
 
-Whole runs, `--waiting` and `--keep` are tested against simple models, `json` against the library's
-parser, and example.rules on archives and pictures that are cut at every byte. Scripts try real locks,
-files of 2 GiB, and trees that are 3,000 folders deep.
+Whole runs, `--older-than`, `--waiting` and `--keep` are tested against simple models, `json` against
+the library's parser, and example.rules on archives and pictures that are cut at every byte. Scripts
+try real locks and times, files of 2 GiB, and trees that are 3,000 folders deep.
 
 ## What it can't notice
 
