@@ -165,44 +165,45 @@ way, example.rules passes an SVG that's cut within 10 bytes after an inner `</sv
 
 ## What's proved, and what's tested
 
-The proofs start from the rules as they were parsed, and from each folder as it was listed. What they
-say of contents supposes that nobody rewrites a file while it's being read, and what they say of
-fcntl locks is about offsets below 2^61.
+The proofs start from your rules as the program read them, and from each folder as it was listed.
+What they say of a file's bytes holds if no other program rewrites or replaces that file during the
+run. What they say of fcntl locks covers offsets below 2^61.
 
 Proved of a run without `--keep`:
 - Only a leftover is deleted or moved: a regular file whose name your rules give to just one file.
   It's never an original, a lock file or a marker.
-- With `--older-than`, a leftover is deleted or moved only if the last look before the change found a
-  modification time no later than AGE before a reading of the clock, which came before any folder was
-  listed. All that follows holds with it too, and there "leftover" includes the recent ones.
-- "Complete" means passing every check of the first `files` line that matches the intended file, and
-  there's always at least one. `json` passes just what RFC 8259's grammar does, with the differences
-  that NOTES.md gives. No document passes once it's cut short, unless it only lost trailing spaces.
-  `zip` passes just the files that end as the table above says.
-- A leftover is deleted only if its bytes equal or begin those of a complete copy, which is the
-  original or another leftover of it, and only after that copy and its folder have been synced.
+- With `--older-than`, a recent leftover is never deleted or moved. That goes by its modification time
+  at the last look before the change. It still counts as a leftover in the rules below, so an older
+  one may be deleted in its favor.
+- "Complete" means passing every check of the first `files` line that matches the intended file.
+  There's always at least one check.
+- `json` passes just what RFC 8259's grammar does, with the differences that NOTES.md gives. No
+  document passes once it's cut short, unless it only lost trailing spaces. `zip` passes just the
+  files that end as the table above says.
+- A leftover is deleted only if its bytes equal or begin those of a complete copy: the original, or
+  another leftover of the same file. That copy and its folder are synced to the disk first.
 - A leftover is restored only if it's complete, and nothing of its file is waiting from an earlier
   run. Every other file that may be a leftover of the same file has gone, is incomplete, or equals or
   begins it.
 - Nothing of a group is deleted or moved if it has a marker or an unclear leftover. Nor is it if
-  someone else had a lock on its original, on a leftover or on a lock file when that was tried.
-- While a leftover is deleted or moved, this program holds both kinds of lock on it, on its own and
-  its intended file's lock files, and on the copy that a deletion relies on and that copy's lock
-  files. If some of those are hard links to one file, it's locked through one of them. The last look
-  before the change found the same file under its name.
+  another program had locked its original, a leftover or a lock file when the group was examined.
+- While a leftover is deleted or moved, this program holds an flock and a shared fcntl lock on it, and
+  on any copy that the deletion relies on. It holds their lock files too, and the intended file's.
+- At the last look before the change, the leftover was still the file that had been examined, with
+  the same size and time.
 - A leftover is set aside only after a line with its new name and its reason has been added to its
   own file's WHY.txt, and it moves into that note's folder.
 
 Proved of `--keep`, once it has found the entry that PATH names and those beside it:
-- Only that entry is put in place, and only if it's complete by its file's checks. The one other file
-  that may move is the original, to its set-aside folder, after a line with its new name and its reason
-  has been added to WHY.txt. Then nothing is deleted before that line has been added.
-- Apart from WHY.txt, only the original or another of those entries is deleted. That's only if its bytes
-  equal or begin the chosen entry's, while both are locked, and after the chosen entry and its folders
-  have been synced.
-- Nothing changes if the file has a marker or an unclear leftover beside it. Nor does it if someone else
-  had a lock on the original, a leftover, a lock file or a regular entry when that was tried. The lock
-  files that are named after the file are held during every change.
+- Only that entry is put in place, and only if it's complete by its file's checks.
+- The one other file that may move is the original, to its set-aside folder. If it's to move, its new
+  name and the reason are added to WHY.txt before it does, and before anything is deleted.
+- Apart from WHY.txt, only the original or another entry is deleted, and only if its bytes equal or
+  begin the chosen entry's. Both are locked meanwhile, and the chosen entry and its folders are synced
+  to the disk first.
+- Nothing changes if the file has a marker or an unclear leftover beside it. Nor does it if another
+  program had locked the original, a leftover, a lock file or a regular entry when they were examined.
+- The file's own lock files are held while any version is deleted or moved.
 - WHY.txt is removed only after the entry is in place, and a look has found nothing else in its folder.
 
 Proved of every command:
@@ -213,10 +214,14 @@ Proved of every command:
 - The comparison behind `--waiting` tells rightly whether an entry equals or begins the original, goes
   on from it, or differs.
 
-That the copy which is kept isn't the one being deleted is checked on every deletion. The claims are
-in src/main.stet, on `settle` and `carry_out` in src/sweep.stet, on `choose` in src/keeping.stet, and
-in src/actions.stet, and `stet prove --list-claims` prints them. They take the library's file calls
-and wildcards on trust, and that a lock lasts until its file is closed.
+Your only complete copy is never deleted, but just part of that rule is proved: that a complete copy
+with all of the deleted bytes was read, locked and synced first. The program checks the rest on every
+deletion, with or without `--keep`: that this copy isn't the one being deleted, and that it's still
+in place and unchanged.
+
+The claims are in src/main.stet, on `settle` and `carry_out` in src/sweep.stet, on `choose` in
+src/keeping.stet, and in src/actions.stet, and `stet prove --list-claims` prints them. They take the
+library's file calls and wildcards on trust, and that a lock lasts until its file is closed.
 
 Only tested:
 - That anything is done at all. The proofs say when a file mustn't be changed, and a program that
