@@ -2007,6 +2007,29 @@ test "what begins a recent, complete leftover is deleted, and that isn't restore
   })
 }
 
+test "my only stale copy is left, though it begins a recent download" with scenarios {
+  (older, recent): ((Text, Text), (Text, Text)) = (("a.json.bak", "[1]"), ("a.json.part", "[1]\n"))
+  with_ages([older], [recent], () => {
+    write_file("rules", editor_rules)
+    stdout = lines([
+      "a.json (missing)",
+      "  leave      a.json.bak: equals or begins a.json.part, which is recent",
+      "Done: restore 0, delete 0, set aside 0, leave 1.",
+      "Too recent to touch: 1.",
+    ])
+    expect run_command(nightly) == CommandResult { exit_code: 1, stdout }
+    expect has_just([older, recent])
+
+    once_old = lines([
+      "a.json (missing)",
+      "  restore    a.json.part: editor partial, 4 bytes, the only complete version",
+      "  delete     a.json.bak: editor backup, 3 bytes, equals or begins a.json.part",
+      "Done: restore 1, delete 1, set aside 0, leave 0.",
+    ])
+    expect run_command("{apply} --older-than 0s") == CommandResult { stdout: once_old }
+  })
+}
+
 test "a recent leftover that's in use holds up its file's older ones, and gets no line"
     with scenarios {
   older: List<(Text, Text)> = [("a.txt~", "Old.")]
