@@ -2133,6 +2133,26 @@ test "a leftover that's written to before its group's turn is passed over" with 
   })
 }
 
+test "nothing is deleted in favor of a leftover that's written to during the run" with scenarios {
+  with_ages([("a.txt", "Torn"), ("a.txt.tmp", "One."), ("a.txt~", "On")], [], () => {
+    operation = each(1..=many_operations)
+    (_, is_early) = sim.pause_at_file_operation(
+      operation,
+      1m,
+      () => run_command(nightly),
+      _ => {
+        // Once the run has its lock, a writer that heeds locks has to wait.
+        _ = try_to_lock("a.txt.tmp") else return false
+        if read_file("top/a.txt~") is none { return false }
+        write_file("top/a.txt.tmp", "One. Two.")
+        true
+      },
+    )
+
+    expect read_file("top/a.txt~") == if is_early == true { some("On") } else { none }
+  })
+}
+
 test "an older leftover is restored beside a recent copy of it, whichever comes first by name"
     with scenarios {
   (older, recent): (Text, Text) = each(("a.txt~", "a.txt.tmp"), ("a.txt.tmp", "a.txt~"))
@@ -2153,16 +2173,35 @@ fn model_of_nightly(original: Text?, older: [Text], recent: [Text]) -> (Text?, L
 
 data Aged { contents: Contents, is_recent: Bool }
 
-test "a run with --older-than ends as a simple model says" (
-  original: Contents?,
-  leftovers: List<Aged>,
-) with scenarios {
+// Returns the older files and the recent ones.
+fn by_age(leftovers: [Aged]) -> (List<(Text, Text)>, List<(Text, Text)>) {
   var older = List<(Text, Text)>(), recent = List<(Text, Text)>()
   for at, leftover in leftovers.first_items(5) {
     edit files = if leftover.is_recent { recent } else { older }
     files.push(("a.txt.{at}.part", leftover.contents.text))
   }
 
+  (older, recent)
+}
+
+test "nothing else is lost if every recent leftover is discarded after a run" (
+  original: Contents?,
+  leftovers: List<Aged>,
+) with scenarios {
+  var (mine, recent) = by_age(leftovers)
+  if original is some(contents) { mine.push(("a.txt", contents.text)) }
+  with_ages(mine, recent, () => {
+    expect run_command(nightly).exit_code <= 1
+    for (path, _) in recent { scenarios.remove_file("top/{path}") }
+    expect_no_harm(mine)
+  })
+}
+
+test "a run with --older-than ends as a simple model says" (
+  original: Contents?,
+  leftovers: List<Aged>,
+) with scenarios {
+  (older, recent) = by_age(leftovers)
   original_text = original.map(contents => Text(contents.text))
   (expected, doubtful) =
     model_of_nightly(original_text, older.map(file => file.1), recent.map(file => file.1))

@@ -201,6 +201,11 @@ fn settle(
   claim before actions.remove_held(_, held, _) { not is_recent(held.seen.stat, cutoff) }
   claim before actions.move_held(_, held, _) { not is_recent(held.seen.stat, cutoff) }
 
+  // Nor is a leftover that a deletion relies on, since its writer may yet discard it.
+  claim before actions.remove_held(job, _, keeper) {
+    keeper.seen.name == job.target or not is_recent(keeper.seen.stat, cutoff)
+  }
+
   // It's judged by its intended file's own checks.
   claim before actions.remove_held(job, _, _) { is_set_up(folder, rules, job) }
   claim before actions.move_held(job, _, _) { is_set_up(folder, rules, job) }
