@@ -5,8 +5,6 @@
   any file of a group does: a save that's under way may still need its backup, which keeps the old
   file's time. So the older ones are left, and the exit code is 1. The same goes for a recent one
   whose name is unclear, and, with 3, for one that can't be opened to try its locks.
-- Should an older leftover be deleted because it begins a longer, complete one that's recent? For now
-  it is, by rule 2, though the program that wrote the recent one may yet discard it.
 
 ## Rules that must always hold
 1. The only complete copy of my file is never deleted, even if the power fails during the cleanup.
@@ -27,6 +25,7 @@
     original and of every entry still equal or begin a file that's in place or waiting.
 11. `--keep` puts only the complete entry that I named in place, and never while its file is in use.
 12. With `--older-than`, a recent leftover stays just where it is, with all of its bytes.
+13. Nothing is deleted in favor of a recent leftover.
 
 ## Other rules
 - A complete leftover that begins a longer complete file is redundant, so it's deleted.
@@ -79,5 +78,7 @@
   that, a set-aside folder may stay with nothing waiting in it.
 - A file with only recent leftovers isn't opened, and a folder with only recent ones isn't locked.
 - `Too recent to touch` counts unclear leftovers too, and those in a folder that's skipped for its lock.
+- Of equal older copies that begin a recent version, one is left, and if it's complete, the others are
+  deleted in its favor. So is a fragment that begins it.
 - A leftover is recent if it was so when its folder was listed, or when it was examined. One that's
   written to during a run may instead be reported as left, because it's in use or has changed.

@@ -113,14 +113,21 @@ only counted, just before any reminder of what's waiting:
 
 Older leftovers are sorted out by the table below, and for that a recent one is still part of its
 group. So an old backup is set aside, and not restored, beside a recent version that's complete and
-differs. One that only begins such a version is deleted. And they're left while a recent one is in use.
+differs. And they're left while a recent one is in use.
+
+No deletion relies on a recent leftover, since its writer may yet discard it. An older one that equals
+or begins a recent version is left, unless it also equals or begins a complete copy that's kept and
+isn't recent:
+
+    a.json (missing)
+      leave      a.json.bak: equals or begins a.json.part, which is recent
 
 ## What becomes of a leftover
 
 | Verdict | When |
 |-|-|
-| leave | Any file of its group is in use: it has an flock or an fcntl lock, is open for writing, or has a marker. Or the rules can't tell what it was meant to be, or whether that's complete. Or an unclear leftover may be of the same file. Or a file of its group has changed or appeared during the run. |
-| delete | Its bytes equal or begin a complete copy that's kept: the original, or another leftover of it. |
+| leave | Any file of its group is in use: it has an flock or an fcntl lock, is open for writing, or has a marker. Or the rules can't tell what it was meant to be, or whether that's complete. Or an unclear leftover may be of the same file. Or a file of its group has changed or appeared during the run. Or only a recent leftover makes it redundant. |
+| delete | Its bytes equal or begin a complete copy that's kept: the original, or another leftover of it that isn't recent. |
 | restore | The original is missing, this is its only complete version, and none of its leftovers are waiting from an earlier run. |
 | set aside | Otherwise. It moves to `leftovers-set-aside/FILE/`, beside the file, where WHY.txt gives the reason. While that note has another hard link, as after `cp -al`, the leftover is left. |
 
@@ -173,8 +180,7 @@ Proved of a run without `--keep`:
 - Only a leftover is deleted or moved: a regular file whose name your rules give to just one file.
   It's never an original, a lock file or a marker.
 - With `--older-than`, a recent leftover is never deleted or moved. That goes by its modification time
-  at the last look before the change. It still counts as a leftover in the rules below, so an older
-  one may be deleted in its favor.
+  at the last look before the change. It still counts as a leftover in the rules below.
 - "Complete" means passing every check of the first `files` line that matches the intended file.
   There's always at least one check.
 - `json` passes just what RFC 8259's grammar does, with the differences that NOTES.md gives. No

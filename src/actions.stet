@@ -4,6 +4,7 @@ import file_details
 import io
 import printf { replace_control_chars }
 import unix { FileControl }
+import ./ages { is_recent }
 import ./comparing { compare, is_covered }
 import ./completeness { Check, first_failed, is_complete, is_complete_file }
 import ./locks {
@@ -21,6 +22,7 @@ pub data Job {
   target: Str,
   checks: [Check],
   lock_files: [Held],
+  cutoff: Moment? = none,
 }
 
 // What's held throughout a job, and while it has another file in hand.
@@ -60,6 +62,10 @@ pub fn delete_copies(
   }
 
   keeper = locks.hold_with(job.folder, keeper_name, keeper_lock_files, job.ours())
+  if keeper_name != job.target and is_recent(keeper.seen.stat, job.cutoff) {
+    fail InUse { name: keeper_name, sign: :changed }
+  }
+
   require_complete(keeper, job.checks)
 
   // The keeper may have been saved a moment ago, and then a leftover is the only copy on the disk.

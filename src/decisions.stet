@@ -3,8 +3,13 @@
 pub type Original = missing | complete | incomplete(failed_check: Text)
 
 // A leftover is `covered` if its bytes equal or begin its keeper, which is the complete original or
-// a leftover that's a `version`. So the versions are complete, and differ from each other.
-pub type Finding = covered(keeper: Text) | version | fragment(failed_check: Text)
+// a complete leftover that isn't `covered` itself. The versions are complete, and each has bytes
+// that no other complete copy has. A recent version may yet be discarded, so it's nobody's keeper.
+pub type Finding =
+  | covered(keeper: Text)
+  | covered_by_recent(version: Text)
+  | version
+  | fragment(failed_check: Text)
 
 pub type Doubt =
   | incomplete(failed_check: Text)
@@ -13,7 +18,7 @@ pub type Doubt =
   | rival_versions
   | others_are_waiting
 
-pub type Fate = delete(keeper: Text) | restore | set_aside(Doubt)
+pub type Fate = delete(keeper: Text) | restore | set_aside(Doubt) | leave(recent: Text)
 
 // `has_waiting` says that an earlier run set aside leftovers of this file. One of them may be a
 // rival version, as when that run was interrupted halfway, so nothing is restored then.
@@ -48,6 +53,7 @@ pub fn fates(findings: [Finding], original: Original, has_waiting: Bool) -> List
   has_rivals = findings.count(finding => finding is :version) > 1
   findings.map(finding => match finding {
     :covered(keeper) => :delete(keeper)
+    :covered_by_recent(version) => :leave(version)
     :fragment(failed_check) => :set_aside(:incomplete(failed_check))
     :version => fate_of_version(original, has_rivals, has_waiting)
   })

@@ -1993,17 +1993,41 @@ test "an old backup isn't restored beside a recent version that differs" with sc
   })
 }
 
-test "what begins a recent, complete leftover is deleted, and that isn't restored" with scenarios {
+test "what begins a recent, complete leftover is left, and that isn't restored" with scenarios {
   recent: List<(Text, Text)> = [("a.txt.tmp", "One.")]
   with_ages([("a.txt~", "On")], recent, () => {
     stdout = lines([
       "a.txt (missing)",
-      "  delete     a.txt~: editor backup, 2 bytes, equals or begins a.txt.tmp",
-      "Done: restore 0, delete 1, set aside 0, leave 0.",
+      "  leave      a.txt~: equals or begins a.txt.tmp, which is recent",
+      "Done: restore 0, delete 0, set aside 0, leave 1.",
       "Too recent to touch: 1.",
     ])
-    expect run_command(nightly) == CommandResult { stdout }
-    expect has_just(recent)
+    expect run_command(nightly) == CommandResult { exit_code: 1, stdout }
+    expect has_just(recent + [("a.txt~", "On")])
+  })
+}
+
+test "what also begins an older, complete copy is deleted, whether that's left or set aside"
+    with scenarios {
+  left: List<(Text, Text)> = [("a.txt.1.part", "A."), ("a.txt.2.part", "A. B")]
+  deleted: List<(Text, Text)> = [("a.txt.3.part", "A"), ("a.txt~", "A."), ("b.txt.1.part", "B")]
+  recent: List<(Text, Text)> = [("a.txt.tmp", "A. B."), ("b.txt.tmp", "B longer.")]
+  with_ages(left + deleted + [("b.txt~", "B.")], recent, () => {
+    stdout = lines([
+      "a.txt (missing)",
+      "  leave      a.txt.2.part: equals or begins a.txt.tmp, which is recent",
+      "  leave      a.txt.1.part: equals or begins a.txt.tmp, which is recent",
+      "  delete     a.txt~: editor backup, 2 bytes, equals or begins a.txt.1.part",
+      "  delete     a.txt.3.part: editor temporary, 1 byte, equals or begins a.txt.1.part",
+      "b.txt (missing)",
+      "  set aside  b.txt~: editor backup, 2 bytes, one of several complete versions that differ",
+      "  delete     b.txt.1.part: editor temporary, 1 byte, equals or begins b.txt~",
+      "Done: restore 0, delete 3, set aside 1, leave 2.",
+      "What was set aside is in leftovers-set-aside, beside each file.",
+      "Too recent to touch: 2.",
+    ])
+    expect run_command(nightly) == CommandResult { exit_code: 1, stdout }
+    expect has_just(left + recent + [("leftovers-set-aside/b.txt/b.txt~", "B.")])
   })
 }
 
@@ -2171,6 +2195,18 @@ fn model_of_nightly(original: Text?, older: [Text], recent: [Text]) -> (Text?, L
   (if is_restored { in_place } else { original }, (versions + fragments).sorted())
 }
 
+// The older ones that stay where they are: a run on them alone wouldn't delete them, but they begin
+// a recent, complete one.
+fn model_of_left(original: Text?, older: [Text], recent: [Text]) -> List<Text> {
+  var (in_place, needed) = model(original, older)
+  if original is none and in_place is some(text) { needed.push(text) }
+  needed
+    .filter(text => recent.any(other => {
+      is_complete(other) and other != text and other.starts_with(text)
+    }))
+    .sorted()
+}
+
 data Aged { contents: Contents, is_recent: Bool }
 
 // Returns the older files and the recent ones.
@@ -2203,8 +2239,9 @@ test "a run with --older-than ends as a simple model says" (
 ) with scenarios {
   (older, recent) = by_age(leftovers)
   original_text = original.map(contents => Text(contents.text))
-  (expected, doubtful) =
-    model_of_nightly(original_text, older.map(file => file.1), recent.map(file => file.1))
+  (older_texts, recent_texts) = (older.map(file => file.1), recent.map(file => file.1))
+  (expected, doubtful) = model_of_nightly(original_text, older_texts, recent_texts)
+  left = model_of_left(original_text, older_texts, recent_texts)
 
   with_ages(older, recent, () => {
     if original_text is some(text) { write_file("top/a.txt", text) }
@@ -2217,22 +2254,24 @@ test "a run with --older-than ends as a simple model says" (
     expect report == shown.stdout.cut_text("Nothing was changed").0
     expect report.lines().size == if older.is_empty() { 0 } else { 1 + older.size }
     expect result.stdout.ends_with(too_recent(recent.size)) != recent.is_empty()
-    expect result.exit_code == if doubtful.is_empty() { 0 } else { 1 }
+    expect result.exit_code == if doubtful.is_empty() and left.is_empty() { 0 } else { 1 }
     expect_no_harm(before.map((path, text) => (Text(path), Text(text))))
 
     var after = files_now()
     for (path, text) in recent { expect after.swap_remove(path) == text }
+    expect older.filter_map(file => after.swap_remove(file.0)).sorted() == left
     expect after.swap_remove("a.txt") == expected
     expect after.values().sorted() == doubtful
     expect after.all((path, _) => path.starts_with(a_shelf))
   })
 }
 
-// One of these is a rival and a keeper, and the other begins a leftover that's restored.
+// One of these is a rival that a fragment begins, and the other begins a leftover that's restored.
 const recent_debris: List<(Text, Text)> = [("a.txt.tmp", "New."), ("sub/b.txt.tmp", "Tw")]
 
 const older_debris: List<(Text, Text)> = [
   ("a.txt.1.part", "N"),
+  ("a.txt.2.part", "O"),
   ("a.txt~", "Old."),
   ("sub/b.txt~", "Two."),
 ]
@@ -2245,7 +2284,9 @@ fn expect_recent_stay() {
 fn expect_nightly_finishes() {
   expect_recent_stay()
   expect run_command(nightly).exit_code == 1
-  expect has_settled(recent_debris + [("{a_shelf}/a.txt~", "Old."), ("sub/b.txt", "Two.")])
+  expect has_settled(
+    recent_debris + [("a.txt.1.part", "N"), ("{a_shelf}/a.txt~", "Old."), ("sub/b.txt", "Two.")]
+  )
 }
 
 test "whatever fails, recent leftovers stay, and a later run finishes the older ones"

@@ -25,6 +25,7 @@ pub fn explain(leftover: Examined, fate: Fate) -> Line {
     :restore => Line { verdict: :restore, name, reason: "{what}, the only complete version" }
     :delete(keeper) => Line { verdict: :delete, name, reason: "{what}, equals or begins {keeper}" }
     :set_aside(doubt) => Line { verdict: :set_aside, name, reason: "{what}, {describe(doubt)}" }
+    :leave(recent) => left_alone(name, "equals or begins {recent}, which is recent")
   }
 }
 

@@ -9,7 +9,9 @@ import ./grouping { Group }
 import ./locks { Ours, Seen, was_free, was_missing }
 
 pub data Examined { seen: Seen, origin: Text, finding: Finding }
-pub data Survey { original: Original, leftovers: List<Examined> }
+
+// The leftovers are longest first, and the versions among them are named in order of contents.
+pub data Survey { original: Original, leftovers: List<Examined>, versions: List<Text> = [] }
 
 // The survey has each of the group's leftovers that's still there.
 pub spec fn Survey.has_all(self, folder: io.Folder, group: Group) -> Bool {
@@ -31,6 +33,7 @@ pub spec fn Survey.is_true(self, folder: io.Folder, target: Str, checks: [Check]
     match each.finding {
       :covered(keeper) => is_covered(folder, each.seen.name, keeper)
         and ((keeper == target and @original is :complete) or has_version(@leftovers, keeper))
+      :covered_by_recent(_) => false  // Only `replace_recent_keepers` finds that.
       :version => is_complete_file(folder, each.seen.name, checks)
       :fragment(_) => is_incomplete_file(folder, each.seen.name, checks)
     }
@@ -134,7 +137,27 @@ fn judge(
     survey.leftovers.push(Examined { seen, origin, finding })
   }
 
-  survey
+  Survey { ..survey, versions }
+}
+
+// For each older leftover whose keeper is recent, looks for an older keeper. One that has none
+// stays, so if it's complete, it can be the keeper of those that follow.
+pub fn Survey.replace_recent_keepers(
+  edit self,
+  folder: io.Folder,
+  checks: [Check],
+  recent: Set<Text>,
+) {
+  claim never uses files except [files.read]
+
+  var keepers = @versions.filter(name => not recent.has(name))
+  for edit each in @leftovers {
+    name = each.seen.name
+    :covered(keeper) = each.finding else continue
+    if recent.has(name) or not recent.has(keeper) { continue }
+    among_older = classify(folder, name, folder.open(name), checks, edit keepers)
+    each.finding = if among_older is :covered(_) { among_older } else { :covered_by_recent(keeper) }
+  }
 }
 
 fn examine_original(folder: io.Folder, name: Str, checks: [Check], ours: Ours) -> Original {
@@ -159,6 +182,7 @@ fn classify(
   claim if succeeds {
     match result {
       :covered(keeper) => is_covered(folder, name, keeper) and (old versions).has(keeper)
+      :covered_by_recent(_) => false
       :version => is_complete_file(folder, name, checks)
       :fragment(_) => is_incomplete_file(folder, name, checks)
     }

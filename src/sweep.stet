@@ -243,7 +243,7 @@ fn settle(
   // These keep the application from starting a save until the group is settled.
   lock_files = locks.hold_lock_files(folder, group.lock_files, Ours {})
 
-  found = survey.examine(folder, group, checks, Ours { lock_files }, cutoff)
+  var found = survey.examine(folder, group, checks, Ours { lock_files }, cutoff)
   prove is_unopposed(folder, listing, rules, group.target) by {
     unpack_grouping(group, listing, rules)
   }
@@ -259,9 +259,10 @@ fn settle(
     if is_recent(each.seen.stat, cutoff) { outcome.passed_over.add(each.seen.name) }
   }
 
+  found.replace_recent_keepers(folder, checks, outcome.passed_over)
   var steps = plan(found, has_waiting)
   steps.retain(step => not outcome.passed_over.has(step.leftover.name))
-  job = Job { folder, rules, listed, target: group.target, checks, lock_files }
+  job = Job { folder, rules, listed, target: group.target, checks, lock_files, cutoff }
 
   prove every step in steps { not is_recent(step.leftover.stat, cutoff) }
 
@@ -339,7 +340,6 @@ type Step { leftover: Seen, fate: Fate, line: Line }
 
 // The order lets a later run finish what was interrupted. Nothing is set aside until the restore
 // is done, which it would prevent, or until the copies that it covers have been deleted.
-// Any leftover that's `present` may be a keeper, even a recent one, which has no step.
 fn carry_out(
   job: Job,
   steps: [Step],

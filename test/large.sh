@@ -62,14 +62,14 @@ expect_line 'Waiting: 1000.' many --waiting
 expect_line 'Done: restore 1, delete 500, set aside 0, leave 499.' \
   many --keep leftovers-set-aside/a.txt/a.txt.whole7.tmp --apply
 
-# Each older fragment is deleted in favor of a recent version, and the older version is their rival.
+# Each older fragment is left, but for the one that begins the older version, which has recent rivals.
 mkdir mixed
 for i in $(seq 500); do
   printf 'version %s ends.' "$i" > "mixed/a.txt.whole$i.tmp"
   printf 'version %s e' "$i" > "mixed/a.txt.part$i.tmp"
 done
 touch -d '2 days ago' mixed/a.txt.part*.tmp mixed/a.txt.whole7.tmp
-expect_line 'Done: restore 0, delete 500, set aside 1, leave 0.' mixed --older-than 1d --apply
+expect_line 'Done: restore 0, delete 1, set aside 1, leave 499.' mixed --older-than 1d --apply
 [ "$(tail -n 1 out)" = 'Too recent to touch: 499.' ]
 [ "$(ls mixed | grep -c whole)" = 499 ]
 rm -r huge many mixed
