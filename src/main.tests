@@ -2314,3 +2314,26 @@ test "several runs with --older-than at once leave recent leftovers" with scenar
     expect_nightly_finishes()
   })
 }
+
+fn set_owner(path: Str, user: Int) {
+  on_machine(() => file_details.set_metadata(io.Folder.open_to_edit("top"), path, user: user))
+}
+
+const different_users = "its files belong to different users"
+
+test "my backup isn't deleted in favor of another user's file" with scenarios {
+  files: List<(Text, Text)> = [("a.json.bak", "[1]"), ("a.json.part", "[1]\n")]
+  with_files(files, () => {
+    write_file("rules", editor_rules)
+    set_owner("a.json.bak", 1001)
+    set_owner("a.json.part", 1002)
+    stdout = lines([
+      "a.json",
+      "  leave      a.json.bak: {different_users}",
+      "  leave      a.json.part: {different_users}",
+      "Done: restore 0, delete 0, set aside 0, leave 2.",
+    ])
+    expect run_command(apply) == CommandResult { exit_code: 1, stdout }
+    expect has_just(files)
+  })
+}
