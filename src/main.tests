@@ -2337,3 +2337,60 @@ test "my backup isn't deleted in favor of another user's file" with scenarios {
     expect has_just(files)
   })
 }
+
+// Root, who runs the program, or one of two others.
+type User = Int where 0 <= it <= 2
+
+test "a group is left if it has several owners, and otherwise fares as it would with mine" (
+  original: (Contents, User)?,
+  leftovers: List<Aged>,
+  owners: [User; 5],
+  bystander: User,
+) with scenarios {
+  var (older, recent) = by_age(leftovers)
+  left = older.map(file => "  leave      {file.0}: {different_users}")
+  var owned = Map<Text, Int>()
+  for at, (name, _) in older + recent { owned[name] = owners[at] }
+  if original is some((contents, user)) {
+    older.push(("a.txt", contents.text))
+    owned["a.txt"] = user
+  }
+
+  // The owners of these don't count.
+  others: List<(Text, Text)> = [("a.txt.lock", ""), ("a.txt.0.part.lock", ""), ("b.txt~", "B.")]
+  with_files([], () => {
+    for folder in ["mine", "theirs"] {
+      for (name, text) in older + recent + others { write_file("top/{folder}/{name}", text) }
+      set_age(2h, older.map(file => "{folder}/{file.0}"))
+    }
+
+    for name, user in owned { set_owner("theirs/{name}", user) }
+    for (name, _) in others { set_owner("theirs/{name}", bystander) }
+
+    before = files_now()
+    options = "--rules rules --older-than 1h --apply"
+    result = run_command("top/theirs {options}")
+    if Set.of(owned.values()).size <= 1 or left.is_empty() {
+      expect result == run_command("top/mine {options}")
+    } else {
+      summary = "Done: restore 0, delete 0, set aside 0, leave {left.size}."
+      stdout = lines(["a.txt", left.join("\n"), summary]) + too_recent(recent.size + 1)
+      expect result == CommandResult { exit_code: 1, stdout }
+      expect files_now() == before
+    }
+  })
+}
+
+test "nothing is deleted in favor of a file that changes hands during the run" with scenarios {
+  with_files([("a.txt", "One."), ("a.txt~", "On")], () => {
+    name: Str = each("a.txt", "a.txt~")
+    is_early = interrupt_run(each(1..=many_operations), () => {
+      _ = try_to_lock(name) else return false
+      if read_file("top/a.txt~") is none { return false }
+      set_owner(name, 1001)
+      true
+    })
+
+    expect read_file("top/a.txt~") == if is_early == true { some("On") } else { none }
+  })
+}

@@ -1,5 +1,6 @@
 // When a file may be changed, in terms of the user's rules and the folder's listing alone. Only
 // claims use this, and it says nothing of groups, surveys or plans, so it can't share their slips.
+import file_details
 import io
 import ./actions { Job }
 import ./comparing { is_covered }
@@ -36,6 +37,15 @@ pub spec fn is_no_rival(job: Job, other: Str, name: Str) -> Bool {
     or was_missing(job.folder, other)
     or is_incomplete_file(job.folder, other, job.checks)
     or is_covered(job.folder, other, name)
+}
+
+// Linux gave the same owner for these two open files.
+pub spec fn has_same_owner(held: Held, keeper: Held) -> Bool {
+  any file_details.metadata_of<io.File>(file) returned mine {
+    file.handle == held.file.handle and any file_details.metadata_of<io.File>(other) returned kept {
+      other.handle == keeper.file.handle and kept.user == mine.user
+    }
+  }
 }
 
 // The job is in this folder, and has the checks that the rules give for its file.

@@ -8,7 +8,8 @@ import ./grouping { Group }
 import ./locks { Held, InUse, Ours, Seen }
 import ./names { is_leftover_of }
 import ./promises {
-  has_no_rival, holds_lock_files, is_listing_of, is_of_file, is_set_up, is_unopposed,
+  has_no_rival, has_same_owner, holds_lock_files, is_listing_of, is_of_file, is_set_up,
+  is_unopposed,
 }
 import ./report { Line, Report, join }
 import ./rule_file { Rules }
@@ -205,6 +206,9 @@ fn settle(
   claim before actions.remove_held(job, _, keeper) {
     keeper.seen.name == job.target or not is_recent(keeper.seen.stat, cutoff)
   }
+
+  // And that copy belongs to the same user.
+  claim before actions.remove_held(_, held, keeper) { has_same_owner(held, keeper) }
 
   // It's judged by its intended file's own checks.
   claim before actions.remove_held(job, _, _) { is_set_up(folder, rules, job) }
