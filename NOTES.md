@@ -25,7 +25,7 @@
     original and of every entry still equal or begin a file that's in place or waiting.
 11. `--keep` puts only the complete entry that I named in place, and never while its file is in use.
 12. With `--older-than`, a recent leftover stays just where it is, with all of its bytes.
-13. Nothing is deleted in favor of a recent leftover.
+13. Nothing is deleted in favor of a recent leftover or, except by `--keep`, another user's file.
 
 ## Other rules
 - A complete leftover that begins a longer complete file is redundant, so it's deleted.
@@ -37,6 +37,8 @@
 - A leftover of a leftover, such as a.txt~.tmp, belongs to the real file.
 - A leftover whose name could be for several files is the reason that's given for leaving their
   groups, before any other. Of several such leftovers, the first by name is given.
+- Different owners are the last reason to leave a whole group, so a lock, or a file that can't be
+  read, is reported first. Only a file's user counts, and not its Unix group.
 - Lock files and markers are never leftovers, and a run never removes them. A `lock` that isn't a
   regular file counts as a marker. Any application's lock guards the whole group.
 - A lock file or a marker that's named after a name with several readings guards the file of each

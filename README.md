@@ -87,8 +87,8 @@ or `differs from` the original.
 | leave | Any other entry. If none is left, the set-aside folder goes, with its WHY.txt. |
 
 Nothing changes if a run would leave the file's group, if an entry is locked or open for writing, if
-the one that you chose is incomplete, or if the original can't be added to WHY.txt. If `--keep` is
-interrupted, the file may be missing until you run the same command again.
+the one that you chose is incomplete, or if the original can't be added to WHY.txt. But owners don't
+stop `--keep`. If it's interrupted, the file may be missing until you run the same command again.
 
 ## A nightly cleanup
 
@@ -126,10 +126,12 @@ isn't recent:
 
 | Verdict | When |
 |-|-|
-| leave | Any file of its group is in use: it has an flock or an fcntl lock, is open for writing, or has a marker. Or the rules can't tell what it was meant to be, or whether that's complete. Or an unclear leftover may be of the same file. Or a file of its group has changed or appeared during the run. Or only a recent leftover makes it redundant. |
+| leave | Any file of its group is in use: it has an flock or an fcntl lock, is open for writing, or has a marker. Or the rules can't tell what it was meant to be, or whether that's complete. Or an unclear leftover may be of the same file. Or a file of its group has changed or appeared during the run. Or its original and leftovers don't all belong to one user. Or only a recent leftover makes it redundant. |
 | delete | Its bytes equal or begin a complete copy that's kept: the original, or another leftover of it that isn't recent. |
 | restore | The original is missing, this is its only complete version, and none of its leftovers are waiting from an earlier run. |
 | set aside | Otherwise. It moves to `leftovers-set-aside/FILE/`, beside the file, where WHY.txt gives the reason. While that note has another hard link, as after `cp -al`, the leftover is left. |
+
+A recent leftover's owner counts too. The owners of lock files, markers and waiting entries don't.
 
 A name can have several readings: with `{name}.tmp` and `.{name}.tmp`, .a.json.tmp fits both .a.json
 and a.json. Files that a `files` line covers come first, and then those that exist. If several still

@@ -11,6 +11,7 @@ import ./locks {
   Held, InUse, Ours, Seen, is_among, is_confirmed, is_in_hand, is_locked_by_us, is_named,
 }
 import ./newcomers
+import ./obstacles { Obstacle }
 import ./rule_file { Rules }
 import ./shelf
 
@@ -73,16 +74,18 @@ pub fn delete_copies(
   job.folder.sync()
 
   for leftover in copies {
-    delete_copy(job, keeper, leftover)
+    held = locks.hold_again(job.folder, leftover, job.ours_with(keeper))
+    if owner(held) != owner(keeper) { fail Obstacle.different_users }
+    delete_copy(job, keeper, held)
     done.add(leftover.name)
   }
 }
 
-fn delete_copy(job: Job, keeper: Held, leftover: Seen) {
-  require leftover.name != keeper.seen.name
-  claim before remove_held(_, held, _) { held.seen.stat == leftover.stat }
+fn owner(held: Held) -> Int { file_details.metadata_of(held.file).user }
 
-  held = locks.hold_again(job.folder, leftover, job.ours_with(keeper))
+fn delete_copy(job: Job, keeper: Held, held: Held) {
+  require held.seen.name != keeper.seen.name
+
   if compare(held.file, keeper.file) is not :covered {
     fail InUse { name: keeper.seen.name, sign: :changed }
   }
@@ -284,14 +287,14 @@ pub fn put_back(job: Job, choice: Choice, edit done: Set<Text>) {
   for entry in choice.copies {
     invariant is_complete_file(job.folder, choice.chosen.name, job.checks)
 
-    delete_copy(job, keeper, entry)
+    delete_copy(job, keeper, locks.hold_again(job.folder, entry, job.ours_with(keeper)))
     done.add(entry.name)
   }
 
   // A new leftover is no rival here, but it may be a save that's under way.
   newcomers.refuse_leftovers(job.folder, job.rules, job.target, job.listed)
   if choice.original is some(:delete(original)) {
-    delete_copy(job, keeper, original)
+    delete_copy(job, keeper, locks.hold_again(job.folder, original, job.ours_with(keeper)))
     done.add(job.target)
   } else if noted is some((original, destination)) {
     move_held(job, locks.hold_again(job.folder, original, job.ours_with(keeper)), destination)

@@ -2394,3 +2394,53 @@ test "nothing is deleted in favor of a file that changes hands during the run" w
     expect read_file("top/a.txt~") == if is_early == true { some("On") } else { none }
   })
 }
+
+test "any other reason to leave a group comes before its owners" with scenarios {
+  with_files([("a.txt.tmp", "A"), ("a.txt~", "A.")], () => {
+    set_owner("a.txt.tmp", 1001)
+    expect_reason(different_users, 1)
+    write_file("top/leftovers-set-aside", "")
+    expect_reason("top/{a_shelf}: it isn't a folder", 3)
+    set_mode("a.txt~", 0)
+    expect_reason("top/a.txt~: access is denied", 3)
+    _writer = lock("a.txt.tmp")
+    expect_reason("a.txt.tmp is locked", 1)
+    symlink("a.txt", "a.txt~")
+    expect_reason("the original isn't a regular file", 1)
+    write_file("top/.#a.txt", "")
+    expect_reason(".#a.txt marks the file as in use", 1)
+  })
+}
+
+fn expect_reason(reason: Str, exit_code: u8) {
+  result = run_command(apply)
+  expect result.exit_code == exit_code
+    and result.stdout == lines([
+      "a.txt",
+      "  leave      a.txt.tmp: {reason}",
+      "  leave      a.txt~: {reason}",
+      "Done: restore 0, delete 0, set aside 0, leave 2.",
+    ])
+}
+
+test "the owner of a waiting entry doesn't hold up a run" with scenarios {
+  with_files([("a.txt", "A."), ("a.txt~", "A"), ("{a_shelf}/new", "New.")], () => {
+    set_owner("{a_shelf}/new", 1001)
+    expect run_command(apply).exit_code == 1
+    expect has_just([("a.txt", "A."), ("{a_shelf}/new", "New.")])
+  })
+}
+
+test "owners don't stop --keep" with scenarios {
+  files: List<(Text, Text)> = [
+    ("a.txt", "New"),
+    ("a.txt~", "Old."),
+    ("{a_shelf}/cut", "Ne"),
+    ("{a_shelf}/new", "New."),
+  ]
+  with_files(files, () => {
+    for at, (path, _) in files { set_owner(path, 1001 + at) }
+    expect keep("{a_shelf}/new").exit_code == 0
+    expect has_just([("a.txt", "New."), ("a.txt~", "Old.")])
+  })
+}

@@ -1,4 +1,5 @@
 // Why a whole group is left as it is.
+import file_details
 import io
 import ./completeness { Check }
 import ./grouping { Group }
@@ -11,6 +12,7 @@ pub table Obstacle | wording: Str {
   no_checks        | "the rules don't say how to recognize a complete file of this name"
   not_regular      | "the original isn't a regular file"
   is_leftover      | "the rules take a file of this name for a leftover"
+  different_users  | "its files belong to different users"
 }
 
 // A group can't be judged without this leftover, which could also be another file's.
@@ -31,6 +33,18 @@ pub fn admit(folder: io.Folder, group: Group, rules: Rules) -> [Check] {
   }
 
   checks
+}
+
+// Fails unless the original and the leftovers, of those that are there, all belong to one user.
+pub fn require_one_owner(folder: io.Folder, group: Group) {
+  claim never uses files except [files.read]
+
+  var owners = Set<Int>()
+  for name in group.leftovers.map(leftover => leftover.name[..]) + [group.target[..]] {
+    if file_details.metadata_in(folder, name) is some(metadata) { owners.add(metadata.user) }
+  }
+
+  if owners.size > 1 { fail Obstacle.different_users }
 }
 
 // Two runs would take each other's locks for a writer's. Each folder has its own lock, since they

@@ -264,6 +264,10 @@ fn settle(
   }
 
   found.replace_recent_keepers(folder, checks, outcome.passed_over)
+
+  // Any other reason to leave the group comes before this one.
+  obstacles.require_one_owner(folder, group)
+
   var steps = plan(found, has_waiting)
   steps.retain(step => not outcome.passed_over.has(step.leftover.name))
   job = Job { folder, rules, listed, target: group.target, checks, lock_files, cutoff }
