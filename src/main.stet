@@ -120,6 +120,11 @@ spec fn is_asked_to_apply(with_keep: Bool) -> Bool {
   }
 }
 
+// All that's printed goes through a call that fails if it's lost. Nothing is changed after that.
+claim never uses Console except [cli.read, cli.report, io.with_stdout]
+claim before sweep.carry_out(_, _, _, _, _, _) { io.with_stdout never failed }
+claim before actions.put_back(_, _, _) { io.with_stdout never failed }
+
 fn main() -> u8 {
   options = cli.read<Options>("leftovers") catch e { return cli.report(e) }
   began = Clock.now()

@@ -2,7 +2,9 @@
 import file_details
 import io
 import sim
+import system { FakeDisk, FakeEnv, FakeLog, Stdout }
 import tasks
+import unix { FakeStderr }
 import server/scenarios {
   CommandResult, check_concurrent, main_host, power_loss, read_file, run_command, write_file,
 }
@@ -2443,4 +2445,71 @@ test "owners don't stop --keep" with scenarios {
     expect keep("{a_shelf}/new").exit_code == 0
     expect has_just([("a.txt", "New."), ("a.txt~", "Old.")])
   })
+}
+
+// Standard output, on a disk that has room for only so many more lines.
+shared type SmallLog { room: Int = 0 }
+
+SmallLog is Console {
+  fn print(edit self, _text: Str) { @room -= 1 }
+  fn line(edit self, _line: LogLine) { @room -= 1 }
+}
+
+SmallLog is Stdout {
+  fn write(edit self, data: [u8]) { @room -= data.count(byte => byte == '\n') }
+
+  fn flush(edit self) -> Stdout.flush {
+    if @room < 0 { :failed(:full) } else { :done }
+  }
+
+  fn write_unbuffered(edit self, _data: [u8], _more_ms: Int) -> Stdout.write_unbuffered {
+    panic("a closed pipe wouldn't end the program")
+  }
+}
+
+// In order, each of these takes two lines of a run's report. It would exit with 3, for d.txt~.
+const to_report: List<(Text, Text)> = [
+  (".z.txt.tmp", "Unclear."),
+  ("a.txt~", "Restored."),
+  ("b.txt~", "Set aside"),
+  ("c.txt~", "Deleted."),
+  ("d.txt~", "Unreadable."),
+  ("e.txt~", "Restored."),
+  ("sub/f.txt~", "Restored."),
+  ("sub/g.txt~", "Set aside"),
+]
+
+test "wherever its report is cut off, a command says so, and changes no later group"
+    with Fs, Disk, FileInfo, FileControl = FakeDisk.new(),
+      Stdout, Console = SmallLog {},
+      Env = FakeEnv.new(),
+      Log = FakeLog {},
+      Stderr = FakeStderr {} {
+  entry = "sub/leftovers-set-aside/h.txt/new"
+  (options, line_count, usual_code): (Text, Int, u8) = each(
+    ("", 18, 3),
+    ("--apply", 19, 3),
+    ("--waiting", 3, 1),
+    ("--keep {entry}", 3, 0),
+    ("--keep {entry} --apply", 3, 0),
+  )
+
+  Env.arguments = "{preview} {options}".words().map(word => Text(word))
+  Env.trusts_arguments = true
+  Fs.files["rules"] = copy rules_text.bytes
+  for (name, text) in to_report + [("c.txt", "Deleted."), (entry, "New.")] {
+    Fs.files["top/{name}"] = copy text.bytes
+  }
+
+  file_details.chmod("top/d.txt~", 0)
+  room = each(0..=line_count)
+  Stdout.room = room
+  exit_code = main()
+  for at, (name, text) in to_report {
+    if 2 * at > room { expect Fs.files.get("top/{name}") == text.bytes }
+  }
+
+  is_lost = room < line_count
+  expect exit_code == if is_lost { 101 } else { usual_code }
+  expect Log.lines.has("leftovers: the report was lost: the disk is full") == is_lost
 }
