@@ -26,6 +26,7 @@
 11. `--keep` puts only the complete entry that I named in place, and never while its file is in use.
 12. With `--older-than`, a recent leftover stays just where it is, with all of its bytes.
 13. Nothing is deleted in favor of a recent leftover or, except by `--keep`, another user's file.
+14. Once a group's lines can't be written, no later group is changed.
 
 ## Other rules
 - A complete leftover that begins a longer complete file is redundant, so it's deleted.

@@ -30,7 +30,11 @@ which prints:
 
 It exits with 0 if nothing needs you, 1 if something is set aside, left or still waiting, 2 for a
 mistake in the command line or the rules, and 3 if a file or folder couldn't be read, locked or
-changed. If its report can't be written, it stops there with 101, or with 141 for a closed pipe.
+changed.
+
+If a group's lines can't be written, the run stops, so that group is the last one that's changed. Any
+command whose report is lost says so on standard error and exits with 101, whatever its code would have
+been. A closed pipe ends it quietly, with 141.
 
 A FOLDER that is, or is inside, a folder named exactly `leftovers-set-aside` is refused with 2, in a
 preview too. That goes by where it really is, however it's spelled or linked.

@@ -126,6 +126,14 @@ claim before sweep.carry_out(_, _, _, _, _, _) { io.with_stdout never failed }
 claim before actions.put_back(_, _, _) { io.with_stdout never failed }
 
 fn main() -> u8 {
+  run() catch lost {
+    // A closed pipe's signal ends the program before this, unless it's ignored.
+    if lost.reason is :closed { return 141 }
+    io.report(101, "leftovers: the report was lost: {lost.reason}")
+  }
+}
+
+fn run() -> u8 {
   options = cli.read<Options>("leftovers") catch e { return cli.report(e) }
   began = Clock.now()
   rules = rule_file.parse(io.read_text(options.rules.path())) catch e {

@@ -1,6 +1,7 @@
 // Tells the user what becomes of each leftover, and why.
 import io
 import printf
+import system { FsError }
 import ./decisions { Doubt, Fate, Original }
 import ./shelf
 import ./survey { Examined }
@@ -62,15 +63,29 @@ pub type Report {
 
 pub fn Report.new() -> Report { Report {} }
 
-// Other people may have chosen the names, so none can add a line or control the terminal.
-pub fn print_line(text: Str) { Console.print(printf.replace_control_chars(text)) }
+// Some of the report couldn't be written. It isn't an `io.Error`, since a run goes on after those.
+pub data Lost { reason: FsError }
+
+// Returns only once the lines have been written. Other people may have chosen the names in them, so
+// none can add a line or control the terminal.
+fn print_lines(lines: [Text]) {
+  io.with_stdout(
+    add => for line in lines { add("{printf.replace_control_chars(line)}\n") }
+  ) catch e {
+    fail Lost { reason: e.reason }
+  }
+}
+
+pub fn print_line(text: Str) { print_lines([Text(text)]) }
 
 pub fn Report.print_group(edit self, title: Str, lines: [Line]) {
-  print_line(title)
+  var printed: List<Text> = [title]
   for line in lines {
     @counts.increment(line.verdict)
-    print_line("  {line.verdict.label.pad_end(9)}  {line.name}: {line.reason}")
+    printed.push("  {line.verdict.label.pad_end(9)}  {line.name}: {line.reason}")
   }
+
+  print_lines(printed)
 }
 
 pub fn Report.print_failure(edit self, message: Str) {
@@ -86,21 +101,21 @@ fn Report.count(self, verdict: Verdict) -> Int { @counts.get(verdict) else 0 }
 pub fn Report.print_summary(self, is_applied: Bool) {
   totals = Verdict.all.map(verdict => "{verdict.label} {@count(verdict)}").join(", ")
   if is_applied {
-    Console.print("Done: {totals}.")
+    print_line("Done: {totals}.")
     if @count(:set_aside) > 0 {
-      Console.print("What was set aside is in {shelf.folder_name}, beside each file.")
+      print_line("What was set aside is in {shelf.folder_name}, beside each file.")
     }
   } else {
-    Console.print("Nothing was changed. With --apply: {totals}.")
+    print_line("Nothing was changed. With --apply: {totals}.")
   }
 
-  if @recent > 0 { Console.print("Too recent to touch: {@recent}.") }
+  if @recent > 0 { print_line("Too recent to touch: {@recent}.") }
   if @waiting > 0 {
-    Console.print("Waiting from earlier runs: {@waiting}. List them with --waiting.")
+    print_line("Waiting from earlier runs: {@waiting}. List them with --waiting.")
   }
 }
 
-pub fn Report.print_total_waiting(self) { Console.print("Waiting: {@waiting}.") }
+pub fn Report.print_total_waiting(self) { print_line("Waiting: {@waiting}.") }
 
 pub fn Report.exit_code(self) -> u8 {
   if @has_failed { return 3 }

@@ -51,8 +51,8 @@ pub fn sweep(top: io.Folder, rules: Rules, mode: Mode, cutoff: Moment?) -> Repor
         waiting.count(folder, entries, edit progress)
         sweep_folder(folder, path, entries, rules, mode, cutoff, edit progress)
       }
-    } catch e {
-      progress.print_failure(e.unquoted())
+    } catch io.Error(failure) {
+      progress.print_failure(failure.unquoted())
     }
 
     (parent_depth, name) = pending.pop() else return progress
