@@ -12,6 +12,8 @@ files *.txt
   ends-with .
 files *.json
   json
+files *.mp4
+  near-end moov 99999999999
 END
 
 # Runs the program, and checks a line of its report, that something is left for a person, and that
@@ -48,6 +50,14 @@ expect_line "  $entry: 2,147,483,651 bytes, complete, differs from the original"
 expect_line 'Done: restore 1, delete 0, set aside 1, leave 0.' huge --keep "$entry" --apply
 [ "$(tail -qc 3 huge/a.txt huge/leftovers-set-aside/a.txt/a.txt)" = 'ax.ab.' ]
 
+# A window that's wider than the file has its text at the very start, at the very end, or nowhere.
+mkdir wide
+printf moov > wide/first.mp4.1.tmp
+for name in first last none; do truncate -s 2G "wide/$name.mp4.1.tmp"; done
+printf moov >> wide/last.mp4.1.tmp
+expect_totals wide 'restore 2, delete 0, set aside 1, leave 0'
+[ -f wide/leftovers-set-aside/none.mp4/none.mp4.1.tmp ]
+
 mkdir many
 for i in $(seq 500); do
   printf 'version %s ends.' "$i" > "many/a.txt.whole$i.tmp"
@@ -72,4 +82,4 @@ touch -d '2 days ago' mixed/a.txt.part*.tmp mixed/a.txt.whole7.tmp
 expect_line 'Done: restore 0, delete 1, set aside 1, leave 499.' mixed --older-than 1d --apply
 [ "$(tail -n 1 out)" = 'Too recent to touch: 499.' ]
 [ "$(ls mixed | grep -c whole)" = 499 ]
-rm -r huge many mixed
+rm -r huge wide many mixed
