@@ -58,11 +58,22 @@ spec fn is_met(condition: Condition, contents: [u8]) -> Bool {
   }
 }
 
+spec fn text_size(condition: Condition) -> Int {
+  match condition {
+    :begins_with(marker) | :ends_with(marker) | :near_end(marker, _) => marker.size
+    :min_size(_) | :json | :zip => 0
+  }
+}
+
 fn meets(file: io.File, condition: Condition) -> Bool {
   claim never uses files except [files.read]
   claim every contents: List<u8> {
     if succeeds and io.holds(file.name, contents) { result == is_met(condition, contents) }
   }
+
+  // What's read at once doesn't grow with the file, or with a number in the rules.
+  claim never uses files except [io.File.size, io.File.read_exact]
+  claim before io.File.read_exact(_, _, size) { size <= 128 * 1024 + text_size(condition) }
 
   match condition {
     :begins_with(marker) => file.read_exact(0, marker.size) == marker
