@@ -158,7 +158,7 @@ example.rules is a starting point. Each line is a word and its values, and a lin
 | &emsp;`marker PATTERN…` | A file whose mere presence means "in use". Remove a stale one yourself. |
 | `files WILDCARD…` | Files with these names are complete if they pass all of the next lines. The first `files` line that matches applies. |
 | &emsp;`begins-with TEXT`, `ends-with TEXT` | It has exactly these bytes there. |
-| &emsp;`near-end TEXT BYTES` | It has the text within its last BYTES bytes. |
+| &emsp;`near-end TEXT BYTES` | It has the text within its last BYTES bytes. A large BYTES takes no more memory. |
 | &emsp;`min-size BYTES` | It's at least this large. |
 | &emsp;`json` | It's one whole JSON document. |
 | &emsp;`zip` | It ends as a zip archive does: with a record of 22 bytes that begins with `PK\x05\x06`, and then a comment of just the size that the record gives, from 0 to 65,535 bytes. |

@@ -78,7 +78,7 @@ fn meets(file: io.File, condition: Condition) -> Bool {
   match condition {
     :begins_with(marker) => file.read_exact(0, marker.size) == marker
     :ends_with(marker) => last_bytes(file, marker.size) == marker
-    :near_end(marker, window) => last_bytes(file, window).contains(marker)
+    :near_end(marker, window) => has_near_end(file, marker, window)
     :min_size(size) => file.size() >= size
     :json => is_whole_json(file)
     :zip => is_whole_zip(file)
@@ -92,13 +92,27 @@ fn last_bytes(file: io.File, count: Size) -> List<u8> {
   file.read_exact(start, size - start) else fail file.error(:changed)
 }
 
+const chunk_size = 64 * 1024
+
+// Each read runs on past its chunk by the marker's size, so a marker can't fall between two.
+fn has_near_end(file: io.File, marker: [u8], window: Size) -> Bool {
+  size = file.size()
+  start = max(size - window, 0)
+  var at = start
+  loop {
+    count = min(size - at, chunk_size + marker.size)
+    bytes = file.read_exact(at, count) else fail file.error(:changed)
+    if bytes.contains(marker) { return true }
+    if at + count == size { return false }
+    at += chunk_size
+  }
+}
+
 const byte_order_mark = "\u{FEFF}"
 
 spec fn without_mark(contents: [u8]) -> [u8] {
   if contents.starts_with(byte_order_mark) { contents[byte_order_mark.size..] } else { contents }
 }
-
-const chunk_size = 64 * 1024
 
 fn is_whole_json(file: io.File) -> Bool {
   claim never uses files except [files.read]

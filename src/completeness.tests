@@ -21,6 +21,19 @@ test "a marker near the end has to be wholly in its window" {
   expect not passes(each("", "EOF...", "...EO"), :near_end("EOF".bytes, 5))
 }
 
+test "a marker is found anywhere in a wide window, even across a chunk's edge" {
+  window = 3 * chunk_size + 2
+  marker: Text = each("M", "moov", "m".repeat(chunk_size + 1))
+  before = each(0, 7)
+  edge = each(0, chunk_size, 2 * chunk_size, window)
+  for at in max(edge - 5, -before)..=min(edge + 1, window - marker.size) {
+    contents = ".".repeat(before + at) + marker + ".".repeat(window - at - marker.size)
+    expect passes(contents, :near_end(copy marker.bytes, window)) == (at >= 0)
+    expect passes(contents, :near_end(copy marker.bytes, 99_999_999_999))
+    expect not passes(contents, :near_end(concat([marker, "!"]), window))
+  }
+}
+
 test "a least size" {
   expect passes("abc", :min_size(3))
   expect not passes("ab", :min_size(3))
