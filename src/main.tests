@@ -1837,6 +1837,15 @@ fn interrupt_keep<R>(operation: Int, meddle: concurrent fn() -> R) -> R? {
   meddled
 }
 
+test "wherever --keep is killed, a hidden temporary doesn't stop it from finishing" with scenarios {
+  original: Text = each("Old.", "Ne")
+  with_files([("a.txt", original), (".a.txt.tmp", "To"), ("{a_shelf}/new", "New.")], () => {
+    _ = interrupt_keep(each(1..=many_keep_operations), () => scenarios.kill())
+    if read_file("top/{a_shelf}/new") is not none { expect keep("{a_shelf}/new").exit_code <= 1 }
+    expect read_file("top/a.txt") == "New." and read_file("top/.a.txt.tmp") == "To"
+  })
+}
+
 test "once a writer has the file or its lock file, --keep doesn't replace it" with scenarios {
   with_choices(() => {
     name: Str = each("a.txt", "a.txt.lock")
