@@ -9,7 +9,7 @@ import ./grouping
 import ./locks { InUse, Ours, Seen, was_free }
 import ./names { is_lock_file_of }
 import ./obstacles { Obstacle, PossibleLeftover }
-import ./promises { is_listing_of, is_set_up, is_unopposed }
+import ./promises { is_listing_with, is_set_up, is_unopposed }
 import ./report { Line, Report }
 import ./rule_file { Rules }
 import ./shelf
@@ -28,7 +28,9 @@ fn Request.path_of(self, name: Str) -> Text { shelf.path_for(@target, name) }
 
 pub fn keep(top: io.Folder, rules: Rules, spelled: Str, mode: Mode) -> Report {
   claim before choose(folder, request, used, used_mode, _) {
-    is_listing_of(folder, request.listing) and identical(used, rules) and used_mode == mode
+    is_listing_with(folder, request.listing, request.target)
+      and identical(used, rules)
+      and used_mode == mode
   }
 
   parts = spelled.split('/').list()

@@ -8,7 +8,7 @@ import ./actions
 import ./ages { Age }
 import ./keeping { NotWaiting }
 import ./locks
-import ./promises { is_listing_of }
+import ./promises { is_listing_of, is_listing_with }
 import ./rule_file { BadRules, Rules }
 import ./shelf
 import ./sweep
@@ -75,12 +75,14 @@ claim never uses actions.put_back except [keeping.choose]
 claim never uses actions.clear_shelf except [keeping.choose]
 
 // Each is given the rules that were parsed from the user's file, and the folder's whole listing.
+// For
+// --keep, that has its file in it, whether or not the file is there.
 claim before sweep.settle(folder, _, listing, _, rules, _, _, _) {
   are_users_rules(rules) and is_listing_of(folder, listing)
 }
 
 claim before keeping.choose(folder, request, rules, _, _) {
-  are_users_rules(rules) and is_listing_of(folder, request.listing)
+  are_users_rules(rules) and is_listing_with(folder, request.listing, request.target)
 }
 
 spec fn are_users_rules(rules: Rules) -> Bool {

@@ -1846,6 +1846,39 @@ test "wherever --keep is killed, a hidden temporary doesn't stop it from finishi
   })
 }
 
+// Something that may stop --keep: a stray that may be locked, or a marker among the entries.
+type Neighbor = stray(Stray) | locked(Stray) | hidden_file | marks_original | marks_numbered
+
+test "whatever lies near it, --keep goes ahead with the original set aside just if it does before" (
+  neighbors: List<Neighbor>,
+  is_name_taken: Bool,
+) with scenarios {
+  with_files([], () => {
+    write_file("top/before/a.txt", "Old.")
+    write_file("top/after/{a_shelf}/{if is_name_taken { "a.txt.2" } else { "a.txt" }}", "Old.")
+    var writers = List<io.File?>()
+    for folder in ["before", "after"] {
+      write_file("top/{folder}/{a_shelf}/new", "New.")
+      if is_name_taken { write_file("top/{folder}/{a_shelf}/a.txt", "Older.") }
+      for neighbor in neighbors.first_items(3) {
+        match neighbor {
+          :stray(stray) | :locked(stray) => {
+            write_file("top/{folder}/{stray.name()}", stray.contents.text)
+            if neighbor is :locked(_) { writers.push(try_to_lock("{folder}/{stray.name()}")) }
+          }
+          :hidden_file => write_file("top/{folder}/.a.txt", "A.")
+          :marks_original => write_file("top/{folder}/{a_shelf}/.#a.txt", "ann@host")
+          :marks_numbered => write_file("top/{folder}/{a_shelf}/.#a.txt.2", "ann@host")
+        }
+      }
+
+      expect keep("{folder}/{a_shelf}/new").exit_code == 1
+    }
+
+    expect (read_file("top/before/a.txt") == "New.") == (read_file("top/after/a.txt") == "New.")
+  })
+}
+
 test "once a writer has the file or its lock file, --keep doesn't replace it" with scenarios {
   with_choices(() => {
     name: Str = each("a.txt", "a.txt.lock")

@@ -6,7 +6,9 @@ import ./actions { Job }
 import ./comparing { is_covered }
 import ./completeness { is_incomplete_file }
 import ./locks { Held, is_in_hand, was_free, was_missing }
-import ./names { is_leftover_of, is_lock_file_of, is_marker_of, leads_to, may_be_leftover_of }
+import ./names {
+  is_leftover_of, is_listed, is_lock_file_of, is_marker_of, leads_to, may_be_leftover_of,
+}
 import ./rule_file { Rules }
 import ./shelf
 
@@ -14,6 +16,14 @@ pub spec fn is_listing_of(folder: io.Folder, listing: [io.Entry]) -> Bool {
   any io.Folder.list(listed, path) returned entries {
     listed.handle == folder.handle and path == "" and entries == listing
   }
+}
+
+// It's the folder's listing, with this file added if it was missing.
+pub spec fn is_listing_with(folder: io.Folder, listing: [io.Entry], file: Str) -> Bool {
+  (is_listed(listing, file) and is_listing_of(folder, listing))
+    or (listing.last() is some(added)
+      and added.name == file
+      and is_listing_of(folder, listing[..listing.size - 1]))
 }
 
 // It's the intended file itself, or a leftover of it.
