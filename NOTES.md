@@ -27,6 +27,8 @@
 12. With `--older-than`, a recent leftover stays just where it is, with all of its bytes.
 13. Nothing is deleted in favor of a recent leftover or, except by `--keep`, another user's file.
 14. Once a group's lines can't be written, no later group is changed.
+15. If nothing else has changed, an interrupted `--keep` that's run again leaves my chosen version in
+    place.
 
 ## Other rules
 - A complete leftover that begins a longer complete file is redundant, so it's deleted.
@@ -72,7 +74,8 @@
 - A name that `--waiting` had to make printable can be given to `--keep` as it really is. It can also
   be given as it was printed, unless another name in its folder prints the same.
 - In a reason, `--keep` calls an entry by its bare name. A marker in the set-aside folder that's named
-  after an entry counts as a lock on that entry.
+  after an entry counts as a lock on that entry. So does one for the name that the original would get
+  there, unless the marker is among what's deleted first.
 - `--keep` changes nothing for a file whose own name the rules take for a leftover's, such as a.txt~
   under `files *`.
 - A replaced original is numbered if its name was taken when `--keep` began, even by the chosen entry.

@@ -93,6 +93,7 @@ or `differs from` the original.
 Nothing changes if a run would leave the file's group, if an entry is locked or open for writing, if
 the one that you chose is incomplete, or if the original can't be added to WHY.txt. But owners don't
 stop `--keep`. If it's interrupted, the file may be missing until you run the same command again.
+So that both tries agree, `--keep` reads the names beside its file as if that file were there.
 
 ## A nightly cleanup
 

@@ -21,7 +21,7 @@ pub data NotWaiting {}
 data Incomplete { failed_check: Text }
 
 // The entry that's named, and all that's waiting for its file. `listing` is that of the file's
-// folder.
+// folder, and has the file in it even if that's missing.
 data Request { listing: List<io.Entry>, target: Text, entries: List<io.Entry>, name: Text }
 
 fn Request.path_of(self, name: Str) -> Text { shelf.path_for(@target, name) }
@@ -59,12 +59,16 @@ pub fn keep(top: io.Folder, rules: Rules, spelled: Str, mode: Mode) -> Report {
 }
 
 fn find(folder: io.Folder, spelled_target: Str, spelled_name: Str) -> Request {
-  listing = folder.list()
+  var listing = folder.list()
   target = pick(shelf.targets(folder, listing), spelled_target)
   entries = shelf.entries(folder, target)
   name = pick(entries.map(entry => entry.name), spelled_name)
-  if not entries.any(entry => entry.name == name and entry.stat.kind is :file) {
-    fail NotWaiting {}
+  chosen = entries.first_where(entry => entry.name == name and entry.stat.kind is :file)
+    else fail NotWaiting {}
+
+  // A name's reading can depend on whether the file is there, which a first try may have changed.
+  if not listing.any(entry => entry.name == target) {
+    listing.push(io.Entry { name: target, stat: chosen.stat })
   }
 
   Request { listing, target, entries, name }
@@ -216,9 +220,7 @@ fn plan(job: Job, request: Request) -> Choice {
   claim if succeeds { is_complete_file(job.folder, result.chosen.name, job.checks) }
 
   // Someone may have opened an entry where it waits, to see which one to choose.
-  if grouping.marker_among(job.rules, request.entries) is some(name) {
-    fail InUse { name, sign: :marker }
-  }
+  refuse_markers(job.rules, request.entries)
 
   ours = Ours { lock_files: job.lock_files }
   entries = examine_entries(job.folder, request, ours)
@@ -247,7 +249,19 @@ fn plan(job: Job, request: Request) -> Choice {
     }
   }
 
+  // A second try would find the original among the entries, so what stops that has to stop this.
+  if choice.original is some(:set_aside(original, _)) {
+    deleted = Set.of(choice.copies.map(entry => entry.name))
+    staying = request.entries.filter(entry => not deleted.has(request.path_of(entry.name)))
+    name = shelf.free_name(job.folder, job.target, job.target)
+    refuse_markers(job.rules, staying + [io.Entry { name, stat: original.stat }])
+  }
+
   choice
+}
+
+fn refuse_markers(rules: Rules, entries: [io.Entry]) {
+  if grouping.marker_among(rules, entries) is some(name) { fail InUse { name, sign: :marker } }
 }
 
 // Returns the entries that are regular files, or fails if one is in use.

@@ -1663,6 +1663,16 @@ test "an entry that's being edited where it waits stops --keep" with scenarios {
   })
 }
 
+test "so does a marker for the name that the original would get, unless it's deleted first"
+    with scenarios {
+  with_choices(() => {
+    write_file("top/{a_shelf}/.#a.txt", "ann@host")
+    expect_all_left("new", ".#a.txt marks the file as in use")
+    write_file("top/{a_shelf}/.#a.txt", "")
+    expect keep("{a_shelf}/new").exit_code == 1 and read_file("top/a.txt") == "New."
+  })
+}
+
 test "a lock file where an entry waits only counts while it's held" with scenarios {
   with_choices(() => {
     write_file("top/{a_shelf}/new.lock", "1234")
@@ -1843,6 +1853,36 @@ test "wherever --keep is killed, a hidden temporary doesn't stop it from finishi
     _ = interrupt_keep(each(1..=many_keep_operations), () => scenarios.kill())
     if read_file("top/{a_shelf}/new") is not none { expect keep("{a_shelf}/new").exit_code <= 1 }
     expect read_file("top/a.txt") == "New." and read_file("top/.a.txt.tmp") == "To"
+  })
+}
+
+test "--keep reads a name as if its missing file were there, and a run doesn't" with scenarios {
+  with_files([(".a.txt.tmp", "To"), ("{a_shelf}/a.txt", "Old."), ("{a_shelf}/new", "New.")], () => {
+    expect run_command(preview).stdout.contains("its name could be for .a.txt or a.txt")
+    stdout = lines([
+      "a.txt (missing)",
+      "  leave      a.txt: still waiting",
+      "  restore    new: 4 bytes, chosen by you",
+      "Done: restore 1, delete 0, set aside 0, leave 1.",
+    ])
+    expect keep("{a_shelf}/new") == CommandResult { exit_code: 1, stdout }
+    expect run_command(preview).stdout.starts_with("a.txt (complete)\n  set aside  .a.txt.tmp: ")
+  })
+}
+
+test "a complete temporary doesn't stop --keep, unless it may be another file's" with scenarios {
+  with_files([(".a.txt", "Zero."), (".a.txt.tmp", "Two."), ("{a_shelf}/new", "New.")], () => {
+    write_file("top/{a_shelf}/WHY.txt", old_note)
+    expect_all_left("new", ".a.txt.tmp may be a leftover of this file too")
+
+    scenarios.remove_file("top/.a.txt")
+    stdout = lines([
+      "a.txt (missing)",
+      "  restore    new: 4 bytes, chosen by you",
+      "Done: restore 1, delete 0, set aside 0, leave 0.",
+    ])
+    expect keep("{a_shelf}/new") == CommandResult { stdout }
+    expect has_just([(".a.txt.tmp", "Two."), ("a.txt", "New.")])
   })
 }
 
