@@ -12,6 +12,7 @@ import ./locks {
 }
 import ./newcomers
 import ./obstacles { Obstacle }
+import ./promises { has_same_owner }
 import ./rule_file { Rules }
 import ./shelf
 
@@ -23,7 +24,7 @@ pub data Job {
   target: Str,
   checks: [Check],
   lock_files: [Held],
-  cutoff: Moment? = none,
+  cutoff: Moment? = none,  // a leftover that was modified after this is recent
 }
 
 // What's held throughout a job, and while it has another file in hand.
@@ -55,12 +56,18 @@ pub fn delete_copies(
       })
       and (any io.File.sync(file) returned _ { file.handle == keeper.file.handle })
       and is_locked_by_us(held, job.ours_with(keeper))
-      and any leftover in copies { is_held_as(job, held, keeper, leftover) }
+  }
+
+  claim before remove_held(_, held, keeper) {
+    any leftover in copies { is_held_as(job, held, keeper, leftover) }
   }
 
   claim before remove_held(_, _, keeper) {
     every name in keeper_lock_files { is_in_hand(job.lock_files, keeper, keeper, job.folder, name) }
   }
+
+  // The keeper isn't a recent leftover, or another user's file.
+  claim before remove_held(_, held, keeper) { may_rely_on(job, held, keeper) }
 
   keeper = locks.hold_with(job.folder, keeper_name, keeper_lock_files, job.ours())
   if keeper_name != job.target and is_recent(keeper.seen.stat, job.cutoff) {
@@ -91,6 +98,11 @@ fn delete_copy(job: Job, keeper: Held, held: Held) {
   }
 
   remove_held(job, held, keeper)
+}
+
+pub spec fn may_rely_on(job: Job, held: Held, keeper: Held) -> Bool {
+  has_same_owner(held, keeper)
+    and (keeper.seen.name == job.target or not is_recent(keeper.seen.stat, job.cutoff))
 }
 
 spec fn is_redundant(job: Job, name: Str, keeper: Str) -> Bool {

@@ -4,6 +4,8 @@ import ./comparing { has_contents }
 import ./json_grammar { is_document }
 import ./json_syntax { Recognizer }
 
+part proofs/completeness
+
 pub type Condition =
   | begins_with(List<u8>)
   | ends_with(List<u8>)
@@ -96,12 +98,35 @@ const chunk_size = 64 * 1024
 
 // Each read runs on past its chunk by the marker's size, so a marker can't fall between two.
 fn has_near_end(file: io.File, marker: [u8], window: Size) -> Bool {
+  claim never uses files except [files.read]
+  claim every contents: List<u8> {
+    if succeeds and io.holds(file.name, contents) {
+      result == contents[max(contents.size - window, 0)..].contains(marker)
+    }
+  }
+
   size = file.size()
   start = max(size - window, 0)
   var at = start
   loop {
+    invariant start <= at <= size
+    invariant every contents: List<u8> {
+      if io.holds(file.name, contents) {
+        contents[start..].contains(marker) == contents[at..].contains(marker)
+      }
+    }
+
     count = min(size - at, chunk_size + marker.size)
     bytes = file.read_exact(at, count) else fail file.error(:changed)
+    prove every contents: List<u8> {
+      if io.holds(file.name, contents) and at + count < size {
+        contents[at..].contains(marker)
+          == (bytes.contains(marker) or contents[at + chunk_size..].contains(marker))
+      }
+    } by {
+      overlap_misses_nothing(contents[at..], marker, chunk_size)
+    }
+
     if bytes.contains(marker) { return true }
     if at + count == size { return false }
     at += chunk_size

@@ -33,7 +33,7 @@ pub spec fn Survey.is_true(self, folder: io.Folder, target: Str, checks: [Check]
     match each.finding {
       :covered(keeper) => is_covered(folder, each.seen.name, keeper)
         and ((keeper == target and @original is :complete) or has_version(@leftovers, keeper))
-      :covered_by_recent(_) => false  // Only `replace_recent_keepers` finds that.
+      :covered_by_recent(_) => false  // Only `findings_beside` finds that.
       :version => is_complete_file(folder, each.seen.name, checks)
       :fragment(_) => is_incomplete_file(folder, each.seen.name, checks)
     }
@@ -68,6 +68,9 @@ pub fn examine(
 
   claim if succeeds { result.has_all(folder, group) }
   claim if succeeds { result.is_true(folder, group.target, checks) }
+  claim if succeeds {
+    every name in result.versions { group.has_leftover(name) }
+  }
 
   // Each lock is let go at once, since a group can have more files than a process may keep open.
   for _, names in group.leftover_lock_files { _ = locks.hold_lock_files(folder, names, ours) }
@@ -116,6 +119,10 @@ fn judge(
   claim never uses files except [files.read]
   claim if succeeds { result.is_true(folder, target, checks) }
   claim if succeeds {
+    every name in result.versions { has_version(result.leftovers, name) }
+  }
+
+  claim if succeeds {
     result.leftovers.size == present.size
       and every at, each in result.leftovers { each.seen == present[at].0 }
   }
@@ -140,24 +147,48 @@ fn judge(
   Survey { ..survey, versions }
 }
 
-// For each older leftover whose keeper is recent, looks for an older keeper. One that has none
-// stays, so if it's complete, it can be the keeper of those that follow.
-pub fn Survey.replace_recent_keepers(
-  edit self,
+// Returns each leftover's finding, but no older one has a recent keeper. One that no older keeper
+// covers stays, so if it's complete, it can be the keeper of those that follow.
+pub fn Survey.findings_beside(
+  self,
+  recent: Set<Text>,
   folder: io.Folder,
   checks: [Check],
-  recent: Set<Text>,
-) {
+) -> List<Finding> {
   claim never uses files except [files.read]
-
-  var keepers = @versions.filter(name => not recent.has(name))
-  for edit each in @leftovers {
-    name = each.seen.name
-    :covered(keeper) = each.finding else continue
-    if recent.has(name) or not recent.has(keeper) { continue }
-    among_older = classify(folder, name, folder.open(name), checks, edit keepers)
-    each.finding = if among_older is :covered(_) { among_older } else { :covered_by_recent(keeper) }
+  claim if succeeds { result.size == @leftovers.size }
+  claim if succeeds {
+    every at, finding in result { @allows(@leftovers[at].finding, finding) }
   }
+
+  var keepers = @versions.filter(name => not recent.has(name)), findings = List<Finding>()
+  for done, each in @leftovers {
+    invariant every name in keepers { @has_copy(name) }
+    invariant findings.size == done
+      and every at, finding in findings { @allows(@leftovers[at].finding, finding) }
+
+    name = each.seen.name
+    if each.finding is :covered(keeper) and recent.has(keeper) and not recent.has(name) {
+      among_older = classify(folder, name, folder.open(name), checks, edit keepers)
+      findings.push(
+        if among_older is :covered(_) { among_older } else { :covered_by_recent(keeper) }
+      )
+    } else {
+      findings.push(each.finding)
+    }
+  }
+
+  findings
+}
+
+// Only keepers change, and only to another of the survey's files.
+spec fn Survey.allows(self, was: Finding, now: Finding) -> Bool {
+  (now is :version) == (was is :version)
+    and if now is :covered(keeper) { now == was or @has_copy(keeper) }
+}
+
+pub spec fn Survey.has_copy(self, name: Text) -> Bool {
+  @versions.has(name) or any each in @leftovers { each.seen.name == name }
 }
 
 fn examine_original(folder: io.Folder, name: Str, checks: [Check], ours: Ours) -> Original {

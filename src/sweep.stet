@@ -3,6 +3,7 @@
 import io
 import ./actions { Job }
 import ./ages { is_recent }
+import ./completeness { Check }
 import ./decisions { Fate, Original }
 import ./grouping { Group }
 import ./locks { Held, InUse, Ours, Seen }
@@ -25,7 +26,7 @@ part proofs/sweep
 pub type Mode = preview | apply | list_waiting
 
 pub fn sweep(top: io.Folder, rules: Rules, mode: Mode, cutoff: Moment?) -> Report {
-  claim before carry_out(_, _, _, _, _, _) { mode is :apply }
+  claim before carry_out(_, _, _, _, _, _) { mode is :apply and io.with_stdout never failed }
   claim before settle(folder, _, listing, _, used, _, _, _) {
     identical(used, rules) and is_listing_of(folder, listing)
   }
@@ -73,7 +74,8 @@ fn sweep_folder(
   cutoff: Moment?,
   edit progress: Report,
 ) {
-  claim before carry_out(_, _, _, _, _, _) { mode is :apply }
+  claim before carry_out(_, _, _, _, _, _) { mode is :apply and io.with_stdout never failed }
+  claim if io.with_stdout failed _ { fails report.Lost }
   claim before settle(within, _, listing, _, used, _, _, _) {
     within.handle == folder.handle and listing == entries and identical(used, rules)
   }
@@ -247,7 +249,7 @@ fn settle(
   // These keep the application from starting a save until the group is settled.
   lock_files = locks.hold_lock_files(folder, group.lock_files, Ours {})
 
-  var found = survey.examine(folder, group, checks, Ours { lock_files }, cutoff)
+  found = survey.examine(folder, group, checks, Ours { lock_files }, cutoff)
   prove is_unopposed(folder, listing, rules, group.target) by {
     unpack_grouping(group, listing, rules)
   }
@@ -263,12 +265,14 @@ fn settle(
     if is_recent(each.seen.stat, cutoff) { outcome.passed_over.add(each.seen.name) }
   }
 
-  found.replace_recent_keepers(folder, checks, outcome.passed_over)
-
   // Any other reason to leave the group comes before this one.
   obstacles.require_one_owner(folder, group)
 
-  var steps = plan(found, has_waiting)
+  var steps = plan(folder, found, checks, outcome.passed_over, has_waiting)
+
+  // The plan has read some files again, which leaves the survey true.
+  prove found.is_true(folder, group.target, checks)
+
   steps.retain(step => not outcome.passed_over.has(step.leftover.name))
   job = Job { folder, rules, listed, target: group.target, checks, lock_files, cutoff }
 
@@ -319,23 +323,37 @@ fn settle(
   }
 }
 
-fn plan(found: Survey, has_waiting: Bool) -> List<Step> {
-  claim every step in result {
-    any each in found.leftovers {
-      step.leftover == each.seen
-        and if step.fate is :delete(keeper) { each.finding == :covered(keeper) }
-    }
-  }
-
-  claim every step in result {
-    if step.fate is :restore {
-      found.original is :missing and not has_waiting and every each in found.leftovers {
-        if each.finding is :version { each.seen.name == step.leftover.name }
+fn plan(
+  folder: io.Folder,
+  found: Survey,
+  checks: [Check],
+  recent: Set<Text>,
+  has_waiting: Bool,
+) -> List<Step> {
+  claim never uses files except [files.read]
+  claim if succeeds {
+    every step in result {
+      any each in found.leftovers {
+        step.leftover == each.seen
+          and if step.fate is :delete(keeper) {
+            each.finding == :covered(keeper) or found.has_copy(keeper)
+          }
       }
     }
   }
 
-  fates = decisions.fates(found.leftovers.map(each => each.finding), found.original, has_waiting)
+  claim if succeeds {
+    every step in result {
+      if step.fate is :restore {
+        found.original is :missing and not has_waiting and every each in found.leftovers {
+          if each.finding is :version { each.seen.name == step.leftover.name }
+        }
+      }
+    }
+  }
+
+  findings = found.findings_beside(recent, folder, checks)
+  fates = decisions.fates(findings, found.original, has_waiting)
   List.filled_by(fates.size, at => Step {
     leftover: found.leftovers[at].seen,
     fate: fates[at],
@@ -369,6 +387,7 @@ fn carry_out(
       and is_keeper(job, steps, keeper.seen.name)
   }
 
+  claim before actions.remove_held(_, held, keeper) { actions.may_rely_on(job, held, keeper) }
   claim before actions.move_held(used, held, _) {
     identical(used, job) and is_planned(steps, held.seen)
   }

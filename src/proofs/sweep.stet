@@ -72,4 +72,10 @@ proof fn unpack_grouping(group: Group, listing: [io.Entry], rules: Rules) {
   unfold is_grouped(group, listing, rules)
 }
 
-spec fn restoring(steps: [Step]) -> Step? { steps.first_where(step => step.fate is :restore) }
+spec fn restoring(steps: [Step]) -> Step? {
+  opaque
+
+  claim if result is some(step) { step.fate is :restore and steps.has(step) }
+
+  steps.first_where(step => step.fate is :restore)
+}
