@@ -1,10 +1,7 @@
 # Notes
 
 ## Open questions
-- Should a recent leftover that's in use hold up the older leftovers of its file? For now it does, as
-  any file of a group does: a save that's under way may still need its backup, which keeps the old
-  file's time. So the older ones are left, and the exit code is 1. The same goes for a recent one
-  whose name is unclear, and, with 3, for one that can't be opened to try its locks.
+None.
 
 ## Rules that must always hold
 1. The only complete copy of my file is never deleted, even if the power fails during the cleanup.
@@ -63,12 +60,13 @@
 - A power cut may bring back a deleted leftover, or leave a moved one under both names. Running
   again is always safe.
 - If a folder is moved while a run is inside it, the run may finish it in its new place.
-- Even a preview locks files for a moment, as that's how it notices other locks. `--waiting` doesn't.
+- Even a preview locks files, as that's how it notices other locks. `--waiting` doesn't.
 - A folder is locked while its leftovers are handled. If another program or run has its lock, its
   leftovers are skipped, and the exit code is 3. The same goes for `--keep`.
 - The reminder comes after a preview too, and counts what waits in a folder that's skipped for its
   lock. A set-aside folder that can't be read is reported, isn't counted, and makes the exit code 3.
-- A link or a file in place of a set-aside folder has nothing waiting in it.
+- A link or a file in place of a set-aside folder has nothing waiting in it, but it stops a restore.
+  The missing file's leftovers are left, and the exit code is 3.
 - `--waiting` lists an entry that it can't read with the error, and exits with 3. If it can't read the
   original, the heading is bare, and the entries aren't compared with it.
 - A name that `--waiting` had to make printable can be given to `--keep` as it really is. It can also
@@ -82,6 +80,8 @@
 - `--keep` puts the chosen entry in place last, just after the original has gone. If it's stopped
   between the two, the file is missing until the same command is run again. If it's stopped after
   that, a set-aside folder may stay with nothing waiting in it.
+- A recent leftover that's in use, unclear or unreadable holds up its file's older ones, since a save
+  that's under way may still need its backup. They're left, with 1, or with 3 if it's unreadable.
 - A file with only recent leftovers isn't opened, and a folder with only recent ones isn't locked.
 - `Too recent to touch` counts unclear leftovers too, and those in a folder that's skipped for its lock.
 - Of equal older copies that begin a recent version, one is left, and if it's complete, the others are

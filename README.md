@@ -118,7 +118,7 @@ only counted, just before any reminder of what's waiting:
 
 Older leftovers are sorted out by the table below, and for that a recent one is still part of its
 group. So an old backup is set aside, and not restored, beside a recent version that's complete and
-differs. And they're left while a recent one is in use.
+differs. And they're left while a recent one is in use, unclear or unreadable.
 
 No deletion relies on a recent leftover, since its writer may yet discard it. An older one that equals
 or begins a recent version is left, unless it also equals or begins a complete copy that's kept and
@@ -136,7 +136,8 @@ isn't recent:
 | restore | The original is missing, this is its only complete version, and none of its leftovers are waiting from an earlier run. |
 | set aside | Otherwise. It moves to `leftovers-set-aside/FILE/`, beside the file, where WHY.txt gives the reason. While that note has another hard link, as after `cp -al`, the leftover is left. |
 
-A recent leftover's owner counts too. The owners of lock files, markers and waiting entries don't.
+A group with several owners is left with the reason `its files belong to different users`. A recent
+leftover's owner counts too. The owners of lock files, markers and waiting entries don't.
 
 A name can have several readings: with `{name}.tmp` and `.{name}.tmp`, .a.json.tmp fits both .a.json
 and a.json. Files that a `files` line covers come first, and then those that exist. If several still
@@ -188,6 +189,8 @@ Proved of a run without `--keep`:
   It's never an original, a lock file or a marker.
 - With `--older-than`, a recent leftover is never deleted or moved. That goes by its modification time
   at the last look before the change. It still counts as a leftover in the rules below.
+- Nothing is deleted in favor of a recent leftover, or of another user's file. That's checked on every
+  deletion, once both files are locked.
 - "Complete" means passing every check of the first `files` line that matches the intended file.
   There's always at least one check.
 - `json` passes just what RFC 8259's grammar does, with the differences that NOTES.md gives. No
@@ -214,8 +217,9 @@ Proved of `--keep`, once it has found the entry that PATH names and those beside
 - Apart from WHY.txt, only the original or another entry is deleted, and only if its bytes equal or
   begin the chosen entry's. Both are locked meanwhile, and the chosen entry and its folders are synced
   to the disk first.
-- Nothing changes if the file has a marker or an unclear leftover beside it. Nor does it if another
-  program had locked the original, a leftover, a lock file or a regular entry when they were examined.
+- Nothing changes if the file has a marker or an unclear leftover beside it, with names read as if the
+  file were there. Nor does it if another program had locked the original, a leftover, a lock file or
+  a regular entry when they were examined.
 - The file's own lock files are held while any version is deleted or moved.
 - WHY.txt is removed only after the entry is in place, and a look has found nothing else in its folder.
 
@@ -224,6 +228,8 @@ Proved of every command:
 - Files are changed only by those deletions, by moves that refuse to replace anything, by making and
   removing empty set-aside folders, and by adding to those notes. None of that happens without
   `--apply`.
+- Once a write of the report has failed, the changes of no further group are begun.
+- No check of completeness reads more at once than 128 KiB and the size of its own text.
 - The comparison behind `--waiting` tells rightly whether an entry equals or begins the original, goes
   on from it, or differs.
 
@@ -233,16 +239,21 @@ deletion, with or without `--keep`: that this copy isn't the one being deleted, 
 in place and unchanged.
 
 The claims are in src/main.stet, on `settle` and `carry_out` in src/sweep.stet, on `choose` in
-src/keeping.stet, and in src/actions.stet, and `stet prove --list-claims` prints them. They take the
-library's file calls and wildcards on trust, and that a lock lasts until its file is closed.
+src/keeping.stet, and in src/actions.stet and src/completeness.stet, and `stet prove --list-claims`
+prints them. They take the library's file calls, output and wildcards on trust, and that a lock lasts
+until its file is closed.
 
 Only tested:
 - That anything is done at all. The proofs say when a file mustn't be changed, and a program that
   left everything would meet them.
 - Reading the rules file and its patterns, and which folders are entered or refused.
-- Reading AGE as a length of time, and counting recent leftovers.
+- Reading AGE as a length of time, counting recent leftovers, and finding an older copy to delete in
+  favor of.
+- That a group with several owners is left whole.
 - Finding and counting what's waiting, which entry a PATH names, and markers among the entries.
-- The report, the exit code, and the wording of a reason.
+- The report, the exit code, and the wording of a reason. That a group's lines are written before the
+  next group is begun, and that a lost report is mentioned.
+- How much memory a run takes in all, and that an interrupted `--keep` can finish.
 - That a run never takes its own lock for another program's.
 - Noticing writers that take no lock, locks at higher offsets, and files that appear during a run.
 - What's left after a kill, a power cut or a failing disk, which are tried at a run's file
@@ -250,7 +261,8 @@ Only tested:
 
 Whole runs, `--older-than`, `--waiting` and `--keep` are tested against simple models, `json` against
 the library's parser, and example.rules on archives and pictures that are cut at every byte. Scripts
-try real locks and times, files of 2 GiB, and trees that are 3,000 folders deep.
+try real locks and times, a report to a full disk, files of 2 GiB, and trees that are 3,000 folders
+deep.
 
 ## What it can't notice
 
@@ -267,3 +279,24 @@ try real locks and times, files of 2 GiB, and trees that are 3,000 folders deep.
 - A lease, such as a file server takes, isn't a lock. A run may wait 45 s for each, and then goes on.
 - A set-aside folder that's mounted under another name isn't known for one.
 - Unless you're root, Linux doesn't say whether another user's file is open, so only its locks count.
+
+## Other limits
+
+- A huge, sparse JSON partial is slow, since all of it is read: about 2 s for each GiB. `json` also
+  takes a byte of memory for each bracket that's open.
+- A FOLDER that goes through a link and back up, such as top/current/../.., may be refused with
+  `access is denied`. Give its real path.
+- Links to a leftover that's deleted or moved are left dangling.
+- A set-aside folder belongs to whoever made it. After a run as root, the file's owner may be unable to
+  change it, and in a shared folder, another user who made it can remove what's set aside there.
+- A backup brings back a file that was deleted on purpose.
+- `--older-than` can turn a restore into a job for you. Once an old fragment is waiting, the complete
+  version that was too recent that night is set aside too.
+- The entry that `--keep` puts in place keeps its own permissions, so a private file may become
+  readable. An empty file that you've put among the entries is deleted, since it begins any other.
+- `--keep` can delete or set aside the original, and then be unable to move another user's entry. No
+  bytes are lost, but the file is missing.
+- A group's lines are printed once it's done, so Ctrl-C or a kill loses those of the group in hand.
+- WHY.txt is added to before a move, so it can tell of one that then failed.
+- Even a preview holds locks while it reads a group, which can take seconds. A save that won't wait for
+  its lock fails meanwhile.
