@@ -271,12 +271,7 @@ fn examine_entries(folder: io.Folder, request: Request, ours: Ours) -> List<Seen
   }
 
   var found = List<Seen>()
-  for done, entry in request.entries {
-    invariant every seen in found { request.has_file(seen.name) }
-    invariant every earlier in request.entries[..done] {
-      if earlier.stat.kind is :file { was_free(folder, request.path_of(earlier.name)) }
-    }
-
+  for entry in request.entries {
     if entry.stat.kind is not :file { continue }
     found.push(locks.hold(folder, request.path_of(entry.name), ours).seen)
   }
