@@ -1768,7 +1768,7 @@ test "--waiting and --keep do as a simple model says, with copies or with hard l
   })
 }
 
-// Rules 6, 10 and 11 of NOTES.md, for a choice of "New.". They hold however a run ends.
+// Rules 7, 9 and 10 of NOTES.md, for a choice of "New.". They hold however a run ends.
 fn expect_no_version_lost(before: [(Text, Text)]) {
   after = files_now()
   kept = after.filter((path, _) => path == "a.txt" or path.starts_with(a_shelf))
