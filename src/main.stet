@@ -127,7 +127,7 @@ claim never uses Console except [cli.read, cli.report, io.with_stdout]
 claim before sweep.carry_out(_, _, _, _, _, _) { io.with_stdout never failed }
 claim before actions.put_back(_, _, _) { io.with_stdout never failed }
 
-fn main() -> u8 {
+pub fn main() -> u8 {
   run() catch lost {
     // A closed pipe's signal ends the program before this, unless it's ignored.
     if lost.reason is :closed { return 141 }

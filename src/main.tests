@@ -5,50 +5,13 @@ import sim
 import system { FakeDisk, FakeEnv, FakeLog, Stdout }
 import tasks
 import unix { FakeStderr }
-import server/scenarios {
-  CommandResult, check_concurrent, main_host, power_loss, read_file, run_command, write_file,
+import server/scenarios { CommandResult, power_loss, read_file, run_command, write_file }
+import ./scenes/helpers {
+  a_set_aside, apply, editor_rules, example_rules, files_now, hard_link, has_just, is_not_waiting,
+  keep, lines, list_waiting, lock, lock_folder, make_folders, names_in, nightly, nothing_done,
+  nothing_to_do, on_machine, preview, reminder, rules_text, set_age, set_mode, set_owner, symlink,
+  too_recent, try_to_lock, unlock, with_ages, with_files,
 }
-
-// A text file is complete if it ends with a full stop.
-const rules_text = [
-  "skip vendor",
-  "application editor",
-  `temporary {name}.tmp .{name}.tmp {name}.{number}.part`,
-  `backup {name}~`,
-  `lock {name}.lock`,
-  `marker .#{name}`,
-  "files *.txt",
-  "ends-with .",
-].join("\n")
-
-const preview = "top --rules rules"
-const apply = "top --rules rules --apply"
-
-// Runs the scene on a machine that has these files in the folder top.
-fn with_files(files: [(Text, Text)], scene: fn()) {
-  scenarios.run(main, autostart: false, files: [("rules", rules_text)], () => {
-    on_machine(() => io.make_folders("top"))
-    for (name, text) in files { write_file("top/{name}", text) }
-    scene()
-  })
-}
-
-fn on_machine<R>(f: fn() -> R) -> R { main_host().run_function(f) }
-
-// Returns the text of each regular file below top, apart from the explanations.
-fn files_now() -> Map<Text, Text> {
-  on_machine(() => {
-    top = io.Folder.open_to_read("top")
-    files = top
-      .walk(enter: _ => true)
-      .filter(entry => entry.stat.kind is :file and not entry.name.ends_with("/WHY.txt"))
-    Map.of(files, entry => (entry.name, top.read_text(entry.name)))
-  })
-}
-
-fn has_just(files: [(Text, Text)]) -> Bool { files_now() == Map.of_pairs(files) }
-
-fn lines(parts: [Str]) -> Text { parts.join("\n") + "\n" }
 
 const debris: List<(Text, Text)> = [
   ("a.txt", "One."),
@@ -86,9 +49,8 @@ test "a preview explains each leftover, and changes nothing" with scenarios {
 test "skipped folders and links aren't entered" with scenarios {
   with_files([(".git/a.txt~", "A."), ("sub/vendor/a.txt~", "A.")], () => {
     write_file("elsewhere/a.txt~", "A.")
-    on_machine(() => file_details.make_symlink("../elsewhere", "top/link"))
-    stdout = "Nothing was changed. With --apply: restore 0, delete 0, set aside 0, leave 0.\n"
-    expect run_command(preview) == CommandResult { stdout }
+    symlink("link", "../elsewhere")
+    expect run_command(preview) == CommandResult { stdout: nothing_to_do }
   })
 }
 
@@ -101,7 +63,7 @@ test "what can't be judged is left, with the reason" with scenarios {
     ("c.txt~", "C."),
   ]
   with_files(files, () => {
-    on_machine(() => file_details.make_symlink("b.txt~", "top/b.txt"))
+    symlink("b.txt", "b.txt~")
     stdout = lines([
       ".d.txt.tmp",
       "  leave      .d.txt.tmp: its name could be for .d.txt or d.txt",
@@ -119,7 +81,7 @@ test "what can't be judged is left, with the reason" with scenarios {
 
 test "what can't be read is a failure, and the rest goes on" with scenarios {
   with_files([("a.txt", "A."), ("a.txt~", "A."), ("b/x", ""), ("c/c.txt~", "C.")], () => {
-    on_machine(() => for name in ["a.txt", "b"] { file_details.chmod("top/{name}", 0) })
+    for name in ["a.txt", "b"] { set_mode(name, 0) }
     result = run_command(preview)
     expect result.exit_code == 3
     expect result.stderr
@@ -158,11 +120,7 @@ test "--apply does what the preview showed, and a second run only reminds" with 
       " a.txt~: editor backup, 5 bytes, complete, but differs from the original\n"
     )
 
-    stdout = lines([
-      "Done: restore 0, delete 0, set aside 0, leave 0.",
-      "Waiting from earlier runs: 2. List them with --waiting.",
-    ])
-    expect run_command(apply) == CommandResult { exit_code: 1, stdout }
+    expect run_command(apply) == CommandResult { exit_code: 1, stdout: nothing_done + reminder(2) }
     expect has_just(debris_settled)
   })
 }
@@ -196,13 +154,12 @@ test "a lock on any file of a group leaves it alone, until the lock is let go" w
   ]
   with_files(files, () => {
     name: Str = each("a.txt", "a.txt.lock", "a.txt.tmp")
-    writer = on_machine(() => io.Folder.open_to_edit("top").open(name))
-    on_machine(() => writer.lock())
+    writer = lock(name)
     result = run_command(apply)
     expect result.exit_code == 1 and result.stdout.contains("leave      a.txt~: {name} is locked")
     expect has_just(files)
 
-    on_machine(() => writer.unlock())
+    unlock(writer)
     expect run_command(apply).exit_code == 0
     expect has_just([("a.txt", "A."), ("a.txt.lock", "")])
   })
@@ -355,17 +312,6 @@ test "a file that's saved during a run isn't replaced by a restore" with scenari
   })
 }
 
-fn try_to_lock(name: Str) -> io.File? {
-  on_machine(() => {
-    file = io.Folder.open_to_edit("top").open(name) catch io.Error { reason: :missing, .. } {
-      return none
-    }
-
-    file.lock(0s) catch io.Error { reason: :busy, .. } { return none }
-    file
-  })
-}
-
 test "a writer that gets a lock at any point of a run keeps its temporary" with scenarios {
   files: List<(Text, Text)> = [
     ("a.txt", "One."),
@@ -375,8 +321,8 @@ test "a writer that gets a lock at any point of a run keeps its temporary" with 
   ]
   with_files(files, () => {
     name: Str = each("a.txt.tmp", "a.txt.lock", "a.txt.tmp.lock")
-    lock = interrupt_run(each(1..=many_operations), () => try_to_lock(name))
-    expect read_file("top/a.txt.tmp") == if lock is some(some(_)) { some("On") } else { none }
+    writer = interrupt_run(each(1..=many_operations), () => try_to_lock(name))
+    expect read_file("top/a.txt.tmp") == if writer is some(some(_)) { some("On") } else { none }
   })
 }
 
@@ -409,8 +355,6 @@ test "a new temporary that takes no lock is noticed up to the last instant" with
   })
 }
 
-const example_rules: [u8] = embed "../example.rules"
-
 test "the example in README.md" with scenarios {
   with_files(
     [(".plan.json.x7.tmp", `{"a": 1}`), ("plan.json.part", `{"a"`), ("plan.json.bak", `{"b`)],
@@ -424,20 +368,6 @@ test "the example in README.md" with scenarios {
     },
   )
 }
-
-const editor_rules = [
-  "application editor",
-  `temporary #{name}#`,
-  `partial {name}.part`,
-  `backup {name}.bak`,
-  `lock .{name}.lock`,
-  `marker .#{name}`,
-  "files *.json",
-  "json",
-].join("\n")
-
-// Returns the open file, which stays locked until it's dropped.
-fn lock(name: Str) -> io.File { try_to_lock(name) else panic("the file is there, and free") }
 
 test "a lock file that's named after a temporary protects it while it's held" with scenarios {
   files: List<(Text, Text)> = [
@@ -456,7 +386,7 @@ test "a lock file that's named after a temporary protects it while it's held" wi
     expect run_command(apply) == CommandResult { exit_code: 1, stdout: while_held }
     expect has_just(files)
 
-    on_machine(() => writer.unlock())
+    unlock(writer)
     once_free = lines([
       "plan.json (complete)",
       "  delete     plan.json.part: editor partial, 4 bytes, equals or begins plan.json",
@@ -553,8 +483,8 @@ test "a guard that's named after a file, or any leftover of it, protects just it
 
   with_files(group.map((path, text) => (Text(path), Text(text))) + [("b.txt~", "B.")], () => {
     match guard {
-      :lock_folder => on_machine(() => io.make_folders("top/{name}"))
-      :marker_link => on_machine(() => file_details.make_symlink("ann@host", "top/{name}"))
+      :lock_folder => make_folders(name)
+      :marker_link => symlink(name, "ann@host")
       :held_lock | :free_lock | :marker_file => write_file("top/{name}", "")
     }
 
@@ -842,7 +772,7 @@ test "whatever guard arrives before a group's turn, its leftover is left" (
     arrived = during_first_group(1 + Int(operation) % 100, () => {
       match newcomer {
         :held_lock => write_file("top/{stem}.lock", "")
-        :lock_folder => on_machine(() => io.make_folders("top/{stem}.lock"))
+        :lock_folder => make_folders("{stem}.lock")
         :marker => write_file("top/.#{stem}", "")
       }
 
@@ -1029,7 +959,7 @@ test "however FOLDER is spelled or linked, it's refused just if it's really been
         :down(name) => {
           real.push(name.text)
           spelled += "/{name.text}"
-          on_machine(() => io.Folder.open_to_edit("top").make_folders(real.join("/")))
+          make_folders(real.join("/"))
         }
         :stay => spelled += "/."
         :up => if real.pop() is not none { spelled += "/.." }
@@ -1055,15 +985,11 @@ test "however FOLDER is spelled or linked, it's refused just if it's really been
   })
 }
 
-fn hard_link(from: Str, at: Str) {
-  on_machine(() => file_details.make_hard_link_in(io.Folder.open_to_edit("."), from, at))
-}
-
 test "lock files that are hard links to one file only count while it's locked" with scenarios {
   files: List<(Text, Text)> = [(".p.json.lock", ""), ("p.json", "[1]"), ("p.json.part", "[1")]
   with_files(files, () => {
     write_file("rules", editor_rules)
-    hard_link("top/.p.json.lock", "top/.p.json.part.lock")
+    hard_link(".p.json.part.lock", ".p.json.lock")
     writer = lock(".p.json.part.lock")
     while_held = lines([
       "p.json",
@@ -1072,7 +998,7 @@ test "lock files that are hard links to one file only count while it's locked" w
     ])
     expect run_command(apply) == CommandResult { exit_code: 1, stdout: while_held }
 
-    on_machine(() => writer.unlock())
+    unlock(writer)
     once_free = lines([
       "p.json (complete)",
       "  delete     p.json.part: editor partial, 2 bytes, equals or begins p.json",
@@ -1105,14 +1031,14 @@ test "a group fares the same with hard links as with copies, and another's lock 
 ) with scenarios {
   with_files([], () => {
     write_file("rules", lines([rules_text, "application other", `lock {name}.lck`]))
-    on_machine(() => for folder in ["copied", "linked"] { io.make_folders("top/{folder}") })
+    for folder in ["copied", "linked"] { make_folders(folder) }
     var writers = List<io.File>()
     for at, name in members {
       text = contents.get(numbers[at])?.text else continue
       first = members[numbers[..at].find(numbers[at]) else at]
       for folder in ["copied", "linked"] {
         if folder == "linked" and name != first {
-          hard_link("top/linked/{first}", "top/linked/{name}")
+          hard_link("linked/{name}", "linked/{first}")
         } else {
           write_file("top/{folder}/{name}", text)
           if locked == numbers[at] { writers.push(lock("{folder}/{name}")) }
@@ -1147,8 +1073,8 @@ test "a note that's in a snapshot too isn't added to, and the leftover is left" 
   ]
   with_files(files, () => {
     write_file("rules", editor_rules)
-    on_machine(() => io.make_folders("top/leftovers-set-aside/p.json"))
-    hard_link("top/snapshot", "top/{note}")
+    make_folders("leftovers-set-aside/p.json")
+    hard_link(note, "snapshot")
     stdout = lines([
       "p.json (complete)",
       "  leave      p.json.part: {note} has another hard link",
@@ -1176,14 +1102,11 @@ test "whichever file of mine the note is linked to, nothing is added to it" with
     mine = files[each(0..files.size)].0
     note = "leftovers-set-aside/a.txt/WHY.txt"
     if each(true, false) {
-      hard_link("top/{mine}", "top/{note}")
+      hard_link(note, mine)
       result = run_command(apply)
       expect result.exit_code == 1 and result.stdout.contains("{note} has another hard link\n")
     } else {
-      on_machine(() => {
-        file_details.make_symlink_below(io.Folder.open_to_edit("top"), note, "../../{mine}")
-      })
-
+      symlink(note, "../../{mine}")
       expect run_command(apply).exit_code == 3
     }
 
@@ -1237,14 +1160,10 @@ fn with_crash_debris(scene: fn()) {
   })
 }
 
-fn reminder(count: Int) -> Text {
-  "Waiting from earlier runs: {count}. List them with --waiting.\n"
-}
-
 test "a run ends with a reminder of what was waiting before it began" with scenarios {
   with_crash_debris(() => {
-    stdout = "Nothing was changed. With --apply: restore 0, delete 0, set aside 0, leave 0.\n"
-    expect run_command(preview) == CommandResult { exit_code: 1, stdout: stdout + reminder(6) }
+    expect run_command(preview)
+      == CommandResult { exit_code: 1, stdout: nothing_to_do + reminder(6) }
 
     write_file("top/a.json.bak", "[7]")
     expect run_command(apply).stdout.ends_with("beside each file.\n" + reminder(6))
@@ -1255,14 +1174,10 @@ test "a run ends with a reminder of what was waiting before it began" with scena
 test "the reminder counts a folder that's locked, and doesn't hide a failure" with scenarios {
   with_crash_debris(() => {
     write_file("top/a.json.bak", "[7]")
-    _other = on_machine(() => io.lock("top/"))
+    _other = lock_folder()
     result = run_command(apply)
     expect result.exit_code == 3 and result.stdout.ends_with(reminder(6))
   })
-}
-
-fn set_mode(path: Str, mode: Int) {
-  on_machine(() => file_details.set_metadata(io.Folder.open_to_edit("top"), path, mode: mode))
 }
 
 test "a set-aside folder that can't be read is a failure, and the rest goes on" with scenarios {
@@ -1277,10 +1192,6 @@ test "a set-aside folder that can't be read is a failure, and the rest goes on" 
   })
 }
 
-fn symlink(at: Str, target: Str) {
-  on_machine(() => file_details.make_symlink_below(io.Folder.open_to_edit("top"), at, target))
-}
-
 // Each of these would have an entry if links were followed, or if a file were taken for one.
 fn with_false_shelves(scene: fn()) {
   files: List<(Text, Text)> = [
@@ -1289,7 +1200,7 @@ fn with_false_shelves(scene: fn()) {
     ("vendor/leftovers-set-aside/a.txt/a.txt~", "A."),
   ]
   with_files(files, () => {
-    on_machine(() => io.make_folders("top/b"))
+    make_folders("b")
     symlink("b/leftovers-set-aside", "../vendor/leftovers-set-aside")
     symlink("leftovers-set-aside/a.txt", "../vendor/leftovers-set-aside/a.txt")
     symlink("c", "vendor")
@@ -1300,16 +1211,13 @@ fn with_false_shelves(scene: fn()) {
 
 test "nothing waits behind a link, or in a file in place of a folder" with scenarios {
   with_false_shelves(() => {
-    stdout = "Done: restore 0, delete 0, set aside 0, leave 0.\n"
-    expect run_command(apply) == CommandResult { stdout }
+    expect run_command(apply) == CommandResult { stdout: nothing_done }
   })
 }
 
-const list_waiting = "top --rules rules --waiting"
-
 test "--waiting lists each entry, ignores locks, and changes nothing" with scenarios {
   with_crash_debris(() => {
-    _folder = on_machine(() => io.lock("top/"))
+    _folder = lock_folder()
     _writer = lock(each("a.json", "leftovers-set-aside/a.json/a.json.bak"))
     stdout = lines([
       "a.json (incomplete: fails `json`)",
@@ -1381,8 +1289,6 @@ test "--waiting can't be given with an option that chooses or changes" with scen
   })
 }
 
-fn keep(path: Str) -> CommandResult { run_command("{apply} --keep '{path}'") }
-
 test "--keep puts a complete entry in place, and deletes what begins it" with scenarios {
   with_crash_debris(() => {
     refused = lines([
@@ -1405,8 +1311,7 @@ test "--keep puts a complete entry in place, and deletes what begins it" with sc
     expect keep("leftovers-set-aside/a.json/a.json.bak") == CommandResult { stdout }
     expect has_just(after_crash[3..] + [("a.json", "[1,2]")])
 
-    summary = "Done: restore 0, delete 0, set aside 0, leave 0.\n"
-    expect run_command(apply) == CommandResult { exit_code: 1, stdout: summary + reminder(4) }
+    expect run_command(apply) == CommandResult { exit_code: 1, stdout: nothing_done + reminder(4) }
   })
 }
 
@@ -1447,10 +1352,6 @@ test "--keep sets another original aside, and a preview offers it back" with sce
   })
 }
 
-fn names_in(path: Str) -> List<Text> {
-  on_machine(() => io.Folder.open_to_read("top").list_names(path))
-}
-
 test "a set-aside folder goes with its last entry, and the shelf with its last folder"
     with scenarios {
   with_files([("a.txt", "On"), ("a.txt~", "One."), ("b.txt", "Tw"), ("b.txt~", "Two.")], () => {
@@ -1476,25 +1377,17 @@ test "an entry that isn't a regular file stays, and so does its note" with scena
 test "a note that goes doesn't take the file that it's linked to" with scenarios {
   with_files([("diary", "Mine."), ("leftovers-set-aside/a.txt/a.txt~", "One.")], () => {
     note = "leftovers-set-aside/a.txt/WHY.txt"
-    if each(true, false) {
-      hard_link("top/diary", "top/{note}")
-    } else {
-      symlink(note, "../../diary")
-    }
+    if each(true, false) { hard_link(note, "diary") } else { symlink(note, "../../diary") }
 
     expect keep("leftovers-set-aside/a.txt/a.txt~").exit_code == 0
     expect names_in("") == ["a.txt", "diary"] and read_file("top/diary") == "Mine."
   })
 }
 
-fn is_not_waiting(result: CommandResult) -> Bool {
-  result.exit_code == 2 and result.stdout == "" and result.stderr.contains("isn't waiting")
-}
-
 test "--keep refuses any PATH but that of a regular file that --waiting lists" with scenarios {
   with_crash_debris(() => {
     symlink("leftovers-set-aside/a.json/link", "a.json.bak")
-    _other = if each(false, true) { some(on_machine(() => io.lock("top/"))) } else { none }
+    _other = if each(false, true) { some(lock_folder()) } else { none }
     for path in [
       "",
       "a.json",
@@ -1557,39 +1450,37 @@ test "a marker leaves every entry waiting" with scenarios {
   })
 }
 
-const a_shelf = "leftovers-set-aside/a.txt"
-
 // Choosing `new` takes every kind of step: the original is set aside, and `cut` is deleted.
 const to_choose_from: List<(Text, Text)> = [
   ("a.txt", "Old."),
   ("a.txt.lock", ""),
   ("a.txt~", "Older."),
   ("a.txt~.lock", ""),
-  ("{a_shelf}/cut", "Ne"),
-  ("{a_shelf}/new", "New."),
-  ("{a_shelf}/other", "Other."),
+  ("{a_set_aside}/cut", "Ne"),
+  ("{a_set_aside}/new", "New."),
+  ("{a_set_aside}/other", "Other."),
 ]
 
 const old_note = "2027-01-01 cut: why\n2027-01-01 new: why\n2027-01-01 other: why\n"
 
 fn with_choices(scene: fn()) {
   with_files(to_choose_from, () => {
-    write_file("top/{a_shelf}/WHY.txt", old_note)
+    write_file("top/{a_set_aside}/WHY.txt", old_note)
     scene()
   })
 }
 
 fn expect_all_left(name: Str, reason: Str, exit_code: u8 = 1) {
   before = files_now()
-  result = keep("{a_shelf}/{name}")
-  left = names_in(a_shelf).filter(entry => entry != "WHY.txt")
+  result = keep("{a_set_aside}/{name}")
+  left = names_in(a_set_aside).filter(entry => entry != "WHY.txt")
   expect result.exit_code == exit_code
     and result.stdout == lines([
       "a.txt",
       left.map(entry => "  leave      {entry}: {reason}").join("\n"),
       "Done: restore 0, delete 0, set aside 0, leave {left.size}.",
     ])
-  expect files_now() == before and read_file("top/{a_shelf}/WHY.txt") == old_note
+  expect files_now() == before and read_file("top/{a_set_aside}/WHY.txt") == old_note
 }
 
 test "a lock or a writer on any file or entry stops --keep, and comes before incompleteness"
@@ -1605,7 +1496,7 @@ test "a lock or a writer on any file or entry stops --keep, and comes before inc
 
     sign: Str = if is_locked { "is locked" } else { "is open for writing" }
     for name in ["new", "cut"] {
-      expect_all_left(name, "{path.trim_prefix("{a_shelf}/")} {sign}")
+      expect_all_left(name, "{path.trim_prefix("{a_set_aside}/")} {sign}")
     }
   })
 }
@@ -1622,7 +1513,7 @@ test "whatever else makes a run leave the group stops --keep" with scenarios {
 test "--keep needs checks, and an original that's a regular file if any" with scenarios {
   with_choices(() => {
     on_machine(() => io.remove("top/a.txt"))
-    symlink("a.txt", "{a_shelf}/new")
+    symlink("a.txt", "{a_set_aside}/new")
     expect_all_left("new", "the original isn't a regular file")
     write_file("rules", editor_rules)
     expect_all_left("new", "the rules don't say how to recognize a complete file of this name")
@@ -1631,23 +1522,23 @@ test "--keep needs checks, and an original that's a regular file if any" with sc
 
 test "nothing changes if the original can't be added to the note" with scenarios {
   with_choices(() => {
-    note = "{a_shelf}/WHY.txt"
+    note = "{a_set_aside}/WHY.txt"
     writer = lock(note)
     expect_all_left("new", "{note} is locked")
-    on_machine(() => writer.unlock())
+    unlock(writer)
     set_mode(note, 0o444)
     expect_all_left("new", "top/{note}: access is denied", exit_code: 3)
-    hard_link("top/{note}", "top/snapshot")
+    hard_link("snapshot", note)
     expect_all_left("new", "{note} has another hard link")
   })
 }
 
 test "--keep skips a folder that another run has locked" with scenarios {
   with_choices(() => {
-    _other = on_machine(() => io.lock("top/"))
-    expect keep("{a_shelf}/new") == CommandResult {
+    _other = lock_folder()
+    expect keep("{a_set_aside}/new") == CommandResult {
       exit_code: 3,
-      stdout: "Done: restore 0, delete 0, set aside 0, leave 0.\n",
+      stdout: nothing_done,
       stderr: "leftovers: top: skipped, because another program has locked it\n",
     }
 
@@ -1658,7 +1549,7 @@ test "--keep skips a folder that another run has locked" with scenarios {
 test "an entry that's being edited where it waits stops --keep" with scenarios {
   with_choices(() => {
     guard: Str = each(".#cut", ".#new", "other.lock")
-    symlink("{a_shelf}/{guard}", "ann@host")
+    symlink("{a_set_aside}/{guard}", "ann@host")
     expect_all_left("new", "{guard} marks the file as in use")
   })
 }
@@ -1666,20 +1557,20 @@ test "an entry that's being edited where it waits stops --keep" with scenarios {
 test "so does a marker for the name that the original would get, unless it's deleted first"
     with scenarios {
   with_choices(() => {
-    write_file("top/{a_shelf}/.#a.txt", "ann@host")
+    write_file("top/{a_set_aside}/.#a.txt", "ann@host")
     expect_all_left("new", ".#a.txt marks the file as in use")
-    write_file("top/{a_shelf}/.#a.txt", "")
-    expect keep("{a_shelf}/new").exit_code == 1 and read_file("top/a.txt") == "New."
+    write_file("top/{a_set_aside}/.#a.txt", "")
+    expect keep("{a_set_aside}/new").exit_code == 1 and read_file("top/a.txt") == "New."
   })
 }
 
 test "a lock file where an entry waits only counts while it's held" with scenarios {
   with_choices(() => {
-    write_file("top/{a_shelf}/new.lock", "1234")
-    writer = lock("{a_shelf}/new.lock")
+    write_file("top/{a_set_aside}/new.lock", "1234")
+    writer = lock("{a_set_aside}/new.lock")
     expect_all_left("new", "new.lock is locked")
-    on_machine(() => writer.unlock())
-    expect keep("{a_shelf}/new").exit_code == 1 and read_file("top/a.txt") == "New."
+    unlock(writer)
+    expect keep("{a_set_aside}/new").exit_code == 1 and read_file("top/a.txt") == "New."
   })
 }
 
@@ -1716,8 +1607,13 @@ fn model_of_keep(before: Map<Text, Text>, path: Str) -> Map<Text, Text> {
   if not is_complete(chosen) { return before }
   var after = before.filter((name, text) => name != "a.txt" and not chosen.starts_with(text))
   if before.get("a.txt") is some(original) and not chosen.starts_with(original) {
-    after[if before.has("{a_shelf}/a.txt") { "{a_shelf}/a.txt.2" } else { "{a_shelf}/a.txt" }] =
-      original
+    after[
+      if before.has("{a_set_aside}/a.txt") {
+        "{a_set_aside}/a.txt.2"
+      } else {
+        "{a_set_aside}/a.txt"
+      }
+    ] = original
   }
 
   after["a.txt"] = chosen
@@ -1735,17 +1631,17 @@ test "--waiting and --keep do as a simple model says, with copies or with hard l
   if original is some(contents) { before["a.txt"] = contents.text }
   for at, name in entry_names {
     contents = (if at == chosen { some(chosen_contents) } else { entries[at] }) else continue
-    before["{a_shelf}/{name}"] = contents.text
-    listing.push("  {a_shelf}/{name}: {model_of_listing(contents.text, before.get("a.txt"))}")
+    before["{a_set_aside}/{name}"] = contents.text
+    listing.push("  {a_set_aside}/{name}: {model_of_listing(contents.text, before.get("a.txt"))}")
   }
 
   with_files([], () => {
-    on_machine(() => io.make_folders("top/leftovers-set-aside/a.txt"))
+    make_folders(a_set_aside)
     var first_names = Map<Text, Text>()
     for name, text in before {
       first = first_names.get_or_insert(text, name)
       if has_links and first != name {
-        hard_link("top/{first}", "top/{name}")
+        hard_link(name, first)
       } else {
         write_file("top/{name}", text)
       }
@@ -1754,7 +1650,7 @@ test "--waiting and --keep do as a simple model says, with copies or with hard l
     expect run_command(list_waiting).stdout.cut('\n').1
       == lines([listing.join("\n"), "Waiting: {listing.size}."])
 
-    path = "{a_shelf}/{entry_names[chosen]}"
+    path = "{a_set_aside}/{entry_names[chosen]}"
     shown = run_command("{preview} --keep {path}")
     expect files_now() == before
 
@@ -1771,9 +1667,9 @@ test "--waiting and --keep do as a simple model says, with copies or with hard l
 // Rules 7, 9 and 10 of NOTES.md, for a choice of "New.". They hold however a run ends.
 fn expect_no_version_lost(before: [(Text, Text)]) {
   after = files_now()
-  kept = after.filter((path, _) => path == "a.txt" or path.starts_with(a_shelf))
+  kept = after.filter((path, _) => path == "a.txt" or path.starts_with(a_set_aside))
   for (path, text) in before {
-    if path == "a.txt" or path.starts_with(a_shelf) {
+    if path == "a.txt" or path.starts_with(a_set_aside) {
       expect kept.any((_, other) => other.starts_with(text))
     } else {
       expect after.get(path) == text
@@ -1781,8 +1677,8 @@ fn expect_no_version_lost(before: [(Text, Text)]) {
   }
 
   for path, text in kept {
-    if path.strip_prefix("{a_shelf}/") is some(name) {
-      expect (try read_file("top/{a_shelf}/WHY.txt")).contains(" {name}: ")
+    if path.strip_prefix("{a_set_aside}/") is some(name) {
+      expect (try read_file("top/{a_set_aside}/WHY.txt")).contains(" {name}: ")
     } else {
       expect text == "New." or before.has((path, text))
     }
@@ -1791,19 +1687,22 @@ fn expect_no_version_lost(before: [(Text, Text)]) {
 
 fn expect_choice_recovers(files: [(Text, Text)], still_waiting: [Text]) {
   with_files(files, () => {
-    write_file("top/{a_shelf}/WHY.txt", old_note)
-    _ = simulate(() => keep("{a_shelf}/new"))
+    write_file("top/{a_set_aside}/WHY.txt", old_note)
+    _ = simulate(() => keep("{a_set_aside}/new"))
     expect_no_version_lost(files)
 
     // As for a run, a power cut may undo a move that was never synced.
     for _ in 0..2 {
-      if read_file("top/{a_shelf}/new") is not none { expect keep("{a_shelf}/new").exit_code <= 1 }
+      if read_file("top/{a_set_aside}/new") is not none {
+        expect keep("{a_set_aside}/new").exit_code <= 1
+      }
+
       expect read_file("top/a.txt") == "New."
       power_loss()
       expect_no_version_lost(files)
     }
 
-    waiting = files_now().filter((path, _) => path.starts_with(a_shelf))
+    waiting = files_now().filter((path, _) => path.starts_with(a_set_aside))
     expect Set.of(waiting.values()) == Set.of(still_waiting)
   })
 }
@@ -1815,15 +1714,18 @@ test "whatever fails, an original that's replaced isn't lost, and --keep can fin
 
 test "whatever fails, what's deleted begins a file that's left, and --keep can finish"
     with scenarios {
-  expect_choice_recovers([("a.txt", "New"), ("{a_shelf}/cut", "Ne"), ("{a_shelf}/new", "New.")], [])
+  expect_choice_recovers(
+    [("a.txt", "New"), ("{a_set_aside}/cut", "Ne"), ("{a_set_aside}/new", "New.")],
+    [],
+  )
 }
 
 test "choices and runs at the same time lose no version" with scenarios {
   with_choices(() => {
     commands = [
-      "{apply} --keep {a_shelf}/new",
-      "{apply} --keep {a_shelf}/other",
-      "{apply} --keep {a_shelf}/new",
+      "{apply} --keep {a_set_aside}/new",
+      "{apply} --keep {a_set_aside}/other",
+      "{apply} --keep {a_set_aside}/new",
       apply,
     ]
     results = simulate(only: [], () => tasks.map_index(4, at => run_command(commands[at])))
@@ -1842,37 +1744,43 @@ const many_keep_operations = 500
 
 fn interrupt_keep<R>(operation: Int, meddle: concurrent fn() -> R) -> R? {
   (_, meddled) =
-    sim.pause_at_file_operation(operation, 1m, () => keep("{a_shelf}/new"), _ => meddle())
+    sim.pause_at_file_operation(operation, 1m, () => keep("{a_set_aside}/new"), _ => meddle())
   if operation == many_keep_operations { expect meddled is none }
   meddled
 }
 
 test "wherever --keep is killed, a hidden temporary doesn't stop it from finishing" with scenarios {
   original: Text = each("Old.", "Ne")
-  with_files([("a.txt", original), (".a.txt.tmp", "To"), ("{a_shelf}/new", "New.")], () => {
+  with_files([("a.txt", original), (".a.txt.tmp", "To"), ("{a_set_aside}/new", "New.")], () => {
     _ = interrupt_keep(each(1..=many_keep_operations), () => scenarios.kill())
-    if read_file("top/{a_shelf}/new") is not none { expect keep("{a_shelf}/new").exit_code <= 1 }
+    if read_file("top/{a_set_aside}/new") is not none {
+      expect keep("{a_set_aside}/new").exit_code <= 1
+    }
+
     expect read_file("top/a.txt") == "New." and read_file("top/.a.txt.tmp") == "To"
   })
 }
 
 test "--keep reads a name as if its missing file were there, and a run doesn't" with scenarios {
-  with_files([(".a.txt.tmp", "To"), ("{a_shelf}/a.txt", "Old."), ("{a_shelf}/new", "New.")], () => {
-    expect run_command(preview).stdout.contains("its name could be for .a.txt or a.txt")
-    stdout = lines([
-      "a.txt (missing)",
-      "  leave      a.txt: still waiting",
-      "  restore    new: 4 bytes, chosen by you",
-      "Done: restore 1, delete 0, set aside 0, leave 1.",
-    ])
-    expect keep("{a_shelf}/new") == CommandResult { exit_code: 1, stdout }
-    expect run_command(preview).stdout.starts_with("a.txt (complete)\n  set aside  .a.txt.tmp: ")
-  })
+  with_files(
+    [(".a.txt.tmp", "To"), ("{a_set_aside}/a.txt", "Old."), ("{a_set_aside}/new", "New.")],
+    () => {
+      expect run_command(preview).stdout.contains("its name could be for .a.txt or a.txt")
+      stdout = lines([
+        "a.txt (missing)",
+        "  leave      a.txt: still waiting",
+        "  restore    new: 4 bytes, chosen by you",
+        "Done: restore 1, delete 0, set aside 0, leave 1.",
+      ])
+      expect keep("{a_set_aside}/new") == CommandResult { exit_code: 1, stdout }
+      expect run_command(preview).stdout.starts_with("a.txt (complete)\n  set aside  .a.txt.tmp: ")
+    },
+  )
 }
 
 test "a complete temporary doesn't stop --keep, unless it may be another file's" with scenarios {
-  with_files([(".a.txt", "Zero."), (".a.txt.tmp", "Two."), ("{a_shelf}/new", "New.")], () => {
-    write_file("top/{a_shelf}/WHY.txt", old_note)
+  with_files([(".a.txt", "Zero."), (".a.txt.tmp", "Two."), ("{a_set_aside}/new", "New.")], () => {
+    write_file("top/{a_set_aside}/WHY.txt", old_note)
     expect_all_left("new", ".a.txt.tmp may be a leftover of this file too")
 
     scenarios.remove_file("top/.a.txt")
@@ -1881,7 +1789,7 @@ test "a complete temporary doesn't stop --keep, unless it may be another file's"
       "  restore    new: 4 bytes, chosen by you",
       "Done: restore 1, delete 0, set aside 0, leave 0.",
     ])
-    expect keep("{a_shelf}/new") == CommandResult { stdout }
+    expect keep("{a_set_aside}/new") == CommandResult { stdout }
     expect has_just([(".a.txt.tmp", "Two."), ("a.txt", "New.")])
   })
 }
@@ -1895,11 +1803,11 @@ test "whatever lies near it, --keep goes ahead with the original set aside just 
 ) with scenarios {
   with_files([], () => {
     write_file("top/before/a.txt", "Old.")
-    write_file("top/after/{a_shelf}/{if is_name_taken { "a.txt.2" } else { "a.txt" }}", "Old.")
+    write_file("top/after/{a_set_aside}/{if is_name_taken { "a.txt.2" } else { "a.txt" }}", "Old.")
     var writers = List<io.File?>()
     for folder in ["before", "after"] {
-      write_file("top/{folder}/{a_shelf}/new", "New.")
-      if is_name_taken { write_file("top/{folder}/{a_shelf}/a.txt", "Older.") }
+      write_file("top/{folder}/{a_set_aside}/new", "New.")
+      if is_name_taken { write_file("top/{folder}/{a_set_aside}/a.txt", "Older.") }
       for neighbor in neighbors.first_items(3) {
         match neighbor {
           :stray(stray) | :locked(stray) => {
@@ -1907,12 +1815,12 @@ test "whatever lies near it, --keep goes ahead with the original set aside just 
             if neighbor is :locked(_) { writers.push(try_to_lock("{folder}/{stray.name()}")) }
           }
           :hidden_file => write_file("top/{folder}/.a.txt", "A.")
-          :marks_original => write_file("top/{folder}/{a_shelf}/.#a.txt", "ann@host")
-          :marks_numbered => write_file("top/{folder}/{a_shelf}/.#a.txt.2", "ann@host")
+          :marks_original => write_file("top/{folder}/{a_set_aside}/.#a.txt", "ann@host")
+          :marks_numbered => write_file("top/{folder}/{a_set_aside}/.#a.txt.2", "ann@host")
         }
       }
 
-      expect keep("{folder}/{a_shelf}/new").exit_code == 1
+      expect keep("{folder}/{a_set_aside}/new").exit_code == 1
     }
 
     expect (read_file("top/before/a.txt") == "New.") == (read_file("top/after/a.txt") == "New.")
@@ -1937,7 +1845,7 @@ test "a save that takes no lock is noticed by --keep up to the last instant" wit
     var losses = 0
     for operation in 1..=many_keep_operations {
       write_file("top/a.txt", "Ne")
-      write_file("top/{a_shelf}/new", "New.")
+      write_file("top/{a_set_aside}/new", "New.")
       _ = interrupt_keep(operation, () => write_file("top/a.txt", "Saved.")) else continue
       if not files_now().values().has("Saved.") { losses += 1 }
       on_machine(() => io.remove_tree("top/leftovers-set-aside"))
@@ -1946,31 +1854,6 @@ test "a save that takes no lock is noticed by --keep up to the last instant" wit
     expect losses == 1
   })
 }
-
-// Gives these files a modification time that's so long ago, and that outlasts a power cut.
-fn set_age(age: Duration, paths: [Text]) {
-  modified = system.FileTime.of(Clock.now() - age)
-  on_machine(() => {
-    top = io.Folder.open_to_edit("top")
-    for path in paths {
-      file_details.set_metadata(top, path, modified: modified)
-      top.sync(path)
-    }
-  })
-}
-
-// Like `with_files`, but the first files are two hours old.
-fn with_ages(older: [(Text, Text)], recent: [(Text, Text)], scene: fn()) {
-  with_files(older + recent, () => {
-    set_age(2h, older.map(file => file.0))
-    scene()
-  })
-}
-
-const nightly = "{apply} --older-than 1h"
-const nothing_done = "Done: restore 0, delete 0, set aside 0, leave 0.\n"
-
-fn too_recent(count: Int) -> Text { "Too recent to touch: {count}.\n" }
 
 test "recent leftovers are only counted, until they're old enough" with scenarios {
   files: List<(Text, Text)> = [
@@ -1983,9 +1866,8 @@ test "recent leftovers are only counted, until they're old enough" with scenario
     write_file("rules", editor_rules)
     expect run_command(nightly) == CommandResult { stdout: nothing_done + too_recent(3) }
 
-    shown = "Nothing was changed. With --apply: restore 0, delete 0, set aside 0, leave 0.\n"
     expect run_command("{preview} --older-than 999999d")
-      == CommandResult { stdout: shown + too_recent(3) }
+      == CommandResult { stdout: nothing_to_do + too_recent(3) }
     expect has_just(files)
 
     stdout = lines([
@@ -2059,7 +1941,7 @@ test "older leftovers are sorted out beside recent ones, however old the origina
       "Too recent to touch: 2.",
     ])
     expect run_command(nightly) == CommandResult { exit_code: 1, stdout }
-    expect has_just(recent + [("b.txt", "Two."), ("{a_shelf}/a.txt~", "Zero.")])
+    expect has_just(recent + [("b.txt", "Two."), ("{a_set_aside}/a.txt~", "Zero.")])
   })
 }
 
@@ -2073,7 +1955,7 @@ test "an old backup isn't restored beside a recent version that differs" with sc
       "Too recent to touch: 1.",
     ])
     expect run_command(nightly) == CommandResult { exit_code: 1, stdout }
-    expect has_just([("a.txt.tmp", "New."), ("{a_shelf}/a.txt~", "Old.")])
+    expect has_just([("a.txt.tmp", "New."), ("{a_set_aside}/a.txt~", "Old.")])
   })
 }
 
@@ -2175,7 +2057,7 @@ test "nothing that's wrong with recent leftovers alone is reported" with scenari
   ]
   with_ages([("z.txt~", "Z.")], names.map(name => (Text(name), Text("A."))), () => {
     _writer = lock("c.txt~")
-    _other = on_machine(() => io.lock("top/sub/"))
+    _other = lock_folder("sub")
     set_mode("d.txt~", 0)
     stdout = lines([
       "z.txt (missing)",
@@ -2189,7 +2071,7 @@ test "nothing that's wrong with recent leftovers alone is reported" with scenari
 
 test "recent leftovers are counted in a folder that's skipped for its lock" with scenarios {
   with_ages([("a.txt~", "A.")], [("a.txt.tmp", "A"), ("b.txt~", "B.")], () => {
-    _other = on_machine(() => io.lock("top/"))
+    _other = lock_folder()
     expect run_command(nightly) == CommandResult {
       exit_code: 3,
       stdout: nothing_done + too_recent(2),
@@ -2236,7 +2118,7 @@ test "a leftover that's written to before its group's turn is passed over" with 
       expect result == CommandResult { stdout }
       expect has_just([("0.txt", "Zero."), ("a.txt.tmp", "One")])
     } else {
-      expect has_just([("0.txt", "Zero."), ("{a_shelf}/a.txt.tmp", "On")])
+      expect has_just([("0.txt", "Zero."), ("{a_set_aside}/a.txt.tmp", "On")])
     }
   })
 }
@@ -2346,7 +2228,7 @@ test "a run with --older-than ends as a simple model says" (
     expect older.filter_map(file => after.swap_remove(file.0)).sorted() == left
     expect after.swap_remove("a.txt") == expected
     expect after.values().sorted() == doubtful
-    expect after.all((path, _) => path.starts_with(a_shelf))
+    expect after.all((path, _) => path.starts_with(a_set_aside))
   })
 }
 
@@ -2369,7 +2251,7 @@ fn expect_nightly_finishes() {
   expect_recent_stay()
   expect run_command(nightly).exit_code == 1
   expect has_settled(
-    recent_debris + [("a.txt.1.part", "N"), ("{a_shelf}/a.txt~", "Old."), ("sub/b.txt", "Two.")]
+    recent_debris + [("a.txt.1.part", "N"), ("{a_set_aside}/a.txt~", "Old."), ("sub/b.txt", "Two.")]
   )
 }
 
@@ -2397,10 +2279,6 @@ test "several runs with --older-than at once leave recent leftovers" with scenar
 
     expect_nightly_finishes()
   })
-}
-
-fn set_owner(path: Str, user: Int) {
-  on_machine(() => file_details.set_metadata(io.Folder.open_to_edit("top"), path, user: user))
 }
 
 const different_users = "its files belong to different users"
@@ -2484,7 +2362,7 @@ test "any other reason to leave a group comes before its owners" with scenarios 
     set_owner("a.txt.tmp", 1001)
     expect_reason(different_users, 1)
     write_file("top/leftovers-set-aside", "")
-    expect_reason("top/{a_shelf}: it isn't a folder", 3)
+    expect_reason("top/{a_set_aside}: it isn't a folder", 3)
     set_mode("a.txt~", 0)
     expect_reason("top/a.txt~: access is denied", 3)
     _writer = lock("a.txt.tmp")
@@ -2508,10 +2386,10 @@ fn expect_reason(reason: Str, exit_code: u8) {
 }
 
 test "the owner of a waiting entry doesn't hold up a run" with scenarios {
-  with_files([("a.txt", "A."), ("a.txt~", "A"), ("{a_shelf}/new", "New.")], () => {
-    set_owner("{a_shelf}/new", 1001)
+  with_files([("a.txt", "A."), ("a.txt~", "A"), ("{a_set_aside}/new", "New.")], () => {
+    set_owner("{a_set_aside}/new", 1001)
     expect run_command(apply).exit_code == 1
-    expect has_just([("a.txt", "A."), ("{a_shelf}/new", "New.")])
+    expect has_just([("a.txt", "A."), ("{a_set_aside}/new", "New.")])
   })
 }
 
@@ -2519,12 +2397,12 @@ test "owners don't stop --keep" with scenarios {
   files: List<(Text, Text)> = [
     ("a.txt", "New"),
     ("a.txt~", "Old."),
-    ("{a_shelf}/cut", "Ne"),
-    ("{a_shelf}/new", "New."),
+    ("{a_set_aside}/cut", "Ne"),
+    ("{a_set_aside}/new", "New."),
   ]
   with_files(files, () => {
     for at, (path, _) in files { set_owner(path, 1001 + at) }
-    expect keep("{a_shelf}/new").exit_code == 0
+    expect keep("{a_set_aside}/new").exit_code == 0
     expect has_just([("a.txt", "New."), ("a.txt~", "Old.")])
   })
 }
