@@ -1,16 +1,16 @@
 // These tests run the real main on a simulated machine.
 import file_details
 import io
-import sim
 import system { FakeDisk, FakeEnv, FakeLog, Stdout }
 import tasks
 import unix { FakeStderr }
 import server/scenarios { CommandResult, power_loss, read_file, run_command, write_file }
 import ./scenes/helpers {
-  a_set_aside, apply, editor_rules, example_rules, files_now, hard_link, has_just, is_not_waiting,
-  keep, lines, list_waiting, lock, lock_folder, make_folders, names_in, nightly, nothing_done,
-  nothing_to_do, on_machine, preview, reminder, rules_text, set_age, set_mode, set_owner, symlink,
-  too_recent, try_to_lock, unlock, with_ages, with_files,
+  a_set_aside, all_left, any_operation, apply, editor_rules, example_rules, files_now, hard_link,
+  has_just, interrupt, interrupt_at, is_not_waiting, keep, lines, list_waiting, lock, lock_folder,
+  make_folders, many_operations, names_in, nightly, nothing_done, nothing_to_do, on_machine,
+  preview, reminder, rules_text, set_age, set_mode, set_owner, symlink, too_recent, try_to_lock,
+  unlock, with_ages, with_files,
 }
 
 const debris: List<(Text, Text)> = [
@@ -295,19 +295,9 @@ test "several runs at once lose nothing, even from different levels" with scenar
   })
 }
 
-// This is more than a run on one small group makes, which `interrupt_run` checks.
-const many_operations = 300
-
-// Runs `meddle` just before this file operation of a run. Returns none if the run ended first.
-fn interrupt_run<R>(operation: Int, meddle: concurrent fn() -> R) -> R? {
-  (_, meddled) = sim.pause_at_file_operation(operation, 1m, () => run_command(apply), _ => meddle())
-  if operation == many_operations { expect meddled is none }
-  meddled
-}
-
 test "a file that's saved during a run isn't replaced by a restore" with scenarios {
   with_files([("a.txt.tmp", "Old.")], () => {
-    saved = interrupt_run(each(1..=many_operations), () => write_file("top/a.txt", "New."))
+    saved = interrupt(apply, () => write_file("top/a.txt", "New."))
     expect read_file("top/a.txt") == if saved is none { "Old." } else { "New." }
   })
 }
@@ -321,7 +311,7 @@ test "a writer that gets a lock at any point of a run keeps its temporary" with 
   ]
   with_files(files, () => {
     name: Str = each("a.txt.tmp", "a.txt.lock", "a.txt.tmp.lock")
-    writer = interrupt_run(each(1..=many_operations), () => try_to_lock(name))
+    writer = interrupt(apply, () => try_to_lock(name))
     expect read_file("top/a.txt.tmp") == if writer is some(some(_)) { some("On") } else { none }
   })
 }
@@ -332,9 +322,7 @@ test "a leftover isn't restored or set aside once a writer has its lock file" wi
   files: List<(Text, Text)> = [("a.txt.tmp", text), (name, "")]
   with_files(files, () => {
     // A lock that comes just after the move finds the leftover gone already.
-    met = interrupt_run(each(1..=many_operations), () => {
-      (try_to_lock(name), read_file("top/a.txt.tmp"))
-    })
+    met = interrupt(apply, () => { (try_to_lock(name), read_file("top/a.txt.tmp")) })
 
     expect read_file("top/a.txt.tmp") == if met is some((some(_), found)) { found } else { none }
   })
@@ -344,9 +332,9 @@ test "a leftover isn't restored or set aside once a writer has its lock file" wi
 test "a new temporary that takes no lock is noticed up to the last instant" with scenarios {
   with_files([("a.txt", "One.")], () => {
     var losses = 0
-    for operation in 1..=many_operations {
+    for operation in 1..=many_operations(apply) {
       write_file("top/a.txt.tmp", "On")
-      _ = interrupt_run(operation, () => write_file("top/a.txt.tmp", "Two.")) else continue
+      _ = interrupt_at(apply, operation, () => write_file("top/a.txt.tmp", "Two.")).1 else continue
       if not files_now().values().has("Two.") { losses += 1 }
       on_machine(() => io.remove_tree("top/leftovers-set-aside"))
     }
@@ -716,9 +704,7 @@ test "a copy isn't deleted once a writer has the lock file of the one that's kep
     ("a.txt~", "One."),
   ]
   with_files(files, () => {
-    met = interrupt_run(each(1..=many_operations), () => {
-      (try_to_lock("a.txt.tmp.lock"), read_file("top/a.txt~"))
-    })
+    met = interrupt(apply, () => { (try_to_lock("a.txt.tmp.lock"), read_file("top/a.txt~")) })
 
     expect read_file("top/a.txt~") == if met is some((some(_), found)) { found } else { none }
   })
@@ -737,16 +723,16 @@ test "a lock file that's read as both a copy's and its keeper's is taken once" w
 // Returns none if that point is past.
 fn during_first_group<R>(operation: Int, meddle: concurrent fn() -> R) -> R? {
   write_file("top/0.txt~", "Zero.")
-  try interrupt_run(operation, () => if read_file("top/0.txt~") is none {
-    none
-  } else {
-    some(meddle())
+  (_, meddled) = interrupt_at(apply, operation, () => {
+    if read_file("top/0.txt~") is none { none } else { some(meddle()) }
   })
+
+  try meddled
 }
 
 test "a lock file that's made after the folder was listed protects its temporary" with scenarios {
   with_files([("a.txt", "One."), ("a.txt.tmp", "On")], () => {
-    writer = during_first_group(each(1..=many_operations), () => {
+    writer = during_first_group(any_operation(apply), () => {
       write_file("top/a.txt.lock", "")
       lock("a.txt.lock")
     })
@@ -786,8 +772,7 @@ test "whatever guard arrives before a group's turn, its leftover is left" (
 
 test "a rival that arrives before a group's turn stops the restore" with scenarios {
   with_files([("a.txt~", "Old.")], () => {
-    arrived =
-      during_first_group(each(1..=many_operations), () => write_file("top/a.txt.tmp", "New."))
+    arrived = during_first_group(any_operation(apply), () => write_file("top/a.txt.tmp", "New."))
     expect read_file("top/a.txt") == if arrived is none { some("Old.") } else { none }
   })
 }
@@ -1461,6 +1446,7 @@ const to_choose_from: List<(Text, Text)> = [
   ("{a_set_aside}/other", "Other."),
 ]
 
+const keep_new = "{apply} --keep {a_set_aside}/new"
 const old_note = "2027-01-01 cut: why\n2027-01-01 new: why\n2027-01-01 other: why\n"
 
 fn with_choices(scene: fn()) {
@@ -1470,16 +1456,12 @@ fn with_choices(scene: fn()) {
   })
 }
 
-fn expect_all_left(name: Str, reason: Str, exit_code: u8 = 1) {
+// Chooses this entry of a.txt, and expects that to change nothing.
+fn expect_keep_stopped(name: Str, reason: Str, exit_code: u8 = 1) {
   before = files_now()
   result = keep("{a_set_aside}/{name}")
   left = names_in(a_set_aside).filter(entry => entry != "WHY.txt")
-  expect result.exit_code == exit_code
-    and result.stdout == lines([
-      "a.txt",
-      left.map(entry => "  leave      {entry}: {reason}").join("\n"),
-      "Done: restore 0, delete 0, set aside 0, leave {left.size}.",
-    ])
+  expect result.exit_code == exit_code and result.stdout == all_left(left, reason)
   expect files_now() == before and read_file("top/{a_set_aside}/WHY.txt") == old_note
 }
 
@@ -1496,7 +1478,7 @@ test "a lock or a writer on any file or entry stops --keep, and comes before inc
 
     sign: Str = if is_locked { "is locked" } else { "is open for writing" }
     for name in ["new", "cut"] {
-      expect_all_left(name, "{path.trim_prefix("{a_set_aside}/")} {sign}")
+      expect_keep_stopped(name, "{path.trim_prefix("{a_set_aside}/")} {sign}")
     }
   })
 }
@@ -1504,9 +1486,9 @@ test "a lock or a writer on any file or entry stops --keep, and comes before inc
 test "whatever else makes a run leave the group stops --keep" with scenarios {
   with_choices(() => {
     write_file("top/.#a.txt.tmp", "")
-    expect_all_left("new", ".#a.txt.tmp marks the file as in use")
+    expect_keep_stopped("new", ".#a.txt.tmp marks the file as in use")
     for name in [".a.txt", ".a.txt.tmp"] { write_file("top/{name}", "") }
-    expect_all_left("new", ".a.txt.tmp may be a leftover of this file too")
+    expect_keep_stopped("new", ".a.txt.tmp may be a leftover of this file too")
   })
 }
 
@@ -1514,9 +1496,9 @@ test "--keep needs checks, and an original that's a regular file if any" with sc
   with_choices(() => {
     on_machine(() => io.remove("top/a.txt"))
     symlink("a.txt", "{a_set_aside}/new")
-    expect_all_left("new", "the original isn't a regular file")
+    expect_keep_stopped("new", "the original isn't a regular file")
     write_file("rules", editor_rules)
-    expect_all_left("new", "the rules don't say how to recognize a complete file of this name")
+    expect_keep_stopped("new", "the rules don't say how to recognize a complete file of this name")
   })
 }
 
@@ -1524,12 +1506,12 @@ test "nothing changes if the original can't be added to the note" with scenarios
   with_choices(() => {
     note = "{a_set_aside}/WHY.txt"
     writer = lock(note)
-    expect_all_left("new", "{note} is locked")
+    expect_keep_stopped("new", "{note} is locked")
     unlock(writer)
     set_mode(note, 0o444)
-    expect_all_left("new", "top/{note}: access is denied", exit_code: 3)
+    expect_keep_stopped("new", "top/{note}: access is denied", exit_code: 3)
     hard_link("snapshot", note)
-    expect_all_left("new", "{note} has another hard link")
+    expect_keep_stopped("new", "{note} has another hard link")
   })
 }
 
@@ -1550,7 +1532,7 @@ test "an entry that's being edited where it waits stops --keep" with scenarios {
   with_choices(() => {
     guard: Str = each(".#cut", ".#new", "other.lock")
     symlink("{a_set_aside}/{guard}", "ann@host")
-    expect_all_left("new", "{guard} marks the file as in use")
+    expect_keep_stopped("new", "{guard} marks the file as in use")
   })
 }
 
@@ -1558,7 +1540,7 @@ test "so does a marker for the name that the original would get, unless it's del
     with scenarios {
   with_choices(() => {
     write_file("top/{a_set_aside}/.#a.txt", "ann@host")
-    expect_all_left("new", ".#a.txt marks the file as in use")
+    expect_keep_stopped("new", ".#a.txt marks the file as in use")
     write_file("top/{a_set_aside}/.#a.txt", "")
     expect keep("{a_set_aside}/new").exit_code == 1 and read_file("top/a.txt") == "New."
   })
@@ -1568,7 +1550,7 @@ test "a lock file where an entry waits only counts while it's held" with scenari
   with_choices(() => {
     write_file("top/{a_set_aside}/new.lock", "1234")
     writer = lock("{a_set_aside}/new.lock")
-    expect_all_left("new", "new.lock is locked")
+    expect_keep_stopped("new", "new.lock is locked")
     unlock(writer)
     expect keep("{a_set_aside}/new").exit_code == 1 and read_file("top/a.txt") == "New."
   })
@@ -1722,12 +1704,7 @@ test "whatever fails, what's deleted begins a file that's left, and --keep can f
 
 test "choices and runs at the same time lose no version" with scenarios {
   with_choices(() => {
-    commands = [
-      "{apply} --keep {a_set_aside}/new",
-      "{apply} --keep {a_set_aside}/other",
-      "{apply} --keep {a_set_aside}/new",
-      apply,
-    ]
+    commands = [keep_new, "{apply} --keep {a_set_aside}/other", keep_new, apply]
     results = simulate(only: [], () => tasks.map_index(4, at => run_command(commands[at])))
     for result in results {
       expect is_not_waiting(result)
@@ -1739,20 +1716,10 @@ test "choices and runs at the same time lose no version" with scenarios {
   })
 }
 
-// This is more than --keep makes on `to_choose_from`, which `interrupt_keep` checks.
-const many_keep_operations = 500
-
-fn interrupt_keep<R>(operation: Int, meddle: concurrent fn() -> R) -> R? {
-  (_, meddled) =
-    sim.pause_at_file_operation(operation, 1m, () => keep("{a_set_aside}/new"), _ => meddle())
-  if operation == many_keep_operations { expect meddled is none }
-  meddled
-}
-
 test "wherever --keep is killed, a hidden temporary doesn't stop it from finishing" with scenarios {
   original: Text = each("Old.", "Ne")
   with_files([("a.txt", original), (".a.txt.tmp", "To"), ("{a_set_aside}/new", "New.")], () => {
-    _ = interrupt_keep(each(1..=many_keep_operations), () => scenarios.kill())
+    _ = interrupt(keep_new, () => scenarios.kill())
     if read_file("top/{a_set_aside}/new") is not none {
       expect keep("{a_set_aside}/new").exit_code <= 1
     }
@@ -1781,7 +1748,7 @@ test "--keep reads a name as if its missing file were there, and a run doesn't" 
 test "a complete temporary doesn't stop --keep, unless it may be another file's" with scenarios {
   with_files([(".a.txt", "Zero."), (".a.txt.tmp", "Two."), ("{a_set_aside}/new", "New.")], () => {
     write_file("top/{a_set_aside}/WHY.txt", old_note)
-    expect_all_left("new", ".a.txt.tmp may be a leftover of this file too")
+    expect_keep_stopped("new", ".a.txt.tmp may be a leftover of this file too")
 
     scenarios.remove_file("top/.a.txt")
     stdout = lines([
@@ -1830,9 +1797,7 @@ test "whatever lies near it, --keep goes ahead with the original set aside just 
 test "once a writer has the file or its lock file, --keep doesn't replace it" with scenarios {
   with_choices(() => {
     name: Str = each("a.txt", "a.txt.lock")
-    met = interrupt_keep(each(1..=many_keep_operations), () => {
-      (try_to_lock(name), read_file("top/a.txt"))
-    })
+    met = interrupt(keep_new, () => { (try_to_lock(name), read_file("top/a.txt")) })
 
     expect read_file("top/a.txt")
       == if met is some((some(_), found)) { found } else { some("New.") }
@@ -1843,10 +1808,10 @@ test "once a writer has the file or its lock file, --keep doesn't replace it" wi
 test "a save that takes no lock is noticed by --keep up to the last instant" with scenarios {
   with_files([], () => {
     var losses = 0
-    for operation in 1..=many_keep_operations {
+    for operation in 1..=many_operations(keep_new) {
       write_file("top/a.txt", "Ne")
       write_file("top/{a_set_aside}/new", "New.")
-      _ = interrupt_keep(operation, () => write_file("top/a.txt", "Saved.")) else continue
+      _ = interrupt_at(keep_new, operation, () => write_file("top/a.txt", "Saved.")).1 else continue
       if not files_now().values().has("Saved.") { losses += 1 }
       on_machine(() => io.remove_tree("top/leftovers-set-aside"))
     }
@@ -2085,9 +2050,7 @@ test "a time in the future is recent, and AGE counts back from the start of the 
   with_files([("a.txt~", "A."), ("sub/b.txt~", "B.")], () => {
     set_age(-24h, ["a.txt~"])
     set_age(1h - 2s, ["sub/b.txt~"])
-    (result, _) =
-      sim.pause_at_file_operation(1, 1m, () => run_command(nightly), _ => { _ = tasks.sleep(4s) })
-
+    (result, _) = interrupt_at(nightly, 1, () => { _ = tasks.sleep(4s) })
     expect result == CommandResult { stdout: nothing_done + too_recent(2) }
     expect run_command(nightly).stdout.ends_with(too_recent(1))
     expect has_just([("a.txt~", "A."), ("sub/b.txt", "B.")])
@@ -2096,17 +2059,11 @@ test "a time in the future is recent, and AGE counts back from the start of the 
 
 test "a leftover that's written to before its group's turn is passed over" with scenarios {
   with_ages([("0.txt~", "Zero."), ("a.txt.tmp", "On")], [], () => {
-    operation = each(1..=many_operations)
-    (result, resumed) = sim.pause_at_file_operation(
-      operation,
-      1m,
-      () => run_command(nightly),
-      _ => {
-        is_early = read_file("top/0.txt~") is not none
-        if is_early { write_file("top/a.txt.tmp", "One") }
-        is_early
-      },
-    )
+    (result, resumed) = interrupt_at(nightly, any_operation(nightly), () => {
+      is_early = read_file("top/0.txt~") is not none
+      if is_early { write_file("top/a.txt.tmp", "One") }
+      is_early
+    })
 
     if resumed == true {
       stdout = lines([
@@ -2125,19 +2082,13 @@ test "a leftover that's written to before its group's turn is passed over" with 
 
 test "nothing is deleted in favor of a leftover that's written to during the run" with scenarios {
   with_ages([("a.txt", "Torn"), ("a.txt.tmp", "One."), ("a.txt~", "On")], [], () => {
-    operation = each(1..=many_operations)
-    (_, is_early) = sim.pause_at_file_operation(
-      operation,
-      1m,
-      () => run_command(nightly),
-      _ => {
-        // Once the run has its lock, a writer that heeds locks has to wait.
-        _ = try_to_lock("a.txt.tmp") else return false
-        if read_file("top/a.txt~") is none { return false }
-        write_file("top/a.txt.tmp", "One. Two.")
-        true
-      },
-    )
+    is_early = interrupt(nightly, () => {
+      // Once the run has its lock, a writer that heeds locks has to wait.
+      _ = try_to_lock("a.txt.tmp") else return false
+      if read_file("top/a.txt~") is none { return false }
+      write_file("top/a.txt.tmp", "One. Two.")
+      true
+    })
 
     expect read_file("top/a.txt~") == if is_early == true { some("On") } else { none }
   })
@@ -2310,7 +2261,7 @@ test "a group is left if it has several owners, and otherwise fares as it would 
   bystander: User,
 ) with scenarios {
   var (older, recent) = by_age(leftovers)
-  left = older.map(file => "  leave      {file.0}: {different_users}")
+  left = older.map(file => file.0)
   var owned = Map<Text, Int>()
   for at, (name, _) in older + recent { owned[name] = owners[at] }
   if original is some((contents, user)) {
@@ -2335,8 +2286,7 @@ test "a group is left if it has several owners, and otherwise fares as it would 
     if Set.of(owned.values()).size <= 1 or left.is_empty() {
       expect result == run_command("top/mine {options}")
     } else {
-      summary = "Done: restore 0, delete 0, set aside 0, leave {left.size}."
-      stdout = lines(["a.txt", left.join("\n"), summary]) + too_recent(recent.size + 1)
+      stdout = all_left(left, different_users) + too_recent(recent.size + 1)
       expect result == CommandResult { exit_code: 1, stdout }
       expect files_now() == before
     }
@@ -2346,7 +2296,7 @@ test "a group is left if it has several owners, and otherwise fares as it would 
 test "nothing is deleted in favor of a file that changes hands during the run" with scenarios {
   with_files([("a.txt", "One."), ("a.txt~", "On")], () => {
     name: Str = each("a.txt", "a.txt~")
-    is_early = interrupt_run(each(1..=many_operations), () => {
+    is_early = interrupt(apply, () => {
       _ = try_to_lock(name) else return false
       if read_file("top/a.txt~") is none { return false }
       set_owner(name, 1001)
@@ -2357,32 +2307,27 @@ test "nothing is deleted in favor of a file that changes hands during the run" w
   })
 }
 
+fn expect_run_stopped(reason: Str, exit_code: u8) {
+  result = run_command(apply)
+  expect result.exit_code == exit_code
+    and result.stdout == all_left(["a.txt.tmp", "a.txt~"], reason)
+}
+
 test "any other reason to leave a group comes before its owners" with scenarios {
   with_files([("a.txt.tmp", "A"), ("a.txt~", "A.")], () => {
     set_owner("a.txt.tmp", 1001)
-    expect_reason(different_users, 1)
+    expect_run_stopped(different_users, 1)
     write_file("top/leftovers-set-aside", "")
-    expect_reason("top/{a_set_aside}: it isn't a folder", 3)
+    expect_run_stopped("top/{a_set_aside}: it isn't a folder", 3)
     set_mode("a.txt~", 0)
-    expect_reason("top/a.txt~: access is denied", 3)
+    expect_run_stopped("top/a.txt~: access is denied", 3)
     _writer = lock("a.txt.tmp")
-    expect_reason("a.txt.tmp is locked", 1)
+    expect_run_stopped("a.txt.tmp is locked", 1)
     symlink("a.txt", "a.txt~")
-    expect_reason("the original isn't a regular file", 1)
+    expect_run_stopped("the original isn't a regular file", 1)
     write_file("top/.#a.txt", "")
-    expect_reason(".#a.txt marks the file as in use", 1)
+    expect_run_stopped(".#a.txt marks the file as in use", 1)
   })
-}
-
-fn expect_reason(reason: Str, exit_code: u8) {
-  result = run_command(apply)
-  expect result.exit_code == exit_code
-    and result.stdout == lines([
-      "a.txt",
-      "  leave      a.txt.tmp: {reason}",
-      "  leave      a.txt~: {reason}",
-      "Done: restore 0, delete 0, set aside 0, leave 2.",
-    ])
 }
 
 test "the owner of a waiting entry doesn't hold up a run" with scenarios {

@@ -2,6 +2,7 @@
 // is from the folder top.
 import file_details
 import io
+import sim
 import system
 import server/scenarios { CommandResult, main_host, run_command, write_file }
 import ../main
@@ -36,6 +37,30 @@ pub const nightly = "{apply} --older-than 1h"
 pub const list_waiting = "top --rules rules --waiting"
 
 pub fn keep(path: Str) -> CommandResult { run_command("{apply} --keep '{path}'") }
+
+// More file operations than the command makes on one small group, which `interrupt_at` checks.
+pub fn many_operations(command: Str) -> Int {
+  if command.contains("--keep") { 500 } else { 300 }
+}
+
+// Runs `meddle` just before this file operation of a command, and returns both of their results.
+// The second is none if the command ended first.
+pub fn interrupt_at<R>(
+  command: Str,
+  operation: Int,
+  meddle: concurrent fn() -> R,
+) -> (CommandResult, R?) {
+  results = sim.pause_at_file_operation(operation, 1m, () => run_command(command), _ => meddle())
+  if operation == many_operations(command) { expect results.1 is none }
+  results
+}
+
+// The test is run once for each of the command's file operations.
+pub fn interrupt<R>(command: Str, meddle: concurrent fn() -> R) -> R? {
+  interrupt_at(command, any_operation(command), meddle).1
+}
+
+pub fn any_operation(command: Str) -> Int { each(1..=many_operations(command)) }
 
 // Runs the scene on a machine that has these files in the folder top.
 pub fn with_files(files: [(Text, Text)], scene: fn()) {
@@ -135,6 +160,15 @@ pub const nothing_done = "Done: restore 0, delete 0, set aside 0, leave 0.\n"
 
 pub const nothing_to_do =
   "Nothing was changed. With --apply: restore 0, delete 0, set aside 0, leave 0.\n"
+
+// What's printed when these files of a.txt are all left for one reason.
+pub fn all_left(names: [Text], reason: Str) -> Text {
+  lines([
+    "a.txt",
+    names.map(name => "  leave      {name}: {reason}").join("\n"),
+    "Done: restore 0, delete 0, set aside 0, leave {names.size}.",
+  ])
+}
 
 pub fn reminder(count: Int) -> Text {
   "Waiting from earlier runs: {count}. List them with --waiting.\n"
