@@ -12,22 +12,11 @@ import ./scenes/helpers {
   preview, reminder, rules_text, set_age, set_mode, set_owner, symlink, too_recent, try_to_lock,
   unlock, with_ages, with_files,
 }
-
-const debris: List<(Text, Text)> = [
-  ("a.txt", "One."),
-  ("a.txt.tmp", "On"),
-  ("a.txt~", "Zero."),
-  ("sub/b.txt.1.part", "Tw"),
-  ("sub/b.txt.tmp", "Two."),
-  ("sub/b.txt~", "X"),
-]
-
-const debris_settled: List<(Text, Text)> = [
-  ("a.txt", "One."),
-  ("leftovers-set-aside/a.txt/a.txt~", "Zero."),
-  ("sub/b.txt", "Two."),
-  ("sub/leftovers-set-aside/b.txt/b.txt~", "X"),
-]
+import ./scenes/samples {
+  Aged, Contents, FileNumber, Spelling, Stray, after_crash, by_age, debris, debris_settled,
+  keep_new, old_note, older_debris, recent_debris, spell, to_choose_from, with_choices,
+  with_crash_debris, with_false_shelves,
+}
 
 test "a preview explains each leftover, and changes nothing" with scenarios {
   with_files(debris, () => {
@@ -200,16 +189,6 @@ fn expect_no_harm(before: [(Text, Text)]) {
       })
     }
   }
-}
-
-table Contents | text: Str {
-  empty        | ""
-  fragment     | "A"
-  first        | "A."
-  torn_second  | "A. B"
-  second       | "A. B."
-  other_second | "A. C."
-  unrelated    | "Z"
 }
 
 // What SPEC.md and README.md say becomes of one group, worked out by comparing every pair.
@@ -435,24 +414,6 @@ test "a lock file that's read as both the file's and a leftover's is taken once"
   })
 }
 
-// The ways in which `rules_text` names a leftover. The tests below spell names from these, and
-// never take one apart, so they can't share a mistake with the grouping.
-table Spelling | before: Str | after: Str {
-  temporary    | ""          | ".tmp"
-  hidden       | "."         | ".tmp"
-  numbered     | ""          | ".1.part"
-  backup       | ""          | "~"
-}
-
-fn Spelling.of(self, name: Str) -> Text { "{@before}{name}{@after}" }
-
-// With no spellings, this is the file itself, and with two, a leftover of a leftover.
-fn spell(file: Str, spellings: [Spelling]) -> Text {
-  var name = Text(file)
-  for spelling in spellings { name = spelling.of(name) }
-  name
-}
-
 type Guard = held_lock | free_lock | lock_folder | marker_file | marker_link
 
 test "a guard that's named after a file, or any leftover of it, protects just its group" (
@@ -566,14 +527,6 @@ test "the first unclear leftover is the reason for each of its files, and no oth
     expect run_command(preview) == CommandResult { exit_code: 1, stdout }
     expect has_just(files)
   })
-}
-
-// A leftover of a.txt or of .a.txt, or a leftover of such a leftover.
-data Stray { is_of_hidden_file: Bool, spelling: Spelling, again: Spelling?, contents: Contents }
-
-fn Stray.name(self) -> Text {
-  name = @spelling.of(if @is_of_hidden_file { ".a.txt" } else { "a.txt" })
-  if @again is some(spelling) { spelling.of(name) } else { name }
 }
 
 const possible_files: List<Text> = ["a.txt", ".a.txt", "..a.txt", "...a.txt"]
@@ -1006,9 +959,6 @@ const members: List<Text> = [
   "a.txt~.lock",
 ]
 
-// Which of three files a name leads to. The fourth number is for a name that isn't there.
-type FileNumber = Int where 0 <= it <= 3
-
 test "a group fares the same with hard links as with copies, and another's lock stops both" (
   numbers: [FileNumber; 8],
   contents: [Contents; 3],
@@ -1120,31 +1070,6 @@ test "every folder of a tree is swept once, in order, under its own path" (climb
   })
 }
 
-// What a crash and a few runs have left, for `editor_rules` with vendor skipped.
-const after_crash: List<(Text, Text)> = [
-  ("a.json", "[1,"),
-  ("leftovers-set-aside/a.json/a.json.bak", "[1,2]"),
-  ("leftovers-set-aside/a.json/a.json.part", "[1"),
-  ("leftovers-set-aside/n.md/n.md.bak", "x"),
-  ("n.md", "y"),
-  ("sub/leftovers-set-aside/b.json/b.json.bak", "[3]"),
-  ("sub/leftovers-set-aside/b.json/b.json.part", "[4]"),
-  ("sub/leftovers-set-aside/b.json/old/b.json", "[3]"),
-  ("vendor/leftovers-set-aside/v.json/v.json.bak", "[5]"),
-]
-
-fn with_crash_debris(scene: fn()) {
-  with_files(after_crash, () => {
-    write_file("rules", "skip vendor\n" + editor_rules)
-    for folder in ["a.json", "gone.json"] {
-      write_file("top/leftovers-set-aside/{folder}/WHY.txt", "Leftovers.\n")
-    }
-
-    write_file("top/sub/leftovers-set-aside/b.json/WHY.txt", "Leftovers.\n")
-    scene()
-  })
-}
-
 test "a run ends with a reminder of what was waiting before it began" with scenarios {
   with_crash_debris(() => {
     expect run_command(preview)
@@ -1174,23 +1099,6 @@ test "a set-aside folder that can't be read is a failure, and the rest goes on" 
     expect result.exit_code == 3 and result.stdout.ends_with(reminder(count))
     expect result.stderr == "leftovers: top/leftovers-set-aside{folder}: access is denied\n"
     expect read_file("top/c.json.bak") is none
-  })
-}
-
-// Each of these would have an entry if links were followed, or if a file were taken for one.
-fn with_false_shelves(scene: fn()) {
-  files: List<(Text, Text)> = [
-    ("a/leftovers-set-aside", ""),
-    ("leftovers-set-aside/stray", ""),
-    ("vendor/leftovers-set-aside/a.txt/a.txt~", "A."),
-  ]
-  with_files(files, () => {
-    make_folders("b")
-    symlink("b/leftovers-set-aside", "../vendor/leftovers-set-aside")
-    symlink("leftovers-set-aside/a.txt", "../vendor/leftovers-set-aside/a.txt")
-    symlink("c", "vendor")
-    scene()
-    expect has_just(files)
   })
 }
 
@@ -1432,27 +1340,6 @@ test "a marker leaves every entry waiting" with scenarios {
     ])
     expect keep(files[2].0) == CommandResult { exit_code: 1, stdout }
     expect has_just(files)
-  })
-}
-
-// Choosing `new` takes every kind of step: the original is set aside, and `cut` is deleted.
-const to_choose_from: List<(Text, Text)> = [
-  ("a.txt", "Old."),
-  ("a.txt.lock", ""),
-  ("a.txt~", "Older."),
-  ("a.txt~.lock", ""),
-  ("{a_set_aside}/cut", "Ne"),
-  ("{a_set_aside}/new", "New."),
-  ("{a_set_aside}/other", "Other."),
-]
-
-const keep_new = "{apply} --keep {a_set_aside}/new"
-const old_note = "2027-01-01 cut: why\n2027-01-01 new: why\n2027-01-01 other: why\n"
-
-fn with_choices(scene: fn()) {
-  with_files(to_choose_from, () => {
-    write_file("top/{a_set_aside}/WHY.txt", old_note)
-    scene()
   })
 }
 
@@ -2124,19 +2011,6 @@ fn model_of_left(original: Text?, older: [Text], recent: [Text]) -> List<Text> {
     .sorted()
 }
 
-data Aged { contents: Contents, is_recent: Bool }
-
-// Returns the older files and the recent ones.
-fn by_age(leftovers: [Aged]) -> (List<(Text, Text)>, List<(Text, Text)>) {
-  var older = List<(Text, Text)>(), recent = List<(Text, Text)>()
-  for at, leftover in leftovers.first_items(5) {
-    edit files = if leftover.is_recent { recent } else { older }
-    files.push(("a.txt.{at}.part", leftover.contents.text))
-  }
-
-  (older, recent)
-}
-
 test "nothing else is lost if every recent leftover is discarded after a run" (
   original: Contents?,
   leftovers: List<Aged>,
@@ -2182,16 +2056,6 @@ test "a run with --older-than ends as a simple model says" (
     expect after.all((path, _) => path.starts_with(a_set_aside))
   })
 }
-
-// One of these is a rival that a fragment begins, and the other begins a leftover that's restored.
-const recent_debris: List<(Text, Text)> = [("a.txt.tmp", "New."), ("sub/b.txt.tmp", "Tw")]
-
-const older_debris: List<(Text, Text)> = [
-  ("a.txt.1.part", "N"),
-  ("a.txt.2.part", "O"),
-  ("a.txt~", "Old."),
-  ("sub/b.txt~", "Two."),
-]
 
 fn expect_recent_stay() {
   expect_no_harm(older_debris + recent_debris)
