@@ -12,6 +12,10 @@ import ./scenes/helpers {
   preview, reminder, rules_text, set_age, set_mode, set_owner, symlink, too_recent, try_to_lock,
   unlock, with_ages, with_files,
 }
+import ./scenes/models {
+  expect_no_harm, expect_no_version_lost, is_complete, may_be_for, model_of_keep, model_of_left,
+  model_of_listing, model_of_nightly, model_of_run,
+}
 import ./scenes/samples {
   Aged, Contents, FileNumber, Spelling, Stray, after_crash, by_age, debris, debris_settled,
   keep_new, old_note, older_debris, recent_debris, spell, to_choose_from, with_choices,
@@ -154,64 +158,12 @@ test "a lock on any file of a group leaves it alone, until the lock is let go" w
   })
 }
 
-fn is_complete(text: Str) -> Bool { text.ends_with(".") }
-
-// Returns a/b.txt for that file and for each of its leftovers, wherever they've been set aside.
-fn intended_file(path: Str) -> Text {
-  path.replace("leftovers-set-aside/", "").cut_text(".txt").0 + ".txt"
-}
-
-// The rules of NOTES.md, as they look from outside. They hold however a run ends.
-fn expect_no_harm(before: [(Text, Text)]) {
-  after = files_now()
-  for (path, text) in before {
-    target = intended_file(path)
-    if path == target { expect after.get(path) == text }
-
-    copies = after.filter_map((name, kept) => if intended_file(name) == target {
-      Text(kept)
-    } else {
-      none
-    })
-
-    expect copies.any(kept => kept == text or (is_complete(kept) and kept.starts_with(text)))
-  }
-
-  for path, text in after {
-    target = intended_file(path)
-    if path.contains("leftovers-set-aside/") {
-      (folder, name) = path.cut_last('/')
-      expect (try read_file("top/{folder}/WHY.txt")).contains(" {try name}: editor ")
-    } else if not before.has((path, text)) {
-      expect path == target and is_complete(text)
-      expect before.all(((name, old_text)) => {
-        intended_file(name) != target or not is_complete(old_text) or text.starts_with(old_text)
-      })
-    }
-  }
-}
-
-// What SPEC.md and README.md say becomes of one group, worked out by comparing every pair.
-fn model(original: Text?, leftovers: [Text]) -> (Text?, List<Text>) {
-  var complete = leftovers.filter(text => is_complete(text)).sorted()
-  complete.dedup()
-  kept = if original is some(text) and is_complete(text) { [text] } else { List<Text>() }
-  versions = complete.filter(text => {
-    not kept.any(other => other.starts_with(text))
-      and not complete.any(other => other != text and other.starts_with(text))
-  })
-
-  fragments = leftovers.filter(text => not (kept + complete).any(other => other.starts_with(text)))
-  if original is none and versions is [only] { return (only, fragments.sorted()) }
-  (original, (versions + fragments).sorted())
-}
-
 test "a run ends as a simple model says" (original: Contents?, leftovers: List<Contents>)
     with scenarios {
   texts = leftovers.first_items(5).map(each => Text(each.text))
   var files = List.filled_by(texts.size, at => ("a.txt.{at}.part", Text(texts[at])))
   if original is some(contents) { files.push(("a.txt", contents.text)) }
-  (expected, doubtful) = model(original.map(each => Text(each.text)), texts)
+  (expected, doubtful) = model_of_run(original.map(each => Text(each.text)), texts)
 
   with_files(files, () => {
     expect run_command(apply).exit_code == if doubtful.is_empty() { 0 } else { 1 }
@@ -527,19 +479,6 @@ test "the first unclear leftover is the reason for each of its files, and no oth
     expect run_command(preview) == CommandResult { exit_code: 1, stdout }
     expect has_just(files)
   })
-}
-
-const possible_files: List<Text> = ["a.txt", ".a.txt", "..a.txt", "...a.txt"]
-
-// The files that a stray may be a leftover of, found by spelling all of theirs. As README.md says,
-// those that exist rule out the others.
-fn may_be_for(name: Str, originals: [Text]) -> List<Text> {
-  fitting = possible_files.filter(file => Spelling.all.any(first => {
-    first.of(file) == name or Spelling.all.any(second => spell(file, [first, second]) == name)
-  }))
-
-  existing = fitting.filter(file => originals.has(file))
-  if existing.is_empty() { fitting } else { existing }
 }
 
 test "whatever the names, no restore has a rival, and just what's in doubt is left" (
@@ -1460,35 +1399,6 @@ test "--keep doesn't replace what the rules now take for another file's temporar
 // The first entry has the original's own name.
 const entry_names: List<Text> = ["a.txt", "a.txt.tmp", "a.txt~", "b"]
 
-// What the ticket says that --waiting prints of one entry.
-fn model_of_listing(text: Str, original: Text?) -> Text {
-  size = if text.size == 1 { "1 byte" } else { "{text.size} bytes" }
-  what = size + if is_complete(text) { ", complete" } else { ", fails `ends-with .`" }
-  other = original else return what
-  if other.starts_with(text) { return "{what}, equals or begins the original" }
-  if text.starts_with(other) { return "{what}, goes on from the original" }
-  "{what}, differs from the original"
-}
-
-// And what it says is left after --keep.
-fn model_of_keep(before: Map<Text, Text>, path: Str) -> Map<Text, Text> {
-  chosen = before.get(path) else panic("it's one of the entries")
-  if not is_complete(chosen) { return before }
-  var after = before.filter((name, text) => name != "a.txt" and not chosen.starts_with(text))
-  if before.get("a.txt") is some(original) and not chosen.starts_with(original) {
-    after[
-      if before.has("{a_set_aside}/a.txt") {
-        "{a_set_aside}/a.txt.2"
-      } else {
-        "{a_set_aside}/a.txt"
-      }
-    ] = original
-  }
-
-  after["a.txt"] = chosen
-  after
-}
-
 test "--waiting and --keep do as a simple model says, with copies or with hard links" (
   original: Contents?,
   entries: [Contents?; 4],
@@ -1531,27 +1441,6 @@ test "--waiting and --keep do as a simple model says, with copies or with hard l
     expect result.exit_code == shown.exit_code and result.exit_code == if is_clean { 0 } else { 1 }
     expect names_in("").has("leftovers-set-aside") != is_clean
   })
-}
-
-// Rules 7, 9 and 10 of NOTES.md, for a choice of "New.". They hold however a run ends.
-fn expect_no_version_lost(before: [(Text, Text)]) {
-  after = files_now()
-  kept = after.filter((path, _) => path == "a.txt" or path.starts_with(a_set_aside))
-  for (path, text) in before {
-    if path == "a.txt" or path.starts_with(a_set_aside) {
-      expect kept.any((_, other) => other.starts_with(text))
-    } else {
-      expect after.get(path) == text
-    }
-  }
-
-  for path, text in kept {
-    if path.strip_prefix("{a_set_aside}/") is some(name) {
-      expect (try read_file("top/{a_set_aside}/WHY.txt")).contains(" {name}: ")
-    } else {
-      expect text == "New." or before.has((path, text))
-    }
-  }
 }
 
 fn expect_choice_recovers(files: [(Text, Text)], still_waiting: [Text]) {
@@ -1988,27 +1877,6 @@ test "an older leftover is restored beside a recent copy of it, whichever comes 
     expect run_command(nightly).exit_code == 0
     expect has_just([("a.txt", "One."), (recent, "One.")])
   })
-}
-
-// With --older-than, every leftover is compared as before, but just the older ones can move.
-fn model_of_nightly(original: Text?, older: [Text], recent: [Text]) -> (Text?, List<Text>) {
-  (in_place, doubtful) = model(original, older + recent)
-  fragments = older.filter(text => not is_complete(text) and doubtful.has(text))
-  versions = doubtful.filter(text => is_complete(text) and older.has(text))
-  is_restored = in_place is some(text) and older.has(text)
-  (if is_restored { in_place } else { original }, (versions + fragments).sorted())
-}
-
-// The older ones that stay where they are: a run on them alone wouldn't delete them, but they begin
-// a recent, complete one.
-fn model_of_left(original: Text?, older: [Text], recent: [Text]) -> List<Text> {
-  var (in_place, needed) = model(original, older)
-  if original is none and in_place is some(text) { needed.push(text) }
-  needed
-    .filter(text => recent.any(other => {
-      is_complete(other) and other != text and other.starts_with(text)
-    }))
-    .sorted()
 }
 
 test "nothing else is lost if every recent leftover is discarded after a run" (
