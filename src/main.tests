@@ -1,9 +1,10 @@
-// These tests run the real main on a simulated machine.
+// The command line, and a report that's lost. The other tests of the whole program are in scenes/,
+// a file for each subject, beside the helpers, samples and models that they share.
 import file_details
 import system { FakeDisk, FakeEnv, FakeLog, Stdout }
 import unix { FakeStderr }
 import server/scenarios { CommandResult, run_command, write_file }
-import ./scenes/helpers { preview, rules_text, with_files }
+import ./scenes/helpers { apply, editor_rules, has_just, lines, preview, rules_text, with_files }
 
 test "a wrong command line or rules file exits with 2" with scenarios {
   with_files([], () => {
@@ -15,6 +16,16 @@ test "a wrong command line or rules file exits with 2" with scenarios {
       == CommandResult { exit_code: 2, stderr: "leftovers: x: no such file or folder\n" }
     expect run_command("x --rules rules")
       == CommandResult { exit_code: 2, stderr: "leftovers: x: no such file or folder\n" }
+  })
+}
+
+test "a `files` line with no checks is refused, and nothing changes" with scenarios {
+  files: List<(Text, Text)> = [("a.json.bak", "[1]")]
+  with_files(files, () => {
+    write_file("rules", lines([editor_rules, "files *.txt"]))
+    result = run_command(apply)
+    expect result.exit_code == 2 and result.stdout == "" and result.stderr.contains("rules:9:")
+    expect has_just(files)
   })
 }
 

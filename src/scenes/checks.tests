@@ -158,3 +158,43 @@ test "by the example rules, a torn picture is set aside, and a whole one is rest
     expect run_command(apply) == CommandResult { exit_code: 1, stdout }
   })
 }
+
+test "names fit their patterns exactly, and the first check that fails is the reason"
+    with scenarios {
+  rules = lines([
+    `application "my editor"`,
+    `temporary .{name}.{random:6}`,
+    `backup {name}.~{number}~`,
+    "files *.txt",
+    "min-size 4",
+    `ends-with "\n"`,
+    "files *.json",
+    "json",
+  ])
+  files: List<(Text, Text)> = [
+    (".a.txt.Ab_9xZ", "one\n"),
+    (".a.txt.Ab_9x", "two\n"),
+    ("a.txt.~12~", "on"),
+    ("a.txt.~x~", "six\n"),
+    ("b.txt.~1~", "b\n"),
+    ("m.json.~1~", "12\n"),
+    ("n.json.~1~", "12"),
+  ]
+  with_files(files, () => {
+    write_file("rules", rules)
+    stdout = lines([
+      "a.txt (missing)",
+      "  restore    .a.txt.Ab_9xZ: my editor temporary, 4 bytes, the only complete version",
+      "  delete     a.txt.~12~: my editor backup, 2 bytes, equals or begins .a.txt.Ab_9xZ",
+      "b.txt (missing)",
+      "  set aside  b.txt.~1~: my editor backup, 2 bytes, fails `min-size 4`, and isn't the beginning of any complete copy",
+      "m.json (missing)",
+      "  restore    m.json.~1~: my editor backup, 3 bytes, the only complete version",
+      "n.json (missing)",
+      "  set aside  n.json.~1~: my editor backup, 2 bytes, fails `json`, and isn't the beginning of any complete copy",
+      "Done: restore 2, delete 1, set aside 2, leave 0.",
+      "What was set aside is in leftovers-set-aside, beside each file.",
+    ])
+    expect run_command(apply) == CommandResult { exit_code: 1, stdout }
+  })
+}

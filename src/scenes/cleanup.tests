@@ -1,8 +1,8 @@
 // An ordinary run: what becomes of each leftover, and how that's reported.
 import server/scenarios { CommandResult, read_file, run_command, write_file }
 import ./helpers {
-  apply, example_rules, files_now, has_just, lines, nothing_done, preview, reminder, set_mode,
-  symlink, with_files,
+  apply, editor_rules, example_rules, files_now, has_just, lines, nothing_done, preview, reminder,
+  set_mode, symlink, with_files,
 }
 import ./models { expect_no_harm, model_of_run }
 import ./samples { Contents, debris, debris_settled }
@@ -132,4 +132,31 @@ test "what can't be read is a failure, and the rest goes on" with scenarios {
 
 test "a name can't add a line to the report" with scenarios {
   with_files([("a\nb.txt~", "A.")], () => { expect run_command(preview).stdout.lines().size == 3 })
+}
+
+test "a folder as the original or as its lock leaves a group, as does having no checks"
+    with scenarios {
+  files: List<(Text, Text)> = [
+    ("a.json/inner", "x"),
+    ("a.json.bak", "[1]"),
+    (".b.json.lock/pid", "7"),
+    ("b.json.bak", "[2]"),
+    ("n.md", "hi"),
+    ("n.md.bak", "hi"),
+    (".hg/c.json.bak", "[3]"),
+  ]
+  with_files(files, () => {
+    write_file("rules", editor_rules)
+    stdout = lines([
+      "a.json",
+      "  leave      a.json.bak: the original isn't a regular file",
+      "b.json",
+      "  leave      b.json.bak: .b.json.lock marks the file as in use",
+      "n.md",
+      "  leave      n.md.bak: the rules don't say how to recognize a complete file of this name",
+      "Done: restore 0, delete 0, set aside 0, leave 3.",
+    ])
+    expect run_command(apply) == CommandResult { exit_code: 1, stdout }
+    expect has_just(files)
+  })
 }

@@ -205,3 +205,36 @@ test "whatever lies near it, --keep goes ahead with the original set aside just 
     expect (read_file("top/before/a.txt") == "New.") == (read_file("top/after/a.txt") == "New.")
   })
 }
+
+test "a marker that stops --keep from among the entries is left with them" with scenarios {
+  files: List<(Text, Text)> = [
+    ("a.json", "[1]"),
+    ("leftovers-set-aside/a.json/a.json.bak", "[2]"),
+    ("leftovers-set-aside/a.json/.#a.json", "1234"),
+  ]
+  with_files(files, () => {
+    write_file("rules", editor_rules)
+    stdout = lines([
+      "a.json",
+      "  leave      .#a.json: .#a.json marks the file as in use",
+      "  leave      a.json.bak: .#a.json marks the file as in use",
+      "Done: restore 0, delete 0, set aside 0, leave 2.",
+    ])
+    expect keep(files[1].0) == CommandResult { exit_code: 1, stdout }
+    expect has_just(files)
+  })
+}
+
+test "--keep doesn't bring back a file that the rules would take for a leftover" with scenarios {
+  files: List<(Text, Text)> = [("leftovers-set-aside/a.part/a.part.bak", "[1]")]
+  with_files(files, () => {
+    write_file("rules", lines([editor_rules, "files *", "json"]))
+    stdout = lines([
+      "a.part",
+      "  leave      a.part.bak: the rules take a file of this name for a leftover",
+      "Done: restore 0, delete 0, set aside 0, leave 1.",
+    ])
+    expect keep(files[0].0) == CommandResult { exit_code: 1, stdout }
+    expect has_just(files)
+  })
+}

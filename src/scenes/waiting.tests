@@ -1,8 +1,8 @@
 // What earlier runs have set aside: the reminder after a run, and --waiting.
 import server/scenarios { CommandResult, read_file, run_command, write_file }
 import ./helpers {
-  apply, has_just, lines, list_waiting, lock, lock_folder, nothing_done, nothing_to_do, preview,
-  reminder, set_mode, symlink, with_files,
+  apply, editor_rules, has_just, lines, list_waiting, lock, lock_folder, nothing_done,
+  nothing_to_do, preview, reminder, set_mode, symlink, with_files,
 }
 import ./samples { after_crash, with_crash_debris, with_false_shelves }
 
@@ -115,5 +115,39 @@ test "--waiting can't be given with an option that chooses or changes" with scen
     result = run_command(list_waiting + each(" --apply", " --keep {after_crash[1].0}"))
     expect result.exit_code == 2 and result.stdout == "" and result.stderr.contains("--waiting")
     expect has_just(after_crash)
+  })
+}
+
+test "rivals, and a version whose file has others waiting, are set aside and then listed"
+    with scenarios {
+  files: List<(Text, Text)> = [
+    ("a.json.bak", "[1]"),
+    ("a.json.part", "[22]"),
+    ("b.json.bak", "[3]"),
+    ("leftovers-set-aside/b.json/b.json.bak", "[44]"),
+  ]
+  with_files(files, () => {
+    write_file("rules", editor_rules)
+    stdout = lines([
+      "a.json (missing)",
+      "  set aside  a.json.part: editor partial, 4 bytes, one of several complete versions that differ",
+      "  set aside  a.json.bak: editor backup, 3 bytes, one of several complete versions that differ",
+      "b.json (missing)",
+      "  set aside  b.json.bak: editor backup, 3 bytes, complete, but other leftovers of this file were set aside earlier",
+      "Done: restore 0, delete 0, set aside 3, leave 0.",
+      "What was set aside is in leftovers-set-aside, beside each file.",
+    ])
+    expect run_command(apply) == CommandResult { exit_code: 1, stdout: stdout + reminder(1) }
+
+    listed = lines([
+      "a.json (missing)",
+      "  leftovers-set-aside/a.json/a.json.bak: 3 bytes, complete",
+      "  leftovers-set-aside/a.json/a.json.part: 4 bytes, complete",
+      "b.json (missing)",
+      "  leftovers-set-aside/b.json/b.json.bak: 4 bytes, complete",
+      "  leftovers-set-aside/b.json/b.json.bak.2: 3 bytes, complete",
+      "Waiting: 4.",
+    ])
+    expect run_command(list_waiting) == CommandResult { exit_code: 1, stdout: listed }
   })
 }
