@@ -21,21 +21,21 @@ pub data Group {
   leftover_lock_files: Map<Text, List<Text>> = Map(),
   markers: List<Text> = [],
 
-  // The first by name of the ambiguous leftovers that could be for the target.
-  possible_leftover: Text? = none,
+  // The first by name of the unclear leftovers that could be for the target.
+  unclear_leftover: Text? = none,
 }
 
 // A leftover whose name fits several files equally well.
-pub data Ambiguous { name: Text, targets: List<Text> }
+pub data Unclear { name: Text, targets: List<Text> }
 
-pub data Grouping { groups: List<Group>, ambiguous: List<Ambiguous> }
+pub data Grouping { groups: List<Group>, unclear: List<Unclear> }
 
 // The group has only leftovers of its target. It has them all, unless it names one that's unclear.
 pub spec fn Group.has_its_leftovers(self, rules: Rules, entries: [io.Entry]) -> Bool {
   (every leftover in @leftovers { is_leftover_of(rules, entries, leftover.name, @target) })
     and every entry in entries {
       if may_be_leftover_of(rules, entries, entry, @target) {
-        @has_leftover(entry.name) or @possible_leftover is not none
+        @has_leftover(entry.name) or @unclear_leftover is not none
       }
     }
 }
@@ -70,9 +70,9 @@ pub fn group(rules: Rules, entries: [io.Entry], wanted: Str? = none) -> Grouping
   }
 
   var groups = Map<Text, Group>()
-  ambiguous = add_leftovers(rules, entries, edit groups)
+  unclear = add_leftovers(rules, entries, edit groups)
   if wanted is some(target) and not groups.has(target) { groups[target] = Group { target } }
-  add_doubts(ambiguous.sorted_by(each => each.name), edit groups)
+  add_unclear(unclear.sorted_by(each => each.name), edit groups)
   prove every target, each in groups {
     each.target == target and each.has_its_leftovers(rules, entries)
   }
@@ -87,7 +87,7 @@ pub fn group(rules: Rules, entries: [io.Entry], wanted: Str? = none) -> Grouping
     add_guard(rules, entry, edit groups)
   }
 
-  Grouping { groups: groups.values().sorted_by(each => each.target), ambiguous }
+  Grouping { groups: groups.values().sorted_by(each => each.target), unclear }
 }
 
 pub fn group_of(rules: Rules, entries: [io.Entry], target: Str) -> Group {
@@ -122,17 +122,17 @@ fn add_leftovers(
   rules: Rules,
   entries: [io.Entry],
   edit groups: Map<Text, Group>,
-) -> List<Ambiguous> {
+) -> List<Unclear> {
   proved require groups.is_empty()
   claim has_only_leftovers(rules, entries, groups)
   claim every entry in entries { is_placed(rules, entries, entry, groups, result) }
 
   present = Set.of(entries.map(entry => entry.name))
-  var ambiguous = List<Ambiguous>()
+  var unclear = List<Unclear>()
   for done, entry in entries {
     invariant has_only_leftovers(rules, entries, groups)
     invariant every earlier in entries[..done] {
-      is_placed(rules, entries, earlier, groups, ambiguous)
+      is_placed(rules, entries, earlier, groups, unclear)
     }
 
     if entry.stat.kind is not :file { continue }
@@ -148,36 +148,36 @@ fn add_leftovers(
       groups.get_or_insert(target, Group { target }).leftovers
         .push(Leftover { name: entry.name, origin })
     } else {
-      ambiguous.push(Ambiguous { name: entry.name, targets })
+      unclear.push(Unclear { name: entry.name, targets })
     }
   }
 
-  ambiguous
+  unclear
 }
 
-// Tells each group of the first ambiguous leftover that could be for its target.
-fn add_doubts(ambiguous: [Ambiguous], edit groups: Map<Text, Group>) {
+// Tells each group of the first unclear leftover that could be for its target.
+fn add_unclear(unclear: [Unclear], edit groups: Map<Text, Group>) {
   claim keeps_leftovers(old groups, groups)
   claim every target, each in groups {
-    if is_in_doubt(ambiguous, target) { each.possible_leftover is not none }
+    if any_may_be_for(unclear, target) { each.unclear_leftover is not none }
   }
 
-  for done, leftover in ambiguous {
+  for done, leftover in unclear {
     invariant keeps_leftovers(old groups, groups)
     invariant every target, each in groups {
-      if is_in_doubt(ambiguous[..done], target) { each.possible_leftover is not none }
+      if any_may_be_for(unclear[..done], target) { each.unclear_leftover is not none }
     }
 
     for told, target in leftover.targets {
       invariant keeps_leftovers(old groups, groups)
       invariant every file, each in groups {
-        if is_in_doubt(ambiguous[..done], file) or leftover.targets[..told].has(file) {
-          each.possible_leftover is not none
+        if any_may_be_for(unclear[..done], file) or leftover.targets[..told].has(file) {
+          each.unclear_leftover is not none
         }
       }
 
-      edit doubted = groups.get(target) else continue
-      if doubted.possible_leftover is none { doubted.possible_leftover = leftover.name }
+      edit affected = groups.get(target) else continue
+      if affected.unclear_leftover is none { affected.unclear_leftover = leftover.name }
     }
   }
 }

@@ -52,15 +52,15 @@ test "a name with two readings goes to the file that the rules can check" {
   expect members(["a", "a.json.tmp"]) == ["a.json: a.json.tmp"]
 }
 
-test "if the rules can check both, it goes to the one that exists" {
+test "a name for two files that the rules can check goes to the one that exists" {
   expect members([".a.txt.tmp", "a.txt"]) == ["a.txt: .a.txt.tmp"]
   expect members([".a.txt", ".a.txt.tmp"]) == [".a.txt: .a.txt.tmp"]
 }
 
-test "otherwise it joins no group" {
-  ambiguous = [Ambiguous { name: ".a.txt.tmp", targets: [".a.txt", "a.txt"] }]
-  expect grouped([".a.txt.tmp"]) == Grouping { groups: [], ambiguous }
-  expect grouped([".a.txt", ".a.txt.tmp", "a.txt"]) == Grouping { groups: [], ambiguous }
+test "a name that fits two files equally well is unclear, and joins no group" {
+  unclear = [Unclear { name: ".a.txt.tmp", targets: [".a.txt", "a.txt"] }]
+  expect grouped([".a.txt.tmp"]) == Grouping { groups: [], unclear }
+  expect grouped([".a.txt", ".a.txt.tmp", "a.txt"]) == Grouping { groups: [], unclear }
 }
 
 test "lock files and markers guard a group, and are never leftovers" {

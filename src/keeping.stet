@@ -8,7 +8,7 @@ import ./decisions { Original }
 import ./grouping
 import ./locks { InUse, Ours, Seen, was_free }
 import ./names { is_lock_file_of }
-import ./obstacles { Obstacle, PossibleLeftover }
+import ./obstacles { Obstacle, UnclearLeftover }
 import ./promises { is_listing_with, is_set_up, is_unopposed }
 import ./report { Line, Report }
 import ./rule_file { Rules }
@@ -102,7 +102,7 @@ fn keep_entry(
   var outcome = Outcome {}, reason = "still waiting"
   choose(folder, request, rules, mode, edit outcome) catch trouble {
     reason = match trouble {
-      PossibleLeftover(unclear) => unclear.wording()
+      UnclearLeftover(unclear) => unclear.wording()
       Obstacle(obstacle) => obstacle.wording
       InUse(busy) => "{shelf.short_name(request.target, busy.name)} {busy.sign.wording}"
       Incomplete(entry) => "{request.name} fails `{entry.failed_check}`"
@@ -160,7 +160,7 @@ fn choose(folder: io.Folder, request: Request, rules: Rules, mode: Mode, edit ou
 
   lock_files = locks.hold_lock_files(folder, group.lock_files, Ours {})
   found = survey.examine(folder, group, checks, Ours { lock_files })
-  prove group.markers.is_empty() and group.possible_leftover is none
+  prove group.markers.is_empty() and group.unclear_leftover is none
   prove survey.was_idle(folder, group)
   prove every name in group.lock_files { was_free(folder, name) }
   prove every name: Text {

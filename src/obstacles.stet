@@ -16,16 +16,16 @@ pub table Obstacle | wording: Str {
 }
 
 // A group can't be judged without this leftover, which could also be another file's.
-pub data PossibleLeftover { name: Text }
+pub data UnclearLeftover { name: Text }
 
-pub fn PossibleLeftover.wording(self) -> Text { "{@name} may be a leftover of this file too" }
+pub fn UnclearLeftover.wording(self) -> Text { "{@name} may be a leftover of this file too" }
 
 // Returns the checks for the group's file, or fails if the group has to be left whatever its files
 // hold, and whoever has locked them.
 pub fn admit(folder: io.Folder, group: Group, rules: Rules) -> [Check] {
   from rules, group
 
-  if group.possible_leftover is some(name) { fail PossibleLeftover { name } }
+  if group.unclear_leftover is some(name) { fail UnclearLeftover { name } }
   if group.markers.first() is some(name) { fail InUse { name, sign: :marker } }
   checks = rules.checks_for(group.target) else fail Obstacle.no_checks
   if folder.stat(group.target) is some(stat) and stat.kind is not :file {

@@ -18,7 +18,7 @@ import ./shelf
 import ./survey { Examined, Survey }
 import ./trail { Trail }
 import ./newcomers
-import ./obstacles { Obstacle, PossibleLeftover }
+import ./obstacles { Obstacle, UnclearLeftover }
 import ./waiting
 
 part proofs/sweep
@@ -85,7 +85,7 @@ fn sweep_folder(
   // Recent leftovers are grouped too, since one may be a rival, or show that its file is in use.
   found = grouping.group(rules, entries)
   recent = Set.of(entries.filter(entry => is_recent(entry.stat, cutoff)).map(entry => entry.name))
-  for leftover in found.ambiguous {
+  for leftover in found.unclear {
     if recent.has(leftover.name) {
       progress.add_recent(1)
       continue
@@ -156,7 +156,7 @@ fn sweep_group(
   var outcome = Outcome { passed_over: recent_leftovers(group, recent) }
   settle(folder, group, listing, listed, rules, mode, cutoff, edit outcome) catch trouble {
     reason: Text = match trouble {
-      PossibleLeftover(unclear) => unclear.wording()
+      UnclearLeftover(unclear) => unclear.wording()
       Obstacle(obstacle) => obstacle.wording
       InUse(busy) => "{busy.name} {busy.sign.wording}"
       io.Error(failure) => {

@@ -13,18 +13,18 @@ spec fn is_placed(
   entries: [io.Entry],
   entry: io.Entry,
   groups: Map<Text, Group>,
-  ambiguous: [Ambiguous],
+  unclear: [Unclear],
 ) -> Bool {
   every file: Text {
     if may_be_leftover_of(rules, entries, entry, file) {
       (groups.get(file) is some(own) and own.has_leftover(entry.name))
-        or is_in_doubt(ambiguous, file)
+        or any_may_be_for(unclear, file)
     }
   }
 }
 
-spec fn is_in_doubt(ambiguous: [Ambiguous], file: Text) -> Bool {
-  any leftover in ambiguous { leftover.targets.has(file) }
+spec fn any_may_be_for(unclear: [Unclear], file: Text) -> Bool {
+  any leftover in unclear { leftover.targets.has(file) }
 }
 
 spec fn keeps_leftovers(was: Map<Text, Group>, now: Map<Text, Group>) -> Bool {
@@ -32,7 +32,7 @@ spec fn keeps_leftovers(was: Map<Text, Group>, now: Map<Text, Group>) -> Bool {
     was.get(target) is some(earlier)
       and each.target == earlier.target
       and identical(each.leftovers, earlier.leftovers)
-      and (earlier.possible_leftover is none or each.possible_leftover is not none)
+      and (earlier.unclear_leftover is none or each.unclear_leftover is not none)
   }
 }
 
