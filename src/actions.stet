@@ -8,7 +8,8 @@ import ./ages { is_recent }
 import ./comparing { compare, is_covered }
 import ./completeness { Check, first_failed, is_complete, is_complete_file }
 import ./locks {
-  Held, InUse, Ours, Seen, is_among, is_confirmed, is_in_hand, is_locked_by_us, is_named,
+  Held, InUse, Ours, Seen, is_held_by_run, is_confirmed, is_held_by_change, is_locked_by_us,
+  is_named,
 }
 import ./newcomers
 import ./obstacles { Obstacle }
@@ -32,13 +33,15 @@ fn Job.ours(self) -> Ours { Ours { lock_files: @lock_files } }
 fn Job.ours_with(self, other: Held) -> Ours { Ours { lock_files: @lock_files, other } }
 
 // The lock file has gone, or stays locked for the whole job.
-pub spec fn Job.holds(self, name: Str) -> Bool { is_among(Ours {}, @lock_files, @folder, name) }
+pub spec fn Job.holds(self, name: Str) -> Bool {
+  is_held_by_run(Ours {}, @lock_files, @folder, name)
+}
 
 // Deletes leftovers whose bytes equal or begin the keeper's, and adds their names to `done`.
 pub fn delete_copies(
   job: Job,
   keeper_name: Str,
-  keeper_lock_files: [Text],
+  keeper_lock_names: [Text],
   copies: [Seen],
   edit done: Set<Text>,
 ) {
@@ -63,13 +66,15 @@ pub fn delete_copies(
   }
 
   claim before remove_held(_, _, keeper) {
-    every name in keeper_lock_files { is_in_hand(job.lock_files, keeper, keeper, job.folder, name) }
+    every name in keeper_lock_names {
+      is_held_by_change(job.lock_files, keeper, keeper, job.folder, name)
+    }
   }
 
   // The keeper isn't a recent leftover, or another user's file.
   claim before remove_held(_, held, keeper) { may_rely_on(job, held, keeper) }
 
-  keeper = locks.hold_with(job.folder, keeper_name, keeper_lock_files, job.ours())
+  keeper = locks.hold_with(job.folder, keeper_name, keeper_lock_names, job.ours())
   if keeper_name != job.target and is_recent(keeper.seen.stat, job.cutoff) {
     fail InUse { name: keeper_name, sign: :changed }
   }
@@ -115,8 +120,8 @@ spec fn is_redundant(job: Job, name: Str, keeper: Str) -> Bool {
 spec fn is_held_as(job: Job, held: Held, other: Held, leftover: Seen) -> Bool {
   is_named(held, job.folder, leftover.name)
     and held.seen.stat == leftover.stat
-    and every name in leftover.lock_files {
-      is_in_hand(job.lock_files, held, other, job.folder, name)
+    and every name in leftover.lock_names {
+      is_held_by_change(job.lock_files, held, other, job.folder, name)
     }
 }
 
@@ -152,7 +157,8 @@ fn move_into_place(job: Job, held: Held) {
   }
 }
 
-// Moves a leftover to the shelf. Its explanation is saved first, so that it's never without one.
+// Moves a leftover to its file's set-aside folder. Its explanation is saved first, so that it's
+// never without one.
 pub fn set_aside(job: Job, leftover: Seen, reason: Str) {
   claim before move_held(used, held, _) {
     identical(used, job)
@@ -277,11 +283,11 @@ pub fn put_back(job: Job, choice: Choice, edit done: Set<Text>) {
 
   // The original stays locked throughout, as if it were a lock file of the entry's.
   keeper =
-    locks.hold_again(job.folder, Seen { ..choice.chosen, lock_files: [job.target] }, job.ours())
+    locks.hold_again(job.folder, Seen { ..choice.chosen, lock_names: [job.target] }, job.ours())
   require_complete(keeper, job.checks)
   prove keeper.file.name == job.folder.name_of(choice.chosen.name)
   prove is_complete_file(job.folder, choice.chosen.name, job.checks)
-  require_writable_shelf(job)
+  require_movable_entries(job)
 
   // This comes first, since nothing may change if the note can't be added to.
   noted: (Seen, Text)? = if choice.original is some(:set_aside(original, reason)) {
@@ -325,7 +331,7 @@ spec fn was_synced(folder: io.Folder, path: Str) -> Bool {
 
 // Otherwise the original could be deleted for an entry that can't then be moved, as after a run by
 // root.
-fn require_writable_shelf(job: Job) {
+fn require_movable_entries(job: Job) {
   place = job.folder.subfolder(shelf.folder_for(job.target))
   if FileControl.check_write_access_in(place.handle, "", false) is :failed(reason) {
     fail place.error("", reason)

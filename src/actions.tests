@@ -73,7 +73,7 @@ test "a second name for the keeper stays while its lock file is held" {
   kept = put("a", "One.")
   file_details.make_hard_link("top/a", "top/a~")
   _writer = io.lock("top/a~.lock")
-  expect delete(Seen { name: "a~", stat: kept.stat, lock_files: ["a~.lock"] }) fails InUse {
+  expect delete(Seen { name: "a~", stat: kept.stat, lock_names: ["a~.lock"] }) fails InUse {
     name: "a~.lock",
     sign: :locked,
   }
@@ -164,11 +164,11 @@ test "a leftover stays if another program has locked its note" {
   expect top().exists("a~")
 }
 
-const shelf_path = "leftovers-set-aside/a"
+const set_aside_folder = "leftovers-set-aside/a"
 
 fn put_waiting(name: Str, text: Str) -> Seen {
-  top().make_folders(shelf_path)
-  put("{shelf_path}/{name}", text)
+  top().make_folders(set_aside_folder)
+  put("{set_aside_folder}/{name}", text)
 }
 
 fn choose(chosen: Seen, original: Ousting?, copies: [Seen] = []) {
@@ -179,13 +179,13 @@ fn choose(chosen: Seen, original: Ousting?, copies: [Seen] = []) {
 test "an entry that's put back is renamed, and what it covers is deleted" {
   chosen = put_waiting("new", "One.")
   choose(chosen, :delete(put("a", "On")), [put_waiting("copy", "One.")])
-  expect top().stat("a") == chosen.stat and top().list_names(shelf_path).is_empty()
+  expect top().stat("a") == chosen.stat and top().list_names(set_aside_folder).is_empty()
 }
 
 test "an original that's replaced is set aside with its reason, and never over an entry" {
   choose(put_waiting("a", "New."), :set_aside(put("a", "Old."), "why"))
-  expect top().read_text("a") == "New." and top().read_text("{shelf_path}/a.2") == "Old."
-  expect top().read_text("{shelf_path}/WHY.txt").ends_with(" a.2: why\n")
+  expect top().read_text("a") == "New." and top().read_text("{set_aside_folder}/a.2") == "Old."
+  expect top().read_text("{set_aside_folder}/WHY.txt").ends_with(" a.2: why\n")
 }
 
 test "nothing is deleted for an entry that's incomplete or doesn't cover it" {
@@ -214,16 +214,16 @@ test "nothing changes once the original, the chosen entry or the note has been l
 
 test "the original stays if its entry can't be moved out of its folder" {
   (original, chosen) = (put("a", "On"), put_waiting("new", "One."))
-  file_details.set_metadata(top(), shelf_path, mode: 0o555)
+  file_details.set_metadata(top(), set_aside_folder, mode: 0o555)
   expect choose(chosen, :delete(original)) fails io.Error { reason: :denied, .. }
   expect top().stat("a") == original.stat
 }
 
 test "an entry that wasn't on the disk yet survives a power cut after the original is deleted" {
   original = put("a", "One")
-  top().make_folders(shelf_path, durable: false)
-  top().save("{shelf_path}/new", "One.", durable: false)
-  chosen = copy locks.hold(top(), "{shelf_path}/new", Ours {}).seen
+  top().make_folders(set_aside_folder, durable: false)
+  top().save("{set_aside_folder}/new", "One.", durable: false)
+  chosen = copy locks.hold(top(), "{set_aside_folder}/new", Ours {}).seen
   choose(chosen, :delete(original))
   Disk.restart(each(0..10))
   expect io.read_text("top/a") == "One."

@@ -15,10 +15,10 @@ pub data Leftover { name: Text, origin: Text }
 pub data Group {
   target: Text,
   leftovers: List<Leftover> = [],
-  lock_files: List<Text> = [],  // named after the target
+  lock_names: List<Text> = [],  // the lock files that are named after the target
 
   // The other lock files, by the leftover that they're named after, which needn't be there.
-  leftover_lock_files: Map<Text, List<Text>> = Map(),
+  leftover_lock_names: Map<Text, List<Text>> = Map(),
   markers: List<Text> = [],
 
   // The first by name of the unclear leftovers that could be for the target.
@@ -59,8 +59,8 @@ pub spec fn Group.heeds(self, rules: Rules, entry: io.Entry, stem: Text) -> Bool
 }
 
 pub spec fn Group.has_lock_file(self, name: Text, stem: Text) -> Bool {
-  @lock_files.has(name)
-    or (stem != @target and @leftover_lock_files.get(stem) is some(own) and own.has(name))
+  @lock_names.has(name)
+    or (stem != @target and @leftover_lock_names.get(stem) is some(own) and own.has(name))
 }
 
 // The file that's `wanted` gets a group even if it has no leftovers.
@@ -210,9 +210,9 @@ fn add_guard(rules: Rules, entry: io.Entry, edit groups: Map<Text, Group>) {
         guarded.markers.push_unique(entry.name)
       } else if guards_more_than_one_leftover(rules, found, reading.target, target) {
         // However else its name can be read, it's held for as long as the group takes.
-        guarded.lock_files.push_unique(entry.name)
+        guarded.lock_names.push_unique(entry.name)
       } else {
-        guarded.leftover_lock_files.get_or_insert(reading.target, []).push_unique(entry.name)
+        guarded.leftover_lock_names.get_or_insert(reading.target, []).push_unique(entry.name)
       }
     }
   }

@@ -66,7 +66,7 @@ test "a name that fits two files equally well is unclear, and joins no group" {
 test "lock files and markers guard a group, and are never leftovers" {
   leftovers = [Leftover { name: "a.txt~", origin: "editor backup" }]
   expect grouped([".#a.txt/", "a.txt.lock.tmp", "a.txt~", "b.txt.lock.tmp"]).groups
-    == [Group { target: "a.txt", leftovers, lock_files: ["a.txt.lock.tmp"], markers: [".#a.txt"] }]
+    == [Group { target: "a.txt", leftovers, lock_names: ["a.txt.lock.tmp"], markers: [".#a.txt"] }]
 }
 
 test "a lock that isn't a regular file is a marker" {

@@ -158,11 +158,11 @@ fn choose(folder: io.Folder, request: Request, rules: Rules, mode: Mode, edit ou
   // Such a name's guards are in another file's group. Only a change of rules can lead here.
   if grouping.is_named_like_leftover(rules, group.target) { fail Obstacle.is_leftover }
 
-  lock_files = locks.hold_lock_files(folder, group.lock_files, Ours {})
+  lock_files = locks.hold_lock_files(folder, group.lock_names, Ours {})
   found = survey.examine(folder, group, checks, Ours { lock_files })
   prove group.markers.is_empty() and group.unclear_leftover is none
   prove survey.was_idle(folder, group)
-  prove every name in group.lock_files { was_free(folder, name) }
+  prove every name in group.lock_names { was_free(folder, name) }
   prove every name: Text {
     every stem: Text {
       if group.has_lock_file(name, stem) { was_free(folder, name) }
@@ -179,7 +179,7 @@ fn choose(folder: io.Folder, request: Request, rules: Rules, mode: Mode, edit ou
   job = Job { folder, rules, listed, target: request.target, checks, lock_files }
   prove names.leads_to(rules, group.target, group.target)
   prove every entry in request.listing { group.heeds(rules, entry, group.target) }
-  prove every name in group.lock_files { job.holds(name) }
+  prove every name in group.lock_names { job.holds(name) }
 
   choice = plan(job, request)
   outcome.original = found.original

@@ -14,8 +14,9 @@ pub table Sign     | wording: Str {
   hard_link        | "has another hard link"
 }
 
-// A file as it was when it was examined, and the lock files that have to be held to change it.
-pub data Seen { name: Text, stat: io.Stat, lock_files: List<Text> = [] }
+// A file as it was when it was examined, and the names of the lock files that have to be held to
+// change it.
+pub data Seen { name: Text, stat: io.Stat, lock_names: List<Text> = [] }
 
 // An open file, which stays locked until this is dropped, along with any lock files of its own.
 // But two handles on one file would be in each other's way, so a hard link to a file that's held
@@ -87,15 +88,17 @@ pub spec fn was_free(folder: io.Folder, name: Str) -> Bool {
     or any hold(within, asked, _, _) returned _ { within.handle == folder.handle and asked == name }
 }
 
-// The name has gone, or one of these has the locks on the file that it led to.
-pub spec fn is_among(ours: Ours, more: [Held], folder: io.Folder, name: Str) -> Bool {
+// The name has gone, or the file that it led to is locked by what the run held already, or by one
+// of the lock files that it has just added to that.
+pub spec fn is_held_by_run(ours: Ours, more: [Held], folder: io.Folder, name: Str) -> Bool {
   was_missing(folder, name) or any hold(within, asked, _, _) returned named {
     within.handle == folder.handle and asked == name and ours.covers(more, named.seen.stat)
   }
 }
 
-// The same, for all that a change has: its group's lock files, and its two files, which may be one.
-pub spec fn is_in_hand(
+// The name has gone, or the file that it led to is locked by what one deletion or move borrows: its
+// group's lock files, and its two files, which may be one.
+pub spec fn is_held_by_change(
   lock_files: [Held],
   held: Held,
   other: Held,
@@ -209,7 +212,7 @@ pub fn hold_if_present(folder: io.Folder, name: Str, ours: Ours, more: [Held] = 
 pub fn hold_lock_files(folder: io.Folder, names: [Text], ours: Ours) -> List<Held> {
   claim if succeeds {
     every name in names {
-      is_among(ours, result, folder, name) and was_free(folder, name)
+      is_held_by_run(ours, result, folder, name) and was_free(folder, name)
     }
   }
 
@@ -227,7 +230,7 @@ pub fn hold_with(folder: io.Folder, name: Str, lock_names: [Text], ours: Ours) -
   claim if succeeds {
     is_named(result, folder, name)
       and is_locked_by_us(result, ours)
-      and every each in lock_names { is_among(ours, result.lock_files, folder, each) }
+      and every each in lock_names { is_held_by_run(ours, result.lock_files, folder, each) }
   }
 
   lock_files = hold_lock_files(folder, lock_names, ours)
@@ -241,13 +244,13 @@ pub fn hold_again(folder: io.Folder, seen: Seen, ours: Ours) -> Held {
   claim if succeeds {
     is_named(result, folder, seen.name)
       and is_locked_by_us(result, ours)
-      and every name in seen.lock_files { is_among(ours, result.lock_files, folder, name) }
+      and every name in seen.lock_names { is_held_by_run(ours, result.lock_files, folder, name) }
   }
 
   claim if succeeds { result.file.name == folder.name_of(seen.name) }
   claim if succeeds { result.seen.stat == seen.stat }
 
-  held = hold_with(folder, seen.name, seen.lock_files, ours)
+  held = hold_with(folder, seen.name, seen.lock_names, ours)
   if held.seen.stat != seen.stat { fail InUse { name: seen.name, sign: :changed } }
   held
 }

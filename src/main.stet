@@ -75,8 +75,7 @@ claim never uses actions.put_back except [keeping.choose]
 claim never uses actions.clear_shelf except [keeping.choose]
 
 // Each is given the rules that were parsed from the user's file, and the folder's whole listing.
-// For
-// --keep, that has its file in it, whether or not the file is there.
+// For --keep, that has its file in it, whether or not the file is there.
 claim before sweep.settle(folder, _, listing, _, rules, _, _, _) {
   are_users_rules(rules) and is_listing_of(folder, listing)
 }

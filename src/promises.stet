@@ -5,7 +5,7 @@ import io
 import ./actions { Job }
 import ./comparing { is_covered }
 import ./completeness { is_incomplete_file }
-import ./locks { Held, is_in_hand, was_free, was_missing }
+import ./locks { Held, is_held_by_change, was_free, was_missing }
 import ./names {
   is_leftover_of, is_listed, is_lock_file_of, is_marker_of, leads_to, may_be_leftover_of,
 }
@@ -97,7 +97,8 @@ pub spec fn holds_lock_files(
 ) -> Bool {
   every entry in listing {
     if is_lock_file_of(rules, entry, job.target) or is_lock_file_of(rules, entry, held.seen.name) {
-      job.holds(entry.name) or is_in_hand(job.lock_files, held, other, job.folder, entry.name)
+      job.holds(entry.name)
+        or is_held_by_change(job.lock_files, held, other, job.folder, entry.name)
     }
   }
 }

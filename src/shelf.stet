@@ -1,5 +1,6 @@
-// Where doubtful leftovers wait for a person: a folder for each file, beside that file. So a move
-// there stays on one disk, and inside the folders that keep other users out.
+// Where doubtful leftovers wait for a person. The shelf is the folder leftovers-set-aside, and each
+// file has its own set-aside folder on that. The shelf is beside the file, so a move there stays on
+// one disk, and inside the folders that keep other users out.
 import io
 import printf
 import time
@@ -39,13 +40,13 @@ fn list(folder: io.Folder, path: Str) -> List<io.Entry> {
 }
 
 pub fn has_waiting(folder: io.Folder, target: Str) -> Bool {
-  // Nothing is waiting only if the file's shelf isn't there, or has nothing but its note.
+  // Nothing is waiting only if the set-aside folder isn't there, or has nothing but its note.
   claim if succeeds and not result {
     (any io.Folder.list_names(within, path) returned names {
-      is_shelf(within, path, folder, target) and every name in names { name == "WHY.txt" }
+      is_folder_for(within, path, folder, target) and every name in names { name == "WHY.txt" }
     })
       or any io.Folder.list_names(within, path) failed problem {
-        is_shelf(within, path, folder, target) and problem.reason is :missing
+        is_folder_for(within, path, folder, target) and problem.reason is :missing
       }
   }
 
@@ -53,7 +54,7 @@ pub fn has_waiting(folder: io.Folder, target: Str) -> Bool {
   names.any(name => name != note_name)
 }
 
-spec fn is_shelf(within: io.Folder, path: Str, folder: io.Folder, target: Str) -> Bool {
+spec fn is_folder_for(within: io.Folder, path: Str, folder: io.Folder, target: Str) -> Bool {
   within.handle == folder.handle and path == "leftovers-set-aside/{target}"
 }
 

@@ -23,8 +23,8 @@ pub spec fn Survey.has_all(self, folder: io.Folder, group: Group) -> Bool {
 // It's one of the group's leftovers, with its own lock files.
 pub spec fn is_member(group: Group, seen: Seen) -> Bool {
   group.has_leftover(seen.name)
-    and (group.leftover_lock_files.get(seen.name) is none
-      or group.leftover_lock_files.get(seen.name) == seen.lock_files)
+    and (group.leftover_lock_names.get(seen.name) is none
+      or group.leftover_lock_names.get(seen.name) == seen.lock_names)
 }
 
 // What it says of each leftover is so.
@@ -48,7 +48,7 @@ pub spec fn has_version(leftovers: [Examined], name: Str) -> Bool {
 pub spec fn was_idle(folder: io.Folder, group: Group) -> Bool {
   was_free(folder, group.target)
     and (every leftover in group.leftovers { was_free(folder, leftover.name) })
-    and every _, names in group.leftover_lock_files {
+    and every _, names in group.leftover_lock_names {
       every name in names { was_free(folder, name) }
     }
 }
@@ -73,7 +73,7 @@ pub fn examine(
   }
 
   // Each lock is let go at once, since a group can have more files than a process may keep open.
-  for _, names in group.leftover_lock_files { _ = locks.hold_lock_files(folder, names, ours) }
+  for _, names in group.leftover_lock_names { _ = locks.hold_lock_files(folder, names, ours) }
 
   var present = find_present(folder, group, ours)
   original = examine_original(folder, group.target, checks, ours)
@@ -97,8 +97,8 @@ fn find_present(folder: io.Folder, group: Group, ours: Ours) -> List<(Seen, Text
   var present = List<(Seen, Text)>()
   for leftover in group.leftovers {
     held = locks.hold_if_present(folder, leftover.name, ours) else continue
-    lock_files: List<Text> = group.leftover_lock_files.get(leftover.name) else []
-    present.push((Seen { ..held.seen, lock_files }, leftover.origin))
+    lock_names: List<Text> = group.leftover_lock_names.get(leftover.name) else []
+    present.push((Seen { ..held.seen, lock_names }, leftover.origin))
   }
 
   present

@@ -247,7 +247,7 @@ fn settle(
   checks = obstacles.admit(folder, group, rules)
 
   // These keep the application from starting a save until the group is settled.
-  lock_files = locks.hold_lock_files(folder, group.lock_files, Ours {})
+  lock_files = locks.hold_lock_files(folder, group.lock_names, Ours {})
 
   found = survey.examine(folder, group, checks, Ours { lock_files }, cutoff)
   prove is_unopposed(folder, listing, rules, group.target) by {
@@ -295,7 +295,7 @@ fn settle(
   }
 
   // The job holds the group's lock files, and `carry_out` claims that an action takes the others.
-  prove every name in group.lock_files { job.holds(name) }
+  prove every name in group.lock_names { job.holds(name) }
   prove every step in steps { has_all_lock_files(job.rules, listing, group, step.leftover) }
   prove every each in found.leftovers {
     has_all_lock_files(job.rules, listing, group, each.seen)
@@ -443,7 +443,7 @@ fn carry_out(
   for each in present {
     keeper = each.seen
     copies = copies_by_keeper.get(keeper.name) else continue
-    actions.delete_copies(job, keeper.name, keeper.lock_files, copies, edit done)
+    actions.delete_copies(job, keeper.name, keeper.lock_names, copies, edit done)
   }
 
   for step in steps {

@@ -18,8 +18,8 @@ spec fn takes_other_lock_files(
   every entry in listing {
     if names.is_lock_file_of(job.rules, entry, job.target)
         or names.is_lock_file_of(job.rules, entry, held.seen.name) {
-      group.lock_files.has(entry.name)
-        or locks.is_in_hand(job.lock_files, held, other, job.folder, entry.name)
+      group.lock_names.has(entry.name)
+        or locks.is_held_by_change(job.lock_files, held, other, job.folder, entry.name)
     }
   }
 }
@@ -34,9 +34,9 @@ spec fn has_all_lock_files(rules: Rules, listing: [io.Entry], group: Group, seen
   opaque
 
   every entry in listing {
-    group.lock_files.has(entry.name)
+    group.lock_names.has(entry.name)
       or (not names.is_lock_file_of(rules, entry, group.target)
-        and (not names.is_lock_file_of(rules, entry, seen.name) or seen.lock_files.has(entry.name)))
+        and (not names.is_lock_file_of(rules, entry, seen.name) or seen.lock_names.has(entry.name)))
   }
 }
 
