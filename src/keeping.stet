@@ -5,6 +5,7 @@ import ./actions { Choice, Job }
 import ./comparing { compare }
 import ./completeness { first_failed, is_complete_file }
 import ./decisions { Original }
+import ./folders
 import ./grouping
 import ./locks { InUse, Ours, Seen, was_free }
 import ./names { is_lock_file_of }
@@ -12,9 +13,9 @@ import ./obstacles { Obstacle, UnclearLeftover }
 import ./promises { is_listing_with, is_set_up, is_unopposed }
 import ./report { Line, Report }
 import ./rule_file { Rules }
+import ./runs { Run }
 import ./shelf
 import ./survey
-import ./sweep { Mode }
 import ./trail { Trail }
 
 pub data NotWaiting {}
@@ -26,11 +27,9 @@ data Request { listing: List<io.Entry>, target: Text, entries: List<io.Entry>, n
 
 fn Request.path_of(self, name: Str) -> Text { shelf.path_for(@target, name) }
 
-pub fn keep(top: io.Folder, rules: Rules, spelled: Str, mode: Mode) -> Report {
-  claim before choose(folder, request, used, used_mode, _) {
-    is_listing_with(folder, request.listing, request.target)
-      and identical(used, rules)
-      and used_mode == mode
+pub fn keep(top: io.Folder, spelled: Str, run: Run) -> Report {
+  claim before choose(folder, request, used, _) {
+    is_listing_with(folder, request.listing, request.target) and identical(used, run)
   }
 
   parts = spelled.split('/').list()
@@ -40,7 +39,7 @@ pub fn keep(top: io.Folder, rules: Rules, spelled: Str, mode: Mode) -> Report {
   var progress = Report.new(), trail = Trail.new(top)
   {
     for part in parts[..parts.size - 3] {
-      entered = trail.folder().list().filter(entry => sweep.enters(rules, entry))
+      entered = trail.folder().list().filter(entry => folders.enters(run.rules, entry))
       trail.turn(trail.depth(), pick(entered.map(entry => entry.name), part))
       trail.open()
     }
@@ -49,8 +48,8 @@ pub fn keep(top: io.Folder, rules: Rules, spelled: Str, mode: Mode) -> Report {
     // work until we had the lock.
     folder = trail.folder()
     _ = find(folder, target, name)
-    _lock = obstacles.lock_folder(folder, edit progress) else return progress
-    keep_entry(folder, trail.path(), find(folder, target, name), rules, mode, edit progress)
+    _lock = folders.lock(folder, edit progress) else return progress
+    keep_entry(folder, trail.path(), find(folder, target, name), run, edit progress)
   } catch io.Error(failure) {
     progress.print_failure(failure.unquoted())
   }
@@ -91,16 +90,9 @@ data Outcome {
   done: Set<Text> = Set(),
 }
 
-fn keep_entry(
-  folder: io.Folder,
-  path: Str,
-  request: Request,
-  rules: Rules,
-  mode: Mode,
-  edit progress: Report,
-) {
+fn keep_entry(folder: io.Folder, path: Str, request: Request, run: Run, edit progress: Report) {
   var outcome = Outcome {}, reason = "still waiting"
-  choose(folder, request, rules, mode, edit outcome) catch trouble {
+  choose(folder, request, run, edit outcome) catch trouble {
     reason = match trouble {
       UnclearLeftover(unclear) => unclear.wording()
       Obstacle(obstacle) => obstacle.wording
@@ -126,9 +118,9 @@ fn keep_entry(
   progress.print_group(report.heading(report.join(path, request.target), outcome.original), lines)
 }
 
-fn choose(folder: io.Folder, request: Request, rules: Rules, mode: Mode, edit outcome: Outcome) {
+fn choose(folder: io.Folder, request: Request, run: Run, edit outcome: Outcome) {
   claim before actions.put_back(job, _, _) {
-    mode is :apply and job.target == request.target and is_set_up(folder, rules, job)
+    run.mode is :apply and job.target == request.target and is_set_up(folder, run.rules, job)
   }
 
   // Only the file's original and entries are touched, and not at all for an incomplete choice.
@@ -138,12 +130,12 @@ fn choose(folder: io.Folder, request: Request, rules: Rules, mode: Mode, edit ou
 
   // The file isn't in use, and nor is any entry. Its lock files are held throughout.
   claim before actions.put_back(_, _, _) {
-    is_unopposed(folder, request.listing, rules, request.target) and request.was_free(folder)
+    is_unopposed(folder, request.listing, run.rules, request.target) and request.was_free(folder)
   }
 
   claim before actions.put_back(job, _, _) {
     every entry in request.listing {
-      if is_lock_file_of(rules, entry, request.target) { job.holds(entry.name) }
+      if is_lock_file_of(run.rules, entry, request.target) { job.holds(entry.name) }
     }
   }
 
@@ -152,11 +144,11 @@ fn choose(folder: io.Folder, request: Request, rules: Rules, mode: Mode, edit ou
   }
 
   // Whatever makes a run leave the group stops this too.
-  group = grouping.group_of(rules, request.listing, request.target)
-  checks = obstacles.admit(folder, group, rules)
+  group = grouping.group_of(run.rules, request.listing, request.target)
+  checks = obstacles.admit(folder, group, run.rules)
 
   // Such a name's guards are in another file's group. Only a change of rules can lead here.
-  if grouping.is_named_like_leftover(rules, group.target) { fail Obstacle.is_leftover }
+  if grouping.is_named_like_leftover(run.rules, group.target) { fail Obstacle.is_leftover }
 
   lock_files = locks.hold_lock_files(folder, group.lock_names, Ours {})
   found = survey.examine(folder, group, checks, Ours { lock_files })
@@ -173,18 +165,18 @@ fn choose(folder: io.Folder, request: Request, rules: Rules, mode: Mode, edit ou
     if group.has_leftover(name) { was_free(folder, name) }
   }
 
-  prove is_unopposed(folder, request.listing, rules, group.target)
+  prove is_unopposed(folder, request.listing, run.rules, group.target)
 
   listed = Set.of(request.listing.map(entry => entry.name))
-  job = Job { folder, rules, listed, target: request.target, checks, lock_files }
-  prove names.leads_to(rules, group.target, group.target)
-  prove every entry in request.listing { group.heeds(rules, entry, group.target) }
+  job = Job { folder, rules: run.rules, listed, target: request.target, checks, lock_files }
+  prove names.leads_to(run.rules, group.target, group.target)
+  prove every entry in request.listing { group.heeds(run.rules, entry, group.target) }
   prove every name in group.lock_names { job.holds(name) }
 
   choice = plan(job, request)
   outcome.original = found.original
   outcome.planned = explain(request, choice)
-  if mode is :apply {
+  if run.mode is :apply {
     actions.put_back(job, choice, edit outcome.done)
     actions.clear_shelf(folder, job.target)
   }

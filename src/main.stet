@@ -10,6 +10,7 @@ import ./keeping { NotWaiting }
 import ./locks
 import ./promises { is_listing_of, is_listing_with }
 import ./rule_file { BadRules, Rules }
+import ./runs { Mode, Run }
 import ./shelf
 import ./sweep
 
@@ -34,7 +35,7 @@ Options is cli.Cli {
   keep as "--keep PATH"
 }
 
-fn Options.mode(self) -> sweep.Mode {
+fn Options.mode(self) -> Mode {
   if @waiting { :list_waiting } else if @apply { :apply } else { :preview }
 }
 
@@ -76,12 +77,12 @@ claim never uses actions.clear_shelf except [keeping.choose]
 
 // Each is given the rules that were parsed from the user's file, and the folder's whole listing.
 // For --keep, that has its file in it, whether or not the file is there.
-claim before sweep.settle(folder, _, listing, _, rules, _, _, _) {
-  are_users_rules(rules) and is_listing_of(folder, listing)
+claim before sweep.settle(listing, _, run, _) {
+  are_users_rules(run.rules) and is_listing_of(listing.folder, listing.entries)
 }
 
-claim before keeping.choose(folder, request, rules, _, _) {
-  are_users_rules(rules) and is_listing_with(folder, request.listing, request.target)
+claim before keeping.choose(folder, request, run, _) {
+  are_users_rules(run.rules) and is_listing_with(folder, request.listing, request.target)
 }
 
 spec fn are_users_rules(rules: Rules) -> Bool {
@@ -97,10 +98,14 @@ spec fn are_users_rules(rules: Rules) -> Bool {
 // A run's cutoff is the user's AGE before a time at which it hadn't yet listed any folder.
 claim never uses sweep.settle except [sweep.sweep]
 
-claim before sweep.sweep(_, _, _, cutoff) {
+claim before sweep.sweep(_, run) {
   any cli.read<Options>(_, _, _, _, _) returned options {
     any Clock.now() returned began {
-      if options.older_than is some(age) { cutoff == began - age.length() } else { cutoff is none }
+      if options.older_than is some(age) {
+        run.cutoff == began - age.length()
+      } else {
+        run.cutoff is none
+      }
     }
   }
 }
@@ -127,14 +132,14 @@ claim before sweep.carry_out(_, _, _, _, _, _) { io.with_stdout never failed }
 claim before actions.put_back(_, _, _) { io.with_stdout never failed }
 
 pub fn main() -> u8 {
-  run() catch lost {
+  obey_command_line() catch lost {
     // A closed pipe's signal ends the program before this, unless it's ignored.
     if lost.reason is :closed { return 141 }
     io.report(101, "leftovers: the report was lost: {lost.reason}")
   }
 }
 
-fn run() -> u8 {
+fn obey_command_line() -> u8 {
   options = cli.read<Options>("leftovers") catch e { return cli.report(e) }
   began = Clock.now()
   rules = rule_file.parse(io.read_text(options.rules.path())) catch e {
@@ -151,13 +156,14 @@ fn run() -> u8 {
 
   // Even a preview opens it to edit, since it takes an exclusive lock to notice a shared one.
   top = io.Folder.open_to_edit(options.folder.path()) catch e { return refuse(e.unquoted()) }
-  mode = options.mode()
+  cutoff = options.older_than.map(age => began - age.length())
+  run = Run { rules, mode: options.mode(), cutoff }
   outcome = if options.keep is some(path) {
-    keeping.keep(top, rules, path, mode) catch NotWaiting(_) {
+    keeping.keep(top, path, run) catch NotWaiting(_) {
       return refuse("{path} isn't waiting as a regular file. List what is with --waiting.")
     }
   } else {
-    sweep.sweep(top, rules, mode, cutoff: options.older_than.map(age => began - age.length()))
+    sweep.sweep(top, run)
   }
 
   if options.waiting {

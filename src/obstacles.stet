@@ -4,7 +4,6 @@ import io
 import ./completeness { Check }
 import ./grouping { Group }
 import ./locks { InUse }
-import ./report { Report }
 import ./rule_file { Rules }
 
 // A reason to leave a group alone that only a person can mend.
@@ -45,13 +44,4 @@ pub fn require_one_owner(folder: io.Folder, group: Group) {
   }
 
   if owners.size > 1 { fail Obstacle.different_users }
-}
-
-// Two runs would take each other's locks for a writer's. Each folder has its own lock, since they
-// may have started from different levels of the tree. Returns none if the folder has to be skipped.
-pub fn lock_folder(folder: io.Folder, edit progress: Report) -> io.Lock? {
-  folder.lock(0s) catch io.Error { reason: :busy, .. } {
-    progress.print_failure("{folder.name}: skipped, because another program has locked it")
-    return none
-  }
 }

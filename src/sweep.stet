@@ -5,6 +5,7 @@ import ./actions { Job }
 import ./ages { is_recent }
 import ./completeness { Check }
 import ./decisions { Fate, Original }
+import ./folders { Listing }
 import ./grouping { Group }
 import ./locks { Held, InUse, Ours, Seen }
 import ./names { is_leftover_of }
@@ -14,6 +15,7 @@ import ./promises {
 }
 import ./report { Line, Report, join }
 import ./rule_file { Rules }
+import ./runs { Run }
 import ./shelf
 import ./survey { Examined, Survey }
 import ./trail { Trail }
@@ -23,15 +25,11 @@ import ./waiting
 
 part proofs/sweep
 
-pub type Mode = preview | apply | list_waiting
-
-pub fn sweep(top: io.Folder, rules: Rules, mode: Mode, cutoff: Moment?) -> Report {
-  claim before carry_out(_, _, _, _, _, _) { mode is :apply and io.with_stdout never failed }
-  claim before settle(folder, _, listing, _, used, _, _, _) {
-    identical(used, rules) and is_listing_of(folder, listing)
+pub fn sweep(top: io.Folder, run: Run) -> Report {
+  claim before carry_out(_, _, _, _, _, _) { run.mode is :apply and io.with_stdout never failed }
+  claim before settle(listing, _, used, _) {
+    identical(used, run) and is_listing_of(listing.folder, listing.entries)
   }
-
-  claim before settle(_, _, _, _, _, _, used, _) { used == cutoff }
 
   // A folder that's pending has its parent's depth, and its own name.
   var progress = Report.new(), trail = Trail.new(top), pending = List<(Size, Text)>()
@@ -43,14 +41,14 @@ pub fn sweep(top: io.Folder, rules: Rules, mode: Mode, cutoff: Moment?) -> Repor
       folder = trail.folder()
       entries = folder.list()
       for entry in reverse entries {
-        if enters(rules, entry) { pending.push((depth, entry.name)) }
+        if folders.enters(run.rules, entry) { pending.push((depth, entry.name)) }
       }
 
-      if mode is :list_waiting {
-        waiting.list(folder, path, entries, rules, edit progress)
+      if run.mode is :list_waiting {
+        waiting.list(folder, path, entries, run.rules, edit progress)
       } else {
         waiting.count(folder, entries, edit progress)
-        sweep_folder(folder, path, entries, rules, mode, cutoff, edit progress)
+        sweep_folder(folder, path, entries, run, edit progress)
       }
     } catch io.Error(failure) {
       progress.print_failure(failure.unquoted())
@@ -61,30 +59,23 @@ pub fn sweep(top: io.Folder, rules: Rules, mode: Mode, cutoff: Moment?) -> Repor
   }
 }
 
-pub fn enters(rules: Rules, entry: io.Entry) -> Bool {
-  entry.stat.kind is :folder and entry.name != shelf.folder_name and not rules.skips(entry.name)
-}
-
 fn sweep_folder(
   folder: io.Folder,
   path: Str,
   entries: [io.Entry],
-  rules: Rules,
-  mode: Mode,
-  cutoff: Moment?,
+  run: Run,
   edit progress: Report,
 ) {
-  claim before carry_out(_, _, _, _, _, _) { mode is :apply and io.with_stdout never failed }
+  claim before carry_out(_, _, _, _, _, _) { run.mode is :apply and io.with_stdout never failed }
   claim if io.with_stdout failed _ { fails report.Lost }
-  claim before settle(within, _, listing, _, used, _, _, _) {
-    within.handle == folder.handle and listing == entries and identical(used, rules)
+  claim before settle(listing, _, used, _) {
+    listing.folder.handle == folder.handle and listing.entries == entries and identical(used, run)
   }
 
-  claim before settle(_, _, _, _, _, _, used, _) { used == cutoff }
-
   // Recent leftovers are grouped too, since one may be a rival, or show that its file is in use.
-  found = grouping.group(rules, entries)
-  recent = Set.of(entries.filter(entry => is_recent(entry.stat, cutoff)).map(entry => entry.name))
+  found = grouping.group(run.rules, entries)
+  recent =
+    Set.of(entries.filter(entry => is_recent(entry.stat, run.cutoff)).map(entry => entry.name))
   for leftover in found.unclear {
     if recent.has(leftover.name) {
       progress.add_recent(1)
@@ -99,27 +90,16 @@ fn sweep_folder(
 
   // What's only passed over needs no lock, so another program's can't make that a failure.
   needs_lock = found.groups.any(group => has_older(group, recent))
-  lock = if needs_lock { obstacles.lock_folder(folder, edit progress) } else { none }
-  listed = Set.of(entries.map(entry => entry.name))
+  lock = if needs_lock { folders.lock(folder, edit progress) } else { none }
+  listing = Listing(folder, entries)
   for group in found.groups {
     if lock is none or not has_older(group, recent) {
       progress.add_recent(recent_leftovers(group, recent).size)
       continue
     }
 
-    proof { unfold is_grouped(group, entries, rules) }
-    sweep_group(
-      folder,
-      join(path, group.target),
-      group,
-      proof_only(entries),
-      listed,
-      recent,
-      rules,
-      mode,
-      cutoff,
-      edit progress,
-    )
+    proof { unfold is_grouped(group, entries, run.rules) }
+    sweep_group(listing, path, group, recent, run, edit progress)
   }
 }
 
@@ -140,21 +120,17 @@ data Outcome {
 }
 
 fn sweep_group(
-  folder: io.Folder,
+  listing: Listing,
   path: Str,
   group: Group,
-  listing: ProofOnly<List<io.Entry>>,
-  listed: Set<Text>,
   recent: Set<Text>,
-  rules: Rules,
-  mode: Mode,
-  cutoff: Moment?,
+  run: Run,
   edit progress: Report,
 ) {
-  proved require is_grouped(group, listing, rules)
+  proved require is_grouped(group, listing.entries, run.rules)
 
   var outcome = Outcome { passed_over: recent_leftovers(group, recent) }
-  settle(folder, group, listing, listed, rules, mode, cutoff, edit outcome) catch trouble {
+  settle(listing, group, run, edit outcome) catch trouble {
     reason: Text = match trouble {
       UnclearLeftover(unclear) => unclear.wording()
       Obstacle(obstacle) => obstacle.wording
@@ -175,113 +151,126 @@ fn sweep_group(
 
   progress.add_recent(outcome.passed_over.size)
   if outcome.passed_over.size < group.leftovers.size {
-    progress.print_group(report.heading(path, outcome.original), outcome.planned)
+    progress.print_group(
+      report.heading(join(path, group.target), outcome.original),
+      outcome.planned,
+    )
   }
 }
 
-fn settle(
-  folder: io.Folder,
-  group: Group,
-  listing: ProofOnly<List<io.Entry>>,
-  listed: Set<Text>,
-  rules: Rules,
-  mode: Mode,
-  cutoff: Moment?,
-  edit outcome: Outcome,
-) {
-  proved require is_grouped(group, listing, rules)
+fn settle(listing: Listing, group: Group, run: Run, edit outcome: Outcome) {
+  proved require is_grouped(group, listing.entries, run.rules)
 
   // Only a leftover is deleted or moved.
   claim before actions.remove_held(job, held, _) {
-    is_leftover_of(rules, listing, held.seen.name, job.target)
+    is_leftover_of(run.rules, listing.entries, held.seen.name, job.target)
   }
 
   claim before actions.move_held(job, held, _) {
-    is_leftover_of(rules, listing, held.seen.name, job.target)
+    is_leftover_of(run.rules, listing.entries, held.seen.name, job.target)
   }
 
   // It isn't recent. Those two claim that their last look found the file with this very time.
-  claim before actions.remove_held(_, held, _) { not is_recent(held.seen.stat, cutoff) }
-  claim before actions.move_held(_, held, _) { not is_recent(held.seen.stat, cutoff) }
+  claim before actions.remove_held(_, held, _) { not is_recent(held.seen.stat, run.cutoff) }
+  claim before actions.move_held(_, held, _) { not is_recent(held.seen.stat, run.cutoff) }
 
   // Nor is a leftover that a deletion relies on, since its writer may yet discard it.
   claim before actions.remove_held(job, _, keeper) {
-    keeper.seen.name == job.target or not is_recent(keeper.seen.stat, cutoff)
+    keeper.seen.name == job.target or not is_recent(keeper.seen.stat, run.cutoff)
   }
 
   // And that copy belongs to the same user.
   claim before actions.remove_held(_, held, keeper) { has_same_owner(held, keeper) }
 
   // It's judged by its intended file's own checks.
-  claim before actions.remove_held(job, _, _) { is_set_up(folder, rules, job) }
-  claim before actions.move_held(job, _, _) { is_set_up(folder, rules, job) }
+  claim before actions.remove_held(job, _, _) { is_set_up(listing.folder, run.rules, job) }
+  claim before actions.move_held(job, _, _) { is_set_up(listing.folder, run.rules, job) }
 
   // A marker, a lock or an unclear leftover stops the whole group.
-  claim before actions.remove_held(job, _, _) { is_unopposed(folder, listing, rules, job.target) }
-  claim before actions.move_held(job, _, _) { is_unopposed(folder, listing, rules, job.target) }
+  claim before actions.remove_held(job, _, _) {
+    is_unopposed(listing.folder, listing.entries, run.rules, job.target)
+  }
+
+  claim before actions.move_held(job, _, _) {
+    is_unopposed(listing.folder, listing.entries, run.rules, job.target)
+  }
 
   // Its lock files, and those of its intended file, are held during the change.
   claim before actions.remove_held(job, held, keeper) {
-    holds_lock_files(listing, rules, job, held, keeper)
+    holds_lock_files(listing.entries, run.rules, job, held, keeper)
   }
 
-  claim before actions.move_held(job, held, _) { holds_lock_files(listing, rules, job, held, held) }
+  claim before actions.move_held(job, held, _) {
+    holds_lock_files(listing.entries, run.rules, job, held, held)
+  }
 
   // So are those of the copy that a deletion relies on.
   claim before actions.remove_held(job, _, keeper) {
-    holds_lock_files(listing, rules, job, keeper, keeper)
+    holds_lock_files(listing.entries, run.rules, job, keeper, keeper)
   }
 
   // A leftover is only deleted in favor of another copy of the same file.
   claim before actions.remove_held(job, _, keeper) {
-    is_of_file(listing, rules, keeper.seen.name, job.target)
+    is_of_file(listing.entries, run.rules, keeper.seen.name, job.target)
   }
 
   // A restore never picks a winner. `carry_out` claims that it makes no restore but this one.
   claim before carry_out(job, steps, _, _, _, _) {
-    if restoring(steps) is some(step) { has_no_rival(listing, rules, job, step.leftover.name) }
+    if restoring(steps) is some(step) {
+      has_no_rival(listing.entries, run.rules, job, step.leftover.name)
+    }
   }
 
-  claim before carry_out(_, _, _, _, _, _) { mode is :apply }
+  claim before carry_out(_, _, _, _, _, _) { run.mode is :apply }
 
-  checks = obstacles.admit(folder, group, rules)
+  checks = obstacles.admit(listing.folder, group, run.rules)
 
   // These keep the application from starting a save until the group is settled.
-  lock_files = locks.hold_lock_files(folder, group.lock_names, Ours {})
+  lock_files = locks.hold_lock_files(listing.folder, group.lock_names, Ours {})
 
-  found = survey.examine(folder, group, checks, Ours { lock_files }, cutoff)
-  prove is_unopposed(folder, listing, rules, group.target) by {
-    unpack_grouping(group, listing, rules)
+  found = survey.examine(listing.folder, group, checks, Ours { lock_files }, run.cutoff)
+  prove is_unopposed(listing.folder, listing.entries, run.rules, group.target) by {
+    unpack_grouping(group, listing.entries, run.rules)
   }
 
-  has_waiting = found.original is :missing and shelf.has_waiting(folder, group.target)
+  has_waiting = found.original is :missing and shelf.has_waiting(listing.folder, group.target)
 
   // A leftover may have been written to since its folder was listed.
   for done, each in found.leftovers {
     invariant every earlier in found.leftovers[..done] {
-      if is_recent(earlier.seen.stat, cutoff) { outcome.passed_over.has(earlier.seen.name) }
+      if is_recent(earlier.seen.stat, run.cutoff) { outcome.passed_over.has(earlier.seen.name) }
     }
 
-    if is_recent(each.seen.stat, cutoff) { outcome.passed_over.add(each.seen.name) }
+    if is_recent(each.seen.stat, run.cutoff) { outcome.passed_over.add(each.seen.name) }
   }
 
   // Any other reason to leave the group comes before this one.
-  obstacles.require_one_owner(folder, group)
+  obstacles.require_one_owner(listing.folder, group)
 
-  var steps = plan(folder, found, checks, outcome.passed_over, has_waiting)
+  var steps = plan(listing.folder, found, checks, outcome.passed_over, has_waiting)
 
   // The plan has read some files again, which leaves the survey true.
-  prove found.is_true(folder, group.target, checks)
+  prove found.is_true(listing.folder, group.target, checks)
 
   steps.retain(step => not outcome.passed_over.has(step.leftover.name))
-  job = Job { folder, rules, listed, target: group.target, checks, lock_files, cutoff }
+  job = Job {
+    folder: listing.folder,
+    rules: run.rules,
+    listed: listing.names,
+    target: group.target,
+    checks,
+    lock_files,
+    cutoff: run.cutoff,
+  }
 
-  prove every step in steps { not is_recent(step.leftover.stat, cutoff) }
+  prove every step in steps { not is_recent(step.leftover.stat, run.cutoff) }
 
   // Each step is for a listed leftover. Each keeper is one too, unless it's the original.
   prove every step in steps { survey.is_member(group, step.leftover) }
-  prove every step in steps { is_listed_leftover(rules, listing, group, step.leftover) } by {
-    members_are_listed_leftovers(rules, listing, group, step.leftover)
+  prove every step in steps {
+    is_listed_leftover(run.rules, listing.entries, group, step.leftover)
+  } by {
+    members_are_listed_leftovers(run.rules, listing.entries, group, step.leftover)
   }
 
   prove every step in steps {
@@ -289,18 +278,21 @@ fn settle(
   }
 
   prove every step in steps {
-    if step.fate is :delete(keeper) { is_of_file(listing, rules, keeper, group.target) }
+    if step.fate is :delete(keeper) { is_of_file(listing.entries, run.rules, keeper, group.target) }
   } by {
-    unpack_grouping(group, listing, rules)
+    unpack_grouping(group, listing.entries, run.rules)
   }
 
   // The job holds the group's lock files, and `carry_out` claims that an action takes the others.
   prove every name in group.lock_names { job.holds(name) }
-  prove every step in steps { has_all_lock_files(job.rules, listing, group, step.leftover) }
+  prove every step in steps {
+    has_all_lock_files(job.rules, listing.entries, group, step.leftover)
+  }
+
   prove every each in found.leftovers {
-    has_all_lock_files(job.rules, listing, group, each.seen)
+    has_all_lock_files(job.rules, listing.entries, group, each.seen)
   } by {
-    members_are_listed_leftovers(rules, listing, group, each.seen)
+    members_are_listed_leftovers(run.rules, listing.entries, group, each.seen)
   }
 
   // With just one version, any other leftover is a fragment or is covered by that version.
@@ -311,15 +303,22 @@ fn settle(
   }
 
   prove if restoring(steps) is some(step) {
-    has_no_rival(listing, rules, job, step.leftover.name)
+    has_no_rival(listing.entries, run.rules, job, step.leftover.name)
   } by {
-    unpack_grouping(group, listing, rules)
+    unpack_grouping(group, listing.entries, run.rules)
   }
 
   outcome.original = found.original
   outcome.planned = steps.map(step => step.line)
-  if mode is :apply {
-    carry_out(job, steps, found.leftovers, proof_only(group), listing, edit outcome.done)
+  if run.mode is :apply {
+    carry_out(
+      job,
+      steps,
+      found.leftovers,
+      proof_only(group),
+      proof_only(listing.entries),
+      edit outcome.done,
+    )
   }
 }
 
