@@ -30,6 +30,20 @@ pub data Unclear { name: Text, targets: List<Text> }
 
 pub data Grouping { groups: List<Group>, unclear: List<Unclear> }
 
+// The group has the leftovers and the guards that the rules give its target.
+pub spec fn is_grouped(group: Group, listing: [io.Entry], rules: Rules) -> Bool {
+  opaque
+
+  group.has_its_leftovers(rules, listing) and group.has_its_guards(rules, listing)
+}
+
+pub proof fn unpack_grouping(group: Group, listing: [io.Entry], rules: Rules) {
+  require is_grouped(group, listing, rules)
+  claim group.has_its_leftovers(rules, listing) and group.has_its_guards(rules, listing)
+
+  unfold is_grouped(group, listing, rules)
+}
+
 // The group has only leftovers of its target. It has them all, unless it names one that's unclear.
 pub spec fn Group.has_its_leftovers(self, rules: Rules, entries: [io.Entry]) -> Bool {
   (every leftover in @leftovers { is_leftover_of(rules, entries, leftover.name, @target) })

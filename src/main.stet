@@ -8,9 +8,11 @@ import ./actions
 import ./ages { Age }
 import ./keeping { NotWaiting }
 import ./locks
+import ./plans
 import ./promises { is_listing_of, is_listing_with }
 import ./rule_file { BadRules, Rules }
 import ./runs { Mode, Run }
+import ./settling
 import ./shelf
 import ./sweep
 
@@ -68,16 +70,16 @@ claim never uses actions.add_to_note except [actions.set_aside, actions.put_back
 
 // And an action is only reached through `settle` or `choose`, whose claims say which files it may
 // be for.
-claim never uses actions.delete_copies except [sweep.carry_out]
-claim never uses actions.restore except [sweep.carry_out]
-claim never uses actions.set_aside except [sweep.carry_out]
-claim never uses sweep.carry_out except [sweep.settle]
+claim never uses actions.delete_copies except [plans.carry_out]
+claim never uses actions.restore except [plans.carry_out]
+claim never uses actions.set_aside except [plans.carry_out]
+claim never uses plans.carry_out except [settling.settle]
 claim never uses actions.put_back except [keeping.choose]
 claim never uses actions.clear_shelf except [keeping.choose]
 
 // Each is given the rules that were parsed from the user's file, and the folder's whole listing.
 // For --keep, that has its file in it, whether or not the file is there.
-claim before sweep.settle(listing, _, run, _) {
+claim before settling.settle(listing, _, run, _) {
   are_users_rules(run.rules) and is_listing_of(listing.folder, listing.entries)
 }
 
@@ -96,7 +98,7 @@ spec fn are_users_rules(rules: Rules) -> Bool {
 }
 
 // A run's cutoff is the user's AGE before a time at which it hadn't yet listed any folder.
-claim never uses sweep.settle except [sweep.sweep]
+claim never uses settling.settle except [sweep.sweep]
 
 claim before sweep.sweep(_, run) {
   any cli.read<Options>(_, _, _, _, _) returned options {
@@ -116,7 +118,7 @@ claim never uses Disk.lock except [locks.hold, io.Folder.lock, io.Folder.append_
 
 // Nothing changes without --apply. What's waiting only changes with --keep, and leftovers only
 // without it.
-claim before sweep.carry_out(_, _, _, _, _, _) { is_asked_to_apply(with_keep: false) }
+claim before plans.carry_out(_, _, _, _, _, _) { is_asked_to_apply(with_keep: false) }
 claim before actions.put_back(_, _, _) { is_asked_to_apply(with_keep: true) }
 claim before actions.clear_shelf(_, _) { is_asked_to_apply(with_keep: true) }
 
@@ -128,7 +130,7 @@ spec fn is_asked_to_apply(with_keep: Bool) -> Bool {
 
 // All that's printed goes through a call that fails if it's lost. Nothing is changed after that.
 claim never uses Console except [cli.read, cli.report, io.with_stdout]
-claim before sweep.carry_out(_, _, _, _, _, _) { io.with_stdout never failed }
+claim before plans.carry_out(_, _, _, _, _, _) { io.with_stdout never failed }
 claim before actions.put_back(_, _, _) { io.with_stdout never failed }
 
 pub fn main() -> u8 {

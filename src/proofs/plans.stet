@@ -1,5 +1,5 @@
 // How a group's plan leads to what's promised of each change.
-part of sweep
+part of plans
 
 spec fn is_planned(steps: [Step], seen: Seen) -> Bool {
   any step in steps {
@@ -25,12 +25,22 @@ spec fn takes_other_lock_files(
 }
 
 // It's a leftover of the group's target, and no lock file of either has been left out.
-spec fn is_listed_leftover(rules: Rules, listing: [io.Entry], group: Group, seen: Seen) -> Bool {
+pub spec fn is_listed_leftover(
+  rules: Rules,
+  listing: [io.Entry],
+  group: Group,
+  seen: Seen,
+) -> Bool {
   is_leftover_of(rules, listing, seen.name, group.target)
     and has_all_lock_files(rules, listing, group, seen)
 }
 
-spec fn has_all_lock_files(rules: Rules, listing: [io.Entry], group: Group, seen: Seen) -> Bool {
+pub spec fn has_all_lock_files(
+  rules: Rules,
+  listing: [io.Entry],
+  group: Group,
+  seen: Seen,
+) -> Bool {
   opaque
 
   every entry in listing {
@@ -40,7 +50,12 @@ spec fn has_all_lock_files(rules: Rules, listing: [io.Entry], group: Group, seen
   }
 }
 
-proof fn members_are_listed_leftovers(rules: Rules, listing: [io.Entry], group: Group, seen: Seen) {
+pub proof fn members_are_listed_leftovers(
+  rules: Rules,
+  listing: [io.Entry],
+  group: Group,
+  seen: Seen,
+) {
   require is_grouped(group, listing, rules)
   require survey.is_member(group, seen)
   claim is_listed_leftover(rules, listing, group, seen)
@@ -59,20 +74,7 @@ spec fn is_keeper(job: Job, steps: [Step], name: Str) -> Bool {
   name == job.target or any step in steps { step.fate is :delete(keeper) and keeper == name }
 }
 
-spec fn is_grouped(group: Group, listing: [io.Entry], rules: Rules) -> Bool {
-  opaque
-
-  group.has_its_leftovers(rules, listing) and group.has_its_guards(rules, listing)
-}
-
-proof fn unpack_grouping(group: Group, listing: [io.Entry], rules: Rules) {
-  require is_grouped(group, listing, rules)
-  claim group.has_its_leftovers(rules, listing) and group.has_its_guards(rules, listing)
-
-  unfold is_grouped(group, listing, rules)
-}
-
-spec fn restoring(steps: [Step]) -> Step? {
+pub spec fn restoring(steps: [Step]) -> Step? {
   opaque
 
   claim if result is some(step) { step.fate is :restore and steps.has(step) }
