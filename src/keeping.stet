@@ -4,12 +4,12 @@ import printf
 import ./actions { Choice, Job }
 import ./comparing { compare }
 import ./completeness { first_failed, is_complete_file }
-import ./decisions { Original }
 import ./folders
 import ./grouping
 import ./locks { InUse, Ours, Seen, was_free }
 import ./names { is_lock_file_of }
-import ./obstacles { Obstacle, UnclearLeftover }
+import ./obstacles { Obstacle }
+import ./outcomes { Outcome }
 import ./promises { is_listing_with, is_set_up, is_unopposed }
 import ./report { Line, Report }
 import ./rule_file { Rules }
@@ -19,7 +19,6 @@ import ./survey
 import ./trail { Trail }
 
 pub data NotWaiting {}
-data Incomplete { failed_check: Text }
 
 // The entry that's named, and all that's waiting for its file. `listing` is that of the file's
 // folder, and has the file in it even if that's missing.
@@ -82,40 +81,30 @@ fn pick(names: [Text], spelled: Str) -> Text {
   only
 }
 
-// What's planned for the original and each entry, and for which of them that's done. Both go by the
-// path from the file's folder, since an entry may have the original's name.
-data Outcome {
-  original: Original? = none,
-  planned: Map<Text, Line> = Map(),
-  done: Set<Text> = Set(),
-}
-
 fn keep_entry(folder: io.Folder, path: Str, request: Request, run: Run, edit progress: Report) {
-  var outcome = Outcome {}, reason = "still waiting"
-  choose(folder, request, run, edit outcome) catch trouble {
-    reason = match trouble {
-      UnclearLeftover(unclear) => unclear.wording()
-      Obstacle(obstacle) => obstacle.wording
-      InUse(busy) => "{shelf.short_name(request.target, busy.name)} {busy.sign.wording}"
-      Incomplete(entry) => "{request.name} fails `{entry.failed_check}`"
-      io.Error(failure) => {
-        progress.print_failure(failure.unquoted())
-        failure.unquoted()
-      }
-    }
+  target = request.target
+  outcome = outcomes.attempt(
+    target,
+    edit progress,
+    (edit so_far) => choose(folder, request, run, edit so_far),
+  )
 
-    outcome.planned.retain((name, _) => outcome.done.has(name))
-    if outcome.done.is_empty() { outcome.original = none }
-  }
-
+  changed = Map.of(outcome.lines, line => (line.name, line))
+  reason = outcome.stopped_by else "still waiting"
   var lines = List<Line>()
-  if outcome.planned.get(request.target) is some(line) { lines.push(line) }
+  if changed.get(target) is some(line) { lines.push(line) }
   for entry in request.entries {
-    left = report.left_alone(entry.name, reason)
-    lines.push(outcome.planned.get(request.path_of(entry.name)) else left)
+    lines.push(
+      if changed.get(request.path_of(entry.name)) is some(line) {
+        Line { ..line, name: entry.name }
+      } else {
+        report.left_alone(entry.name, reason)
+      }
+    )
   }
 
-  progress.print_group(report.heading(report.join(path, request.target), outcome.original), lines)
+  original = if changed.is_empty() { none } else { outcome.original }
+  progress.print_group(report.heading(report.join(path, target), original), lines)
 }
 
 fn choose(folder: io.Folder, request: Request, run: Run, edit outcome: Outcome) {
@@ -175,7 +164,7 @@ fn choose(folder: io.Folder, request: Request, run: Run, edit outcome: Outcome) 
 
   choice = plan(job, request)
   outcome.original = found.original
-  outcome.planned = explain(request, choice)
+  outcome.lines = explain(request, choice)
   if run.mode is :apply {
     actions.put_back(job, choice, edit outcome.done)
     actions.clear_shelf(folder, job.target)
@@ -221,7 +210,7 @@ fn plan(job: Job, request: Request) -> Choice {
     entries.first_where(entry => entry.name == path) else panic("`find` saw that it's a file")
   file = job.folder.open(path)
   if first_failed(file, job.checks) is some(check) {
-    fail Incomplete { failed_check: check.wording }
+    fail Obstacle.incomplete_choice(request.name, check.wording)
   }
 
   var choice = Choice { chosen, original: none, copies: [] }
@@ -271,24 +260,23 @@ fn examine_entries(folder: io.Folder, request: Request, ours: Ours) -> List<Seen
   found
 }
 
-// Returns a line for each file that changes, by its path.
-fn explain(request: Request, choice: Choice) -> Map<Text, Line> {
-  var lines = Map<Text, Line>(), deleted = copy choice.copies
+// Returns a line for each file that changes.
+fn explain(request: Request, choice: Choice) -> List<Line> {
+  var lines = List<Line>(), deleted = copy choice.copies
   match choice.original {
     none => {}
     some(:delete(original)) => deleted.push(original)
     some(:set_aside(original, reason)) => {
-      lines[original.name] = Line { verdict: :set_aside, name: original.name, reason }
+      lines.push(Line { verdict: :set_aside, name: original.name, reason })
     }
   }
 
   for seen in deleted {
-    name = shelf.short_name(request.target, seen.name)
     reason = "{report.size_of(seen.stat)}, equals or begins {request.name}"
-    lines[seen.name] = Line { verdict: :delete, name, reason }
+    lines.push(Line { verdict: :delete, name: seen.name, reason })
   }
 
   reason = "{report.size_of(choice.chosen.stat)}, chosen by you"
-  lines[choice.chosen.name] = Line { verdict: :restore, name: request.name, reason }
+  lines.push(Line { verdict: :restore, name: choice.chosen.name, reason })
   lines
 }

@@ -79,7 +79,7 @@ claim never uses actions.clear_shelf except [keeping.choose]
 
 // Each is given the rules that were parsed from the user's file, and the folder's whole listing.
 // For --keep, that has its file in it, whether or not the file is there.
-claim before settling.settle(listing, _, run, _) {
+claim before settling.settle(listing, _, run, _, _) {
   are_users_rules(run.rules) and is_listing_of(listing.folder, listing.entries)
 }
 

@@ -7,24 +7,31 @@ import ./locks { InUse }
 import ./rule_file { Rules }
 
 // A reason to leave a group alone that only a person can mend.
-pub table Obstacle | wording: Str {
-  no_checks        | "the rules don't say how to recognize a complete file of this name"
-  not_regular      | "the original isn't a regular file"
-  is_leftover      | "the rules take a file of this name for a leftover"
-  different_users  | "its files belong to different users"
+pub type Obstacle =
+  | unclear_leftover(name: Text)
+  | no_checks
+  | not_regular
+  | is_leftover
+  | different_users
+  | incomplete_choice(name: Text, failed_check: Text)
+
+pub fn Obstacle.wording(self) -> Text {
+  match self {
+    :unclear_leftover(name) => "{name} may be a leftover of this file too"
+    :no_checks => "the rules don't say how to recognize a complete file of this name"
+    :not_regular => "the original isn't a regular file"
+    :is_leftover => "the rules take a file of this name for a leftover"
+    :different_users => "its files belong to different users"
+    :incomplete_choice(name, failed_check) => "{name} fails `{failed_check}`"
+  }
 }
-
-// A group can't be judged without this leftover, which could also be another file's.
-pub data UnclearLeftover { name: Text }
-
-pub fn UnclearLeftover.wording(self) -> Text { "{@name} may be a leftover of this file too" }
 
 // Returns the checks for the group's file, or fails if the group has to be left whatever its files
 // hold, and whoever has locked them.
 pub fn admit(folder: io.Folder, group: Group, rules: Rules) -> [Check] {
   from rules, group
 
-  if group.unclear_leftover is some(name) { fail UnclearLeftover { name } }
+  if group.unclear_leftover is some(name) { fail Obstacle.unclear_leftover(name) }
   if group.markers.first() is some(name) { fail InUse { name, sign: :marker } }
   checks = rules.checks_for(group.target) else fail Obstacle.no_checks
   if folder.stat(group.target) is some(stat) and stat.kind is not :file {

@@ -1,34 +1,25 @@
 // Settles one group of leftovers, and reports what became of them.
-import io
 import ./actions { Job }
 import ./ages { is_recent }
-import ./decisions { Original }
 import ./folders { Listing }
 import ./grouping { Group, is_grouped, unpack_grouping }
-import ./locks { InUse, Ours }
+import ./locks { Ours }
 import ./names { is_leftover_of }
-import ./obstacles { Obstacle, UnclearLeftover }
+import ./obstacles
+import ./outcomes { Outcome }
 import ./plans {
   carry_out, has_all_lock_files, is_listed_leftover, members_are_listed_leftovers, plan, restoring,
 }
 import ./promises {
   has_no_rival, has_same_owner, holds_lock_files, is_of_file, is_set_up, is_unopposed,
 }
-import ./report { Line, Report, join }
+import ./report { Report, join }
 import ./runs { Run }
 import ./shelf
 import ./survey
 
 pub fn recent_leftovers(group: Group, recent: Set<Text>) -> Set<Text> {
   Set.of(group.leftovers.filter(each => recent.has(each.name)).map(each => each.name))
-}
-
-// What's planned for a group, and the names of the leftovers for which that's done.
-data Outcome {
-  original: Original? = none,
-  planned: List<Line> = [],
-  done: Set<Text> = Set(),
-  passed_over: Set<Text>,
 }
 
 pub fn settle_and_report(
@@ -41,36 +32,32 @@ pub fn settle_and_report(
 ) {
   proved require is_grouped(group, listing.entries, run.rules)
 
-  var outcome = Outcome { passed_over: recent_leftovers(group, recent) }
-  settle(listing, group, run, edit outcome) catch trouble {
-    reason: Text = match trouble {
-      UnclearLeftover(unclear) => unclear.wording()
-      Obstacle(obstacle) => obstacle.wording
-      InUse(busy) => "{busy.name} {busy.sign.wording}"
-      io.Error(failure) => {
-        progress.print_failure(failure.unquoted())
-        failure.unquoted()
-      }
-    }
+  var passed_over = recent_leftovers(group, recent)
+  var outcome = outcomes.attempt(group.target, edit progress, (edit so_far) => {
+    settle(listing, group, run, edit passed_over, edit so_far)
+  })
 
-    outcome.planned.retain(line => outcome.done.has(line.name))
+  if outcome.stopped_by is some(reason) {
     for leftover in group.leftovers {
-      if not outcome.done.has(leftover.name) and not outcome.passed_over.has(leftover.name) {
-        outcome.planned.push(report.left_alone(leftover.name, reason))
+      if not outcome.done.has(leftover.name) and not passed_over.has(leftover.name) {
+        outcome.lines.push(report.left_alone(leftover.name, reason))
       }
     }
   }
 
-  progress.add_recent(outcome.passed_over.size)
-  if outcome.passed_over.size < group.leftovers.size {
-    progress.print_group(
-      report.heading(join(path, group.target), outcome.original),
-      outcome.planned,
-    )
+  progress.add_recent(passed_over.size)
+  if passed_over.size < group.leftovers.size {
+    progress.print_group(report.heading(join(path, group.target), outcome.original), outcome.lines)
   }
 }
 
-fn settle(listing: Listing, group: Group, run: Run, edit outcome: Outcome) {
+fn settle(
+  listing: Listing,
+  group: Group,
+  run: Run,
+  edit passed_over: Set<Text>,
+  edit outcome: Outcome,
+) {
   proved require is_grouped(group, listing.entries, run.rules)
 
   // Only a leftover is deleted or moved.
@@ -150,21 +137,21 @@ fn settle(listing: Listing, group: Group, run: Run, edit outcome: Outcome) {
   // A leftover may have been written to since its folder was listed.
   for done, each in found.leftovers {
     invariant every earlier in found.leftovers[..done] {
-      if is_recent(earlier.seen.stat, run.cutoff) { outcome.passed_over.has(earlier.seen.name) }
+      if is_recent(earlier.seen.stat, run.cutoff) { passed_over.has(earlier.seen.name) }
     }
 
-    if is_recent(each.seen.stat, run.cutoff) { outcome.passed_over.add(each.seen.name) }
+    if is_recent(each.seen.stat, run.cutoff) { passed_over.add(each.seen.name) }
   }
 
   // Any other reason to leave the group comes before this one.
   obstacles.require_one_owner(listing.folder, group)
 
-  var steps = plan(listing.folder, found, checks, outcome.passed_over, has_waiting)
+  var steps = plan(listing.folder, found, checks, passed_over, has_waiting)
 
   // The plan has read some files again, which leaves the survey true.
   prove found.is_true(listing.folder, group.target, checks)
 
-  steps.retain(step => not outcome.passed_over.has(step.leftover.name))
+  steps.retain(step => not passed_over.has(step.leftover.name))
   job = Job {
     folder: listing.folder,
     rules: run.rules,
@@ -221,7 +208,7 @@ fn settle(listing: Listing, group: Group, run: Run, edit outcome: Outcome) {
   }
 
   outcome.original = found.original
-  outcome.planned = steps.map(step => step.line)
+  outcome.lines = steps.map(step => step.line)
   if run.mode is :apply {
     carry_out(
       job,

@@ -17,7 +17,7 @@ pub fn sweep(top: io.Folder, run: Run) -> Report {
     run.mode is :apply and io.with_stdout never failed
   }
 
-  claim before settling.settle(listing, _, used, _) {
+  claim before settling.settle(listing, _, used, _, _) {
     identical(used, run) and is_listing_of(listing.folder, listing.entries)
   }
 
@@ -61,7 +61,7 @@ fn sweep_folder(
   }
 
   claim if io.with_stdout failed _ { fails report.Lost }
-  claim before settling.settle(listing, _, used, _) {
+  claim before settling.settle(listing, _, used, _, _) {
     listing.folder.handle == folder.handle and listing.entries == entries and identical(used, run)
   }
 
