@@ -7,35 +7,14 @@ import unix { FileControl }
 import ./ages { is_recent }
 import ./comparing { compare, is_covered }
 import ./completeness { Check, first_failed, is_complete, is_complete_file }
+import ./jobs { Job }
 import ./locks {
-  Held, InUse, Ours, Seen, is_held_by_run, is_confirmed, is_held_by_change, is_locked_by_us,
-  is_named,
+  Held, InUse, Ours, Seen, is_confirmed, is_held_by_change, is_locked_by_us, is_named,
 }
 import ./newcomers
 import ./obstacles { Obstacle }
 import ./promises { has_same_owner }
-import ./rule_file { Rules }
 import ./shelf
-
-// The group that's being settled. Its lock files stay locked for as long as a Job borrows them.
-pub data Job {
-  folder: read io.Folder,
-  rules: read Rules,
-  listed: read Set<Text>,  // the names that were in the folder when it was listed
-  target: Str,
-  checks: [Check],
-  lock_files: [Held],
-  cutoff: Moment? = none,  // a leftover that was modified after this is recent
-}
-
-// What's held throughout a job, and while it has another file in hand.
-fn Job.ours(self) -> Ours { Ours { lock_files: @lock_files } }
-fn Job.ours_with(self, other: Held) -> Ours { Ours { lock_files: @lock_files, other } }
-
-// The lock file has gone, or stays locked for the whole job.
-pub spec fn Job.holds(self, name: Str) -> Bool {
-  is_held_by_run(Ours {}, @lock_files, @folder, name)
-}
 
 // Deletes leftovers whose bytes equal or begin the keeper's, and adds their names to `done`.
 pub fn delete_copies(

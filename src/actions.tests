@@ -2,6 +2,7 @@ import file_details
 import io
 import system { FakeDisk }
 import ./completeness { Check }
+import ./jobs { Job }
 import ./locks { InUse, Ours, Seen }
 import ./rule_file
 import ./shelf

@@ -1,11 +1,12 @@
 // --keep: makes the waiting entry that the user names the file.
 import io
 import printf
-import ./actions { Choice, Job }
+import ./actions { Choice }
 import ./comparing { compare }
 import ./completeness { first_failed, is_complete_file }
-import ./folders
+import ./folders { Listing }
 import ./grouping
+import ./jobs { Job }
 import ./locks { InUse, Ours, Seen, was_free }
 import ./names { is_lock_file_of }
 import ./obstacles { Obstacle }
@@ -15,7 +16,6 @@ import ./report { Line, Report }
 import ./rule_file { Rules }
 import ./runs { Run }
 import ./shelf
-import ./survey
 import ./trail { Trail }
 
 pub data NotWaiting {}
@@ -134,33 +134,10 @@ fn choose(folder: io.Folder, request: Request, run: Run, edit outcome: Outcome) 
 
   // Whatever makes a run leave the group stops this too.
   group = grouping.group_of(run.rules, request.listing, request.target)
-  checks = obstacles.admit(folder, group, run.rules)
-
-  // Such a name's guards are in another file's group. Only a change of rules can lead here.
-  if grouping.is_named_like_leftover(run.rules, group.target) { fail Obstacle.is_leftover }
-
-  lock_files = locks.hold_lock_files(folder, group.lock_names, Ours {})
-  found = survey.examine(folder, group, checks, Ours { lock_files })
-  prove group.markers.is_empty() and group.unclear_leftover is none
-  prove survey.was_idle(folder, group)
-  prove every name in group.lock_names { was_free(folder, name) }
-  prove every name: Text {
-    every stem: Text {
-      if group.has_lock_file(name, stem) { was_free(folder, name) }
-    }
-  }
-
-  prove every name: Text {
-    if group.has_leftover(name) { was_free(folder, name) }
-  }
-
-  prove is_unopposed(folder, request.listing, run.rules, group.target)
-
-  listed = Set.of(request.listing.map(entry => entry.name))
-  job = Job { folder, rules: run.rules, listed, target: request.target, checks, lock_files }
+  listing = Listing(folder, request.listing)
+  (job, found) = jobs.begin(listing, group, run)
   prove names.leads_to(run.rules, group.target, group.target)
   prove every entry in request.listing { group.heeds(run.rules, entry, group.target) }
-  prove every name in group.lock_names { job.holds(name) }
 
   choice = plan(job, request)
   outcome.original = found.original

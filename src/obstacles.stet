@@ -38,6 +38,12 @@ pub fn admit(folder: io.Folder, group: Group, rules: Rules) -> [Check] {
     fail Obstacle.not_regular
   }
 
+  // Such a name's guards are in another file's group. It never has leftovers of its own, so only
+  // --keep can lead here, after a change of rules.
+  if group.leftovers.is_empty() and grouping.is_named_like_leftover(rules, group.target) {
+    fail Obstacle.is_leftover
+  }
+
   checks
 }
 

@@ -1,9 +1,10 @@
 // Turns the survey of a group into a step for each leftover, and carries the steps out.
 import io
-import ./actions { Job }
+import ./actions
 import ./completeness { Check }
 import ./decisions { Fate }
 import ./grouping { Group, is_grouped }
+import ./jobs { Job }
 import ./locks { Held, Seen }
 import ./names { is_leftover_of }
 import ./report { Line }

@@ -2,9 +2,9 @@
 // claims use this, and it says nothing of groups, surveys or plans, so it can't share their slips.
 import file_details
 import io
-import ./actions { Job }
 import ./comparing { is_covered }
 import ./completeness { is_incomplete_file }
+import ./jobs { Job }
 import ./locks { Held, is_held_by_change, was_free, was_missing }
 import ./names {
   is_leftover_of, is_listed, is_lock_file_of, is_marker_of, leads_to, may_be_leftover_of,

@@ -1,9 +1,9 @@
 // Settles one group of leftovers, and reports what became of them.
-import ./actions { Job }
+import ./actions
 import ./ages { is_recent }
 import ./folders { Listing }
 import ./grouping { Group, is_grouped, unpack_grouping }
-import ./locks { Ours }
+import ./jobs
 import ./names { is_leftover_of }
 import ./obstacles
 import ./outcomes { Outcome }
@@ -122,16 +122,7 @@ fn settle(
 
   claim before carry_out(_, _, _, _, _, _) { run.mode is :apply }
 
-  checks = obstacles.admit(listing.folder, group, run.rules)
-
-  // These keep the application from starting a save until the group is settled.
-  lock_files = locks.hold_lock_files(listing.folder, group.lock_names, Ours {})
-
-  found = survey.examine(listing.folder, group, checks, Ours { lock_files }, run.cutoff)
-  prove is_unopposed(listing.folder, listing.entries, run.rules, group.target) by {
-    unpack_grouping(group, listing.entries, run.rules)
-  }
-
+  (job, found) = jobs.begin(listing, group, run)
   has_waiting = found.original is :missing and shelf.has_waiting(listing.folder, group.target)
 
   // A leftover may have been written to since its folder was listed.
@@ -146,21 +137,12 @@ fn settle(
   // Any other reason to leave the group comes before this one.
   obstacles.require_one_owner(listing.folder, group)
 
-  var steps = plan(listing.folder, found, checks, passed_over, has_waiting)
+  var steps = plan(listing.folder, found, job.checks, passed_over, has_waiting)
 
   // The plan has read some files again, which leaves the survey true.
-  prove found.is_true(listing.folder, group.target, checks)
+  prove found.is_true(listing.folder, group.target, job.checks)
 
   steps.retain(step => not passed_over.has(step.leftover.name))
-  job = Job {
-    folder: listing.folder,
-    rules: run.rules,
-    listed: listing.names,
-    target: group.target,
-    checks,
-    lock_files,
-    cutoff: run.cutoff,
-  }
 
   prove every step in steps { not is_recent(step.leftover.stat, run.cutoff) }
 
