@@ -4,7 +4,6 @@ import file_details
 import io
 import printf { replace_control_chars }
 import unix { FileControl }
-import ./ages { is_recent }
 import ./comparing { compare, is_covered }
 import ./completeness { Check, first_failed, is_complete, is_complete_file }
 import ./jobs { Job }
@@ -14,6 +13,7 @@ import ./locks {
 import ./newcomers
 import ./obstacles { Obstacle }
 import ./promises { has_same_owner }
+import ./recency { is_recent }
 import ./shelf
 
 // Deletes leftovers whose bytes equal or begin the keeper's, and adds their names to `done`.

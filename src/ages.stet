@@ -1,6 +1,4 @@
-// --older-than: tells the leftovers that are too recent to touch from stale ones.
-import io
-import system { FileTime }
+// The AGE of --older-than.
 
 pub type Age { count: Int, unit: Unit }
 
@@ -26,15 +24,4 @@ pub Age is Shown, FromText {
     if digits.size > max_digits { return none }
     Age { count: try digits.parse_digits(10), unit }
   }
-}
-
-// The cutoff is AGE before the run began. A run without --older-than has none.
-pub fn is_recent(stat: io.Stat, cutoff: Moment?) -> Bool {
-  // It's exact to the nanosecond, for any time that a disk can give.
-  claim if 0 <= stat.modified.subsecond_nanos < 1_000_000_000 {
-    nanos = stat.modified.seconds * 1_000_000_000 + stat.modified.subsecond_nanos
-    result == (cutoff is some(moment) and nanos > moment.micros() * 1000)
-  }
-
-  cutoff is some(moment) and stat.modified > FileTime.of(moment)
 }

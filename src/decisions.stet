@@ -2,14 +2,10 @@
 
 pub type Original = missing | complete | incomplete(failed_check: Text)
 
-// A leftover is `covered` if its bytes equal or begin its keeper, which is the complete original or
-// a complete leftover that isn't `covered` itself. The versions are complete, and each has bytes
-// that no other complete copy has. A recent version may yet be discarded, so it's nobody's keeper.
-pub type Finding =
-  | covered(keeper: Text)
-  | covered_by_recent(version: Text)
-  | version
-  | fragment(failed_check: Text)
+// What a leftover's bytes show. It's `covered` if they equal or begin those of the complete
+// original, or of a version. The versions are complete, and each has bytes that no other complete
+// copy has.
+pub type Finding = covered(cover: Text) | version | fragment(failed_check: Text)
 
 pub type Doubt =
   | incomplete(failed_check: Text)
@@ -20,14 +16,23 @@ pub type Doubt =
 
 pub type Fate = delete(keeper: Text) | restore | set_aside(Doubt) | leave(recent: Text)
 
+// A leftover's keeper is the copy that it may be deleted in favor of. One that's covered has none
+// if only recent versions cover it.
+//
 // `has_waiting` says that an earlier run set aside leftovers of this file. One of them may be a
 // rival version, as when that run was interrupted halfway, so nothing is restored then.
-pub fn fates(findings: [Finding], original: Original, has_waiting: Bool) -> List<Fate> {
+pub fn fates(
+  findings: [Finding],
+  keepers: [Text?],
+  original: Original,
+  has_waiting: Bool,
+) -> List<Fate> {
+  require keepers.size == findings.size
   claim result.size == findings.size
 
-  // Just the covered leftovers are deleted.
+  // Just the covered leftovers that have a keeper are deleted.
   claim every at, finding in findings {
-    if finding is :covered(keeper) {
+    if finding is :covered(_) and keepers[at] is some(keeper) {
       result[at] == :delete(keeper)
     } else {
       result[at] is not :delete(_)
@@ -51,9 +56,8 @@ pub fn fates(findings: [Finding], original: Original, has_waiting: Bool) -> List
   }
 
   has_rivals = findings.count(finding => finding is :version) > 1
-  findings.map(finding => match finding {
-    :covered(keeper) => :delete(keeper)
-    :covered_by_recent(version) => :leave(version)
+  List.filled_by(findings.size, at => match findings[at] {
+    :covered(cover) => if keepers[at] is some(keeper) { :delete(keeper) } else { :leave(cover) }
     :fragment(failed_check) => :set_aside(:incomplete(failed_check))
     :version => fate_of_version(original, has_rivals, has_waiting)
   })

@@ -1,33 +1,31 @@
 // Turns the survey of a group into a step for each leftover, and carries the steps out.
 import io
 import ./actions
-import ./completeness { Check }
 import ./decisions { Fate }
 import ./grouping { Group, is_grouped }
 import ./jobs { Job }
 import ./locks { Held, Seen }
 import ./names { is_leftover_of }
+import ./recency { Recent, was_found_to_cover }
 import ./report { Line }
 import ./rule_file { Rules }
 import ./survey { Examined, Survey }
 
 part proofs/plans
 
-pub fn plan(
-  folder: io.Folder,
-  found: Survey,
-  checks: [Check],
-  recent: Set<Text>,
-  has_waiting: Bool,
-) -> List<Step> {
+// Returns a step for each leftover that isn't recent.
+pub fn plan(job: Job, found: Survey, recent: Recent, has_waiting: Bool) -> List<Step> {
   claim never uses files except [files.read]
+  claim if succeeds {
+    every step in result { not recent.has(step.leftover.name) }
+  }
+
+  // A deletion's keeper was found to cover it.
   claim if succeeds {
     every step in result {
       any each in found.leftovers {
         step.leftover == each.seen
-          and if step.fate is :delete(keeper) {
-            each.finding == :covered(keeper) or found.has_copy(keeper)
-          }
+          and if step.fate is :delete(keeper) { was_found_to_cover(job, found, keeper, each) }
       }
     }
   }
@@ -42,13 +40,16 @@ pub fn plan(
     }
   }
 
-  findings = found.findings_beside(recent, folder, checks)
-  fates = decisions.fates(findings, found.original, has_waiting)
-  List.filled_by(fates.size, at => Step {
+  findings = found.leftovers.map(each => each.finding)
+  fates = decisions.fates(findings, recent.keepers(job, found), found.original, has_waiting)
+  var steps = List.filled_by(fates.size, at => Step {
     leftover: found.leftovers[at].seen,
     fate: fates[at],
     line: report.explain(found.leftovers[at], fates[at]),
   })
+
+  steps.retain(step => not recent.has(step.leftover.name))
+  steps
 }
 
 pub type Step { pub readonly leftover: Seen, pub readonly fate: Fate, pub readonly line: Line }

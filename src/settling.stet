@@ -1,6 +1,5 @@
 // Settles one group of leftovers, and reports what became of them.
 import ./actions
-import ./ages { is_recent }
 import ./folders { Listing }
 import ./grouping { Group, is_grouped, unpack_grouping }
 import ./jobs
@@ -13,51 +12,41 @@ import ./plans {
 import ./promises {
   has_no_rival, has_same_owner, holds_lock_files, is_of_file, is_set_up, is_unopposed,
 }
+import ./recency { Recent, is_recent }
 import ./report { Report, join }
 import ./runs { Run }
 import ./shelf
 import ./survey
 
-pub fn recent_leftovers(group: Group, recent: Set<Text>) -> Set<Text> {
-  Set.of(group.leftovers.filter(each => recent.has(each.name)).map(each => each.name))
-}
-
 pub fn settle_and_report(
   listing: Listing,
   path: Str,
   group: Group,
-  recent: Set<Text>,
   run: Run,
+  edit recent: Recent,
   edit progress: Report,
 ) {
   proved require is_grouped(group, listing.entries, run.rules)
 
-  var passed_over = recent_leftovers(group, recent)
   var outcome = outcomes.attempt(group.target, edit progress, (edit so_far) => {
-    settle(listing, group, run, edit passed_over, edit so_far)
+    settle(listing, group, run, edit recent, edit so_far)
   })
 
   if outcome.stopped_by is some(reason) {
     for leftover in group.leftovers {
-      if not outcome.done.has(leftover.name) and not passed_over.has(leftover.name) {
+      if not outcome.done.has(leftover.name) and not recent.has(leftover.name) {
         outcome.lines.push(report.left_alone(leftover.name, reason))
       }
     }
   }
 
-  progress.add_recent(passed_over.size)
-  if passed_over.size < group.leftovers.size {
+  progress.add_recent(recent.count_in(group))
+  if not recent.has_all_of(group) {
     progress.print_group(report.heading(join(path, group.target), outcome.original), outcome.lines)
   }
 }
 
-fn settle(
-  listing: Listing,
-  group: Group,
-  run: Run,
-  edit passed_over: Set<Text>,
-  edit outcome: Outcome,
-) {
+fn settle(listing: Listing, group: Group, run: Run, edit recent: Recent, edit outcome: Outcome) {
   proved require is_grouped(group, listing.entries, run.rules)
 
   // Only a leftover is deleted or moved.
@@ -125,24 +114,15 @@ fn settle(
   (job, found) = jobs.begin(listing, group, run)
   has_waiting = found.original is :missing and shelf.has_waiting(listing.folder, group.target)
 
-  // A leftover may have been written to since its folder was listed.
-  for done, each in found.leftovers {
-    invariant every earlier in found.leftovers[..done] {
-      if is_recent(earlier.seen.stat, run.cutoff) { passed_over.has(earlier.seen.name) }
-    }
-
-    if is_recent(each.seen.stat, run.cutoff) { passed_over.add(each.seen.name) }
-  }
+  recent.add_examined(found, run.cutoff)
 
   // Any other reason to leave the group comes before this one.
   obstacles.require_one_owner(listing.folder, group)
 
-  var steps = plan(listing.folder, found, job.checks, passed_over, has_waiting)
+  steps = plan(job, found, recent, has_waiting)
 
   // The plan has read some files again, which leaves the survey true.
   prove found.is_true(listing.folder, group.target, job.checks)
-
-  steps.retain(step => not passed_over.has(step.leftover.name))
 
   prove every step in steps { not is_recent(step.leftover.stat, run.cutoff) }
 

@@ -1,12 +1,12 @@
 // Compares the files of one group, and changes nothing. It only proposes: what it finds is checked
 // again, under locks, before anything is deleted.
 import io
-import ./ages { is_recent }
 import ./comparing { compare, is_covered }
 import ./completeness { Check, first_failed, is_complete_file, is_incomplete_file }
 import ./decisions { Finding, Original }
 import ./grouping { Group }
 import ./locks { Ours, Seen, was_free, was_missing }
+import ./recency { is_recent }
 
 pub data Examined { seen: Seen, origin: Text, finding: Finding }
 
@@ -31,9 +31,8 @@ pub spec fn is_member(group: Group, seen: Seen) -> Bool {
 pub spec fn Survey.is_true(self, folder: io.Folder, target: Str, checks: [Check]) -> Bool {
   every each in @leftovers {
     match each.finding {
-      :covered(keeper) => is_covered(folder, each.seen.name, keeper)
-        and ((keeper == target and @original is :complete) or has_version(@leftovers, keeper))
-      :covered_by_recent(_) => false  // Only `findings_beside` finds that.
+      :covered(cover) => is_covered(folder, each.seen.name, cover)
+        and ((cover == target and @original is :complete) or has_version(@leftovers, cover))
       :version => is_complete_file(folder, each.seen.name, checks)
       :fragment(_) => is_incomplete_file(folder, each.seen.name, checks)
     }
@@ -78,8 +77,8 @@ pub fn examine(
   var present = find_present(folder, group, ours)
   original = examine_original(folder, group.target, checks, ours)
 
-  // With the longest first, a file's keeper has been found by the time that its turn comes. Of
-  // equal copies, an older one is the keeper, since a recent one couldn't be restored.
+  // With the longest first, a file's cover has been found by the time that its turn comes. Of
+  // equal copies, an older one is the version, since a recent one couldn't be restored.
   present.sort_by(((seen, _)) => (-seen.stat.size, is_recent(seen.stat, cutoff)))
   judge(folder, group.target, original, present, checks)
 }
@@ -147,46 +146,6 @@ fn judge(
   Survey { ..survey, versions }
 }
 
-// Returns each leftover's finding, but no older one has a recent keeper. One that no older keeper
-// covers stays, so if it's complete, it can be the keeper of those that follow.
-pub fn Survey.findings_beside(
-  self,
-  recent: Set<Text>,
-  folder: io.Folder,
-  checks: [Check],
-) -> List<Finding> {
-  claim never uses files except [files.read]
-  claim if succeeds { result.size == @leftovers.size }
-  claim if succeeds {
-    every at, finding in result { @allows(@leftovers[at].finding, finding) }
-  }
-
-  var keepers = @versions.filter(name => not recent.has(name)), findings = List<Finding>()
-  for done, each in @leftovers {
-    invariant every name in keepers { @has_copy(name) }
-    invariant findings.size == done
-      and every at, finding in findings { @allows(@leftovers[at].finding, finding) }
-
-    name = each.seen.name
-    if each.finding is :covered(keeper) and recent.has(keeper) and not recent.has(name) {
-      among_older = classify(folder, name, folder.open(name), checks, edit keepers)
-      findings.push(
-        if among_older is :covered(_) { among_older } else { :covered_by_recent(keeper) }
-      )
-    } else {
-      findings.push(each.finding)
-    }
-  }
-
-  findings
-}
-
-// Only keepers change, and only to another of the survey's files.
-spec fn Survey.allows(self, was: Finding, now: Finding) -> Bool {
-  (now is :version) == (was is :version)
-    and if now is :covered(keeper) { now == was or @has_copy(keeper) }
-}
-
 pub spec fn Survey.has_copy(self, name: Text) -> Bool {
   @versions.has(name) or any each in @leftovers { each.seen.name == name }
 }
@@ -200,9 +159,11 @@ pub fn judge_original(file: io.File, checks: [Check]) -> Original {
   if first_failed(file, checks) is some(check) { :incomplete(check.wording) } else { :complete }
 }
 
+// Returns what a leftover is beside `versions`, and adds it to them if it's one.
+//
 // `versions` is sorted by contents. There, all that begin with this file's bytes come right after
 // the place where it would go, so a binary search for that place meets one if there is any.
-fn classify(
+pub fn classify(
   folder: io.Folder,
   name: Str,
   file: io.File,
@@ -212,8 +173,7 @@ fn classify(
   proved require file.name == folder.name_of(name)
   claim if succeeds {
     match result {
-      :covered(keeper) => is_covered(folder, name, keeper) and (old versions).has(keeper)
-      :covered_by_recent(_) => false
+      :covered(cover) => is_covered(folder, name, cover) and (old versions).has(cover)
       :version => is_complete_file(folder, name, checks)
       :fragment(_) => is_incomplete_file(folder, name, checks)
     }

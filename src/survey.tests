@@ -66,7 +66,6 @@ test "agrees with comparing every pair" (original: List<Letter>?, spellings: Lis
     is_redundant = keepers.any((name, kept) => name != each.seen.name and kept.starts_with(text))
     match each.finding {
       :covered(keeper) => expect (try keepers.get(keeper)).starts_with(text)
-      :covered_by_recent(_) => panic("none is recent")
       :version => expect text.ends_with(".") and not is_redundant
       :fragment(_) => expect not text.ends_with(".") and not is_redundant
     }

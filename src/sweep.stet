@@ -1,11 +1,11 @@
 // Goes through a tree of folders, and has each group of leftovers settled. Trouble with one group
 // or folder leaves it as it is, and doesn't stop the others.
 import io
-import ./ages { is_recent }
 import ./folders { Listing }
-import ./grouping { Group, is_grouped }
+import ./grouping { is_grouped }
 import ./plans
 import ./promises { is_listing_of }
+import ./recency { Recent }
 import ./report { Report, join }
 import ./runs { Run }
 import ./settling
@@ -65,10 +65,8 @@ fn sweep_folder(
     listing.folder.handle == folder.handle and listing.entries == entries and identical(used, run)
   }
 
-  // Recent leftovers are grouped too, since one may be a rival, or show that its file is in use.
   found = grouping.group(run.rules, entries)
-  recent =
-    Set.of(entries.filter(entry => is_recent(entry.stat, run.cutoff)).map(entry => entry.name))
+  var recent = Recent(entries, run.cutoff)
   for leftover in found.unclear {
     if recent.has(leftover.name) {
       progress.add_recent(1)
@@ -82,20 +80,16 @@ fn sweep_folder(
   if found.groups.is_empty() { return }
 
   // What's only passed over needs no lock, so another program's can't make that a failure.
-  needs_lock = found.groups.any(group => has_older(group, recent))
+  needs_lock = found.groups.any(group => not recent.has_all_of(group))
   lock = if needs_lock { folders.lock(folder, edit progress) } else { none }
   listing = Listing(folder, entries)
   for group in found.groups {
-    if lock is none or not has_older(group, recent) {
-      progress.add_recent(settling.recent_leftovers(group, recent).size)
+    if lock is none or recent.has_all_of(group) {
+      progress.add_recent(recent.count_in(group))
       continue
     }
 
     proof { unfold is_grouped(group, entries, run.rules) }
-    settling.settle_and_report(listing, path, group, recent, run, edit progress)
+    settling.settle_and_report(listing, path, group, run, edit recent, edit progress)
   }
-}
-
-fn has_older(group: Group, recent: Set<Text>) -> Bool {
-  group.leftovers.any(leftover => not recent.has(leftover.name))
 }
