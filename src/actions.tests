@@ -2,6 +2,7 @@ import file_details
 import io
 import system { FakeDisk }
 import ./completeness { Check }
+import ./grouping { Group }
 import ./jobs { Job }
 import ./locks { InUse, Ours, Seen }
 import ./rule_file
@@ -18,7 +19,16 @@ fn top() -> io.Folder { io.Folder.open_or_create("top") }
 
 // Every test's group is that of the file a.
 fn job_in(folder: io.Folder) -> Job {
-  Job { folder, rules: no_rules, listed: no_names, target: "a", checks, lock_files: [] }
+  Job {
+    folder,
+    rules: no_rules,
+    listed: no_names,
+    target: "a",
+    checks,
+    lock_files: [],
+    group: proof_only(Group { target: "a" }),
+    entries: proof_only([]),
+  }
 }
 
 // Saves a file, and returns it as a survey would have seen it.

@@ -79,9 +79,7 @@ pub spec fn Group.has_lock_file(self, name: Text, stem: Text) -> Bool {
 
 // The file that's `wanted` gets a group even if it has no leftovers.
 pub fn group(rules: Rules, entries: [io.Entry], wanted: Str? = none) -> Grouping {
-  claim every each in result.groups {
-    each.has_its_leftovers(rules, entries) and each.has_its_guards(rules, entries)
-  }
+  claim every each in result.groups { is_grouped(each, entries, rules) }
 
   var groups = Map<Text, Group>()
   unclear = add_leftovers(rules, entries, edit groups)
@@ -101,13 +99,17 @@ pub fn group(rules: Rules, entries: [io.Entry], wanted: Str? = none) -> Grouping
     add_guard(rules, entry, edit groups)
   }
 
+  prove every _, each in groups { each.has_its_leftovers(rules, entries) }
+  prove every _, each in groups { each.has_its_guards(rules, entries) }
+  prove every _, each in groups { is_grouped(each, entries, rules) } by {
+    pack_grouping(each, entries, rules)
+  }
+
   Grouping { groups: groups.values().sorted_by(each => each.target), unclear }
 }
 
 pub fn group_of(rules: Rules, entries: [io.Entry], target: Str) -> Group {
-  claim result.target == target
-    and result.has_its_leftovers(rules, entries)
-    and result.has_its_guards(rules, entries)
+  claim result.target == target and is_grouped(result, entries, rules)
 
   found = group(rules, entries, wanted: target)
   found.groups.first_where(each => each.target == target) else panic("it was asked for")
@@ -157,7 +159,11 @@ fn add_leftovers(
     }
 
     if targets is [target] {
-      prove is_leftover_of(rules, entries, entry.name, target)
+      prove every other: Text {
+        if is_likeliest(rules, entries, entry.name, other) { other == target }
+      }
+
+      proof has_one_file(rules, entries, entry, target)
       origin = "{naming.application} {naming.role.name}"
       groups.get_or_insert(target, Group { target }).leftovers
         .push(Leftover { name: entry.name, origin })

@@ -132,13 +132,10 @@ fn choose(folder: io.Folder, request: Request, run: Run, edit outcome: Outcome) 
     actions.put_back returned _ and within.handle == folder.handle and target == request.target
   }
 
-  // Whatever makes a run leave the group stops this too.
+  // Whatever makes a run leave the group stops this too, apart from its owners.
   group = grouping.group_of(run.rules, request.listing, request.target)
   listing = Listing(folder, request.listing)
   (job, found) = jobs.begin(listing, group, run)
-  prove names.leads_to(run.rules, group.target, group.target)
-  prove every entry in request.listing { group.heeds(run.rules, entry, group.target) }
-
   choice = plan(job, request)
   outcome.original = found.original
   outcome.lines = explain(request, choice)

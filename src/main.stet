@@ -118,7 +118,7 @@ claim never uses Disk.lock except [locks.hold, io.Folder.lock, io.Folder.append_
 
 // Nothing changes without --apply. What's waiting only changes with --keep, and leftovers only
 // without it.
-claim before plans.carry_out(_, _, _, _, _, _) { is_asked_to_apply(with_keep: false) }
+claim before plans.carry_out(_, _, _, _) { is_asked_to_apply(with_keep: false) }
 claim before actions.put_back(_, _, _) { is_asked_to_apply(with_keep: true) }
 claim before actions.clear_shelf(_, _) { is_asked_to_apply(with_keep: true) }
 
@@ -130,7 +130,7 @@ spec fn is_asked_to_apply(with_keep: Bool) -> Bool {
 
 // All that's printed goes through a call that fails if it's lost. Nothing is changed after that.
 claim never uses Console except [cli.read, cli.report, io.with_stdout]
-claim before plans.carry_out(_, _, _, _, _, _) { io.with_stdout never failed }
+claim before plans.carry_out(_, _, _, _) { io.with_stdout never failed }
 claim before actions.put_back(_, _, _) { io.with_stdout never failed }
 
 pub fn main() -> u8 {

@@ -79,6 +79,8 @@ pub spec fn may_be_leftover_of(
 
 // A regular file of this name is listed, and it's a leftover of `file` and of no other.
 pub spec fn is_leftover_of(rules: Rules, listing: [io.Entry], name: Str, file: Str) -> Bool {
+  opaque
+
   (any entry in listing {
     entry.name == name and may_be_leftover_of(rules, listing, entry, file)
   })

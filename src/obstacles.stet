@@ -4,6 +4,7 @@ import io
 import ./completeness { Check }
 import ./grouping { Group }
 import ./locks { InUse }
+import ./names { is_leftover_name }
 import ./rule_file { Rules }
 
 // A reason to leave a group alone that only a person can mend.
@@ -30,6 +31,16 @@ pub fn Obstacle.wording(self) -> Text {
 // hold, and whoever has locked them.
 pub fn admit(folder: io.Folder, group: Group, rules: Rules) -> [Check] {
   from rules, group
+
+  claim if succeeds {
+    group.unclear_leftover is none
+      and group.markers.is_empty()
+      and (not group.leftovers.is_empty() or not is_leftover_name(rules, group.target))
+  }
+
+  claim if succeeds {
+    rules.gives_checks(group.target, result) and not result.is_empty()
+  }
 
   if group.unclear_leftover is some(name) { fail Obstacle.unclear_leftover(name) }
   if group.markers.first() is some(name) { fail InUse { name, sign: :marker } }

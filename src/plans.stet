@@ -1,24 +1,25 @@
 // Turns the survey of a group into a step for each leftover, and carries the steps out.
-import io
 import ./actions
 import ./decisions { Fate }
-import ./grouping { Group, is_grouped }
-import ./jobs { Job }
+import ./jobs { Job, has_all_lock_files, is_listed_leftover }
 import ./locks { Held, Seen }
-import ./names { is_leftover_of }
-import ./recency { Recent, was_found_to_cover }
+import ./names
+import ./promises { is_of_file }
+import ./recency { Recent, is_recent, was_found_to_cover }
 import ./report { Line }
-import ./rule_file { Rules }
-import ./survey { Examined, Survey }
+import ./survey { Survey }
 
 part proofs/plans
 
 // Returns a step for each leftover that isn't recent.
 pub fn plan(job: Job, found: Survey, recent: Recent, has_waiting: Bool) -> List<Step> {
-  claim never uses files except [files.read]
-  claim if succeeds {
-    every step in result { not recent.has(step.leftover.name) }
+  proved require job.has_survey(found)
+  proved require every each in found.leftovers {
+    if is_recent(each.seen.stat, job.cutoff) { recent.has(each.seen.name) }
   }
+
+  claim never uses files except [files.read]
+  claim if succeeds { are_sound(job, result) }
 
   // A deletion's keeper was found to cover it.
   claim if succeeds {
@@ -30,6 +31,7 @@ pub fn plan(job: Job, found: Survey, recent: Recent, has_waiting: Bool) -> List<
     }
   }
 
+  // A restore is of a missing file's only version.
   claim if succeeds {
     every step in result {
       if step.fate is :restore {
@@ -40,6 +42,7 @@ pub fn plan(job: Job, found: Survey, recent: Recent, has_waiting: Bool) -> List<
     }
   }
 
+  proof { unfold job.has_survey(found) }
   findings = found.leftovers.map(each => each.finding)
   fates = decisions.fates(findings, recent.keepers(job, found), found.original, has_waiting)
   var steps = List.filled_by(fates.size, at => Step {
@@ -49,6 +52,7 @@ pub fn plan(job: Job, found: Survey, recent: Recent, has_waiting: Bool) -> List<
   })
 
   steps.retain(step => not recent.has(step.leftover.name))
+  prove are_sound(job, steps) by { unfold are_sound(job, steps) }
   steps
 }
 
@@ -57,21 +61,17 @@ pub type Step { pub readonly leftover: Seen, pub readonly fate: Fate, pub readon
 
 // The order lets a later run finish what was interrupted. Nothing is set aside until the restore
 // is done, which it would prevent, or until the copies that it covers have been deleted.
-pub fn carry_out(
-  job: Job,
-  steps: [Step],
-  present: [Examined],
-  group: ProofOnly<Group>,
-  listing: ProofOnly<List<io.Entry>>,
-  edit done: Set<Text>,
-) {
-  proved require every step in steps {
-    has_all_lock_files(job.rules, listing, group, step.leftover)
+pub fn carry_out(job: Job, found: Survey, steps: [Step], edit done: Set<Text>) {
+  proved require job.has_survey(found), are_sound(job, steps)
+
+  // Only an older leftover of the job's file is changed, and only for another copy of that file.
+  claim before actions.remove_held(_, held, _) { is_older_leftover(job, held.seen) }
+  claim before actions.move_held(_, held, _) { is_older_leftover(job, held.seen) }
+  claim before actions.remove_held(_, _, keeper) {
+    is_of_file(job.entries, job.rules, keeper.seen.name, job.target)
   }
 
-  proved require every each in present { has_all_lock_files(job.rules, listing, group, each.seen) }
-  proved require job.target == group.target
-
+  // Each change is one that was planned.
   claim before actions.remove_held(used, held, keeper) {
     identical(used, job)
       and is_planned(steps, held.seen)
@@ -83,18 +83,15 @@ pub fn carry_out(
     identical(used, job) and is_planned(steps, held.seen)
   }
 
+  // The job holds the group's lock files, and each action takes the others that it needs.
   claim before actions.remove_held(used, held, keeper) {
-    takes_other_lock_files(used, group, listing, held, keeper)
+    takes_other_lock_files(used, held, keeper)
   }
 
-  claim before actions.remove_held(used, _, keeper) {
-    takes_other_lock_files(used, group, listing, keeper, keeper)
-  }
+  claim before actions.remove_held(used, _, keeper) { takes_other_lock_files(used, keeper, keeper) }
+  claim before actions.move_held(used, held, _) { takes_other_lock_files(used, held, held) }
 
-  claim before actions.move_held(used, held, _) {
-    takes_other_lock_files(used, group, listing, held, held)
-  }
-
+  // There's no restore but the one that `settle` makes its claim about.
   claim before actions.restore(used, leftover) {
     identical(used, job) and restoring(steps) is some(step) and step.leftover == leftover
   }
@@ -104,6 +101,11 @@ pub fn carry_out(
     not reason.is_empty() and any step in steps {
       step.line.name == leftover.name and step.line.reason == reason
     }
+  }
+
+  proof {
+    unfold job.has_survey(found)
+    unfold are_sound(job, steps)
   }
 
   restored = steps.first_where(step => step.fate is :restore)?.leftover
@@ -116,7 +118,7 @@ pub fn carry_out(
   for step in steps {
     invariant every _, copies in copies_by_keeper {
       every each in copies {
-        is_planned(steps, each) and has_all_lock_files(job.rules, listing, group, each)
+        is_planned(steps, each) and has_all_lock_files(job.rules, job.entries, job.group, each)
       }
     }
 
@@ -128,12 +130,19 @@ pub fn carry_out(
   }
 
   if copies_by_keeper.get(job.target) is some(copies) {
+    proof have_all_lock_files(job, copies)
     actions.delete_copies(job, job.target, [], copies, edit done)
   }
 
-  for each in present {
+  for each in found.leftovers {
     keeper = each.seen
     copies = copies_by_keeper.get(keeper.name) else continue
+    proof {
+      have_all_lock_files(job, copies)
+      prove has_all_lock_files(job.rules, job.entries, job.group, keeper)
+      have_all_lock_files(job, [keeper])
+    }
+
     actions.delete_copies(job, keeper.name, keeper.lock_names, copies, edit done)
   }
 

@@ -58,6 +58,7 @@ pub fn Recent.has_all_of(self, group: Group) -> Bool {
 // Returns the copy that each leftover may be deleted in favor of, if it has one. That's the file
 // that covers it, unless that's a recent version. The original's age doesn't matter.
 pub fn Recent.keepers(self, job: Job, found: Survey) -> List<Text?> {
+  proved require every name in found.versions { found.has_leftover(name) }
   claim never uses files except [files.read]
   claim if succeeds {
     result.size == found.leftovers.size and are_keepers(job, found, result)
@@ -66,7 +67,7 @@ pub fn Recent.keepers(self, job: Job, found: Survey) -> List<Text?> {
   // A complete leftover that only recent versions cover stays, so `classify` adds it to these.
   var older = found.versions.filter(name => not @has(name)), keepers = List<Text?>()
   for done, each in found.leftovers {
-    invariant every name in older { found.has_copy(name) }
+    invariant every name in older { found.has_leftover(name) }
     invariant keepers.size == done and are_keepers(job, found, keepers)
 
     name = each.seen.name
@@ -97,5 +98,5 @@ spec fn are_keepers(job: Job, found: Survey, keepers: [Text?]) -> Bool {
 // Either the survey found that, or a later comparison with another of the survey's files did.
 pub spec fn was_found_to_cover(job: Job, found: Survey, keeper: Text, each: Examined) -> Bool {
   each.finding == :covered(keeper)
-    or (found.has_copy(keeper) and is_covered(job.folder, each.seen.name, keeper))
+    or (found.has_leftover(keeper) and is_covered(job.folder, each.seen.name, keeper))
 }

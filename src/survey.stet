@@ -16,8 +16,12 @@ pub data Survey { original: Original, leftovers: List<Examined>, versions: List<
 // The survey has each of the group's leftovers that's still there.
 pub spec fn Survey.has_all(self, folder: io.Folder, group: Group) -> Bool {
   every leftover in group.leftovers {
-    was_missing(folder, leftover.name) or any each in @leftovers { each.seen.name == leftover.name }
+    was_missing(folder, leftover.name) or @has_leftover(leftover.name)
   }
+}
+
+pub spec fn Survey.has_leftover(self, name: Str) -> Bool {
+  any each in @leftovers { each.seen.name == name }
 }
 
 // It's one of the group's leftovers, with its own lock files.
@@ -68,7 +72,7 @@ pub fn examine(
   claim if succeeds { result.has_all(folder, group) }
   claim if succeeds { result.is_true(folder, group.target, checks) }
   claim if succeeds {
-    every name in result.versions { group.has_leftover(name) }
+    every name in result.versions { result.has_leftover(name) and group.has_leftover(name) }
   }
 
   // Each lock is let go at once, since a group can have more files than a process may keep open.
@@ -144,10 +148,6 @@ fn judge(
   }
 
   Survey { ..survey, versions }
-}
-
-pub spec fn Survey.has_copy(self, name: Text) -> Bool {
-  @versions.has(name) or any each in @leftovers { each.seen.name == name }
 }
 
 fn examine_original(folder: io.Folder, name: Str, checks: [Check], ours: Ours) -> Original {

@@ -2,7 +2,7 @@
 // or folder leaves it as it is, and doesn't stop the others.
 import io
 import ./folders { Listing }
-import ./grouping { is_grouped }
+import ./grouping
 import ./plans
 import ./promises { is_listing_of }
 import ./recency { Recent }
@@ -13,9 +13,7 @@ import ./trail { Trail }
 import ./waiting
 
 pub fn sweep(top: io.Folder, run: Run) -> Report {
-  claim before plans.carry_out(_, _, _, _, _, _) {
-    run.mode is :apply and io.with_stdout never failed
-  }
+  claim before plans.carry_out(_, _, _, _) { run.mode is :apply and io.with_stdout never failed }
 
   claim before settling.settle(listing, _, used, _, _) {
     identical(used, run) and is_listing_of(listing.folder, listing.entries)
@@ -56,9 +54,7 @@ fn sweep_folder(
   run: Run,
   edit progress: Report,
 ) {
-  claim before plans.carry_out(_, _, _, _, _, _) {
-    run.mode is :apply and io.with_stdout never failed
-  }
+  claim before plans.carry_out(_, _, _, _) { run.mode is :apply and io.with_stdout never failed }
 
   claim if io.with_stdout failed _ { fails report.Lost }
   claim before settling.settle(listing, _, used, _, _) {
@@ -89,7 +85,6 @@ fn sweep_folder(
       continue
     }
 
-    proof { unfold is_grouped(group, entries, run.rules) }
     settling.settle_and_report(listing, path, group, run, edit recent, edit progress)
   }
 }

@@ -131,3 +131,21 @@ proof fn search_is_complete(
     search_is_complete(rules, name, targets, seen, next, file)
   }
 }
+
+proof fn pack_grouping(group: Group, listing: [io.Entry], rules: Rules) {
+  require group.has_its_leftovers(rules, listing), group.has_its_guards(rules, listing)
+  claim is_grouped(group, listing, rules)
+
+  unfold is_grouped(group, listing, rules)
+}
+
+proof fn has_one_file(rules: Rules, listing: [io.Entry], entry: io.Entry, file: Text) {
+  require listing.has(entry), may_be_leftover_of(rules, listing, entry, file)
+  require every other: Text {
+    if is_likeliest(rules, listing, entry.name, other) { other == file }
+  }
+
+  claim is_leftover_of(rules, listing, entry.name, file)
+
+  unfold is_leftover_of(rules, listing, entry.name, file)
+}

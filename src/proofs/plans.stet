@@ -8,66 +8,46 @@ spec fn is_planned(steps: [Step], seen: Seen) -> Bool {
 }
 
 // Each lock file that the change needs is held along with this file, unless it's the whole group's.
-spec fn takes_other_lock_files(
-  job: Job,
-  group: Group,
-  listing: [io.Entry],
-  held: Held,
-  other: Held,
-) -> Bool {
-  every entry in listing {
+spec fn takes_other_lock_files(job: Job, held: Held, other: Held) -> Bool {
+  every entry in job.entries {
     if names.is_lock_file_of(job.rules, entry, job.target)
         or names.is_lock_file_of(job.rules, entry, held.seen.name) {
-      group.lock_names.has(entry.name)
+      job.group.lock_names.has(entry.name)
         or locks.is_held_by_change(job.lock_files, held, other, job.folder, entry.name)
     }
   }
 }
 
-// It's a leftover of the group's target, and no lock file of either has been left out.
-pub spec fn is_listed_leftover(
-  rules: Rules,
-  listing: [io.Entry],
-  group: Group,
-  seen: Seen,
-) -> Bool {
-  is_leftover_of(rules, listing, seen.name, group.target)
-    and has_all_lock_files(rules, listing, group, seen)
+// Spells out `has_all_lock_files`, whose body a proof doesn't otherwise read.
+proof fn have_all_lock_files(job: Job, files: [Seen]) {
+  require job.target == job.group.target
+  require every each in files { has_all_lock_files(job.rules, job.entries, job.group, each) }
+  claim every each in files {
+    every entry in job.entries {
+      job.group.lock_names.has(entry.name)
+        or (not names.is_lock_file_of(job.rules, entry, job.target)
+          and (not names.is_lock_file_of(job.rules, entry, each.name)
+            or each.lock_names.has(entry.name)))
+    }
+  }
 }
 
-pub spec fn has_all_lock_files(
-  rules: Rules,
-  listing: [io.Entry],
-  group: Group,
-  seen: Seen,
-) -> Bool {
+spec fn is_older_leftover(job: Job, seen: Seen) -> Bool {
+  names.is_leftover_of(job.rules, job.entries, seen.name, job.target)
+    and not is_recent(seen.stat, job.cutoff)
+}
+
+// Each step is for an older leftover of the job's file. Each keeper is a copy of that file.
+spec fn are_sound(job: Job, steps: [Step]) -> Bool {
   opaque
 
-  every entry in listing {
-    group.lock_names.has(entry.name)
-      or (not names.is_lock_file_of(rules, entry, group.target)
-        and (not names.is_lock_file_of(rules, entry, seen.name) or seen.lock_names.has(entry.name)))
-  }
-}
-
-pub proof fn members_are_listed_leftovers(
-  rules: Rules,
-  listing: [io.Entry],
-  group: Group,
-  seen: Seen,
-) {
-  require is_grouped(group, listing, rules)
-  require survey.is_member(group, seen)
-  claim is_listed_leftover(rules, listing, group, seen)
-
-  unfold is_grouped(group, listing, rules)
-  prove is_leftover_of(rules, listing, seen.name, group.target)
-
-  prove names.leads_to(rules, seen.name, group.target)
-  prove names.leads_to(rules, group.target, group.target)
-  prove every entry in listing {
-    group.heeds(rules, entry, group.target) and group.heeds(rules, entry, seen.name)
-  }
+  (every step in steps { is_older_leftover(job, step.leftover) })
+    and (every step in steps {
+      has_all_lock_files(job.rules, job.entries, job.group, step.leftover)
+    })
+    and every step in steps {
+      if step.fate is :delete(keeper) { is_of_file(job.entries, job.rules, keeper, job.target) }
+    }
 }
 
 spec fn is_keeper(job: Job, steps: [Step], name: Str) -> Bool {
