@@ -215,6 +215,13 @@ pub spec fn Choice.deletes(self, name: Str) -> Bool {
     or any entry in @copies { entry.name == name }
 }
 
+spec fn Choice.deletes_as_examined(self, seen: Seen) -> Bool {
+  (@original is some(:delete(original))
+      and original.name == seen.name
+      and original.stat == seen.stat)
+    or any entry in @copies { entry.name == seen.name and entry.stat == seen.stat }
+}
+
 // Makes a waiting entry the file, and adds the names of all that it deletes or moves to `done`. The
 // entry moves last, so that the same command can finish what was interrupted.
 pub fn put_back(job: Job, choice: Choice, edit done: Set<Text>) {
@@ -225,7 +232,10 @@ pub fn put_back(job: Job, choice: Choice, edit done: Set<Text>) {
       and is_redundant(job, held.seen.name, choice.chosen.name)
   }
 
-  // It and its whole path are on the disk first, and both files are locked.
+  // What's deleted has the size and time that were examined, which its last look confirms.
+  claim before remove_held(_, held, _) { choice.deletes_as_examined(held.seen) }
+
+  // The chosen entry and its whole path are on the disk first, and both files are locked.
   claim before remove_held(_, held, keeper) {
     is_named(keeper, job.folder, choice.chosen.name)
       and is_locked_by_us(keeper, job.ours())

@@ -206,6 +206,18 @@ test "nothing is deleted for an entry that's incomplete or doesn't cover it" {
   expect top().stat("a") == original.stat and top().stat(chosen.name) == chosen.stat
 }
 
+test "nothing that has changed since it was examined is deleted, even if the entry covers it" {
+  (original, other) = (put("a", "On"), put_waiting("copy", "On"))
+  changed = each(original.name, other.name)
+  top().save(changed, "One")
+  expect choose(put_waiting("new", "One."), :delete(original), [other]) fails InUse {
+    sign: :changed,
+    ..,
+  }
+
+  expect top().read_text(changed) == "One"
+}
+
 test "an entry doesn't replace a file that has appeared" {
   chosen = put_waiting("new", "One.")
   _ = put("a", "New")
