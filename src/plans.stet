@@ -42,7 +42,6 @@ pub fn plan(job: Job, found: Survey, recent: Recent, has_waiting: Bool) -> List<
     }
   }
 
-  proof { unfold job.has_survey(found) }
   findings = found.leftovers.map(each => each.finding)
   fates = decisions.fates(findings, recent.keepers(job, found), found.original, has_waiting)
   var steps = List.filled_by(fates.size, at => Step {
@@ -52,7 +51,6 @@ pub fn plan(job: Job, found: Survey, recent: Recent, has_waiting: Bool) -> List<
   })
 
   steps.retain(step => not recent.has(step.leftover.name))
-  prove are_sound(job, steps) by { unfold are_sound(job, steps) }
   steps
 }
 

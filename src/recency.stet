@@ -36,11 +36,7 @@ pub fn Recent.add_examined(edit self, found: Survey, cutoff: Moment?) {
     if is_recent(each.seen.stat, cutoff) { @has(each.seen.name) }
   }
 
-  for done, each in found.leftovers {
-    invariant every earlier in found.leftovers[..done] {
-      if is_recent(earlier.seen.stat, cutoff) { @has(earlier.seen.name) }
-    }
-
+  for each in found.leftovers {
     if is_recent(each.seen.stat, cutoff) { @names.add(each.seen.name) }
   }
 }

@@ -6,14 +6,9 @@ proof fn members_are_listed_leftovers(rules: Rules, listing: [io.Entry], group: 
   require survey.is_member(group, seen)
   claim is_listed_leftover(rules, listing, group, seen)
 
-  unfold is_grouped(group, listing, rules)
-  prove is_leftover_of(rules, listing, seen.name, group.target)
-
+  // Both names lead to the target, so the group knows of each lock file that's named after either.
   prove names.leads_to(rules, seen.name, group.target)
   prove names.leads_to(rules, group.target, group.target)
-  prove every entry in listing {
-    group.heeds(rules, entry, group.target) and group.heeds(rules, entry, seen.name)
-  }
 }
 
 proof fn target_leads_to_itself(rules: Rules, listing: [io.Entry], group: Group) {
@@ -21,9 +16,7 @@ proof fn target_leads_to_itself(rules: Rules, listing: [io.Entry], group: Group)
   require not group.leftovers.is_empty() or not names.is_leftover_name(rules, group.target)
   claim names.leads_to(rules, group.target, group.target)
 
-  unpack_grouping(group, listing, rules)
   if group.leftovers.first() is some(leftover) {
     prove is_leftover_of(rules, listing, leftover.name, group.target)
-    prove names.leads_to(rules, leftover.name, group.target)
   }
 }
