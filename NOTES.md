@@ -27,8 +27,7 @@ None.
 ## Other rules
 
 ### Names and contents
-- No link is followed below the folder. If the original is a link, a folder or a pipe, its leftovers
-  are left.
+- No link is followed below the folder.
 - A leftover of a leftover, such as a.txt~.tmp, belongs to the real file.
 - A lone JSON number with nothing after it is incomplete, since it may have been cut short. The
   `json` check allows a byte-order mark, and doesn't check that strings are UTF-8.
@@ -50,8 +49,8 @@ None.
 - An unclear leftover is the first reason that's given for leaving a group, and of several, the first
   by name is given. Different owners are the last reason, so a lock, or a file that can't be read, is
   reported first. Only a file's user counts, and not its Unix group.
-- A WHY.txt that's locked or open for writing stops a leftover from being set aside. A lock is
-  reported before a writer, and either before another hard link. A preview foresees none of the three.
+- A lock on WHY.txt is reported before a writer, and either before another hard link. A preview
+  foresees none of the three.
 - Trouble with one file stops the rest of its group, and the other groups go on. If a sync fails
   just after a move, the file is reported as left, with the error, though it may have moved.
 - A power cut may bring back a deleted leftover, or leave a moved one under both names. Running

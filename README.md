@@ -59,12 +59,14 @@ A leftover is left where it is in each of these cases:
 - A file of its group is in use. That file has an flock or an fcntl lock, is open for writing, or has a
   marker.
 - The rules don't say how to recognize a complete file of its original's name.
+- Its original is a link, a folder or a pipe, and not a regular file.
 - Its name is [unclear](#unclear-names), or an unclear leftover may be of the same file.
-- A file of its group has changed or appeared during the run.
+- A file of its group has changed or appeared during the run, or can't be read or changed.
 - The original and the leftovers don't all have one owner, which is reported as
   `its files belong to different users`. The owners of lock files, markers and waiting entries don't
   count.
-- It would be set aside, but WHY.txt has another hard link, as it does after `cp -al`.
+- It would be set aside, but WHY.txt is locked or open for writing, or has another hard link, as it
+  does after `cp -al`.
 
 With `--older-than`, [recent leftovers](#a-nightly-cleanup) get no verdict, and can hold up others.
 

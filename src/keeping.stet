@@ -103,6 +103,7 @@ fn keep_entry(folder: io.Folder, path: Str, request: Request, run: Run, edit pro
     )
   }
 
+  // The heading is bare if the choice was stopped before it changed anything.
   original = if changed.is_empty() { none } else { outcome.original }
   progress.print_group(report.heading(report.join(path, target), original), lines)
 }
